@@ -1,0 +1,40 @@
+// The days that a register can hold, and the periods that a clause counts from them.
+import json { Json }
+import time { Date }
+
+// The limits catch a mistyped year, and leave room for the longest period to be added.
+pub type Day = Date where 1800 <= it.year <= 2999, "Enter a year from 1800 to 2999."
+pub type Length = Int where 1 <= it <= 999, "Enter a number from 1 to 999."
+
+pub type Reckoning = same_day | days | months | month_start
+pub Reckoning is Json
+
+// A period of `:same_day` ignores its length, but keeps it in case the drafter changes back.
+pub data Period is Json { reckoning: Reckoning, length: Length = 1 }
+
+// Returns the day on which something takes effect, if its period runs from `day`.
+pub fn Period.after(self, day: Day) -> Date {
+  claim if @reckoning == :same_day { result == day } else { result > day }
+
+  end = match @reckoning {
+    :same_day => some(day)
+    :days => day.plus_days(@length)
+    :months => day.plus_months(@length)
+    :month_start => day.with_day(1).plus_months(@length + 1)
+  }
+
+  end else panic("a Day leaves room for any period")
+}
+
+// The days from `from` up to the day before `until`, or for ever if there's no such day.
+pub data Span { from: Date, until: Date? = none }
+
+pub fn Span.covers(self, day: Date) -> Bool {
+  @from <= day and not (@until is some(end) and end <= day)
+}
+
+// Reads a day that's written in the source, such as "2026-03-09".
+pub fn day_of(text: Str) -> Day {
+  date = Date.parse(text) else panic("not a date")
+  Day.of(date) else panic("not a year that a register can hold")
+}
