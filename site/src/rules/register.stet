@@ -1,0 +1,138 @@
+// The states of the region, each with the actions that are recorded for it.
+import json { Json }
+import time { Date }
+import unicode
+import ./calendar { Day }
+import ./history { Action, History, Kind }
+
+pub type StateId = distinct Int
+pub StateId is Json
+
+pub type Name = Text where not it.is_blank(), "Enter a name."
+pub type Population = Int where 1 <= it <= 100_000_000_000, "Enter a number from 1 to 100 billion."
+
+// Groups are the classes that a clause can ask for, such as "coastal".
+pub data Profile is Json { name: Name, population: Population, groups: List<Text> = [] }
+pub data State is Json { key id: StateId, profile: Profile, history: History }
+
+// One line of the register.
+pub data Entry { state: StateId, name: Text, action: Action }
+
+pub data NameTaken { name: Text }
+
+pub type Register { pub readonly states: List<State>, next_id: Int }
+  // No state is listed twice, whether by its id or under its name.
+  claim every later in 0..@states.size {
+    every earlier in 0..later { are_different(@states[earlier], @states[later]) }
+  }
+  claim every state in @states { Int(state.id) < @next_id }
+
+// A register is saved as its states. That may be edited by hand, so it's checked as it's read.
+pub Register is StandIn {
+  fn stand_in(self) -> List<State> { copy @states }
+
+  rejection = "must not list a state or an action twice"
+
+  fn from_stand_in(take states: List<State>) -> Register? {
+    names = states.map(state => unicode.name_key(state.profile.name))
+    state_ids = states.map(state => Int(state.id))
+    action_ids = states.flat_map(state => state.history.actions.map(action => action.id))
+    if has_repeat(names) or has_repeat(state_ids) or has_repeat(action_ids) { return none }
+    highest_id = max(state_ids.max() else 0, action_ids.max() else 0)
+    Register { states, next_id: try highest_id.checked_add(1) }
+  }
+}
+
+fn has_repeat<T: Equal>(items: [T]) -> Bool {
+  claim result == any later in 0..items.size {
+    any earlier in 0..later { items[earlier] == items[later] }
+  }
+
+  for at, item in items {
+    if items[..at].has(item) { return true }
+  }
+
+  false
+}
+
+pub fn are_different(a: State, b: State) -> Bool {
+  a.id != b.id and unicode.name_key(a.profile.name) != unicode.name_key(b.profile.name)
+}
+
+pub fn Register.new() -> Register { Register { states: [], next_id: 1 } }
+
+pub fn Register.state(self, id: StateId) -> read State? {
+  @states.first_where(state => state.id == id)
+}
+
+// Returns the states that count toward the conditions at the close of the day.
+pub fn Register.counted_on(self, day: Date) -> List<State> {
+  claim every state in result { @states.has(state) and state.history.counts_on(day) }
+  claim every state in @states {
+    if state.history.counts_on(day) { result.has(state) }
+  }
+
+  // No state is counted twice, however often it has ratified.
+  claim every later in 0..result.size {
+    every earlier in 0..later { are_different(result[earlier], result[later]) }
+  }
+
+  @states.filter(state => state.history.counts_on(day))
+}
+
+pub fn State.entry(self, action: Action) -> Entry {
+  Entry { state: @id, name: @profile.name, action }
+}
+
+// Returns every state's actions, in the order that they happened.
+pub fn Register.entries(self) -> List<Entry> {
+  all = @states.flat_map(state => state.history.actions.map(action => state.entry(action)))
+  all.sorted_by(entry => entry.action.order())
+}
+
+pub fn Register.add_state(edit self, profile: Profile) -> StateId {
+  @check_name_is_free(profile.name, except: none)
+  id = StateId(@next_id)
+  @next_id += 1
+  @states.push(State { id, profile, history: History() })
+  id
+}
+
+pub fn Register.amend_state(edit self, id: StateId, profile: Profile) {
+  @check_name_is_free(profile.name, except: id)
+  at = @states.find_where(state => state.id == id) else return
+  @states[at].profile = profile
+}
+
+fn Register.check_name_is_free(self, name: Str, except: StateId?) {
+  wanted = unicode.name_key(name)
+  for state in @states {
+    if state.id != except and unicode.name_key(state.profile.name) == wanted {
+      fail NameTaken { name: state.profile.name }
+    }
+  }
+}
+
+pub fn Register.remove_state(edit self, id: StateId) { @states.retain(state => state.id != id) }
+
+pub fn Register.record(edit self, state: StateId, kind: Kind, day: Day) {
+  action = Action { id: @next_id, day, kind }
+  @next_id += 1
+  @file_under(state, action)
+}
+
+// Replaces the action that has this one's id, which may have been another state's.
+pub fn Register.amend_action(edit self, state: StateId, action: Action) {
+  @remove_action(action.id)
+  @file_under(state, action)
+}
+
+fn Register.file_under(edit self, id: StateId, action: Action) {
+  at = @states.find_where(state => state.id == id) else return
+  @states[at].history.add(action)
+}
+
+pub fn Register.remove_action(edit self, id: Int) {
+  at = @states.find_where(state => state.history.actions.any(it => it.id == id)) else return
+  @states[at].history.remove(id)
+}
