@@ -80,6 +80,8 @@ pub fn Register.counted_on(self, day: Date) -> List<State> {
   @states.filter(state => state.history.counts_on(day))
 }
 
+pub fn State.is_in(self, group: Str) -> Bool { @profile.groups.has(group) }
+
 pub fn State.entry(self, action: Action) -> Entry {
   Entry { state: @id, name: @profile.name, action }
 }

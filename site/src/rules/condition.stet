@@ -1,0 +1,84 @@
+// The conditions that a clause can set, and how near some states come to meeting one.
+import json { Json }
+import ./register { State, StateId }
+
+pub type Count = Int where 1 <= it <= 999, "Enter a number from 1 to 999."
+pub type Percent = Int where 1 <= it <= 100, "Enter a number from 1 to 100."
+
+// A share is a fraction, so that two thirds is exact.
+pub data Share is Json { parts: Percent, whole: Percent }
+
+pub type Comparison = at_least | more_than
+pub Comparison is Json
+
+pub type Condition =
+  | states(Count)
+  | some_of_group(Count, Text)
+  | all_of_group(Text)
+  | population(Comparison, Share)
+  | named_state(StateId)
+
+pub Condition is Json
+
+// Both figures are numbers of states, or of people for a condition about population.
+pub data Progress { have: Int, need: Int }
+
+pub fn Progress.is_met(self) -> Bool { @have >= @need }
+
+// Returns what the state adds to this condition, if it counts.
+pub fn Condition.weight(self, state: State) -> Int {
+  match self {
+    :states(_) => 1
+    :some_of_group(_, group) | :all_of_group(group) => if state.is_in(group) { 1 } else { 0 }
+    :population(_, _) => state.profile.population
+    :named_state(id) => if state.id == id { 1 } else { 0 }
+  }
+}
+
+pub fn Condition.progress(self, region: [State], counted: [State]) -> Progress {
+  claim result.is_met() == is_satisfied(self, region, counted)
+
+  match self {
+    :states(count) => Progress { have: counted.size, need: count }
+    :some_of_group(count, group) => Progress { have: members(counted, group), need: count }
+    // A group with no members is a slip in the drafting, which mustn't bring a treaty into force.
+    :all_of_group(group) => Progress {
+      have: members(counted, group),
+      need: max(members(region, group), 1),
+    }
+    :population(comparison, share) => Progress {
+      have: people(counted),
+      need: people_needed(comparison, share, people(region)),
+    }
+    :named_state(id) => Progress { have: counted.count(state => state.id == id), need: 1 }
+  }
+}
+
+fn members(states: [State], group: Str) -> Int { states.count(state => state.is_in(group)) }
+
+pub fn people(states: [State]) -> Int { states.sum(state => state.profile.population) }
+
+fn people_needed(comparison: Comparison, share: Share, total: Int) -> Int {
+  match comparison {
+    :at_least => (total * share.parts).ceil_div(share.whole)
+    :more_than => (total * share.parts).floor_div(share.whole) + 1
+  }
+}
+
+// What each condition means, with nothing rounded.
+pub spec fn is_satisfied(condition: Condition, region: [State], counted: [State]) -> Bool {
+  match condition {
+    :states(count) => counted.size >= count
+    :some_of_group(count, group) => counted.count(state => state.is_in(group)) >= count
+    :all_of_group(group) => {
+      ratified = counted.count(state => state.is_in(group))
+      ratified > 0 and ratified >= region.count(state => state.is_in(group))
+    }
+    :population(comparison, share) => {
+      ratified = counted.sum(state => state.profile.population) * share.whole
+      threshold = region.sum(state => state.profile.population) * share.parts
+      if comparison == :at_least { ratified >= threshold } else { ratified > threshold }
+    }
+    :named_state(id) => counted.any(state => state.id == id)
+  }
+}
