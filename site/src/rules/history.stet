@@ -1,7 +1,7 @@
 // What one state has done about the treaty, and whether that makes it count on a given day.
 import json { Json }
 import time { Date }
-import ./calendar { Day }
+import ./calendar { Day, Span }
 
 pub table Kind | label: Str {
   signature    | "Signature"
@@ -58,4 +58,32 @@ pub fn History.counts_on(self, day: Date) -> Bool {
 
   latest = @actions.last_where(action => action.kind != :signature and action.day <= day)
   latest is some(action) and action.kind == :ratification
+}
+
+// A ratification that made a state count, with the withdrawal that ended that.
+pub data Consent { ratification: Action, withdrawal: Action? = none }
+
+// Leaves out the signatures, repeated ratifications, and withdrawals with nothing to withdraw.
+pub fn History.consents(self) -> List<Consent> {
+  claim every consent in result {
+    consent.ratification.kind == :ratification and @actions.has(consent.ratification)
+  }
+
+  var consents = List<Consent>(), standing: Action? = none
+  for action in @actions {
+    if action.kind == :ratification and standing is none { standing = action }
+    if action.kind == :withdrawal and standing.take() is some(ratification) {
+      consents.push(Consent { ratification, withdrawal: action })
+    }
+  }
+
+  if standing is some(ratification) { consents.push(Consent { ratification }) }
+  consents
+}
+
+pub fn Consent.span(self) -> Span { Span { from: @ratification.day, until: @withdrawal?.day } }
+
+// Returns the consent that stands at the close of the day.
+pub fn History.consent_on(self, day: Date) -> Consent? {
+  @consents().first_where(consent => consent.span().covers(day))
 }

@@ -67,10 +67,7 @@ pub fn Register.state(self, id: StateId) -> read State? {
 
 // Returns the states that count toward the conditions at the close of the day.
 pub fn Register.counted_on(self, day: Date) -> List<State> {
-  claim every state in result { @states.has(state) and state.history.counts_on(day) }
-  claim every state in @states {
-    if state.history.counts_on(day) { result.has(state) }
-  }
+  claim identical(result, @states.filter(state => state.history.counts_on(day)))
 
   // No state is counted twice, however often it has ratified.
   claim every later in 0..result.size {
@@ -78,6 +75,25 @@ pub fn Register.counted_on(self, day: Date) -> List<State> {
   }
 
   @states.filter(state => state.history.counts_on(day))
+}
+
+// Returns the same states in the order that they ratified, each with its ratification.
+pub fn Register.roll_on(self, day: Date) -> List<(State, Action)> {
+  roll = @counted_on(day).map(state => {
+    consent = state.history.consent_on(day) else panic("a state that counts has ratified")
+    (state, consent.ratification)
+  })
+
+  roll.sorted_by(((_, ratification)) => ratification.order())
+}
+
+// Returns the day of each action, in order.
+pub fn Register.days(self) -> List<Day> {
+  claim every state in @states {
+    every action in state.history.actions { result.has(action.day) }
+  }
+
+  @states.flat_map(state => state.history.actions.map(action => action.day)).sorted()
 }
 
 pub fn State.is_in(self, group: Str) -> Bool { @profile.groups.has(group) }
