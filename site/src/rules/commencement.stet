@@ -4,7 +4,7 @@ import ./calendar { Day }
 import ./clause { Clause, all_hold }
 import ./register { Entry, Register, State }
 
-pub data Commencement { met_on: Day, trigger: Entry, start: Date }
+pub data Commencement { met_on: Day, trigger: Entry, start: Date } where met_on <= start
 
 pub fn find(clause: Clause, register: Register) -> Commencement? {
   // The conditions hold together on one day, and the treaty starts no sooner.
