@@ -1,0 +1,20 @@
+import ./calendar { day_of }
+import ./condition { Share }
+import ./fixtures { register_of }
+
+test "a further ratification has to complete all the conditions" {
+  share = Share { parts: 60, whole: 100 }
+  clause = Clause { conditions: [:some_of_group(1, "coastal"), :population(:at_least, share)] }
+  register = register_of(["2026-01-01 A ratifies", "2026-01-01 B signs"])
+  found = prospects_on(clause, register, day_of("2026-01-01"))
+  expect found.map(it => "{it.state.profile.name} {it.would_complete()}")
+    == ["B true", "C true", "D false"]
+  expect found[2].shortfalls.map(it => it.progress) == [Progress { have: 50, need: 60 }]
+}
+
+test "a state that has withdrawn can ratify again, but one that counts can't count twice" {
+  register =
+    register_of(["2026-01-01 A ratifies", "2026-01-02 A withdraws", "2026-01-03 B ratifies"])
+  found = prospects_on(Clause { conditions: [:states(2)] }, register, day_of("2026-01-03"))
+  expect found.filter(it => it.would_complete()).map(it => it.state.profile.name) == ["A", "C", "D"]
+}
