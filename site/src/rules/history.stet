@@ -44,6 +44,14 @@ pub fn History.remove(edit self, id: Int) {
   @actions.retain(action => action.id != id)
 }
 
+pub fn History.up_to(self, day: Date) -> History {
+  History { actions: @actions.filter(action => action.day <= day) }
+}
+
+pub fn History.first(self, kind: Kind) -> Action? {
+  @actions.first_where(action => action.kind == kind)
+}
+
 // Whether the state counts toward the conditions at the close of the day.
 pub fn History.counts_on(self, day: Date) -> Bool {
   // It counts just when it has ratified by then, and hasn't withdrawn since.

@@ -65,6 +65,12 @@ pub fn Register.state(self, id: StateId) -> read State? {
   @states.first_where(state => state.id == id)
 }
 
+// Returns the register as it stood at the close of the day.
+pub fn Register.up_to(self, day: Date) -> Register {
+  states = @states.map(state => State { ..state, history: state.history.up_to(day) })
+  Register { states, next_id: @next_id }
+}
+
 // Returns the states that count toward the conditions at the close of the day.
 pub fn Register.counted_on(self, day: Date) -> List<State> {
   claim identical(result, @states.filter(state => state.history.counts_on(day)))

@@ -1,0 +1,77 @@
+// Where the treaty and each state stand at the close of one day.
+import time { Date }
+import ./clause { Clause }
+import ./commencement { Commencement }
+import ./prospects { Prospect, prospects_on }
+import ./register { Register, State }
+import ./terms { Term, terms_of }
+
+pub table Status | label: Str {
+  party          | "Bound"
+  leaving        | "Bound, leaving"
+  waiting        | "Awaiting its date"
+  ratified       | "Ratified"
+  withdrawn      | "Withdrawn"
+  signatory      | "Signed only"
+  outside        | "Not signed"
+}
+
+pub fn Status.is_bound(self) -> Bool { self is :party | :leaving }
+
+pub data Standing { state: State, terms: List<Term>, status: Status }
+
+// The views draw only from this type, so its claims cover all the dates that they're given.
+pub type Position {
+  pub readonly day: Date,
+  pub readonly commencement: Commencement?,
+  pub readonly standings: List<Standing>,
+  pub readonly prospects: List<Prospect>,
+}
+  // No state has a date before the treaty's own, or any date while the treaty has none.
+  claim every standing in @standings {
+    every term in standing.terms { is_in_force(@commencement, term.span.from) }
+  }
+  // No state is called bound on a day when the treaty isn't in force.
+  claim every standing in @standings {
+    if standing.status.is_bound() { is_in_force(@commencement, @day) }
+  }
+
+pub fn is_in_force(treaty: Commencement?, day: Date) -> Bool {
+  treaty is some(found) and found.start <= day
+}
+
+// Actions after `day` are left out, so this is what the secretariat could have said at the time.
+pub fn Position.new(clause: Clause, register: Register, day: Date) -> Position {
+  known = register.up_to(day)
+  treaty = commencement.find(clause, known)
+  Position {
+    day,
+    commencement: treaty,
+    standings: known.states.map(state => standing_of(state, clause, treaty, day)),
+    prospects: if treaty is none { prospects_on(clause, known, day) } else { [] },
+  }
+}
+
+fn standing_of(state: State, clause: Clause, treaty: Commencement?, day: Date) -> Standing {
+  claim every term in result.terms { is_in_force(treaty, term.span.from) }
+  claim if result.status.is_bound() { is_in_force(treaty, day) }
+
+  // A signature alone never binds a state.
+  claim if result.status.is_bound() { state.history.actions.any(it => it.kind == :ratification) }
+
+  terms = if treaty is some(found) { terms_of(state.history, clause, found) } else { [] }
+  Standing { state, status: status_of(state, terms, day), terms }
+}
+
+fn status_of(state: State, terms: [Term], day: Date) -> Status {
+  claim result.is_bound() == terms.any(term => term.span.covers(day))
+
+  if terms.first_where(term => term.span.covers(day)) is some(term) {
+    return if term.span.until is none { :party } else { :leaving }
+  }
+
+  if terms.any(term => term.span.from > day) { return :waiting }
+  if state.history.counts_on(day) { return :ratified }
+  if state.history.first(:ratification) is not none { return :withdrawn }
+  if state.history.first(:signature) is not none { :signatory } else { :outside }
+}
