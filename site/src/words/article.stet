@@ -1,0 +1,84 @@
+// A clause, drafted as an article of the treaty.
+import ../rules/clause { Clause, OnLapse }
+import ../rules/condition { Condition }
+import ../rules/register { Register }
+import ./english
+import ./phrases
+
+pub const heading = "Entry into force"
+
+pub data Paragraph { text: Text, items: List<Text> = [] }
+
+pub fn paragraphs(clause: Clause, register: Register) -> List<Paragraph> {
+  latecomer = phrases.period(clause.latecomer_wait, "the day of its ratification")
+  notice = phrases.period(clause.withdrawal_notice, "the day it is notified")
+  [
+    opening(clause, register),
+    Paragraph { text: lapse(clause.on_lapse) },
+    Paragraph {
+      text: "For a State that ratifies after the day from which that period runs, this Treaty "
+        + "shall enter into force {latecomer}, but not before it has done so under paragraph 1.",
+    },
+    Paragraph {
+      text: "A Party’s withdrawal shall take effect {notice}. A ratification that is withdrawn "
+        + "before it has taken effect shall not bind the State.",
+    },
+  ]
+}
+
+fn opening(clause: Clause, register: Register) -> Paragraph {
+  floor = clause.not_before.map(day => ", though not before {english.date(day)},") else ""
+  start = "This Treaty shall enter into force{floor} "
+    + phrases.period(clause.wait, "the first day at the close of which")
+  if clause.conditions.is_empty() {
+    return Paragraph { text: "{start} any State has ratified it and not withdrawn." }
+  }
+
+  var items = List<Text>()
+  for at, condition in clause.conditions {
+    items.push("{requirement(condition, register)}{punctuation(clause.conditions.size - 1 - at)}")
+  }
+
+  Paragraph { text: "{start} the States that have ratified it and not withdrawn:", items }
+}
+
+table punctuation(items_left: Int) -> Str {
+  0    => "."
+  1    => "; and"
+  else => ";"
+}
+
+fn requirement(condition: Condition, register: Register) -> Text {
+  match condition {
+    :states(count) => "number at least {english.number(count)}"
+    :some_of_group(count, group) => "include at least {english.count(count, "{group} State")}"
+    :all_of_group(group) => "include every {group} State"
+    :population(comparison, share) => "account for {phrases.comparison(comparison)} {phrases.share(share)} of the region’s population"
+    :named_state(id) => "include {phrases.state_name(id, register)}"
+  }
+}
+
+fn lapse(rule: OnLapse) -> Text {
+  outcome = match rule {
+    :date_stands => "the date of entry into force shall not be affected"
+    :wait_restarts => "the period shall run afresh from the day on which they are next met"
+  }
+
+  "If those conditions cease to be met before this Treaty enters into force, {outcome}."
+}
+
+pub fn plain_text(clause: Clause, register: Register) -> Text {
+  var text = "{heading}\n"
+  for at, paragraph in paragraphs(clause, register) {
+    text.add("\n{at + 1}. {paragraph.text}\n")
+    for place, item in paragraph.items { text.add("   ({letter(place)}) {item}\n") }
+  }
+
+  text
+}
+
+// Letters the items as CSS does, from a to z and then from aa.
+pub fn letter(place: Size) -> Text {
+  last = "{Char(u8('a') + u8(place % 26))}"
+  if place < 26 { last } else { letter(place / 26 - 1) + last }
+}

@@ -1,0 +1,45 @@
+import ../rules/calendar { Period, day_of }
+import ../rules/condition { Share }
+import ../rules/fixtures { id_of, register_of }
+
+test "every choice finds its way into the article" {
+  clause = Clause {
+    conditions: [
+      :states(10),
+      :some_of_group(1, "coastal"),
+      :all_of_group("island"),
+      :population(:more_than, Share { parts: 55, whole: 100 }),
+      :named_state(id_of("C")),
+    ],
+    wait: Period { reckoning: :month_start, length: 1 },
+    not_before: day_of("2030-01-01"),
+    on_lapse: :wait_restarts,
+    latecomer_wait: Period { reckoning: :same_day },
+    withdrawal_notice: Period { reckoning: :days, length: 90 },
+  }
+
+  expect plain_text(clause, register_of([])).lines().filter(line => not line.is_empty()) == [
+    "Entry into force",
+    "1. This Treaty shall enter into force, though not before 1 January 2030, on the first day of "
+      + "the month following the expiry of one month from the first day at the close of which the "
+      + "States that have ratified it and not withdrawn:",
+    "   (a) number at least ten;",
+    "   (b) include at least one coastal State;",
+    "   (c) include every island State;",
+    "   (d) account for more than 55 per cent of the region’s population; and",
+    "   (e) include C.",
+    "2. If those conditions cease to be met before this Treaty enters into force, the period shall "
+      + "run afresh from the day on which they are next met.",
+    "3. For a State that ratifies after the day from which that period runs, this Treaty shall enter "
+      + "into force on the day of its ratification, but not before it has done so under paragraph 1.",
+    "4. A Party’s withdrawal shall take effect 90 days after the day it is notified. A ratification "
+      + "that is withdrawn before it has taken effect shall not bind the State.",
+  ]
+}
+
+test "a clause with no conditions is still a sentence" {
+  opening = paragraphs(Clause {}, Register())[0]
+  expect opening.text.ends_with("any State has ratified it and not withdrawn.")
+}
+
+expect [0, 25, 26, 27].map(place => letter(place)) == ["a", "z", "aa", "ab"]
