@@ -1,0 +1,49 @@
+.verdict {
+  --faint: #b9c8dc;
+  display: grid;
+  grid-template-columns: auto minmax(0, 1fr);
+  align-items: center;
+  gap: 1rem;
+  padding: 1.2rem 1.4rem;
+  border-radius: var(--panel-radius);
+  background: linear-gradient(120deg, #14294a, #1e406b);
+  color: #fff;
+  overflow-wrap: anywhere;
+}
+
+hgroup { display: grid; gap: .1rem; }
+hgroup p { margin: 0; color: var(--faint); }
+h2 { margin: 0; color: inherit; font-size: clamp(1.4rem, 2.6vw, 2.1rem); font-weight: 400; line-height: 1.15; }
+
+.seal {
+  display: grid;
+  place-items: center;
+  width: 3.6rem;
+  height: 3.6rem;
+  border: 1.5px dashed var(--faint);
+  border-radius: 50%;
+  color: var(--faint);
+}
+.seal :global(svg) { width: 1.5rem; height: 1.5rem; }
+.sealed {
+  border: 0;
+  border-radius: 48% 52% 45% 55% / 53% 46% 54% 47%;
+  background: radial-gradient(circle at 35% 30%, #d4553f, #9c2a1e);
+  box-shadow: inset 0 0 0 5px #b53827, inset 0 0 0 6.5px #7d1e15, 0 2px 6px #0006;
+  color: #ffe3d2;
+}
+@media (prefers-reduced-motion: no-preference) { .sealed { animation: stamp .3s ease-in; } }
+@keyframes stamp { from { opacity: 0; transform: scale(1.7) rotate(-20deg); } }
+
+dl {
+  grid-column: 1 / -1;
+  display: grid;
+  grid-template-columns: repeat(auto-fit, minmax(11rem, 1fr));
+  gap: .8rem 1.5rem;
+  margin: 0;
+  padding-top: .9rem;
+  border-top: 1px solid #fff3;
+}
+dt { color: var(--faint); font-size: .72rem; letter-spacing: .08em; text-transform: uppercase; }
+dd { margin: 0; color: var(--faint); }
+dt + dd { color: #fff; font: 1.2rem/1.4 var(--font-heading); }
