@@ -14,15 +14,11 @@
   --met: light-dark(#2f7d5b, #62c497);
 }
 
-body { background: var(--desk); }
+html, body { background: var(--desk); }
 
 /* The frame */
 
 .page { max-width: 96rem; margin: 0 auto; padding: 1rem 1.5rem 3rem; }
-
-.masthead { display: flex; flex-wrap: wrap; align-items: center; justify-content: space-between; gap: .2rem 1rem; margin-bottom: .9rem; }
-.masthead h1 { display: flex; align-items: center; gap: .5rem; color: var(--wax); }
-.treaty-title { width: 100%; margin: 0; font: clamp(1.4rem, 2.6vw, 2rem)/1.2 var(--font-heading); }
 
 .desk { display: grid; grid-template-columns: 25rem minmax(0, 1fr); align-items: start; gap: 1rem; }
 .drafting, .findings { display: grid; grid-template-columns: minmax(0, 1fr); gap: 1rem; }
@@ -37,5 +33,12 @@ body { background: var(--desk); }
 .panel { padding: 1rem 1.2rem 1.2rem; border: 1px solid var(--border); border-radius: var(--panel-radius); background: var(--card); }
 .panel > header { display: flex; flex-wrap: wrap; align-items: center; justify-content: space-between; gap: .5rem; margin-bottom: .6rem; }
 
-.masthead h1, .panel > header h2 { margin: 0; font: 700 .75rem var(--font-sans); letter-spacing: .09em; text-transform: uppercase; }
+h1, .panel > header h2 { margin: 0; font: 700 .75rem var(--font-sans); letter-spacing: .09em; text-transform: uppercase; }
 .panel > header h2 { color: var(--muted-foreground); }
+
+/* A line of the clause, whose fields are among its words */
+
+.phrase { display: flex; flex-wrap: wrap; align-items: center; gap: .3rem .4rem; min-width: 0; font-weight: 400; }
+.phrase :is(input, select) { width: auto; min-width: 0; max-width: 100%; color: var(--primary-text); font-weight: 600; }
+.phrase select { field-sizing: content; }
+.phrase input[type="number"] { width: 4.2rem; }

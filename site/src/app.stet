@@ -1,22 +1,39 @@
-import icons { Icon }
 import site
+import widgets/shortcuts
 import widgets/toasts
+import widgets/tooltips
 import ./desk
 import ./views/article { Article }
+import ./views/builder { Builder }
+import ./views/masthead { Masthead }
 import ./views/verdict { Verdict }
 
 const config = site.Config { base: "./" }
 
+type Shortcut = undo | redo
+
+const commands = [
+  shortcuts.Command { id: Shortcut.undo, label: "Undo", keys: "mod+z" },
+  shortcuts.Command { id: Shortcut.redo, label: "Redo", keys: "mod+shift+z" },
+]
+
 view Page() {
-  <div class="page">
-    <header class="masthead">
-      <h1><Icon name={icons.scroll_text}/>"Treaty Commencement Clause Builder"</h1>
-      <p class="treaty-title">{desk.treaty.title}</p>
-    </header>
+  var listener = shortcuts.Listener()
+
+  fn press(key: KeyEvent) {
+    match @listener.press(key, commands) else return {
+      :undo => desk.undo_change()
+      :redo => desk.redo_change()
+    }
+  }
+
+  <div class="page" on.keydown={press(event)}>
+    <Masthead/>
     <main class="desk">
-      <div class="drafting"><Article/></div>
+      <div class="drafting"><Builder/><Article/></div>
       <div class="findings"><Verdict/></div>
     </main>
     <toasts.ToastList/>
+    <tooltips.Tooltips/>
   </div>
 }

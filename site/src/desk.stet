@@ -2,10 +2,13 @@
 import locale
 import storage
 import time
+import extra/undo
 import ./examples/amber_sea
 import ./rules/position { Position }
+import ./rules/treaty { Treaty }
 
-live saved = storage.slot("treaty", amber_sea.treaty())
+live saved = storage.slot("treaty", amber_sea.treaty(), on.outside_change: @steps.clear())
+var steps = undo.History<Treaty>.new(max_steps: 200)
 var today = locale.local_date(Clock.now()) else time.date(Clock.now())
 
 pub live treaty = @saved.value
@@ -15,3 +18,23 @@ pub live register = @treaty.register
 // The register's dates are invented, so its latest entry stands for the present.
 pub live latest_day = @register.days().last() else @today
 pub live position = Position(@clause, @register, @latest_day)
+
+pub live can_undo = @steps.can_undo()
+pub live can_redo = @steps.can_redo()
+
+// Every edit comes through here, so that it's saved and can be undone.
+pub fn change<E>(make_change: fn(edit Treaty) fails E) fails E {
+  var edited = copy @treaty
+  @steps.change(edit edited, make_change)
+  @saved.set(edited)
+}
+
+pub fn undo_change() {
+  var earlier = copy @treaty
+  if @steps.undo(edit earlier) { @saved.set(earlier) }
+}
+
+pub fn redo_change() {
+  var later = copy @treaty
+  if @steps.redo(edit later) { @saved.set(later) }
+}

@@ -102,6 +102,10 @@ pub fn Register.days(self) -> List<Day> {
   @states.flat_map(state => state.history.actions.map(action => action.day)).sorted()
 }
 
+pub fn Register.groups(self) -> List<Text> {
+  Set.of(@states.flat_map(state => state.profile.groups)).keys().sorted()
+}
+
 pub fn State.is_in(self, group: Str) -> Bool { @profile.groups.has(group) }
 
 pub fn State.entry(self, action: Action) -> Entry {

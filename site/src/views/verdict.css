@@ -13,7 +13,7 @@
 
 hgroup { display: grid; gap: .1rem; }
 hgroup p { margin: 0; color: var(--faint); }
-h2 { margin: 0; color: inherit; font-size: clamp(1.4rem, 2.6vw, 2.1rem); font-weight: 400; line-height: 1.15; }
+h2 { margin: 0; color: inherit; font: clamp(1.4rem, 2.6vw, 2.2rem)/1.15 var(--font-heading); }
 
 .seal {
   display: grid;

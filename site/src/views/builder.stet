@@ -1,0 +1,56 @@
+// The menus from which a clause is composed.
+import ../desk
+import ./period_field { PeriodField }
+
+pub view Builder() {
+  <section class="panel" aria-label="The clause">
+    <header><h2>"Compose the clause"</h2></header>
+    <fieldset>
+      <legend>"The treaty then takes effect"</legend>
+      <PeriodField
+        name="General wait"
+        period={desk.clause.wait}
+        on.change={desk.change(it => it.clause.wait = value)}
+      />
+      <label class="phrase">
+        "but not before"
+        <input
+          type="date"
+          min="1800-01-01"
+          max="2999-12-31"
+          value={desk.clause.not_before}
+          on.change={desk.change(it => it.clause.not_before = value)}
+        />
+      </label>
+    </fieldset>
+    <fieldset>
+      <legend>"If a withdrawal breaks the conditions first"</legend>
+      <div class="phrase">
+        <select
+          aria-label="If the conditions lapse"
+          value={desk.clause.on_lapse}
+          on.change={desk.change(it => it.clause.on_lapse = value)}
+        >
+          <option value="date_stands">"the date still stands"</option>
+          <option value="wait_restarts">"the wait has to start again"</option>
+        </select>
+      </div>
+    </fieldset>
+    <fieldset>
+      <legend>"A latecomer that ratifies is bound"</legend>
+      <PeriodField
+        name="Latecomer’s wait"
+        period={desk.clause.latecomer_wait}
+        on.change={desk.change(it => it.clause.latecomer_wait = value)}
+      />
+    </fieldset>
+    <fieldset>
+      <legend>"A party that withdraws is released"</legend>
+      <PeriodField
+        name="Notice"
+        period={desk.clause.withdrawal_notice}
+        on.change={desk.change(it => it.clause.withdrawal_notice = value)}
+      />
+    </fieldset>
+  </section>
+}

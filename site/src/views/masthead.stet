@@ -1,0 +1,35 @@
+// The top of the page, with the treaty's title and the commands that apply to all of it.
+import icons { Icon }
+import ../desk
+
+pub view Masthead() {
+  <header>
+    <h1><Icon name={icons.scroll_text}/>"Treaty Commencement Clause Builder"</h1>
+    <div class="row commands">
+      <button
+        class="ghost icon"
+        aria-label="Undo"
+        data-tip="Undo"
+        disabled={not desk.can_undo}
+        on.click={desk.undo_change()}
+      >
+        <Icon name={icons.undo_2}/>
+      </button>
+      <button
+        class="ghost icon"
+        aria-label="Redo"
+        data-tip="Redo"
+        disabled={not desk.can_redo}
+        on.click={desk.redo_change()}
+      >
+        <Icon name={icons.redo_2}/>
+      </button>
+    </div>
+    <input
+      aria-label="Title of the treaty"
+      placeholder="Title of the treaty"
+      value={desk.treaty.title}
+      on.change={desk.change(it => it.title = copy value)}
+    />
+  </header>
+}
