@@ -56,7 +56,7 @@ const lines: List<Line> = [
 ]
 
 pub fn treaty() -> Treaty {
-  half = Share { parts: 1, whole: 2 }
+  half = Share.fraction(:half)
   Treaty {
     title: "Convention for the Protection of the Amber Sea",
     clause: Clause {

@@ -26,7 +26,7 @@ test "signatures and repeats don't make up the number" {
 }
 
 test "conditions that hold on different days aren't enough" {
-  half = Share { parts: 1, whole: 2 }
+  half = Share.fraction(:half)
   clause = Clause { conditions: [:population(:at_least, half), :some_of_group(2, "coastal")] }
   lines = [
     "2026-01-01 A ratifies",

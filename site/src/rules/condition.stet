@@ -5,8 +5,27 @@ import ./register { State, StateId }
 pub type Count = Int where 1 <= it <= 999, "Enter a number from 1 to 999."
 pub type Percent = Int where 1 <= it <= 100, "Enter a number from 1 to 100."
 
-// A share is a fraction, so that two thirds is exact.
-pub data Share is Json { parts: Percent, whole: Percent }
+pub table Fraction | label: Str       | parts: Percent | whole: Percent {
+  quarter          | "one quarter"    | 1              | 4
+  third            | "one third"      | 1              | 3
+  half             | "half"           | 1              | 2
+  two_thirds       | "two thirds"     | 2              | 3
+  three_quarters   | "three quarters" | 3              | 4
+}
+
+pub Fraction is Json
+
+pub type Share = fraction(Fraction) | percent(Percent)
+
+pub Share is Json
+
+// A share stays a ratio of whole numbers, so that two thirds is exact.
+pub fn Share.ratio(self) -> (Percent, Percent) {
+  match self {
+    :fraction(fraction) => (fraction.parts, fraction.whole)
+    :percent(percent) => (percent, 100)
+  }
+}
 
 pub type Comparison = at_least | more_than
 pub Comparison is Json
@@ -59,9 +78,10 @@ fn members(states: [State], group: Str) -> Int { states.count(state => state.is_
 pub fn people(states: [State]) -> Int { states.sum(state => state.profile.population) }
 
 fn people_needed(comparison: Comparison, share: Share, total: Int) -> Int {
+  (parts, whole) = share.ratio()
   match comparison {
-    :at_least => (total * share.parts).ceil_div(share.whole)
-    :more_than => (total * share.parts).floor_div(share.whole) + 1
+    :at_least => (total * parts).ceil_div(whole)
+    :more_than => (total * parts).floor_div(whole) + 1
   }
 }
 
@@ -75,8 +95,9 @@ pub spec fn is_satisfied(condition: Condition, region: [State], counted: [State]
       ratified > 0 and ratified >= region.count(state => state.is_in(group))
     }
     :population(comparison, share) => {
-      ratified = counted.sum(state => state.profile.population) * share.whole
-      threshold = region.sum(state => state.profile.population) * share.parts
+      (parts, whole) = share.ratio()
+      ratified = counted.sum(state => state.profile.population) * whole
+      threshold = region.sum(state => state.profile.population) * parts
       if comparison == :at_least { ratified >= threshold } else { ratified > threshold }
     }
     :named_state(id) => counted.any(state => state.id == id)

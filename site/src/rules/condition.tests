@@ -16,14 +16,14 @@ test "states are counted in all, by group and by name" {
 }
 
 test "exactly half is at least half, but isn't more than half" {
-  half = Share { parts: 1, whole: 2 }
+  half = Share.fraction(:half)
   expect figures(:population(:at_least, half), "AD") == (50, 50)
   expect figures(:population(:more_than, half), "AD") == (50, 51)
 }
 
 test "a share that falls between two people is rounded up" {
-  expect figures(:population(:at_least, Share { parts: 1, whole: 3 }), "B") == (30, 34)
-  expect figures(:population(:more_than, Share { parts: 1, whole: 3 }), "B") == (30, 34)
+  expect figures(:population(:at_least, Share.fraction(:third)), "B") == (30, 34)
+  expect figures(:population(:more_than, Share.fraction(:third)), "B") == (30, 34)
 }
 
 test "a group with no members can't all have ratified" {

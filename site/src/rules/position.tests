@@ -46,7 +46,7 @@ fn Rules.clause(self) -> Clause {
   var conditions: List<Condition> = [:states(@states + 1)]
   if @coastal > 0 { conditions.push(:some_of_group(@coastal, "coastal")) }
   if @needs_half {
-    conditions.push(:population(:at_least, Share { parts: 1, whole: 2 }))
+    conditions.push(:population(:at_least, Share.fraction(:half)))
   }
 
   Clause {

@@ -3,7 +3,7 @@ import ./condition { Share }
 import ./fixtures { register_of }
 
 test "a further ratification has to complete all the conditions" {
-  share = Share { parts: 60, whole: 100 }
+  share = Share.percent(60)
   clause = Clause { conditions: [:some_of_group(1, "coastal"), :population(:at_least, share)] }
   register = register_of(["2026-01-01 A ratifies", "2026-01-01 B signs"])
   found = prospects_on(clause, register, day_of("2026-01-01"))

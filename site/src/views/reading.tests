@@ -7,3 +7,7 @@ pub fn enter(tab: BrowserTab, field: Str, text: Str) {
   tab.type(field, text)
   tab.press("tab")
 }
+
+pub fn trigger(tab: BrowserTab) -> Text {
+  tab.texts(css(".verdict dl > :first-child dd")).join(" ")
+}

@@ -8,7 +8,7 @@ test "every choice finds its way into the article" {
       :states(10),
       :some_of_group(1, "coastal"),
       :all_of_group("island"),
-      :population(:more_than, Share { parts: 55, whole: 100 }),
+      :population(:more_than, Share.percent(55)),
       :named_state(id_of("C")),
     ],
     wait: Period { reckoning: :month_start, length: 1 },

@@ -4,17 +4,11 @@ import ../rules/condition { Comparison, Share }
 import ../rules/register { Register, StateId }
 import ./english
 
-pub const named_shares: List<(Text, Share)> = [
-  ("one quarter", Share { parts: 1, whole: 4 }),
-  ("one third", Share { parts: 1, whole: 3 }),
-  ("half", Share { parts: 1, whole: 2 }),
-  ("two thirds", Share { parts: 2, whole: 3 }),
-  ("three quarters", Share { parts: 3, whole: 4 }),
-]
-
 pub fn share(value: Share) -> Text {
-  if named_shares.first_where(it => it.1 == value) is some((name, _)) { return name }
-  if value.whole == 100 { "{value.parts} per cent" } else { "{value.parts}/{value.whole}" }
+  match value {
+    :fraction(fraction) => fraction.label
+    :percent(percent) => "{percent} per cent"
+  }
 }
 
 pub table comparison(value: Comparison) -> Str {

@@ -1,0 +1,173 @@
+// The clause's conditions, each as a phrase with its menus.
+import icons { Icon }
+import widgets/menus
+import ../desk
+import ../rules/condition { Comparison, Condition, Count, Fraction, Share }
+import ../rules/register { StateId }
+import ../words/article
+import ../words/english
+import ../words/phrases
+
+pub view ConditionList() {
+  if desk.clause.conditions.is_empty() {
+    <p class="muted">"With no conditions, the first ratification is enough."</p>
+  }
+  <ol tabindex="-1">
+    for at, condition in desk.clause.conditions key at {
+      letter = "({article.letter(at)})"
+      <li>
+        <i>{letter}</i>
+        <ConditionField
+          letter={letter}
+          condition={condition}
+          on.change={desk.change(it => it.clause.conditions[at] = copy value)}
+        />
+        <button
+          class="ghost icon small"
+          aria-label="Remove condition {letter}"
+          on.click={desk.change(it => _ = it.clause.conditions.remove(at))}
+        >
+          <Icon name={icons.x}/>
+        </button>
+      </li>
+    }
+  </ol>
+  <AddMenu/>
+}
+
+fn add(condition: Condition) { desk.change(it => it.clause.conditions.push(condition)) }
+
+view AddMenu() {
+  live group = desk.register.groups().first() else "coastal"
+  half = Share.fraction(:half)
+
+  <menus.Menu class="small add">
+    view label() { <Icon name={icons.plus}/>"Add a condition" }
+    <menus.MenuItem on.click={add(:states(3))}>"A number of States"</menus.MenuItem>
+    <menus.MenuItem on.click={add(:some_of_group(2, @group))}>
+      "Some States of a group"
+    </menus.MenuItem>
+    <menus.MenuItem on.click={add(:all_of_group(@group))}>"Every State of a group"</menus.MenuItem>
+    <menus.MenuItem on.click={add(:population(:at_least, half))}>
+      "A share of the population"
+    </menus.MenuItem>
+    if desk.register.states.first() is some(state) {
+      <menus.MenuItem on.click={add(:named_state(state.id))}>"One particular State"</menus.MenuItem>
+    }
+  </menus.Menu>
+}
+
+view ConditionField(letter: Str, condition: Condition, on.change: Condition) {
+  <div class="phrase">
+    match condition {
+      :states(count) => {
+        "at least"
+        <CountField letter={letter} count={count} on.change={on.change(:states(value))}/>
+        "{english.plural(count, "State")} in all"
+      }
+      :some_of_group(count, group) => {
+        "at least"
+        <CountField
+          letter={letter}
+          count={count}
+          on.change={on.change(:some_of_group(value, group))}
+        />
+        <GroupField
+          letter={letter}
+          group={group}
+          on.change={on.change(:some_of_group(count, value))}
+        />
+        {english.plural(count, "State")}
+      }
+      :all_of_group(group) => {
+        "every"
+        <GroupField letter={letter} group={group} on.change={on.change(:all_of_group(value))}/>
+        "State"
+      }
+      :population(comparison, share) => {
+        <ComparisonField
+          letter={letter}
+          comparison={comparison}
+          on.change={on.change(:population(value, share))}
+        />
+        <ShareField
+          letter={letter}
+          share={share}
+          on.change={on.change(:population(comparison, value))}
+        />
+        "of the population"
+      }
+      :named_state(id) => <StateField
+        letter={letter}
+        id={id}
+        on.change={on.change(:named_state(value))}
+      />
+    }
+  </div>
+}
+
+view CountField(letter: Str, count: Count, on.change: Count) {
+  <input
+    type="number"
+    min="1"
+    max="999"
+    aria-label="Number in {letter}"
+    value={count}
+    on.change={on.change(value)}
+  />
+}
+
+view GroupField(letter: Str, group: Text, on.change: Text) {
+  live groups = desk.register.groups()
+
+  <select aria-label="Group in {letter}" value={group} on.change={on.change(value)}>
+    if not @groups.has(group) { <option value={group}>{group}</option> }
+    for name in @groups { <option value={name}>{name}</option> }
+  </select>
+}
+
+view ComparisonField(letter: Str, comparison: Comparison, on.change: Comparison) {
+  <select aria-label="Comparison in {letter}" value={comparison} on.change={on.change(value)}>
+    for choice in Comparison.all {
+      <option value={choice.name}>{phrases.comparison(choice)}</option>
+    }
+  </select>
+}
+
+view ShareField(letter: Str, share: Share, on.change: Share) {
+  live fraction: Fraction? = if share is :fraction(chosen) { chosen } else { none }
+
+  fn choose(choice: Fraction?) {
+    (parts, whole) = share.ratio()
+    on.change(
+      if choice is some(chosen) {
+        :fraction(chosen)
+      } else {
+        :percent((parts * 100).ceil_div(whole))
+      }
+    )
+  }
+
+  if share is :percent(percent) {
+    <input
+      type="number"
+      min="1"
+      max="100"
+      aria-label="Percentage in {letter}"
+      value={percent}
+      on.change={on.change(:percent(value))}
+    />
+  }
+  <select aria-label="Share in {letter}" value={@fraction} on.change={choose(value)}>
+    for choice in Fraction.all { <option value={choice.name}>{choice.label}</option> }
+    <option value="">"per cent"</option>
+  </select>
+}
+
+view StateField(letter: Str, id: StateId, on.change: StateId) {
+  <select aria-label="State in {letter}" value={Int(id)} on.change={on.change(StateId(value))}>
+    for state in desk.register.states {
+      <option value="{Int(state.id)}">{state.profile.name}</option>
+    }
+  </select>
+}

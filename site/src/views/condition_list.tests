@@ -1,0 +1,58 @@
+import test_tabs { css, open_tab }
+import ./reading { enter, headline, trigger }
+
+with test_tabs
+
+test "each condition that's removed brings the trigger forward" {
+  tab = open_tab("/")
+  tab.click("Remove condition (b)")
+  expect trigger(tab) == "Ratification by Orlune on 28 July 2025"
+  tab.click("Remove condition (a)")
+  expect trigger(tab) == "Ratification by Aldermark on 19 May 2025"
+  tab.click("Remove condition (a)")
+  expect trigger(tab) == "Ratification by Pellam on 6 May 2024"
+}
+
+test "a number or a group can be changed" {
+  tab = open_tab("/")
+  enter(tab, "Number in (a)", "12")
+  expect trigger(tab) == "Ratification by Jorvalia on 10 November 2025"
+  tab.type("Group in (b)", "island")
+  expect headline(tab) == "The conditions are not yet met"
+}
+
+// Jorvalia brings the share to 66.75%.
+test "two thirds isn't the same as 67 per cent" {
+  tab = open_tab("/")
+  tab.type("Share in (c)", "two thirds")
+  expect trigger(tab) == "Ratification by Jorvalia on 10 November 2025"
+  tab.type("Share in (c)", "per cent")
+  expect tab.value("Percentage in (c)") == "67"
+  expect trigger(tab) == "Ratification by Dravonia on 2 March 2026"
+  enter(tab, "Percentage in (c)", "55")
+  tab.type("Comparison in (c)", "more than")
+  expect tab.is_visible("account for more than 55 per cent of the region’s population.")
+}
+
+test "a state that's named has to ratify, and not just sign" {
+  tab = open_tab("/")
+  tab.click("Add a condition")
+  tab.click("One particular State")
+  tab.type("State in (d)", "Belmora")
+  expect headline(tab) == "The conditions are not yet met"
+  tab.type("State in (d)", "Elstrand")
+  expect trigger(tab) == "Ratification by Elstrand on 21 September 2026"
+}
+
+test "each kind of condition can be added" {
+  tab = open_tab("/")
+  (choice, wording) = each(
+    ("A number of States", "number at least three."),
+    ("Some States of a group", "include at least two coastal States."),
+    ("Every State of a group", "include every coastal State."),
+    ("A share of the population", "account for at least half of the region’s population."),
+  )
+  tab.click("Add a condition")
+  tab.click(choice)
+  expect tab.texts(css(".lettered li"))[3] == wording
+}
