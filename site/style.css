@@ -30,7 +30,7 @@ html, body { background: var(--desk); }
 
 /* Panels */
 
-.panel { padding: 1rem 1.2rem 1.2rem; border: 1px solid var(--border); border-radius: var(--panel-radius); background: var(--card); }
+.panel { --background: var(--card); padding: 1rem 1.2rem 1.2rem; border: 1px solid var(--border); border-radius: var(--panel-radius); background: var(--card); }
 .panel > header { display: flex; flex-wrap: wrap; align-items: center; justify-content: space-between; gap: .5rem; margin-bottom: .6rem; }
 
 h1, .panel > header h2 { margin: 0; font: 700 .75rem var(--font-sans); letter-spacing: .09em; text-transform: uppercase; }

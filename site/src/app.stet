@@ -6,6 +6,7 @@ import ./desk
 import ./views/article { Article }
 import ./views/builder { Builder }
 import ./views/masthead { Masthead }
+import ./views/records { Records }
 import ./views/verdict { Verdict }
 
 const config = site.Config { base: "./" }
@@ -31,7 +32,7 @@ view Page() {
     <Masthead/>
     <main class="desk">
       <div class="drafting"><Builder/><Article/></div>
-      <div class="findings"><Verdict/></div>
+      <div class="findings"><Verdict/><Records/></div>
     </main>
     <toasts.ToastList/>
     <tooltips.Tooltips/>

@@ -4,6 +4,7 @@ import storage
 import time
 import extra/undo
 import ./examples/amber_sea
+import ./rules/effects
 import ./rules/position { Position }
 import ./rules/treaty { Treaty }
 
@@ -14,6 +15,7 @@ var today = locale.local_date(Clock.now()) else time.date(Clock.now())
 pub live treaty = @saved.value
 pub live clause = @treaty.clause
 pub live register = @treaty.register
+pub live lines = effects.annotate(@clause, @register)
 
 // The register's dates are invented, so its latest entry stands for the present.
 pub live latest_day = @register.days().last() else @today

@@ -11,3 +11,10 @@ pub fn enter(tab: BrowserTab, field: Str, text: Str) {
 pub fn trigger(tab: BrowserTab) -> Text {
   tab.texts(css(".verdict dl > :first-child dd")).join(" ")
 }
+
+// Returns the table's rows, each as the text of its cells, leaving out those that have none.
+pub fn rows(tab: BrowserTab) -> List<Text> {
+  cells = tab.texts(css("tbody tr > *"))
+  width = tab.count(css("thead th"))
+  cells.chunks(width).map(row => row.filter(cell => not cell.is_blank()).join(" | "))
+}

@@ -1,0 +1,30 @@
+// The register, and the other ways to look at it.
+import widgets/tabs
+import ./register_table { RegisterTable }
+
+table Sheet | label: Str {
+  register  | "Register"
+}
+
+var sheet = Sheet.register
+
+pub view Records() {
+  <section class="panel" aria-label="Records">
+    <header>
+      <tabs.Tabs
+        id="records"
+        aria-label="Records"
+        items={Sheet.all}
+        selected={@sheet}
+        on.select={@sheet = value}
+      >
+        view label(item) { {item.label} }
+      </tabs.Tabs>
+    </header>
+    <tabs.Panel id="records">
+      match @sheet {
+        :register => <RegisterTable/>
+      }
+    </tabs.Panel>
+  </section>
+}

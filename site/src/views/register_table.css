@@ -1,0 +1,1 @@
+.trigger { color: var(--wax); font-weight: 600; }

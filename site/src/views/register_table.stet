@@ -1,0 +1,46 @@
+// Every action in the register, with what it did, and the latest first.
+import fields
+import time { Date }
+import extra/data_table { DataTable, column }
+import ../desk
+import ../rules/effects { Line }
+import ../words/english
+import ../words/findings
+
+data Row { id: Int, day: Date, state: Text, kind: Text, effect: Text, is_trigger: Bool }
+
+Row is fields.Fields
+
+fn row_of(line: Line) -> Row {
+  action = line.entry.action
+  Row {
+    id: action.id,
+    day: action.day,
+    state: line.entry.name,
+    kind: action.kind.label,
+    effect: findings.effect(line.effect),
+    is_trigger: line.effect is :triggers(_),
+  }
+}
+
+pub view RegisterTable() {
+  live columns = [
+    column("day", "Date", width: 120),
+    column("state", "State", width: 140, cell_class: "wrap"),
+    column("kind", "Action", filter: true, width: 120),
+    column("effect", "Effect", sortable: false, cell_class: "wrap"),
+  ]
+  live table = data_table.table(desk.lines.reversed().map(row_of), row => "{row.id}", @columns)
+
+  <DataTable table={@table} label="Register" empty="No actions have been recorded yet.">
+    view cell(row, field) {
+      match field {
+        "day" => "{english.short_date(row.day)}"
+        "effect" => <span class={if row.is_trigger { "trigger" } else { "muted" }}>
+          {row.effect}
+        </span>
+        else => "{@table.cell_text(row, field)}"
+      }
+    }
+  </DataTable>
+}

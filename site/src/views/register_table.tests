@@ -1,0 +1,22 @@
+import test_tabs { open_tab, role }
+import ./reading { rows }
+
+with test_tabs
+
+test "the register has the latest action first, and says what each did" {
+  tab = open_tab("/")
+  tab.click(role(:tab, "Register"))
+  lines = rows(tab)
+  latecomer = "Ratification | A latecomer’s ratification, which takes effect on"
+  expect lines[..6] == [
+    "21 Sep 2026 | Elstrand | {latecomer} 21 October 2026.",
+    "11 May 2026 | Kestria | Withdrawal | Gives notice, which releases the State on 11 November 2026.",
+    "2 Mar 2026 | Dravonia | {latecomer} 1 April 2026.",
+    "10 Nov 2025 | Jorvalia | {latecomer} 14 January 2026.",
+    "14 Oct 2025 | Marisca | Ratification | Completes the conditions. The treaty takes effect on "
+      + "14 January 2026.",
+    "1 Sep 2025 | Dravonia | Signature | Doesn’t count: a signature isn’t a ratification.",
+  ]
+  expect lines[10]
+    == "10 Mar 2025 | Fennick | Ratification | No effect: this State is already counted."
+}

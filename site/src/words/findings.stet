@@ -1,0 +1,17 @@
+// What the rules have found, in words.
+import ../rules/effects { Effect }
+import ./english { date }
+
+pub fn effect(value: Effect) -> Text {
+  match value {
+    :signature_only => "Doesn’t count: a signature isn’t a ratification."
+    :already_counted => "No effect: this State is already counted."
+    :nothing_to_withdraw => "No effect: there is no ratification to withdraw."
+    :counts => "Counts toward the conditions."
+    :triggers(start) => "Completes the conditions. The treaty takes effect on {date(start)}."
+    :joins(from) => "A latecomer’s ratification, which takes effect on {date(from)}."
+    :never_joins => "Withdrawn before it took effect."
+    :takes_back => "Takes the ratification back before it has taken effect."
+    :leaves(until) => "Gives notice, which releases the State on {date(until)}."
+  }
+}
