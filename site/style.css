@@ -42,3 +42,7 @@ h1, .panel > header h2 { margin: 0; font: 700 .75rem var(--font-sans); letter-sp
 .phrase :is(input, select) { width: auto; min-width: 0; max-width: 100%; color: var(--primary-text); font-weight: 600; }
 .phrase select { field-sizing: content; }
 .phrase input[type="number"] { width: 4.2rem; }
+
+/* Dialogs */
+
+dialog h2 { font: 1.5rem var(--font-heading); }

@@ -3,6 +3,7 @@ import widgets/shortcuts
 import widgets/toasts
 import widgets/tooltips
 import ./desk
+import ./views/action_dialog { ActionDialog }
 import ./views/article { Article }
 import ./views/builder { Builder }
 import ./views/masthead { Masthead }
@@ -34,6 +35,7 @@ view Page() {
       <div class="drafting"><Builder/><Article/></div>
       <div class="findings"><Verdict/><Records/></div>
     </main>
+    <ActionDialog/>
     <toasts.ToastList/>
     <tooltips.Tooltips/>
   </div>

@@ -143,10 +143,12 @@ fn Register.check_name_is_free(self, name: Str, except: StateId?) {
 
 pub fn Register.remove_state(edit self, id: StateId) { @states.retain(state => state.id != id) }
 
-pub fn Register.record(edit self, state: StateId, kind: Kind, day: Day) {
+// Returns the new action's id.
+pub fn Register.record(edit self, state: StateId, kind: Kind, day: Day) -> ignorable Int {
   action = Action { id: @next_id, day, kind }
   @next_id += 1
   @file_under(state, action)
+  action.id
 }
 
 // Replaces the action that has this one's id, which may have been another state's.

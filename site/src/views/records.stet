@@ -1,5 +1,7 @@
 // The register, and the other ways to look at it.
+import icons { Icon }
 import widgets/tabs
+import ./action_dialog
 import ./register_table { RegisterTable }
 
 table Sheet | label: Str {
@@ -20,6 +22,9 @@ pub view Records() {
       >
         view label(item) { {item.label} }
       </tabs.Tabs>
+      <button class="primary" on.click={action_dialog.open_new()}>
+        <Icon name={icons.stamp}/>"Record an action"
+      </button>
     </header>
     <tabs.Panel id="records">
       match @sheet {

@@ -1,13 +1,23 @@
 // Every action in the register, with what it did, and the latest first.
 import fields
+import icons { Icon }
 import time { Date }
 import extra/data_table { DataTable, column }
+import ./action_dialog
 import ../desk
 import ../rules/effects { Line }
 import ../words/english
 import ../words/findings
 
-data Row { id: Int, day: Date, state: Text, kind: Text, effect: Text, is_trigger: Bool }
+data Row {
+  id: Int,
+  day: Date,
+  state: Text,
+  kind: Text,
+  effect: Text,
+  is_trigger: Bool,
+  title: Text,
+}
 
 Row is fields.Fields
 
@@ -20,6 +30,7 @@ fn row_of(line: Line) -> Row {
     kind: action.kind.label,
     effect: findings.effect(line.effect),
     is_trigger: line.effect is :triggers(_),
+    title: findings.entry(line.entry),
   }
 }
 
@@ -29,6 +40,7 @@ pub view RegisterTable() {
     column("state", "State", width: 140, cell_class: "wrap"),
     column("kind", "Action", filter: true, width: 120),
     column("effect", "Effect", sortable: false, cell_class: "wrap"),
+    data_table.actions_column("Corrections"),
   ]
   live table = data_table.table(desk.lines.reversed().map(row_of), row => "{row.id}", @columns)
 
@@ -39,6 +51,13 @@ pub view RegisterTable() {
         "effect" => <span class={if row.is_trigger { "trigger" } else { "muted" }}>
           {row.effect}
         </span>
+        "actions" => <button
+          class="ghost icon small"
+          aria-label="Correct: {row.title}"
+          on.click={action_dialog.open_action(row.id)}
+        >
+          <Icon name={icons.pencil}/>
+        </button>
         else => "{@table.cell_text(row, field)}"
       }
     }

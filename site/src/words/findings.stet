@@ -1,6 +1,11 @@
 // What the rules have found, in words.
 import ../rules/effects { Effect }
+import ../rules/register { Entry }
 import ./english { date }
+
+pub fn entry(value: Entry) -> Text {
+  "{value.action.kind.label} by {value.name} on {date(value.action.day)}"
+}
 
 pub fn effect(value: Effect) -> Text {
   match value {
