@@ -1,4 +1,4 @@
-// Ways to read the page that several tests use.
+// Ways to read and drive the page that several tests use.
 import test_tabs { BrowserTab, css }
 
 pub fn headline(tab: BrowserTab) -> Text { tab.texts(css(".verdict h2")).join("") }
@@ -17,4 +17,12 @@ pub fn rows(tab: BrowserTab) -> List<Text> {
   cells = tab.texts(css("tbody tr > *"))
   width = tab.count(css("thead th"))
   cells.chunks(width).map(row => row.filter(cell => not cell.is_blank()).join(" | "))
+}
+
+pub fn record(tab: BrowserTab, state: Str, kind: Str, day: Str) {
+  tab.click("Record an action")
+  tab.type(css("#acting-state"), state)
+  tab.click(kind)
+  tab.type("Date of the action", day)
+  tab.click("Save")
 }

@@ -2,9 +2,11 @@
 import icons { Icon }
 import widgets/tabs
 import ./action_dialog
+import ./dates_table { DatesTable }
 import ./register_table { RegisterTable }
 
 table Sheet | label: Str {
+  dates     | "Dates by State"
   register  | "Register"
 }
 
@@ -28,6 +30,7 @@ pub view Records() {
     </header>
     <tabs.Panel id="records">
       match @sheet {
+        :dates => <DatesTable/>
         :register => <RegisterTable/>
       }
     </tabs.Panel>

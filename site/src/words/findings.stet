@@ -1,6 +1,8 @@
 // What the rules have found, in words.
 import ../rules/effects { Effect }
 import ../rules/register { Entry }
+import ../rules/calendar { Span }
+import ../rules/terms { Basis }
 import ./english { date }
 
 pub fn entry(value: Entry) -> Text {
@@ -19,4 +21,15 @@ pub fn effect(value: Effect) -> Text {
     :takes_back => "Takes the ratification back before it has taken effect."
     :leaves(until) => "Gives notice, which releases the State on {date(until)}."
   }
+}
+
+pub table basis(value: Basis) -> Text {
+  :original  => "General start date"
+  :latecomer => "Latecomer’s own date"
+  :held_back => "Latecomer, held to the general date"
+}
+
+pub fn span(value: Span) -> Text {
+  end = value.until.map(day => " until {date(day)}") else ""
+  "from {date(value.from)}{end}"
 }
