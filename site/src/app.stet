@@ -8,6 +8,7 @@ import ./views/article { Article }
 import ./views/builder { Builder }
 import ./views/masthead { Masthead }
 import ./views/records { Records }
+import ./views/state_dialog { StateDialog }
 import ./views/verdict { Verdict }
 
 const config = site.Config { base: "./" }
@@ -36,6 +37,7 @@ view Page() {
       <div class="findings"><Verdict/><Records/></div>
     </main>
     <ActionDialog/>
+    <StateDialog/>
     <toasts.ToastList/>
     <tooltips.Tooltips/>
   </div>

@@ -4,10 +4,14 @@ import widgets/tabs
 import ./action_dialog
 import ./dates_table { DatesTable }
 import ./register_table { RegisterTable }
+import ./state_dialog
+import ./states_table { StatesTable }
+import ../desk
 
 table Sheet | label: Str {
   dates     | "Dates by State"
   register  | "Register"
+  states    | "States"
 }
 
 var sheet = Sheet.register
@@ -24,14 +28,22 @@ pub view Records() {
       >
         view label(item) { {item.label} }
       </tabs.Tabs>
-      <button class="primary" on.click={action_dialog.open_new()}>
-        <Icon name={icons.stamp}/>"Record an action"
-      </button>
+      <div class="row">
+        <button on.click={state_dialog.open_new()}><Icon name={icons.flag}/>"Add a State"</button>
+        <button
+          class="primary"
+          disabled={desk.register.states.is_empty()}
+          on.click={action_dialog.open_new()}
+        >
+          <Icon name={icons.stamp}/>"Record an action"
+        </button>
+      </div>
     </header>
     <tabs.Panel id="records">
       match @sheet {
         :dates => <DatesTable/>
         :register => <RegisterTable/>
+        :states => <StatesTable/>
       }
     </tabs.Panel>
   </section>

@@ -15,6 +15,12 @@ pub fn plural(value: Int, noun: Str) -> Text {
   if value == 1 { noun } else { "{noun}s" }
 }
 
+// This rounds down, so that a share that's just short of half is never shown as 50.0%.
+pub fn percentage(part: Int, total: Int) -> Text {
+  tenths = if total == 0 { 0 } else { part * 1000 / total }
+  "{tenths / 10}.{tenths % 10}%"
+}
+
 pub fn date(day: Date) -> Text { "{day.day} {time.month_names[day.month - 1]} {day.year}" }
 
 pub fn short_date(day: Date) -> Text { "{day.day} {short_month(day)} {day.year}" }
@@ -29,3 +35,4 @@ pub fn list(items: [Text], conjunction: Str = "and") -> Text {
 expect count(1, "State") == "one State" and count(12, "day") == "twelve days"
 expect count(13, "day") == "13 days"
 expect list([]) == "" and list(["A"]) == "A" and list(["A", "B", "C"], "or") == "A, B or C"
+expect percentage(49_999, 100_000) == "49.9%"

@@ -1,0 +1,1 @@
+.groups { --gap: .35rem; }

@@ -1,0 +1,141 @@
+// The form that adds a state to the region, or changes one.
+import text_search
+import unicode
+import widgets/combobox { MultiSelect, Option }
+import widgets/dialog { Dialog }
+import widgets/toasts
+import ../desk
+import ../rules/register { Name, Population, Profile, StateId }
+
+data Draft {
+  amends: StateId? = none,
+  name: Name? = none,
+  population: Population? = none,
+  groups: List<Text> = [],
+}
+
+var draft = Draft {}
+var problem: Text? = none
+var is_open = false
+
+// What's in the field for groups, and hasn't yet become a chip.
+var typed_group = ""
+
+fn open(start: Draft) {
+  (@draft, @problem, @typed_group, @is_open) = (start, none, "", true)
+}
+
+pub fn open_new() { open(Draft {}) }
+
+pub fn open_state(id: StateId) {
+  listed = desk.register.state(id)?.profile else return
+  open(Draft {
+    amends: id,
+    name: listed.name,
+    population: listed.population,
+    groups: listed.groups,
+  })
+}
+
+fn filled_in() -> Profile? {
+  Profile {
+    name: try Name.of(unicode.trim(try @draft.name)),
+    population: try @draft.population,
+    groups: desk.register.spell_groups(@draft.groups + [@typed_group]),
+  }
+}
+
+fn save(stays_open: Bool) {
+  profile = filled_in() else return
+  amends = @draft.amends
+  desk.change(it => match amends {
+    some(id) => it.register.amend_state(id, profile)
+    none => _ = it.register.add_state(profile)
+  }) catch taken {
+    @problem = "{taken.name} is already listed, and no State may be counted twice."
+    return
+  }
+
+  toasts.show("{profile.name} was saved.", kind: :success)
+  @is_open = false
+  if stays_open {
+    open_new()
+    Window.focus("state-name")
+  }
+}
+
+fn remove(id: StateId) {
+  if desk.clause.conditions.has(:named_state(id)) {
+    @problem = "The clause names this State. Remove that condition first."
+    return
+  }
+
+  desk.change(it => it.register.remove_state(id))
+  toasts.show("The State and its actions were deleted. Undo brings them back.")
+  @is_open = false
+}
+
+pub view StateDialog() {
+  if @is_open {
+    title = if @draft.amends is none { "Add a State" } else { "Change a State" }
+    <Dialog aria-label={title} on.close={@is_open = false}>
+      <h2>{title}</h2>
+      <Form/>
+    </Dialog>
+  }
+}
+
+view Form() {
+  <form on.submit={save(stays_open: false)}>
+    <label>
+      "Name"
+      <input
+        id="state-name"
+        autofocus
+        required
+        value={edit @draft.name}
+        on.input={@problem = none}
+      />
+    </label>
+    <label>
+      "Number of people" <input inputmode="numeric" required value={edit @draft.population}/>
+    </label>
+    <GroupsField key={desk.register.states.size}/>
+    if @problem is some(message) { <p class="alert danger" role="alert">{message}</p> }
+    <footer>
+      if @draft.amends is some(id) {
+        <button type="button" class="danger" on.click={remove(id)}>"Delete"</button>
+      } else {
+        <button type="button" disabled={filled_in() is none} on.click={save(stays_open: true)}>
+          "Save and add another"
+        </button>
+      }
+      <button type="button" class="ghost end" on.click={@is_open = false}>"Cancel"</button>
+      <button class="primary">"Save"</button>
+    </footer>
+  </form>
+}
+
+fn option(group: Text) -> Option { Option { value: group, label: group } }
+
+view GroupsField() {
+  live offered = desk.register.groups().filter(group => text_search.contains(group, @typed_group))
+
+  fn choose(chosen: [Option]) {
+    @draft.groups = desk.register.spell_groups(chosen.map(it => it.value))
+    @typed_group = ""
+  }
+
+  <div class="stack groups">
+    <label for="state-groups">"Groups it belongs to"</label>
+    <MultiSelect
+      id="state-groups"
+      chosen={@draft.groups.map(option)}
+      options={@offered.map(option)}
+      allows_custom={true}
+      on.search={@typed_group = value}
+      on.change={choose(value)}
+    />
+    <small class="muted">"Pick one, or type your own, such as “coastal” or “upstream”."</small>
+  </div>
+}

@@ -1,0 +1,78 @@
+import test_tabs { BrowserTab, css, open_tab, role }
+import ./reading { headline, rows, trigger }
+
+with test_tabs
+
+fn open_states() -> BrowserTab {
+  tab = open_tab("/")
+  tab.click(role(:tab, "States"))
+  tab
+}
+
+fn begin_state(tab: BrowserTab, name: Str, population: Str) {
+  tab.click("Add a State")
+  tab.type("Name", name)
+  tab.type("Number of people", population)
+}
+
+test "a state that does nothing still adds to the region's population" {
+  tab = open_states()
+  expect rows(tab)[0] == "Aldermark | 42,000,000 | 21.0%"
+  begin_state(tab, " Aach ", "200,000,000")
+  tab.click("Save")
+  expect rows(tab)[..2] == ["Aach | 200,000,000 | 50.0%", "Aldermark | 42,000,000 | 10.5%"]
+  expect headline(tab) == "The conditions are not yet met"
+}
+
+test "a state can't be added twice" {
+  tab = open_states()
+  begin_state(tab, "FENNICK ", "5")
+  tab.click("Save")
+  expect tab.is_visible("Fennick is already listed, and no State may be counted twice.")
+  tab.click("Cancel")
+  expect rows(tab).size == 16 and tab.is_disabled("Undo")
+}
+
+test "a state needs a name and some people" {
+  tab = open_states()
+  (name, population) = each((" ", "5"), ("Aach", ""), ("Aach", "0"), ("Aach", "many"))
+  begin_state(tab, name, population)
+  tab.click("Save")
+  tab.click("Cancel")
+  expect rows(tab).size == 16
+}
+
+test "a group is matched whatever its case, and is kept even if Enter wasn't pressed" {
+  tab = open_states()
+  tab.click("Change Orlune")
+  tab.type("Groups it belongs to", "Coastal")
+  if each(true, false) { tab.press("enter") }
+  tab.click("Save")
+  expect rows(tab)[14] == "Orlune | coastal | 3,000,000 | 1.5%"
+  expect trigger(tab) == "Ratification by Orlune on 28 July 2025"
+}
+
+test "the next state starts from an empty form, and a new group can be used in the clause" {
+  tab = open_states()
+  begin_state(tab, "Aach", "1")
+  tab.type("Groups it belongs to", "alpine")
+  tab.click("Save and add another")
+  expect ["Name", "Number of people", "Groups it belongs to"].all(field => tab.value(field) == "")
+  expect tab.count(css("dialog .chip")) == 0
+  tab.click("Cancel")
+  tab.type("Group in (b)", "alpine")
+  expect tab.is_visible("include at least two alpine States; and")
+}
+
+test "a state can be deleted, unless the clause names it" {
+  tab = open_states()
+  tab.click("Add a condition")
+  tab.click("One particular State")
+  tab.click("Change Aldermark")
+  tab.click("Delete")
+  expect tab.is_visible("The clause names this State. Remove that condition first.")
+  tab.click("Cancel")
+  tab.click("Change Marisca")
+  tab.click("Delete")
+  expect rows(tab).size == 15 and trigger(tab) == "Ratification by Dravonia on 2 March 2026"
+}

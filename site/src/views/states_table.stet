@@ -1,0 +1,53 @@
+// The states of the region.
+import fields
+import icons { Icon }
+import extra/data_table { DataTable, column }
+import ../desk
+import ../rules/condition { people }
+import ../rules/register { State, StateId }
+import ../words/english
+import ./state_dialog
+
+data Row { id: Int, name: Text, groups: Text, population: Int }
+
+Row is fields.Fields
+
+fn row_of(state: State) -> Row {
+  profile = state.profile
+  Row {
+    id: Int(state.id),
+    name: profile.name,
+    groups: profile.groups.join(", "),
+    population: profile.population,
+  }
+}
+
+pub view StatesTable() {
+  live columns = [
+    column("name", "State", cell_class: "wrap"),
+    column("groups", "Groups", cell_class: "wrap"),
+    column("population", "Population"),
+    column("share", "Share of the region", numeric: true, has_data: false),
+    data_table.actions_column("Changes"),
+  ]
+  live rows = desk.register.states.map(row_of)
+  live table = data_table.table(@rows, row => "{row.id}", @columns, default_sort: "name")
+  live total = people(desk.register.states)
+
+  <DataTable table={@table} label="States of the region" empty="No States have been added yet.">
+    view cell(row, field) {
+      match field {
+        "population" => "{row.population.with_commas()}"
+        "share" => "{english.percentage(row.population, @total)}"
+        "actions" => <button
+          class="ghost icon small"
+          aria-label="Change {row.name}"
+          on.click={state_dialog.open_state(StateId(row.id))}
+        >
+          <Icon name={icons.pencil}/>
+        </button>
+        else => "{@table.cell_text(row, field)}"
+      }
+    }
+  </DataTable>
+}
