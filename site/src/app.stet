@@ -6,6 +6,7 @@ import ./desk
 import ./views/action_dialog { ActionDialog }
 import ./views/article { Article }
 import ./views/builder { Builder }
+import ./views/day_picker { DayPicker }
 import ./views/masthead { Masthead }
 import ./views/records { Records }
 import ./views/state_dialog { StateDialog }
@@ -34,7 +35,7 @@ view Page() {
     <Masthead/>
     <main class="desk">
       <div class="drafting"><Builder/><Article/></div>
-      <div class="findings"><Verdict/><Records/></div>
+      <div class="findings"><DayPicker/><Verdict/><Records/></div>
     </main>
     <ActionDialog/>
     <StateDialog/>

@@ -1,7 +1,7 @@
 // The treaty that's open, and all that the page works out from it.
 import locale
 import storage
-import time
+import time { Date }
 import extra/undo
 import ./examples/amber_sea
 import ./rules/effects
@@ -18,8 +18,19 @@ pub live register = @treaty.register
 pub live lines = effects.annotate(@clause, @register)
 
 // The register's dates are invented, so its latest entry stands for the present.
-pub live latest_day = @register.days().last() else @today
-pub live position = Position(@clause, @register, @latest_day)
+pub live latest = Position(@clause, @register, @register.days().last() else @today)
+pub live milestones = @latest.milestones()
+
+var chosen_day: Date? = none
+
+pub live position = if @chosen_day is some(day) {
+  Position(@clause, @register, day)
+} else {
+  @latest
+}
+
+// With none, the page follows the register's latest entry.
+pub fn look_at(day: Date?) { @chosen_day = day }
 
 pub live can_undo = @steps.can_undo()
 pub live can_redo = @steps.can_redo()

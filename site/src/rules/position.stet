@@ -75,3 +75,18 @@ fn status_of(state: State, terms: [Term], day: Date) -> Status {
   if state.history.first(:ratification) is not none { return :withdrawn }
   if state.history.first(:signature) is not none { :signatory } else { :outside }
 }
+
+// Returns the days on which something happens or is due to, in order.
+pub fn Position.milestones(self) -> List<Date> {
+  var days = Set<Date>()
+  if @commencement is some(treaty) { days.add(treaty.start) }
+  for standing in @standings {
+    for action in standing.state.history.actions { days.add(action.day) }
+    for term in standing.terms {
+      days.add(term.span.from)
+      if term.span.until is some(end) { days.add(end) }
+    }
+  }
+
+  days.keys().sorted()
+}

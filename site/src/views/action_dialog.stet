@@ -51,6 +51,7 @@ fn save(stays_open: Bool) {
   entry = preview()?.entry else return
   filled = copy @draft
   desk.change(it => _ = filled.enter_in(edit it.register))
+  if entry.action.day > desk.position.day { desk.look_at(none) }
   toasts.show("{findings.entry(entry)} is in the register.", kind: :success)
   @is_open = stays_open
   @draft.state = none

@@ -5,7 +5,7 @@ pub fn headline(tab: BrowserTab) -> Text { tab.texts(css(".verdict h2")).join(""
 
 pub fn enter(tab: BrowserTab, field: Str, text: Str) {
   tab.type(field, text)
-  tab.press("tab")
+  tab.focus("Title of the treaty")
 }
 
 pub fn trigger(tab: BrowserTab) -> Text {
@@ -26,3 +26,5 @@ pub fn record(tab: BrowserTab, state: Str, kind: Str, day: Str) {
   tab.type("Date of the action", day)
   tab.click("Save")
 }
+
+pub fn look_at(tab: BrowserTab, day: Str) { enter(tab, "Show the position on", day) }

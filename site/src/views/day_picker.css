@@ -1,0 +1,1 @@
+.picker { --gap: .4rem; }

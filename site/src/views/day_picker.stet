@@ -1,0 +1,49 @@
+// Chooses the day for which the position is shown.
+import icons { Icon }
+import ../desk
+import ../rules/calendar { Day }
+
+pub view DayPicker() {
+  live previous = desk.milestones.last_where(day => day < desk.position.day)
+  live next = desk.milestones.first_where(day => day > desk.position.day)
+  live left_out = desk.lines.count(line => line.entry.action.day > desk.position.day)
+
+  <div class="row picker">
+    <label class="phrase">
+      "Show the position on"
+      <input
+        type="date"
+        min="1800-01-01"
+        max="2999-12-31"
+        value={Day.of(desk.position.day)}
+        on.change={desk.look_at(value)}
+      />
+    </label>
+    <button
+      class="icon"
+      aria-label="Previous event"
+      data-tip="Previous event"
+      disabled={@previous is none}
+      on.click={desk.look_at(@previous)}
+    >
+      <Icon name={icons.chevron_left}/>
+    </button>
+    <button
+      class="icon"
+      aria-label="Next event"
+      data-tip="Next event"
+      disabled={@next is none}
+      on.click={desk.look_at(@next)}
+    >
+      <Icon name={icons.chevron_right}/>
+    </button>
+    if @left_out > 0 {
+      <span class="badge warning">
+        "{@left_out.with_noun("later action", "later actions")} left out"
+      </span>
+    }
+    if desk.position.day != desk.latest.day {
+      <button class="link end" on.click={desk.look_at(none)}>"Back to the latest action"</button>
+    }
+  </div>
+}

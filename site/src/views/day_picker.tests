@@ -1,0 +1,42 @@
+import test_tabs { browser_only, open_tab }
+import ./reading { headline, look_at, record }
+
+with test_tabs
+
+test "nobody is bound until the very day that the treaty takes effect" {
+  tab = open_tab("/")
+  look_at(tab, "2026-01-13")
+  expect headline(tab) == "Enters into force on 14 January 2026"
+  expect tab.is_visible("0 of 16") and tab.is_visible("3 later actions left out")
+  tab.click("Next event")
+  expect headline(tab) == "In force since 14 January 2026" and tab.is_visible("12 of 16")
+}
+
+test "the steps go on past the last action, to the dates that it leads to" {
+  tab = open_tab("/")
+  tab.click("Next event")
+  expect tab.is_visible("At the close of 21 October 2026") and tab.is_visible("14 of 16")
+  tab.click("Next event")
+  expect tab.is_visible("At the close of 11 November 2026") and tab.is_visible("13 of 16")
+  expect tab.is_disabled("Next event")
+  tab.click("Back to the latest action")
+  tab.click("Previous event")
+  expect tab.is_visible("At the close of 11 May 2026")
+}
+
+test "an action that's recorded while looking back isn't left out" {
+  tab = open_tab("/")
+  look_at(tab, "2025-01-01")
+  record(tab, "Belmora", "Ratification", "2025-08-01")
+  expect headline(tab) == "In force since 1 November 2025"
+}
+
+test "a date can be typed a key at a time, though it's incomplete on the way" {
+  browser_only()
+  tab = open_tab("/")
+  field = each("Show the position on", "but not before")
+  tab.focus(field)
+  for digit in "03042025".chars { tab.press("{digit}") }
+  tab.focus("Title of the treaty")
+  expect tab.value(field) == "2025-03-04" and tab.screen().contains("4 March 2025")
+}
