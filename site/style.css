@@ -22,6 +22,7 @@ html, body { background: var(--desk); }
 
 .desk { display: grid; grid-template-columns: 25rem minmax(0, 1fr); align-items: start; gap: 1rem; }
 .drafting, .findings { display: grid; grid-template-columns: minmax(0, 1fr); gap: 1rem; }
+.pair { display: grid; grid-template-columns: repeat(auto-fit, minmax(min(19rem, 100%), 1fr)); gap: 1rem; }
 
 @media (max-width: 66rem) {
   .page { padding-inline: .75rem; }

@@ -8,6 +8,7 @@ import ./views/article { Article }
 import ./views/builder { Builder }
 import ./views/day_picker { DayPicker }
 import ./views/masthead { Masthead }
+import ./views/meters { Meters }
 import ./views/records { Records }
 import ./views/state_dialog { StateDialog }
 import ./views/verdict { Verdict }
@@ -35,7 +36,7 @@ view Page() {
     <Masthead/>
     <main class="desk">
       <div class="drafting"><Builder/><Article/></div>
-      <div class="findings"><DayPicker/><Verdict/><Records/></div>
+      <div class="findings"><DayPicker/><Verdict/><div class="pair"><Meters/></div><Records/></div>
     </main>
     <ActionDialog/>
     <StateDialog/>

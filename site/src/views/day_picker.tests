@@ -1,4 +1,4 @@
-import test_tabs { browser_only, open_tab }
+import test_tabs { open_tab }
 import ./reading { headline, look_at, record }
 
 with test_tabs
@@ -32,7 +32,6 @@ test "an action that's recorded while looking back isn't left out" {
 }
 
 test "a date can be typed a key at a time, though it's incomplete on the way" {
-  browser_only()
   tab = open_tab("/")
   field = each("Show the position on", "but not before")
   tab.focus(field)

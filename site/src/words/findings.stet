@@ -1,9 +1,13 @@
 // What the rules have found, in words.
 import ../rules/effects { Effect }
-import ../rules/register { Entry }
+import ../rules/register { Entry, Register }
 import ../rules/calendar { Span }
 import ../rules/terms { Basis }
+import ../rules/condition { Condition }
+import ../rules/prospects { Shortfall }
+import ../rules/tally { Tally }
 import ./english { date }
+import ./phrases
 
 pub fn entry(value: Entry) -> Text {
   "{value.action.kind.label} by {value.name} on {date(value.action.day)}"
@@ -32,4 +36,36 @@ pub table basis(value: Basis) -> Text {
 pub fn span(value: Span) -> Text {
   end = value.until.map(day => " until {date(day)}") else ""
   "from {date(value.from)}{end}"
+}
+
+// A short name for a condition.
+pub fn subject(condition: Condition, register: Register) -> Text {
+  match condition {
+    :states(count) => english.count(count, "State")
+    :some_of_group(count, group) => english.count(count, "{group} State")
+    :all_of_group(group) => "every {group} State"
+    :population(:at_least, share) => "{phrases.share(share)} of the population"
+    :population(:more_than, share) => "over {phrases.share(share)} of the population"
+    :named_state(id) => phrases.state_name(id, register)
+  }
+}
+
+pub fn figure(tally: Tally) -> Text {
+  match tally.condition {
+    :population(_, _) => english.percentage(tally.progress.have, tally.most)
+    :named_state(_) => if tally.progress.is_met() { "ratified" } else { "missing" }
+    else => "{tally.progress.have}"
+  }
+}
+
+// Gives what's still needed, such as "one more coastal State".
+pub fn shortfall(value: Shortfall, register: Register) -> Text {
+  missing = value.progress.need - value.progress.have
+  match value.condition {
+    :states(_) => english.count(missing, "more State")
+    :some_of_group(_, group) | :all_of_group(group) => english.count(missing, "more {group} State")
+    :population(_, _) =>
+      "{missing.with_commas()} more {if missing == 1 { "person" } else { "people" }}"
+    :named_state(id) => phrases.state_name(id, register)
+  }
 }

@@ -1,0 +1,11 @@
+ul { display: grid; gap: .6rem; margin: 0; padding: 0; list-style: none; }
+li { display: grid; gap: .25rem; margin: 0; }
+li p { display: flex; align-items: center; gap: .4rem; margin: 0; overflow-wrap: anywhere; }
+b { flex: none; margin-inline-start: auto; font-variant-numeric: tabular-nums; }
+.met :global(svg), .met b { color: var(--met); }
+
+.track { position: relative; display: flex; height: .65rem; border-radius: 2px; background: var(--secondary); }
+.part { background: var(--counted); box-shadow: inset -1.5px 0 var(--card); }
+.met .part { background: var(--met); }
+.met .part.trigger { background: var(--wax); }
+.threshold { position: absolute; inset-block: -3px; width: 2px; margin-left: -2px; background: var(--foreground); }

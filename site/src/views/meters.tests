@@ -1,0 +1,30 @@
+import test_tabs { css, open_tab }
+import ./reading { look_at }
+
+with test_tabs
+
+test "the meters have the count on the triggering day" {
+  tab = open_tab("/")
+  expect tab.texts(css(".meters h2")) == ["The count on 14 October 2025"]
+  expect tab.texts(css(".meters .met b")) == ["11", "2", "63.2%"]
+  expect tab.count(css(".meters li:nth-child(2) .part")) == 2
+  marisca = css(".meters li:nth-child(3) .trigger:nth-child(11)")
+  expect tab.attribute(marisca, "data-tip") == "Marisca"
+  expect tab.attribute(marisca, "style") == "width: 2.25%;"
+  expect tab.attribute(css(".meters li:first-child .threshold"), "style") == "left: 62.5%;"
+}
+
+// By then Fennick has ratified twice, Elstrand has withdrawn, and Aldermark has only signed.
+test "a condition that isn't met says what it needs" {
+  tab = open_tab("/")
+  look_at(tab, "2025-03-10")
+  expect tab.texts(css(".meters li:not(.met) b")) == ["6", "1", "31.7%"]
+  expect tab.texts(css(".meters small"))
+    == ["Needs four more States.", "Needs one more coastal State.", "Needs 36,500,000 more people."]
+}
+
+test "a condition that can never be met is pointed out" {
+  tab = open_tab("/")
+  tab.type("Group in (b)", "island")
+  expect tab.texts(css(".meters small")) == ["This can’t be met, even if every State ratifies."]
+}
