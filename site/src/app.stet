@@ -9,6 +9,7 @@ import ./views/builder { Builder }
 import ./views/day_picker { DayPicker }
 import ./views/masthead { Masthead }
 import ./views/meters { Meters }
+import ./views/one_more { OneMore }
 import ./views/records { Records }
 import ./views/state_dialog { StateDialog }
 import ./views/verdict { Verdict }
@@ -36,7 +37,9 @@ view Page() {
     <Masthead/>
     <main class="desk">
       <div class="drafting"><Builder/><Article/></div>
-      <div class="findings"><DayPicker/><Verdict/><div class="pair"><Meters/></div><Records/></div>
+      <div class="findings">
+        <DayPicker/><Verdict/><div class="pair"><Meters/><OneMore/></div><Records/>
+      </div>
     </main>
     <ActionDialog/>
     <StateDialog/>

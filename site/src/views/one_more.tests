@@ -1,0 +1,33 @@
+import test_tabs { css, open_tab }
+import ./reading { headline, look_at, trigger }
+
+with test_tabs
+
+test "on the eve of the trigger, any coastal state would do, and one can be recorded" {
+  tab = open_tab("/")
+  expect tab.texts(css(".one-more b")) == ["Belmora, Dravonia, Elstrand or Marisca"]
+  tab.click("Go back to 13 October 2025")
+  expect tab.texts(css(".candidates button")) == ["Belmora", "Dravonia", "Elstrand", "Marisca"]
+  tab.click("Record a ratification by Elstrand")
+  tab.click("Save")
+  expect trigger(tab) == "Ratification by Elstrand on 13 October 2025"
+  expect headline(tab) == "Enters into force on 13 January 2026"
+}
+
+test "if no one state is enough, each is shown with what would be missing" {
+  tab = open_tab("/")
+  look_at(tab, "2025-04-07")
+  expect tab.is_visible("No single ratification would be enough.")
+  tab.click("Why nine States would fall short")
+  expect tab.texts(css(".one-more li"))[..3] == [
+    "With Aldermark, it still needs two more States and one more coastal State.",
+    "With Belmora, it still needs two more States.",
+    "With Dravonia, it still needs two more States and 10,500,000 more people.",
+  ]
+}
+
+test "a clause that can't be met has no candidates" {
+  tab = open_tab("/")
+  tab.type("Group in (b)", "island")
+  expect tab.texts(css(".one-more .lead")) == ["No number of ratifications would do."]
+}
