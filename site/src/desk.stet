@@ -21,7 +21,7 @@ pub live lines = effects.annotate(@clause, @register)
 pub live latest = Position(@clause, @register, @register.days().last() else @today)
 pub live milestones = @latest.milestones()
 
-var chosen_day: Date? = none
+pub var chosen_day: Date? = none
 
 pub live position = if @chosen_day is some(day) {
   Position(@clause, @register, day)

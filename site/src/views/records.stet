@@ -6,15 +6,17 @@ import ./dates_table { DatesTable }
 import ./register_table { RegisterTable }
 import ./state_dialog
 import ./states_table { StatesTable }
+import ./timeline { Timeline }
 import ../desk
 
 table Sheet | label: Str {
+  timeline  | "Timeline"
   dates     | "Dates by State"
   register  | "Register"
   states    | "States"
 }
 
-var sheet = Sheet.register
+var sheet = Sheet.timeline
 
 pub view Records() {
   <section class="panel" aria-label="Records">
@@ -41,6 +43,7 @@ pub view Records() {
     </header>
     <tabs.Panel id="records">
       match @sheet {
+        :timeline => <Timeline/>
         :dates => <DatesTable/>
         :register => <RegisterTable/>
         :states => <StatesTable/>

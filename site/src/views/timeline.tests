@@ -1,0 +1,66 @@
+import test_tabs { BrowserTab, css, open_tab }
+import ./reading { headline }
+
+with test_tabs
+
+fn lane(tab: BrowserTab, name: Str) -> List<Text> {
+  marks = "[aria-label='Timeline of {name}'] .marks > "
+  List.filled_by(tab.count(css("{marks}*")), at => tab.name_of(css("{marks}:nth-child({at + 1})")))
+}
+
+fn shown_day(tab: BrowserTab) -> Text { tab.value("Show the position on") }
+
+test "the lanes have each run, term and action" {
+  tab = open_tab("/")
+  expect lane(tab, "(b) two coastal States")
+    == ["Holds from 29 July 2024 until 20 January 2025", "Holds from 14 October 2025"]
+  expect lane(tab, "All together") == ["All hold from 14 October 2025"]
+  expect lane(tab, "Belmora") == ["Signature by Belmora on 12 March 2024"]
+  expect lane(tab, "Kestria") == [
+    "Counted from 9 September 2024 until 11 May 2026",
+    "Bound from 14 January 2026 until 11 November 2026",
+    "Ratification by Kestria on 9 September 2024",
+    "Withdrawal by Kestria on 11 May 2026",
+  ]
+}
+
+test "the trigger's mark opens its action" {
+  tab = open_tab("/")
+  tab.click(css(".marks .trigger"))
+  expect tab.value("Date of the action") == "2025-10-14"
+}
+
+// The axis has 1,093 days, from 3 February 2024. The treaty starts on day 711, and Kestria is
+// released on day 1,012.
+test "the bars are drawn at their dates, and none is bound before the treaty's line" {
+  tab = open_tab("/")
+  plot = tab.bounding_box(css(".plot"))
+  start = tab.bounding_box(css(".in-force")).x
+  kestria = tab.bounding_box(css("[aria-label='Timeline of Kestria'] .bound"))
+  expect (start - plot.x - plot.width * 711.0 / 1093.0).abs() < 0.5
+  expect (kestria.x - start).abs() < 0.5
+    and (kestria.width - plot.width * 301.0 / 1093.0).abs() < 0.5
+  bars = tab.bounding_boxes(css(".marks .bound"))
+  expect bars.size == 14 and bars.all(bar => bar.x > start - 0.5)
+}
+
+test "a drag snaps to a nearby event, and stops when the button is let go" {
+  tab = open_tab("/")
+  scrubber = css(".scrubber")
+  width = tab.bounding_box(scrubber).width
+  tab.point_at(scrubber, 2.0, 10.0)
+  tab.pointer_down()
+  expect headline(tab) == "The conditions are not yet met"
+  tab.point_at(scrubber, width * 711.0 / 1093.0 - 3.0, 10.0)
+  tab.pointer_up()
+  tab.point_at(scrubber, 2.0, 10.0)
+  expect shown_day(tab) == "2026-01-14"
+}
+
+test "a touch that becomes a scroll leaves the day alone" {
+  tab = open_tab("/")
+  tab.finger_down(css(".scrubber"), 2.0, 10.0)
+  expect shown_day(tab) != "2026-09-21"
+  tab.cancel_touch()
+  expect shown_day(tab) == "2026-09-21"
+}
