@@ -6,7 +6,6 @@ import ./desk
 import ./views/action_dialog { ActionDialog }
 import ./views/article { Article }
 import ./views/builder { Builder }
-import ./views/day_picker { DayPicker }
 import ./views/masthead { Masthead }
 import ./views/meters { Meters }
 import ./views/one_more { OneMore }
@@ -38,7 +37,9 @@ view Page() {
     <main class="desk">
       <div class="drafting"><Builder/><Article/></div>
       <div class="findings">
-        <DayPicker/><Verdict/><div class="pair"><Meters/><OneMore/></div><Records/>
+        <Verdict/>
+        <div class="pair"><Meters/><OneMore/></div>
+        <Records/>
       </div>
     </main>
     <ActionDialog/>

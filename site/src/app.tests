@@ -4,8 +4,8 @@ with test_tabs
 
 test "the first screen has the example's trigger and start date" {
   tab = open_tab("/")
-  expect tab.texts(css(".verdict hgroup > *"))
-    == ["At the close of 21 September 2026", "In force since 14 January 2026"]
+  expect tab.value("Position at the close of") == "2026-09-21"
+  expect tab.texts(css(".verdict h2")) == ["In force since 14 January 2026"]
   expect tab.texts(css(".verdict dd")) == [
     "Ratification by Marisca",
     "on 14 October 2025",

@@ -1,1 +1,11 @@
-.picker { --gap: .4rem; }
+/* This is drawn on the verdict, which is dark in both color schemes. */
+.picker, label { display: flex; flex-wrap: wrap; align-items: center; gap: .35rem; }
+.picker { margin-bottom: .25rem; color-scheme: dark; }
+label { color: var(--faint); font-weight: 400; }
+
+input { width: auto; height: 1.75rem; min-height: 0; padding-block: 0; border-color: #fff6; }
+input, .icon { background: #ffffff14; color: #fff; }
+.icon:enabled:hover { background: #fff3; }
+
+.left-out { margin-inline: .4rem; color: #ffd98a; }
+.link { color: #fff; }

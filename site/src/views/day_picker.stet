@@ -8,9 +8,9 @@ pub view DayPicker() {
   live next = desk.milestones.first_where(day => day > desk.position.day)
   live left_out = desk.lines.count(line => line.entry.action.day > desk.position.day)
 
-  <div class="row picker">
-    <label class="phrase">
-      "Show the position on"
+  <div class="picker">
+    <label>
+      "Position at the close of"
       <input
         type="date"
         min="1800-01-01"
@@ -20,7 +20,7 @@ pub view DayPicker() {
       />
     </label>
     <button
-      class="icon"
+      class="icon small"
       aria-label="Previous event"
       data-tip="Previous event"
       disabled={@previous is none}
@@ -29,7 +29,7 @@ pub view DayPicker() {
       <Icon name={icons.chevron_left}/>
     </button>
     <button
-      class="icon"
+      class="icon small"
       aria-label="Next event"
       data-tip="Next event"
       disabled={@next is none}
@@ -38,12 +38,12 @@ pub view DayPicker() {
       <Icon name={icons.chevron_right}/>
     </button>
     if @left_out > 0 {
-      <span class="badge warning">
+      <span class="left-out">
         "{@left_out.with_noun("later action", "later actions")} left out"
       </span>
     }
     if desk.position.day != desk.latest.day {
-      <button class="link end" on.click={desk.look_at(none)}>"Back to the latest action"</button>
+      <button class="link" on.click={desk.look_at(none)}>"Back to the latest action"</button>
     }
   </div>
 }

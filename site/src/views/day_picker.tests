@@ -1,5 +1,5 @@
 import test_tabs { open_tab }
-import ./reading { headline, look_at, record }
+import ./reading { headline, look_at, record, shown_day }
 
 with test_tabs
 
@@ -15,13 +15,13 @@ test "nobody is bound until the very day that the treaty takes effect" {
 test "the steps go on past the last action, to the dates that it leads to" {
   tab = open_tab("/")
   tab.click("Next event")
-  expect tab.is_visible("At the close of 21 October 2026") and tab.is_visible("14 of 16")
+  expect shown_day(tab) == "2026-10-21" and tab.is_visible("14 of 16")
   tab.click("Next event")
-  expect tab.is_visible("At the close of 11 November 2026") and tab.is_visible("13 of 16")
+  expect shown_day(tab) == "2026-11-11" and tab.is_visible("13 of 16")
   expect tab.is_disabled("Next event")
   tab.click("Back to the latest action")
   tab.click("Previous event")
-  expect tab.is_visible("At the close of 11 May 2026")
+  expect shown_day(tab) == "2026-05-11"
 }
 
 test "an action that's recorded while looking back isn't left out" {
@@ -33,7 +33,7 @@ test "an action that's recorded while looking back isn't left out" {
 
 test "a date can be typed a key at a time, though it's incomplete on the way" {
   tab = open_tab("/")
-  field = each("Show the position on", "but not before")
+  field = each("Position at the close of", "but not before")
   tab.focus(field)
   for digit in "03042025".chars { tab.press("{digit}") }
   tab.focus("Title of the treaty")

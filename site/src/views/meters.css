@@ -1,5 +1,5 @@
-ul { display: grid; gap: .6rem; margin: 0; padding: 0; list-style: none; }
-li { display: grid; gap: .25rem; margin: 0; }
+ul { display: grid; gap: .4rem; margin: 0; padding: 0; list-style: none; }
+li { display: grid; gap: .15rem; margin: 0; }
 li p { display: flex; align-items: center; gap: .4rem; margin: 0; overflow-wrap: anywhere; }
 b { flex: none; margin-inline-start: auto; font-variant-numeric: tabular-nums; }
 .met :global(svg), .met b { color: var(--met); }
@@ -9,3 +9,6 @@ b { flex: none; margin-inline-start: auto; font-variant-numeric: tabular-nums; }
 .met .part { background: var(--met); }
 .met .part.trigger { background: var(--wax); }
 .threshold { position: absolute; inset-block: -3px; width: 2px; margin-left: -2px; background: var(--foreground); }
+
+.key { color: var(--muted-foreground); font-size: .75rem; line-height: 1; }
+.key::before { content: ""; display: inline-block; width: .6rem; height: .6rem; margin-right: .3rem; background: var(--wax); }

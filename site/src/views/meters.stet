@@ -1,7 +1,6 @@
 // A meter for each condition, with a block for each state that counts toward it.
 import icons { Icon }
 import ../desk
-import ../rules/prospects { Shortfall }
 import ../rules/tally { Tally, tallies_on }
 import ../words/article
 import ../words/english
@@ -13,7 +12,10 @@ pub view Meters() {
   live tallies = tallies_on(desk.clause, desk.register, @day)
 
   <section class="panel meters" aria-label="The conditions">
-    <header><h2>"The count on {english.date(@day)}"</h2></header>
+    <header>
+      <h2>"The count on {english.date(@day)}"</h2>
+      if desk.position.commencement is not none { <span class="key">"the trigger"</span> }
+    </header>
     if @tallies.is_empty() or desk.register.states.is_empty() {
       <p class="muted">"Once there are States and conditions, each condition is counted here."</p>
     } else {
@@ -33,9 +35,6 @@ view Meter(letter: Str, tally: Tally) {
     <p>
       <Icon name={if @is_met { icons.circle_check } else { icons.circle_dashed }}/>
       <span>"({letter}) {findings.subject(tally.condition, desk.register)}"</span>
-      <span class="sr-only">
-        if @is_met { "is met with" } else { "is not met with" }
-      </span>
       <b>{findings.figure(tally)}</b>
     </p>
     <div class="track" aria-hidden="true">
@@ -49,11 +48,8 @@ view Meter(letter: Str, tally: Tally) {
       }
       <span class="threshold" style.left="{F64(tally.progress.need) * 100.0 / @full}%"></span>
     </div>
-    if not tally.is_possible() {
-      <small class="danger">"This can’t be met, even if every State ratifies."</small>
-    } else if not @is_met {
-      shortfall = Shortfall { condition: tally.condition, progress: tally.progress }
-      <small class="muted">"Needs {findings.shortfall(shortfall, desk.register)}."</small>
-    }
+    <small class={if tally.is_possible() { "muted" } else { "danger" }}>
+      {findings.margin(tally, desk.register)}
+    </small>
   </li>
 }

@@ -7,6 +7,8 @@ test "the meters have the count on the triggering day" {
   tab = open_tab("/")
   expect tab.texts(css(".meters h2")) == ["The count on 14 October 2025"]
   expect tab.texts(css(".meters .met b")) == ["11", "2", "63.2%"]
+  expect tab.texts(css(".meters small"))
+    == ["Met, with one to spare.", "Met exactly.", "Met, with 26,500,000 to spare."]
   expect tab.count(css(".meters li:nth-child(2) .part")) == 2
   marisca = css(".meters li:nth-child(3) .trigger:nth-child(11)")
   expect tab.attribute(marisca, "data-tip") == "Marisca"
@@ -26,5 +28,9 @@ test "a condition that isn't met says what it needs" {
 test "a condition that can never be met is pointed out" {
   tab = open_tab("/")
   tab.type("Group in (b)", "island")
-  expect tab.texts(css(".meters small")) == ["This can’t be met, even if every State ratifies."]
+  expect tab.texts(css(".meters small")) == [
+    "Met, with three to spare.",
+    "This can’t be met, even if every State ratifies.",
+    "Met, with 59,500,000 to spare.",
+  ]
 }

@@ -61,6 +61,7 @@ view Candidates() {
     for prospect in @enough key prospect.state.id {
       name = prospect.state.profile.name
       <button
+        class="small"
         aria-label="Record a ratification by {name}"
         on.click={action_dialog.open_new(state: prospect.state.id)}
       >

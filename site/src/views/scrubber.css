@@ -2,10 +2,10 @@
 
 .later {
   position: absolute;
-  inset: 0;
+  inset: 0 -1rem 0 0;
   z-index: 2;
   border-left: 1.5px solid var(--foreground);
-  background: color-mix(in srgb, var(--card) 62%, transparent);
+  background: linear-gradient(transparent 2.6rem, color-mix(in srgb, var(--card) 62%, transparent) 0);
   pointer-events: none;
 }
 

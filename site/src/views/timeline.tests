@@ -1,5 +1,5 @@
 import test_tabs { BrowserTab, css, open_tab }
-import ./reading { headline }
+import ./reading { headline, look_at, shown_day }
 
 with test_tabs
 
@@ -7,8 +7,6 @@ fn lane(tab: BrowserTab, name: Str) -> List<Text> {
   marks = "[aria-label='Timeline of {name}'] .marks > "
   List.filled_by(tab.count(css("{marks}*")), at => tab.name_of(css("{marks}:nth-child({at + 1})")))
 }
-
-fn shown_day(tab: BrowserTab) -> Text { tab.value("Show the position on") }
 
 test "the lanes have each run, term and action" {
   tab = open_tab("/")
@@ -63,4 +61,14 @@ test "a touch that becomes a scroll leaves the day alone" {
   expect shown_day(tab) != "2026-09-21"
   tab.cancel_touch()
   expect shown_day(tab) == "2026-09-21"
+}
+
+test "the timeline keeps its place on the page as the day changes" {
+  tab = open_tab("/")
+  tab.resize(1366, 900)
+  top = tab.bounding_box(css(".timeline")).y
+  for day in ["2024-04-01", "2025-10-13", "2025-10-14"] {
+    look_at(tab, day)
+    expect tab.bounding_box(css(".timeline")).y == top
+  }
 }

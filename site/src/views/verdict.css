@@ -9,10 +9,9 @@
   background: linear-gradient(120deg, #14294a, #1e406b);
   color: #fff;
   overflow-wrap: anywhere;
+  print-color-adjust: exact;
 }
 
-hgroup { display: grid; gap: .1rem; }
-hgroup p { margin: 0; color: var(--faint); }
 h2 { margin: 0; color: inherit; font: clamp(1.4rem, 2.6vw, 2.2rem)/1.15 var(--font-heading); }
 
 .seal {

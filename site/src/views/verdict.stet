@@ -5,6 +5,7 @@ import ../rules/commencement { Commencement }
 import ../rules/position { is_in_force }
 import ../words/english
 import ../words/phrases
+import ./day_picker { DayPicker }
 
 pub view Verdict() {
   live is_sealed = is_in_force(desk.position.commencement, desk.position.day)
@@ -13,43 +14,55 @@ pub view Verdict() {
     <div class="seal" class.sealed={@is_sealed}>
       <Icon name={if @is_sealed { icons.scale } else { icons.hourglass }}/>
     </div>
-    <hgroup aria-live="polite">
-      <p>"At the close of {english.date(desk.position.day)}"</p>
-      <h2>
+    <div>
+      <DayPicker/>
+      <h2 aria-live="polite">
         match desk.position.commencement {
           some(found) if @is_sealed => "In force since {english.date(found.start)}"
           some(found) => "Enters into force on {english.date(found.start)}"
           none => "The conditions are not yet met"
         }
       </h2>
-    </hgroup>
-    if desk.position.commencement is some(found) { <Reasons found={found}/> }
+    </div>
+    <dl><Reasons/><StatesBound/></dl>
   </section>
 }
 
-view Reasons(found: Commencement) {
-  live wait_ends = desk.clause.wait.after(found.met_on)
-  live wait = phrases.period(desk.clause.wait, "that day")
-  live standings = desk.position.standings
+// These keep their places before there's a trigger, so that the timeline stays still in a drag.
+view Reasons() {
+  if desk.position.commencement is some(found) {
+    <Fact
+      title="Triggering action"
+      answer="Ratification by {found.trigger.name}"
+      detail="on {english.date(found.met_on)}"
+    />
+    <Fact title="General start date" answer={english.date(found.start)} detail={reckoning(found)}/>
+  } else {
+    <Fact title="Triggering action" answer="None yet" detail="the conditions must hold together"/>
+    <Fact title="General start date" answer="Not fixed" detail="it runs from the trigger"/>
+  }
+}
 
-  <dl>
-    <div>
-      <dt>"Triggering action"</dt>
-      <dd>"Ratification by {found.trigger.name}"</dd>
-      <dd>"on {english.date(found.met_on)}"</dd>
-    </div>
-    <div>
-      <dt>"General start date"</dt>
-      <dd>{english.date(found.start)}</dd>
-      <dd>
-        if found.start > @wait_ends { "the earliest date that the clause allows" } else { {@wait} }
-      </dd>
-    </div>
-    <div>
-      <dt>"States bound"</dt>
-      <dd>"{@standings.count(it => it.status.is_bound())} of {@standings.size}"</dd>
-      waiting = @standings.count(it => it.status == :waiting)
-      if waiting > 0 { <dd>"and {waiting} with a date to come"</dd> }
-    </div>
-  </dl>
+fn reckoning(found: Commencement) -> Text {
+  if found.start > desk.clause.wait.after(found.met_on) {
+    return "the earliest date that the clause allows"
+  }
+
+  phrases.period(desk.clause.wait, "that day")
+}
+
+view StatesBound() {
+  live standings = desk.position.standings
+  live bound = @standings.count(it => it.status.is_bound())
+  live waiting = @standings.count(it => it.status == :waiting)
+
+  <Fact
+    title="States bound"
+    answer="{@bound} of {@standings.size}"
+    detail={if @waiting > 0 { "and {@waiting} with a date to come" } else { "on this day" }}
+  />
+}
+
+view Fact(title: Str, answer: Str, detail: Str) {
+  <div><dt>{title}</dt><dd>{answer}</dd><dd>{detail}</dd></div>
 }

@@ -58,6 +58,15 @@ pub fn figure(tally: Tally) -> Text {
   }
 }
 
+pub fn margin(tally: Tally, register: Register) -> Text {
+  if not tally.is_possible() { return "This can’t be met, even if every State ratifies." }
+  spare = tally.progress.have - tally.progress.need
+  if spare == 0 { return "Met exactly." }
+  if spare > 0 { return "Met, with {english.number(spare)} to spare." }
+  missing = Shortfall { condition: tally.condition, progress: tally.progress }
+  "Needs {shortfall(missing, register)}."
+}
+
 // Gives what's still needed, such as "one more coastal State".
 pub fn shortfall(value: Shortfall, register: Register) -> Text {
   missing = value.progress.need - value.progress.have
