@@ -1,7 +1,7 @@
 // Builds a register that's written out in the source.
 import ../rules/calendar { day_of }
 import ../rules/history { Kind }
-import ../rules/register { Profile, Register }
+import ../rules/register { Profile, Register, StateId }
 
 // A day, a state's name, and what it did.
 pub type Line = (Text, Text, Kind)
@@ -12,10 +12,11 @@ pub fn register_of(states: [Profile], lines: [Line]) -> Register {
     _ = register.add_state(profile) catch _ { panic("a state is listed twice") }
   }
 
-  for (day, name, kind) in lines {
-    id = register.states.first_where(it => it.profile.name == name)?.id else panic("no such state")
-    register.record(id, kind, day_of(day))
-  }
+  for (day, name, kind) in lines { register.record(id_of(name, register), kind, day_of(day)) }
 
   register
+}
+
+pub fn id_of(name: Str, register: Register) -> StateId {
+  register.states.first_where(it => it.profile.name == name)?.id else panic("no such state")
 }

@@ -1,11 +1,13 @@
 // The top of the page, with the treaty's title and the commands that apply to all of it.
 import icons { Icon }
 import ../desk
+import ./treaty_menus { TreatyMenus }
 
 pub view Masthead() {
   <header>
     <h1><Icon name={icons.scroll_text}/>"Treaty Commencement Clause Builder"</h1>
     <div class="row commands">
+      <TreatyMenus/>
       <button
         class="ghost icon"
         aria-label="Undo"

@@ -1,0 +1,60 @@
+// Starting another treaty, and keeping one in a file.
+import browser
+import icons { Icon }
+import json
+import uploads
+import widgets/menus { Menu, MenuItem }
+import widgets/toasts
+import ../desk
+import ../examples/amber_sea
+import ../examples/skarn_plateau
+import ../examples/verdane_river
+import ../rules/treaty { Treaty }
+
+fn switch_to(treaty: Treaty) {
+  if treaty != desk.treaty { toasts.show("Undo brings back the treaty that was here.") }
+  desk.change(it => it = copy treaty)
+  desk.look_at(none)
+}
+
+action open_file(file: File) {
+  queue if running
+
+  text = await Files.read_text(file)
+  treaty = json.try_decode<Treaty>(text else "") else {
+    toasts.show("That file isn’t a treaty that this page can read.", kind: :error)
+    return
+  }
+
+  switch_to(treaty)
+}
+
+fn save_file() {
+  name = if desk.treaty.title.is_blank() { "Treaty" } else { desk.treaty.title.trim() }
+  Files.download(File([json.pretty(json.encode(desk.treaty))], "{name}.json"))
+}
+
+pub view TreatyMenus() {
+  <Menu class="ghost">
+    view label() { <Icon name={icons.file_plus}/>"New" }
+    <MenuItem on.click={switch_to(Treaty.blank())}>"A blank treaty"</MenuItem>
+    <MenuItem on.click={switch_to(amber_sea.treaty())}>
+      "Example: a sea convention in force"
+    </MenuItem>
+    <MenuItem on.click={switch_to(verdane_river.treaty())}>
+      "Example: one ratification short"
+    </MenuItem>
+    <MenuItem on.click={switch_to(skarn_plateau.treaty())}>
+      "Example: a wait that starts again"
+    </MenuItem>
+  </Menu>
+  <uploads.FileButton
+    class="ghost"
+    accept=".json"
+    multiple={false}
+    on.files={for file in value { open_file(file) }}
+  >
+    <Icon name={icons.folder_open}/>"Open"
+  </uploads.FileButton>
+  <button class="ghost" on.click={save_file()}><Icon name={icons.download}/>"Download"</button>
+}

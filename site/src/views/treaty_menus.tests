@@ -1,0 +1,69 @@
+import test_tabs { BrowserTab, css, open_tab, role }
+import ./reading { headline, look_at, record, trigger }
+
+with test_tabs
+
+fn start(choice: Str) -> BrowserTab {
+  tab = open_tab("/")
+  look_at(tab, "2024-01-01")
+  tab.click("New")
+  tab.click(choice)
+  tab
+}
+
+test "a treaty can be built from nothing" {
+  tab = start("A blank treaty")
+  expect tab.is_disabled("Record an action") and tab.is_visible("Add the region’s States to begin.")
+  tab.click(role(:tab, "Register"))
+  expect tab.is_visible("No actions have been recorded yet.")
+  tab.click("Add a State")
+  tab.type("Name", "Aach")
+  tab.type("Number of people", "10")
+  tab.click("Save")
+  record(tab, "Aach", "Signature", "2023-11-01")
+  expect headline(tab) == "The conditions are not yet met"
+  record(tab, "Aach", "Ratification", "2023-11-30")
+  expect headline(tab) == "Enters into force on 29 February 2024"
+}
+
+test "the river agreement waits for one state" {
+  tab = start("Example: one ratification short")
+  expect tab.texts(css(".candidates button")) == ["Tessary"]
+  tab.click("Record a ratification by Tessary")
+  tab.click("Save")
+  expect headline(tab) == "Enters into force on 1 October 2026"
+}
+
+test "the plateau's pact has a date, loses it, and gets another" {
+  tab = start("Example: a wait that starts again")
+  expect headline(tab) == "In force since 28 February 2026"
+  look_at(tab, "2025-03-02")
+  expect headline(tab) == "Enters into force on 24 April 2025"
+  tab.click("Next event")
+  expect headline(tab) == "The conditions are not yet met"
+}
+
+test "a downloaded treaty opens in another browser, and Undo brings back what it replaced" {
+  tab = start("Example: a wait that starts again")
+  tab.type("Title of the treaty", "Draft 2")
+  tab.click("Download")
+  file = tab.downloads()[0]
+  expect file.name == "Draft 2.json"
+
+  other = open_tab("/", browser: "colleague")
+  other.add_file(file.name, "application/json", file.body)
+  other.type(css("input[type=file]"), file.name)
+  expect other.value("Title of the treaty") == "Draft 2"
+  expect trigger(other) == "Ratification by Caldera on 31 August 2025"
+  other.click("Undo")
+  expect trigger(other) == "Ratification by Marisca on 14 October 2025"
+}
+
+test "a file that isn't a sound treaty changes nothing" {
+  tab = open_tab("/")
+  listed_twice = json.encode(amber_sea.treaty()).replace("Belmora", "Aldermark")
+  tab.add_file("bad.json", "application/json", each("", "\{}", listed_twice[..]).bytes)
+  tab.type(css("input[type=file]"), "bad.json")
+  expect tab.is_visible("That file isn’t a treaty that this page can read.")
+    and tab.is_disabled("Undo")
+}
