@@ -4,6 +4,7 @@
 
 :root {
   --font-heading: "Iowan Old Style", "Palatino Linotype", Palatino, Georgia, "Liberation Serif", serif;
+  --background: var(--card);
   --radius: 6px;
   --panel-radius: 10px;
   --desk: light-dark(#f3efe6, #131416);
@@ -27,15 +28,23 @@ html, body { background: var(--desk); }
 @media (max-width: 66rem) {
   .page { padding-inline: .75rem; }
   .desk { grid-template-columns: minmax(0, 1fr); }
+
+  /* In one column, the answer comes first and the long text last. */
+  .drafting, .findings { display: contents; }
+  .verdict { order: -1; }
+  .paper { order: 1; }
 }
 
 /* Panels */
 
-.panel { --background: var(--card); padding: 1rem 1.2rem 1.2rem; border: 1px solid var(--border); border-radius: var(--panel-radius); background: var(--card); }
+.panel { padding: 1rem 1.2rem 1.2rem; border: 1px solid var(--border); border-radius: var(--panel-radius); background: var(--card); }
 .panel > header { display: flex; flex-wrap: wrap; align-items: center; justify-content: space-between; gap: .5rem; margin-bottom: .6rem; }
 
 h1, .panel > header h2 { margin: 0; font: 700 .75rem var(--font-sans); letter-spacing: .09em; text-transform: uppercase; }
 .panel > header h2 { color: var(--muted-foreground); }
+
+/* These actions in the register come after the day that's being shown. */
+tr:has(.left-out) { opacity: .55; }
 
 /* A line of the clause, whose fields are among its words */
 

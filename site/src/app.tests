@@ -1,4 +1,4 @@
-import test_tabs { css, open_tab }
+import test_tabs { css, open_tab, role }
 
 with test_tabs
 
@@ -25,4 +25,13 @@ test "the article can be copied" {
   ]
   tab.click("Copy article")
   expect (tab.copied() else "").contains("(b) include at least two coastal States; and")
+}
+
+test "every sheet fits a phone" {
+  tab = open_tab("/")
+  tab.resize(360, 800)
+  for sheet in ["Timeline", "Dates by State", "Register", "States"] {
+    tab.click(role(:tab, sheet))
+    expect not tab.overflows_horizontally(css("html"))
+  }
 }

@@ -1,7 +1,6 @@
 /* This is drawn on the verdict, which is dark in both color schemes. */
-.picker, label { display: flex; flex-wrap: wrap; align-items: center; gap: .35rem; }
-.picker { margin-bottom: .25rem; color-scheme: dark; }
-label { color: var(--faint); font-weight: 400; }
+.picker { display: flex; flex-wrap: wrap; align-items: center; gap: .35rem; grid-area: picker; color-scheme: dark; }
+label { display: contents; color: var(--faint); font-weight: 400; }
 
 input { width: auto; height: 1.75rem; min-height: 0; padding-block: 0; border-color: #fff6; }
 input, .icon { background: #ffffff14; color: #fff; }

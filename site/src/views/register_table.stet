@@ -36,9 +36,9 @@ fn row_of(line: Line) -> Row {
 
 pub view RegisterTable() {
   live columns = [
-    column("day", "Date", width: 120),
-    column("state", "State", width: 140, cell_class: "wrap"),
-    column("kind", "Action", filter: true, width: 120),
+    column("day", "Date", width: 112),
+    column("state", "State", width: 120, cell_class: "wrap"),
+    column("kind", "Action", filter: true, width: 108),
     column("effect", "Effect", sortable: false, cell_class: "wrap"),
     data_table.actions_column("Corrections"),
   ]
@@ -47,7 +47,9 @@ pub view RegisterTable() {
   <DataTable table={@table} label="Register" empty="No actions have been recorded yet.">
     view cell(row, field) {
       match field {
-        "day" => "{english.short_date(row.day)}"
+        "day" => <span class.left-out={row.day > desk.position.day}>
+          {english.short_date(row.day)}
+        </span>
         "effect" => <span class={if row.is_trigger { "trigger" } else { "muted" }}>
           {row.effect}
         </span>

@@ -1,5 +1,5 @@
-import test_tabs { open_tab, role }
-import ./reading { rows }
+import test_tabs { css, open_tab, role }
+import ./reading { look_at, rows }
 
 with test_tabs
 
@@ -19,4 +19,11 @@ test "the register has the latest action first, and says what each did" {
   ]
   expect lines[10]
     == "10 Mar 2025 | Fennick | Ratification | No effect: this State is already counted."
+}
+
+test "the actions after the chosen day are marked" {
+  tab = open_tab("/")
+  tab.click(role(:tab, "Register"))
+  look_at(tab, "2026-03-02")
+  expect tab.texts(css("tbody .left-out")) == ["21 Sep 2026", "11 May 2026"]
 }

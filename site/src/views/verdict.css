@@ -2,8 +2,9 @@
   --faint: #b9c8dc;
   display: grid;
   grid-template-columns: auto minmax(0, 1fr);
+  grid-template-areas: "seal picker" "seal headline";
   align-items: center;
-  gap: 1rem;
+  gap: .25rem 1rem;
   padding: 1.2rem 1.4rem;
   border-radius: var(--panel-radius);
   background: linear-gradient(120deg, #14294a, #1e406b);
@@ -12,9 +13,10 @@
   print-color-adjust: exact;
 }
 
-h2 { margin: 0; color: inherit; font: clamp(1.4rem, 2.6vw, 2.2rem)/1.15 var(--font-heading); }
+h2 { grid-area: headline; margin: 0; color: inherit; font: clamp(1.4rem, 2.6vw, 2.2rem)/1.15 var(--font-heading); }
 
 .seal {
+  grid-area: seal;
   display: grid;
   place-items: center;
   width: 3.6rem;
@@ -39,10 +41,14 @@ dl {
   display: grid;
   grid-template-columns: repeat(auto-fit, minmax(11rem, 1fr));
   gap: .8rem 1.5rem;
-  margin: 0;
+  margin: .7rem 0 0;
   padding-top: .9rem;
   border-top: 1px solid #fff3;
 }
 dt { color: var(--faint); font-size: .72rem; letter-spacing: .08em; text-transform: uppercase; }
 dd { margin: 0; color: var(--faint); }
 dt + dd { color: #fff; font: 1.2rem/1.4 var(--font-heading); }
+
+@media (max-width: 44rem) {
+  .verdict { grid-template-areas: "seal headline" "picker picker"; row-gap: .7rem; }
+}

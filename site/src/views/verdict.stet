@@ -14,16 +14,14 @@ pub view Verdict() {
     <div class="seal" class.sealed={@is_sealed}>
       <Icon name={if @is_sealed { icons.scale } else { icons.hourglass }}/>
     </div>
-    <div>
-      <DayPicker/>
-      <h2 aria-live="polite">
-        match desk.position.commencement {
-          some(found) if @is_sealed => "In force since {english.date(found.start)}"
-          some(found) => "Enters into force on {english.date(found.start)}"
-          none => "The conditions are not yet met"
-        }
-      </h2>
-    </div>
+    <DayPicker/>
+    <h2 aria-live="polite">
+      match desk.position.commencement {
+        some(found) if @is_sealed => "In force since {english.date(found.start)}"
+        some(found) => "Enters into force on {english.date(found.start)}"
+        none => "The conditions are not yet met"
+      }
+    </h2>
     <dl><Reasons/><StatesBound/></dl>
   </section>
 }
