@@ -6,6 +6,8 @@ b { flex: none; margin-inline-start: auto; font-variant-numeric: tabular-nums; }
 
 .track { position: relative; display: flex; height: .65rem; border-radius: 2px; background: var(--secondary); }
 .part { background: var(--counted); box-shadow: inset -1.5px 0 var(--card); }
+/* With this many blocks, the gaps between them would hide the color. */
+.track:has(> :nth-child(40)) .part { box-shadow: none; }
 .met .part { background: var(--met); }
 .met .part.trigger { background: var(--wax); }
 .threshold { position: absolute; inset-block: -3px; width: 2px; margin-left: -2px; background: var(--foreground); }

@@ -7,6 +7,8 @@ import ../words/english
 import ../words/findings
 import ./action_dialog
 
+const most_names = 6
+
 pub view OneMore() {
   live states = desk.register.states
 
@@ -37,7 +39,13 @@ view Hindsight(met_on: Day) {
       "The day before the trigger, no single ratification would have been enough."
     } else {
       "The day before the trigger, a ratification by "
-      <b>{english.list(@names, "or")}</b>
+      <b>
+        if @names.size > most_names {
+          "any one of {@names.size} States"
+        } else {
+          {english.list(@names, "or")}
+        }
+      </b>
       " would have completed the conditions."
     }
   </p>

@@ -31,3 +31,9 @@ test "a clause that can't be met has no candidates" {
   tab.type("Group in (b)", "island")
   expect tab.texts(css(".one-more .lead")) == ["No number of ratifications would do."]
 }
+
+test "a long list of states that would have done is given as a number" {
+  tab = open_tab("/")
+  tab.click("Remove condition (b)")
+  expect tab.texts(css(".one-more b")) == ["any one of 7 States"]
+}
