@@ -102,25 +102,6 @@ pub fn Register.days(self) -> List<Day> {
   @states.flat_map(state => state.history.actions.map(action => action.day)).sorted()
 }
 
-pub fn Register.groups(self) -> List<Text> {
-  Set.of(@states.flat_map(state => state.profile.groups)).keys().sorted()
-}
-
-// Spells each group as the register already does, so that "Coastal" doesn't become a second group
-// beside "coastal". Blanks and repeats are dropped.
-pub fn Register.spell_groups(self, typed: [Text]) -> List<Text> {
-  known = Map.of(@groups(), group => (unicode.name_key(group), group))
-  var spelled = Map<Text, Text>()
-  for group in typed {
-    name_key = unicode.name_key(group)
-    if not name_key.is_empty() {
-      spelled[name_key] = known.get(name_key) else unicode.trim(group)
-    }
-  }
-
-  spelled.values()
-}
-
 pub fn State.is_in(self, group: Str) -> Bool { @profile.groups.has(group) }
 
 pub fn State.entry(self, action: Action) -> Entry {

@@ -1,5 +1,6 @@
 // The document that a drafter works on and saves.
 import json { Json }
+import unicode
 import ./clause { Clause }
 import ./register { Register }
 
@@ -8,3 +9,29 @@ pub data Treaty is Json { title: Text, clause: Clause, register: Register }
 pub fn Treaty.blank() -> Treaty {
   Treaty { title: "Untitled treaty", clause: Clause {}, register: Register() }
 }
+
+// Returns the groups that a state belongs to or that the clause asks for.
+pub fn Treaty.groups(self) -> List<Text> {
+  var groups = Set.of(@register.states.flat_map(state => state.profile.groups))
+  for condition in @clause.conditions {
+    if condition is :some_of_group(_, group) | :all_of_group(group) { groups.add(group) }
+  }
+
+  groups.keys().sorted()
+}
+
+// Spells each group as the treaty already does, so that "Coastal" doesn't become a second group
+// beside "coastal". Blanks and repeats are dropped.
+pub fn Treaty.spell_groups(self, typed: [Text]) -> List<Text> {
+  known = Map.of(@groups(), group => (unicode.name_key(group), group))
+  var spelled = Map<Text, Text>()
+  for group in typed {
+    name_key = unicode.name_key(group)
+    if not name_key.is_empty() {
+      spelled[name_key] = known.get(name_key) else unicode.trim(group)
+    }
+  }
+
+  spelled.values()
+}
+

@@ -38,7 +38,7 @@ pub view ConditionList() {
 fn add(condition: Condition) { desk.change(it => it.clause.conditions.push(condition)) }
 
 view AddMenu() {
-  live group = desk.register.groups().first() else "coastal"
+  live group = desk.treaty.groups().first() else "coastal"
   half = Share.fraction(:half)
 
   <menus.Menu class="small add">
@@ -118,7 +118,7 @@ view CountField(letter: Str, count: Count, on.change: Count) {
 }
 
 view GroupField(letter: Str, group: Text, on.change: Text) {
-  live groups = desk.register.groups()
+  live groups = desk.treaty.groups()
 
   <select aria-label="Group in {letter}" value={group} on.change={on.change(value)}>
     if not @groups.has(group) { <option value={group}>{group}</option> }

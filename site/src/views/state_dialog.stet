@@ -41,7 +41,7 @@ fn filled_in() -> Profile? {
   Profile {
     name: try Name.of(unicode.trim(try @draft.name)),
     population: try @draft.population,
-    groups: desk.register.spell_groups(@draft.groups + [@typed_group]),
+    groups: desk.treaty.spell_groups(@draft.groups + [@typed_group]),
   }
 }
 
@@ -119,10 +119,10 @@ view Form() {
 fn option(group: Text) -> Option { Option { value: group, label: group } }
 
 view GroupsField() {
-  live offered = desk.register.groups().filter(group => text_search.contains(group, @typed_group))
+  live offered = desk.treaty.groups().filter(group => text_search.contains(group, @typed_group))
 
   fn choose(chosen: [Option]) {
-    @draft.groups = desk.register.spell_groups(chosen.map(it => it.value))
+    @draft.groups = desk.treaty.spell_groups(chosen.map(it => it.value))
     @typed_group = ""
   }
 

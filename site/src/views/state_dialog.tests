@@ -76,3 +76,15 @@ test "a state can be deleted, unless the clause names it" {
   tab.click("Delete")
   expect rows(tab).size == 15 and trigger(tab) == "Ratification by Dravonia on 2 March 2026"
 }
+
+test "a group that the clause asked for before it had any members is matched too" {
+  tab = open_states()
+  tab.click("New")
+  tab.click("A blank treaty")
+  tab.click("Add a condition")
+  tab.click("Every State of a group")
+  begin_state(tab, "Aach", "1")
+  tab.type("Groups it belongs to", "Coastal")
+  tab.click("Save")
+  expect rows(tab) == ["Aach | coastal | 1 | 100.0%"]
+}
