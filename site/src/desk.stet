@@ -8,7 +8,7 @@ import ./rules/effects
 import ./rules/position { Position }
 import ./rules/treaty { Treaty }
 
-live saved = storage.slot("treaty", amber_sea.treaty(), on.outside_change: @steps.clear())
+live saved = storage.slot("treaty", amber_sea.treaty(), on.outside_change: hear_of_other_tab())
 var steps = undo.History<Treaty>.new(max_steps: 200)
 var today = locale.local_date(Clock.now()) else time.date(Clock.now())
 
@@ -34,6 +34,14 @@ pub fn look_at(day: Date?) { @chosen_day = day }
 
 pub live can_undo = @steps.can_undo()
 pub live can_redo = @steps.can_redo()
+
+// This counts the changes that other tabs have made, after which an id may mean something else.
+pub var outside_changes = 0
+
+fn hear_of_other_tab() {
+  @steps.clear()
+  @outside_changes += 1
+}
 
 // Every edit comes through here, so that it's saved and can be undone.
 pub fn change<E>(make_change: fn(edit Treaty) fails E) fails E {

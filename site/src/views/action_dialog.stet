@@ -64,6 +64,15 @@ fn remove(id: Int) {
   @is_open = false
 }
 
+task close_if_stale {
+  restart on desk.outside_changes
+
+  if @is_open and @draft.amends is not none {
+    @is_open = false
+    toasts.show("Another tab changed the treaty, so this correction was closed.", kind: :warning)
+  }
+}
+
 pub view ActionDialog() {
   if @is_open {
     title = if @draft.amends is none { "Record an action" } else { "Correct an action" }

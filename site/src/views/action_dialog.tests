@@ -72,3 +72,17 @@ test "a withdrawal during the wait does what the clause says" {
   tab.type("If the conditions lapse", "the wait has to start again")
   expect trigger(tab) == "Ratification by Marisca on 14 October 2025"
 }
+
+test "a correction can't be saved into a treaty that another tab has replaced" {
+  (tab, other) = (open_tab("/"), open_tab("/"))
+  (sheet, button) = each(
+    ("Register", "Correct: Withdrawal by Elstrand on 20 January 2025"),
+    ("States", "Change Elstrand"),
+  )
+  tab.click(role(:tab, sheet))
+  tab.click(button)
+  expect tab.is_visible("Save")
+  other.click("New")
+  other.click("Example: one ratification short")
+  expect not tab.is_visible("Save")
+}

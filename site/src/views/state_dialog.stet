@@ -75,6 +75,15 @@ fn remove(id: StateId) {
   @is_open = false
 }
 
+task close_if_stale {
+  restart on desk.outside_changes
+
+  if @is_open and @draft.amends is not none {
+    @is_open = false
+    toasts.show("Another tab changed the treaty, so this State’s form was closed.", kind: :warning)
+  }
+}
+
 pub view StateDialog() {
   if @is_open {
     title = if @draft.amends is none { "Add a State" } else { "Change a State" }
