@@ -1,4 +1,5 @@
 import site
+import widgets/dialog
 import widgets/shortcuts
 import widgets/toasts
 import widgets/tooltips
@@ -34,6 +35,11 @@ view Page() {
 
   <div class="page" on.keydown={press(event)}>
     <Masthead/>
+    if desk.is_unreadable {
+      <p class="alert warning" role="alert">
+        "The treaty that was saved in this browser can’t be read, so an example is shown."
+      </p>
+    }
     <main class="desk">
       <div class="drafting"><Builder/><Article/></div>
       <div class="findings">
@@ -44,6 +50,7 @@ view Page() {
     </main>
     <ActionDialog/>
     <StateDialog/>
+    <dialog.ConfirmDialog/>
     <toasts.ToastList/>
     <tooltips.Tooltips/>
   </div>

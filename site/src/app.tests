@@ -35,3 +35,10 @@ test "every sheet fits a phone" {
     expect not tab.overflows_horizontally(css("html"))
   }
 }
+
+test "the page says so if what was saved can't be read" {
+  tab = open_tab("/")
+  tab.store(:local, "treaty", "damaged")
+  tab.reload()
+  expect tab.has_text(css(".alert.warning"), "can’t be read")
+}

@@ -12,6 +12,7 @@ live saved = storage.slot("treaty", amber_sea.treaty(), on.outside_change: hear_
 var steps = undo.History<Treaty>.new(max_steps: 200)
 var today = locale.local_date(Clock.now()) else time.date(Clock.now())
 
+pub live is_unreadable = @saved.is_unreadable
 pub live treaty = @saved.value
 pub live clause = @treaty.clause
 pub live register = @treaty.register

@@ -3,6 +3,7 @@ import browser
 import icons { Icon }
 import json
 import uploads
+import widgets/dialog
 import widgets/menus { Menu, MenuItem }
 import widgets/toasts
 import ../desk
@@ -11,8 +12,21 @@ import ../examples/skarn_plateau
 import ../examples/verdane_river
 import ../rules/treaty { Treaty }
 
-fn switch_to(treaty: Treaty) {
-  if treaty != desk.treaty { toasts.show("Undo brings back the treaty that was here.") }
+fn has_own_work() -> Bool {
+  ready_made = [Treaty.blank(), amber_sea.treaty(), verdane_river.treaty(), skarn_plateau.treaty()]
+  not ready_made.has(desk.treaty)
+}
+
+action switch_to(treaty: Treaty) {
+  skip if running
+
+  if has_own_work() {
+    detail = "Undo can bring it back until you leave this page. To keep it, download it first."
+    if not await dialog.confirm("Replace your treaty?", detail: detail, accept: "Replace") {
+      return
+    }
+  }
+
   desk.change(it => it = copy treaty)
   desk.look_at(none)
 }

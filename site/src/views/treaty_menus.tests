@@ -1,5 +1,5 @@
 import test_tabs { BrowserTab, css, open_tab, role }
-import ./reading { headline, look_at, record, trigger }
+import ./reading { enter, headline, look_at, record, trigger }
 
 with test_tabs
 
@@ -66,4 +66,14 @@ test "a file that isn't a sound treaty changes nothing" {
   tab.type(css("input[type=file]"), "bad.json")
   expect tab.is_visible("That file isn’t a treaty that this page can read.")
     and tab.is_disabled("Undo")
+}
+
+test "a drafter is asked before their own work is replaced" {
+  tab = open_tab("/")
+  enter(tab, "Number in (a)", "12")
+  tab.click("New")
+  tab.click("Example: one ratification short")
+  (answer, number) = each(("Cancel", "12"), ("Replace", "5"))
+  tab.click(answer)
+  expect tab.value("Number in (a)") == number
 }
