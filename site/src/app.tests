@@ -42,3 +42,8 @@ test "the page says so if what was saved can't be read" {
   tab.reload()
   expect tab.has_text(css(".alert.warning"), "can’t be read")
 }
+
+test "the page survives being used at random" {
+  set_time_limit(120s)
+  open_tab("/").run_random_steps(80)
+}

@@ -50,6 +50,8 @@ pub fn find(clause: Clause, register: Register) -> Commencement? {
 // Takes the ratifications that stand at the close of the day in the order that they were made, and
 // returns the one that completes the conditions.
 fn trigger(clause: Clause, register: Register, met_on: Day) -> Entry {
+  claim result.action.kind == :ratification
+
   var so_far = List<State>()
   for (state, ratification) in register.roll_on(met_on) {
     so_far.push(state)

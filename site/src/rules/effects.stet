@@ -40,6 +40,8 @@ fn effect_of(action: Action, history: History, clause: Clause, treaty: Commencem
 }
 
 fn effect_of_giving(consent: Consent, clause: Clause, treaty: Commencement?) -> Effect {
+  claim if result is :joins(from) { treaty is some(known) and from >= known.start }
+
   found = treaty else return :counts
   if consent.ratification == found.trigger.action { return :triggers(found.start) }
   if consent.ratification.day <= found.met_on { return :counts }

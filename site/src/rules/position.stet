@@ -20,7 +20,7 @@ pub fn Status.is_bound(self) -> Bool { self is :party | :leaving }
 
 pub data Standing { state: State, terms: List<Term>, status: Status }
 
-// The views draw only from this type, so its claims cover all the dates that they're given.
+// The verdict, the timeline and the table of dates all draw from this type.
 pub type Position {
   pub readonly day: Date,
   pub readonly commencement: Commencement?,

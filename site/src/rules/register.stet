@@ -85,6 +85,8 @@ pub fn Register.counted_on(self, day: Date) -> List<State> {
 
 // Returns the same states in the order that they ratified, each with its ratification.
 pub fn Register.roll_on(self, day: Date) -> List<(State, Action)> {
+  claim every line in result { line.1.kind == :ratification }
+
   roll = @counted_on(day).map(state => {
     consent = state.history.consent_on(day) else panic("a state that counts has ratified")
     (state, consent.ratification)

@@ -34,4 +34,3 @@ pub fn Treaty.spell_groups(self, typed: [Text]) -> List<Text> {
 
   spelled.values()
 }
-
