@@ -78,3 +78,10 @@ test "a withdrawal on the first day in force is too late to restart the wait" {
   lines = ["2026-01-01 A ratifies", "2026-01-02 B ratifies", "2026-04-02 A withdraws"]
   expect outcome(strict, lines) == "B on 2026-01-02, in force 2026-04-02"
 }
+
+test "a withdrawal that's made good on the same day doesn't restart the wait" {
+  strict = Clause { ..two_states, on_lapse: :wait_restarts }
+  lines = ["2026-01-01 A ratifies", "2026-01-02 B ratifies", "2026-02-01 A withdraws"]
+  expect outcome(strict, lines + ["2026-02-01 C ratifies"])
+    == "B on 2026-01-02, in force 2026-04-02"
+}

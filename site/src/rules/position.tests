@@ -144,10 +144,14 @@ test "a ratification that's said to complete the conditions does, and no other" 
   steps: [Step; 6],
 ) {
   (clause, day) = (rules.clause(), day_at(12))
+
+  // Making good a withdrawal on the same day keeps a wait running, along with its trigger.
+  running = Position(clause, register_from(steps), day_at(11)).commencement?.trigger.state
   for prospect in Position(clause, register_from(steps), day).prospects {
     var register = register_from(steps)
     register.record(prospect.state.id, :ratification, day)
     trigger = Position(clause, register, day).commencement?.trigger.state
-    expect trigger == if prospect.would_complete() { some(prospect.state.id) } else { none }
+    expect trigger
+      == if prospect.would_complete() { some(running else prospect.state.id) } else { none }
   }
 }
