@@ -1,5 +1,5 @@
 import test_tabs { open_tab }
-import ./reading { record, rows }
+import ./reading { look_at, record, rows }
 
 with test_tabs
 
@@ -37,4 +37,23 @@ test "nobody has a date while the conditions aren't met" {
   expect lines[0] == "Aldermark | Ratified | 19 May 2025 | – | –"
   expect lines[10] == "Kestria | Withdrawn | 9 Sep 2024 | – | –"
   expect lines.all(line => line.ends_with("| – | –"))
+}
+
+test "looking back gives the dates as they were known then" {
+  tab = open_tab("/")
+  look_at(tab, "2026-01-13")
+  tab.click("Dates by State")
+  lines = rows(tab)
+  expect lines[3] == "Dravonia | Signed only | – | – | –"
+  expect lines[10]
+    == "Kestria | Awaiting its date | 9 Sep 2024 | 14 Jan 2026 | – | General start date"
+}
+
+test "a state that's serving its notice shows that term before the one to come" {
+  tab = open_tab("/")
+  record(tab, "Kestria", "Ratification", "2026-11-01")
+  tab.click("Dates by State")
+  expect rows(tab)[10]
+    == "Kestria | Bound, leaving | 9 Sep 2024 | 14 Jan 2026 | 11 Nov 2026 | "
+      + "General start date Also bound from 1 December 2026"
 }

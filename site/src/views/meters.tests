@@ -34,3 +34,13 @@ test "a condition that can never be met is pointed out" {
     "Met, with 59,500,000 to spare.",
   ]
 }
+
+test "a named state is missing until it ratifies" {
+  tab = open_tab("/")
+  tab.click("Add a condition")
+  tab.click("One particular State")
+  reading = css(".meters li:last-child :is(b, small)")
+  expect tab.texts(reading) == ["ratified", "Met exactly."]
+  tab.type("State in (d)", "Belmora")
+  expect tab.texts(reading) == ["missing", "Needs Belmora."]
+}

@@ -8,8 +8,9 @@ fn lane(tab: BrowserTab, name: Str) -> List<Text> {
   List.filled_by(tab.count(css("{marks}*")), at => tab.name_of(css("{marks}:nth-child({at + 1})")))
 }
 
-test "the lanes have each run, term and action" {
+test "the lanes have each run, term and action, whichever day is chosen" {
   tab = open_tab("/")
+  look_at(tab, each("2024-01-01", "2026-09-21"))
   expect lane(tab, "(b) two coastal States")
     == ["Holds from 29 July 2024 until 20 January 2025", "Holds from 14 October 2025"]
   expect lane(tab, "All together") == ["All hold from 14 October 2025"]
