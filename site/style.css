@@ -23,7 +23,12 @@ html, body { background: var(--desk); }
 
 .desk { display: grid; grid-template-columns: 25rem minmax(0, 1fr); align-items: start; gap: 1rem; }
 .drafting, .findings { display: grid; grid-template-columns: minmax(0, 1fr); gap: 1rem; }
-.pair { display: grid; grid-template-columns: repeat(auto-fit, minmax(min(19rem, 100%), 1fr)); gap: 1rem; }
+
+.pair {
+  display: grid;
+  grid-template-columns: repeat(auto-fit, minmax(min(19rem, 100%), 1fr));
+  gap: 1rem;
+}
 
 @media (max-width: 66rem) {
   .page { padding-inline: .75rem; }
@@ -37,10 +42,29 @@ html, body { background: var(--desk); }
 
 /* Panels */
 
-.panel { padding: 1rem 1.2rem 1.2rem; border: 1px solid var(--border); border-radius: var(--panel-radius); background: var(--card); }
-.panel > header { display: flex; flex-wrap: wrap; align-items: center; justify-content: space-between; gap: .5rem; margin-bottom: .6rem; }
+.panel {
+  padding: 1rem 1.2rem 1.2rem;
+  border: 1px solid var(--border);
+  border-radius: var(--panel-radius);
+  background: var(--card);
+}
 
-h1, .panel > header h2 { margin: 0; font: 700 .75rem var(--font-sans); letter-spacing: .09em; text-transform: uppercase; }
+.panel > header {
+  display: flex;
+  flex-wrap: wrap;
+  align-items: center;
+  justify-content: space-between;
+  gap: .5rem;
+  margin-bottom: .6rem;
+}
+
+h1, .panel > header h2 {
+  margin: 0;
+  font: 700 .75rem var(--font-sans);
+  letter-spacing: .09em;
+  text-transform: uppercase;
+}
+
 .panel > header h2 { color: var(--muted-foreground); }
 
 /* These actions in the register come after the day that's being shown. */
@@ -48,8 +72,23 @@ tr:has(.left-out) { opacity: .55; }
 
 /* A line of the clause, whose fields are among its words */
 
-.phrase { display: flex; flex-wrap: wrap; align-items: center; gap: .3rem .4rem; min-width: 0; font-weight: 400; }
-.phrase :is(input, select) { width: auto; min-width: 0; max-width: 100%; color: var(--primary-text); font-weight: 600; }
+.phrase {
+  display: flex;
+  flex-wrap: wrap;
+  align-items: center;
+  gap: .3rem .4rem;
+  min-width: 0;
+  font-weight: 400;
+}
+
+.phrase :is(input, select) {
+  width: auto;
+  min-width: 0;
+  max-width: 100%;
+  color: var(--primary-text);
+  font-weight: 600;
+}
+
 .phrase select { field-sizing: content; }
 .phrase input[type="number"] { width: 4.2rem; }
 

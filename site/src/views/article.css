@@ -1,7 +1,22 @@
 .paper { background: var(--paper); }
 h3, ol { font-family: var(--font-heading); }
-h3 { margin: 0 0 .6rem; font-size: 1.1rem; font-variant: small-caps; letter-spacing: .05em; text-align: center; }
-ol { margin: 0; padding-inline-start: 1.4rem; font-size: 1rem; line-height: 1.45; overflow-wrap: anywhere; }
+
+h3 {
+  margin: 0 0 .6rem;
+  font-size: 1.1rem;
+  font-variant: small-caps;
+  letter-spacing: .05em;
+  text-align: center;
+}
+
+ol {
+  margin: 0;
+  padding-inline-start: 1.4rem;
+  font-size: 1rem;
+  line-height: 1.45;
+  overflow-wrap: anywhere;
+}
+
 li { margin-top: .5rem; }
 p { margin: 0; }
 

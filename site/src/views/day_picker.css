@@ -1,5 +1,13 @@
 /* This is drawn on the verdict, which is dark in both color schemes. */
-.picker { display: flex; flex-wrap: wrap; align-items: center; gap: .35rem; grid-area: picker; color-scheme: dark; }
+.picker {
+  display: flex;
+  flex-wrap: wrap;
+  align-items: center;
+  gap: .35rem;
+  grid-area: picker;
+  color-scheme: dark;
+}
+
 label { display: contents; color: var(--faint); font-weight: 400; }
 
 input { width: auto; height: 1.75rem; min-height: 0; padding-block: 0; border-color: #fff6; }

@@ -1,4 +1,10 @@
-header { display: grid; grid-template-columns: minmax(0, 1fr) auto; gap: 0 1rem; margin-bottom: .8rem; }
+header {
+  display: grid;
+  grid-template-columns: minmax(0, 1fr) auto;
+  gap: 0 1rem;
+  margin-bottom: .8rem;
+}
+
 h1 { display: flex; align-items: center; gap: .5rem; color: var(--wax); }
 .commands { --gap: .25rem; grid-area: 1 / 2 / 3; align-self: end; }
 

@@ -1,16 +1,55 @@
-.timeline { --names: 11rem; position: relative; isolation: isolate; padding-block: 2.9rem 1.4rem; user-select: none; }
+.timeline {
+  --names: 11rem;
+  position: relative;
+  isolation: isolate;
+  padding-block: 2.9rem 1.4rem;
+  user-select: none;
+}
+
 .timeline, .legend { print-color-adjust: exact; }
 .plot { position: absolute; inset: 1.5rem 0 0 var(--names); }
 
 .tick, .in-force { position: absolute; inset-block: 0; font-size: .72rem; white-space: nowrap; }
 .tick { top: 1.1rem; border-left: 1px solid var(--border); color: var(--muted-foreground); }
 .tick span { position: absolute; bottom: 100%; translate: -50%; }
-.in-force { top: 1.1rem; right: 0; border-left: 1.5px solid var(--wax); background: color-mix(in srgb, var(--wax) 6%, transparent); }
-.in-force span { position: absolute; bottom: .1rem; left: .3rem; color: var(--wax); font-weight: 700; }
 
-.lane { display: grid; grid-template-columns: var(--names) minmax(0, 1fr); height: 1.4rem; font-size: .82rem; }
-.name { align-self: center; padding-right: .5rem; overflow: hidden; text-overflow: ellipsis; white-space: nowrap; }
-.together { height: 1.9rem; margin-bottom: .5rem; padding-bottom: .4rem; border-bottom: 1px solid var(--border); font-weight: 700; }
+.in-force {
+  top: 1.1rem;
+  right: 0;
+  border-left: 1.5px solid var(--wax);
+  background: color-mix(in srgb, var(--wax) 6%, transparent);
+}
+
+.in-force span {
+  position: absolute;
+  bottom: .1rem;
+  left: .3rem;
+  color: var(--wax);
+  font-weight: 700;
+}
+
+.lane {
+  display: grid;
+  grid-template-columns: var(--names) minmax(0, 1fr);
+  height: 1.4rem;
+  font-size: .82rem;
+}
+
+.name {
+  align-self: center;
+  padding-right: .5rem;
+  overflow: hidden;
+  text-overflow: ellipsis;
+  white-space: nowrap;
+}
+
+.together {
+  height: 1.9rem;
+  margin-bottom: .5rem;
+  padding-bottom: .4rem;
+  border-bottom: 1px solid var(--border);
+  font-weight: 700;
+}
 
 /* Presses go through to the scrubber, except on a mark. */
 .marks { position: relative; pointer-events: none; }
@@ -27,10 +66,26 @@
 .mark { width: 11px; min-width: 0; height: 11px; min-height: 0; padding: 0; border-radius: 50%; }
 .kind-signature { border: 1.5px solid var(--muted-foreground); background: var(--card); }
 .kind-ratification { background: var(--bound); box-shadow: 0 0 0 1.5px var(--card); }
-.kind-withdrawal { border-radius: 1px; background: var(--warning-mark); box-shadow: 0 0 0 1.5px var(--card); rotate: 45deg; }
+
+.kind-withdrawal {
+  border-radius: 1px;
+  background: var(--warning-mark);
+  box-shadow: 0 0 0 1.5px var(--card);
+  rotate: 45deg;
+}
+
 .trigger { background: var(--wax); box-shadow: 0 0 0 2px var(--card), 0 0 0 3.5px var(--wax); }
 
-.legend { display: flex; flex-wrap: wrap; justify-content: center; gap: .3rem 1.2rem; margin: .9rem 0 0; padding: 0; font-size: .8rem; }
+.legend {
+  display: flex;
+  flex-wrap: wrap;
+  justify-content: center;
+  gap: .3rem 1.2rem;
+  margin: .9rem 0 0;
+  padding: 0;
+  font-size: .8rem;
+}
+
 .legend li { display: flex; align-items: center; gap: .45rem; margin: 0; }
 .legend .bar { width: 1.4rem; }
 .hint { margin: .4rem 0 0; font-size: .8rem; text-align: center; }

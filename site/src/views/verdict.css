@@ -13,7 +13,12 @@
   print-color-adjust: exact;
 }
 
-h2 { grid-area: headline; margin: 0; color: inherit; font: clamp(1.4rem, 2.6vw, 2.2rem)/1.15 var(--font-heading); }
+h2 {
+  grid-area: headline;
+  margin: 0;
+  color: inherit;
+  font: clamp(1.4rem, 2.6vw, 2.2rem)/1.15 var(--font-heading);
+}
 
 .seal {
   grid-area: seal;
