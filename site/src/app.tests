@@ -4,7 +4,7 @@ with test_tabs
 
 test "the first screen has the example's trigger and start date" {
   tab = open_tab("/")
-  expect tab.value("Position at the close of") == "2026-09-21"
+  expect tab.value("At the close of") == "2026-09-21"
   expect tab.texts(css(".verdict h2")) == ["In force since 14 January 2026"]
   expect tab.texts(css(".verdict dd")) == [
     "Ratification by Marisca",

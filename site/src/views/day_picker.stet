@@ -10,7 +10,7 @@ pub view DayPicker() {
 
   <div class="picker">
     <label>
-      "Position at the close of"
+      "At the close of"
       <input
         type="date"
         min="1800-01-01"

@@ -33,7 +33,7 @@ test "an action that's recorded while looking back isn't left out" {
 
 test "a date can be typed a key at a time, though it's incomplete on the way" {
   tab = open_tab("/")
-  field = each("Position at the close of", "but not before")
+  field = each("At the close of", "but not before")
   tab.focus(field)
   for digit in "03042025".chars { tab.press("{digit}") }
   tab.focus("Title of the treaty")

@@ -1,10 +1,12 @@
+// The menus for one of the clause's periods.
 import ../rules/calendar { Period, Reckoning }
+import ../words/english { plural }
 
-table option_text(reckoning: Reckoning) -> Str {
-  :same_day    => "on the same day"
-  :days        => "days later"
-  :months      => "months later"
-  :month_start => "months later, then the next 1st"
+table option_text(reckoning: Reckoning, length: Int) -> Text {
+  :same_day    | _ => "on the same day"
+  :days        | _ => "{plural(length, "day")} later"
+  :months      | _ => "{plural(length, "month")} later"
+  :month_start | _ => "{plural(length, "month")} later, then the next 1st"
 }
 
 // `name` tells this period's two controls from the others', for a screen reader.
@@ -26,7 +28,7 @@ pub view PeriodField(name: Str, period: Period, on.change: Period) {
       on.change={on.change(Period { ..period, reckoning: value })}
     >
       for reckoning in Reckoning.all {
-        <option value={reckoning.name}>{option_text(reckoning)}</option>
+        <option value={reckoning.name}>{option_text(reckoning, period.length)}</option>
       }
     </select>
   </div>

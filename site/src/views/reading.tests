@@ -27,6 +27,6 @@ pub fn record(tab: BrowserTab, state: Str, kind: Str, day: Str) {
   tab.click("Save")
 }
 
-pub fn look_at(tab: BrowserTab, day: Str) { enter(tab, "Position at the close of", day) }
+pub fn look_at(tab: BrowserTab, day: Str) { enter(tab, "At the close of", day) }
 
-pub fn shown_day(tab: BrowserTab) -> Text { tab.value("Position at the close of") }
+pub fn shown_day(tab: BrowserTab) -> Text { tab.value("At the close of") }

@@ -53,6 +53,12 @@
 
 /* Presses go through to the scrubber, except on a mark. */
 .marks { position: relative; pointer-events: none; }
+.marks::before {
+  content: "";
+  position: absolute;
+  inset: 50% 0 auto;
+  border-top: 1px dotted var(--border);
+}
 .marks > * { position: absolute; top: 50%; translate: 0 -50%; }
 .marks > .mark { translate: -50% -50%; cursor: pointer; pointer-events: auto; }
 .marks > .mark:hover { scale: 1.35; }

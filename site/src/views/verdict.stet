@@ -36,7 +36,7 @@ view Reasons() {
     />
     <Fact title="General start date" answer={english.date(found.start)} detail={reckoning(found)}/>
   } else {
-    <Fact title="Triggering action" answer="None yet" detail="the conditions must hold together"/>
+    <Fact title="Triggering action" answer="None yet" detail="it has to be a ratification"/>
     <Fact title="General start date" answer="Not fixed" detail="it runs from the trigger"/>
   }
 }
