@@ -84,6 +84,7 @@ proof fn nothing_changes_between_actions(
   claim all_hold(clause, register, day) == held_last(clause, register, days, day)
 
   if days.last_where(it => it <= day) is some(latest) {
+    // The same actions have happened by both days, so the same states count.
     prove every state in register.states {
       every action in state.history.actions { (action.day <= day) == (action.day <= latest) }
     }
@@ -93,11 +94,5 @@ proof fn nothing_changes_between_actions(
       state => state.history.counts_on(day),
       state => state.history.counts_on(latest),
     )
-  } else {
-    prove every state in register.states {
-      every action in state.history.actions { action.day > day }
-    }
-
-    filter_none(register.states, state => state.history.counts_on(day))
   }
 }
