@@ -1,7 +1,6 @@
-import ./calendar { Day, Period, day_of }
-import ./condition { Condition, Share }
-import ./fixtures { id_of, register_of }
-import ./history { Kind }
+import ./calendar { day_of }
+import ./clerk { Few, Rules, Slot, Step, dates, horizon, id_at }
+import ./fixtures { register_of }
 
 test "a state goes through each status in turn" {
   register = register_of([
@@ -16,108 +15,10 @@ test "a state goes through each status in turn" {
   expect statuses == [:outside, :signatory, :ratified, :waiting, :party, :leaving, :withdrawn]
 }
 
-// The rest compares the rules with a clerk who goes through the calendar a day at a time, and who
-// shares no code with them. Days are numbered from 0, and states are those of the fixtures.
-
-const horizon = 24
-
-type Few = Int where 0 <= it <= 3
-type Offset = Int where 0 <= it <= 12
-data Step { day: Offset, state: Few, kind: Kind }
-
-data Rules {
-  states: Few,
-  coastal: Few,
-  needs_half: Bool,
-  wait: Few,
-  late: Few,
-  notice: Few,
-  floor: Offset,
-  restarts: Bool,
-}
-
-fn day_at(offset: Int) -> Day { day_of("2026-01-{(offset + 1).zero_pad(2)}") }
-
-fn days(length: Few) -> Period {
-  if length == 0 { Period { reckoning: :same_day } } else { Period { reckoning: :days, length } }
-}
-
-fn Rules.clause(self) -> Clause {
-  var conditions: List<Condition> = [:states(@states + 1)]
-  if @coastal > 0 { conditions.push(:some_of_group(@coastal, "coastal")) }
-  if @needs_half {
-    conditions.push(:population(:at_least, Share.fraction(:half)))
-  }
-
-  Clause {
-    conditions,
-    wait: days(@wait),
-    not_before: day_at(@floor),
-    on_lapse: if @restarts { :wait_restarts } else { :date_stands },
-    latecomer_wait: days(@late),
-    withdrawal_notice: days(@notice),
-  }
-}
-
-fn register_from(steps: [Step]) -> Register {
-  var register = register_of([])
-  for step in steps {
-    register.record(register.states[step.state].id, step.kind, day_at(step.day))
-  }
-
-  register
-}
-
-// Returns the day that the conditions are met, and the day that the treaty starts.
-fn Rules.clerk_dates(self, steps: [Step]) -> (Int, Int)? {
-  var is_in = [false; 4], held = List<Bool>()
-  for day in 0..horizon {
-    for step in steps {
-      if step.day == day and step.kind != :signature {
-        is_in[step.state] = step.kind == :ratification
-      }
-    }
-
-    inside = [0, 1, 2, 3].filter(state => is_in[state])
-    has_people = not @needs_half or inside.sum(state => 40 - 10 * state) >= 50
-    held.push(inside.size > @states and inside.count(state => state > 0) >= @coastal and has_people)
-  }
-
-  for day in 0..=12 {
-    start = max(day + @wait, @floor)
-    if held[day] and not (@restarts and held[day..start].has(false)) { return (day, start) }
-  }
-
-  none
-}
-
-// Says for each day whether the state is bound.
-fn Rules.clerk_diary(self, steps: [Step], state: Int) -> List<Bool> {
-  (met, start) = @clerk_dates(steps) else return List.filled(horizon, false)
-  var due: Int? = none, is_member = false, released = 0, diary = List<Bool>()
-  for day in 0..horizon {
-    if due == day and day > met { is_member = true }
-    for step in steps.filter(it => it.day == day and it.state == state) {
-      if step.kind == :ratification and due is none {
-        due = if day <= met { start } else { max(start, day + @late) }
-      } else if step.kind == :withdrawal {
-        if is_member { released = day + @notice }
-        is_member = false
-        due = none
-      }
-    }
-
-    if due == day { is_member = true }
-    diary.push(is_member or day < released)
-  }
-
-  diary
-}
-
-test "the treaty's dates are the clerk's" (rules: Rules, steps: [Step; 16]) {
-  found = Position(rules.clause(), register_from(steps), day_at(horizon)).commencement
-  expected = rules.clerk_dates(steps).map(((met, start)) => "{day_at(met)} {day_at(start)}")
-  expect found.map(it => "{it.met_on} {it.start}") == expected
+test "the treaty's dates and its trigger are the clerk's" (rules: Rules, steps: [Step; 16]) {
+  found = Position(rules.clause(), rules.register(steps), dates[horizon - 1]).commencement
+  expected = rules.finding(steps).map(it => (dates[it.met], id_at(it.trigger), dates[it.start]))
+  expect found.map(it => (it.met_on, it.trigger.state, it.start)) == expected
   if found is some(treaty) {
     expect treaty.trigger.action.kind == :ratification
       and treaty.trigger.action.day == treaty.met_on
@@ -127,30 +28,69 @@ test "the treaty's dates are the clerk's" (rules: Rules, steps: [Step; 16]) {
 test "a state is bound on the clerk's days, at the time and in hindsight" (
   rules: Rules,
   steps: [Step; 16],
-  today: Offset,
+  slot: Slot,
+  days_later: Few,
 ) {
-  then = Position(rules.clause(), register_from(steps), day_at(today))
-  later = Position(rules.clause(), register_from(steps), day_at(horizon))
-  for state, standing in later.standings {
-    diary = rules.clerk_diary(steps, state)
+  today = rules.day(slot) + days_later
+  then = Position(rules.clause(), rules.register(steps), dates[today])
+  later = Position(rules.clause(), rules.register(steps), dates[horizon - 1])
+  for state in 0..4 {
+    diary = rules.diary(steps, state)
     expect then.standings[state].status.is_bound() == diary[today]
-    expect List.filled_by(horizon, day => standing.terms.any(it => it.span.covers(day_at(day))))
-      == diary
+    expect dates.map(day => later.standings[state].terms.any(it => it.span.covers(day))) == diary
   }
+}
+
+test "each state's status is the one that the clerk would have given at the time" (
+  rules: Rules,
+  steps: [Step; 16],
+  slot: Slot,
+  days_later: Few,
+) {
+  today = rules.day(slot) + days_later
+  known = steps.filter(step => rules.day(step.slot) <= today)
+  standings = Position(rules.clause(), rules.register(steps), dates[today]).standings
+  for state in 0..4 {
+    diary = rules.diary(known, state)
+    kinds = known.filter(step => step.state == state).map(step => step.kind)
+    expect standings[state].status == clerk_status(
+      is_bound: diary[today],
+      will_change: diary[today..].has(not diary[today]),
+      counts: rules.rolls(known)[today].has(state),
+      has_ratified: kinds.has(:ratification),
+      has_signed: kinds.has(:signature),
+    )
+  }
+}
+
+table clerk_status(
+  is_bound: Bool,
+  will_change: Bool,
+  counts: Bool,
+  has_ratified: Bool,
+  has_signed: Bool,
+) -> Status {
+  true  | false | _     | _     | _     => :party
+  true  | true  | _     | _     | _     => :leaving
+  false | true  | _     | _     | _     => :waiting
+  false | false | true  | _     | _     => :ratified
+  false | false | false | true  | _     => :withdrawn
+  false | false | false | false | true  => :signatory
+  false | false | false | false | false => :outside
 }
 
 test "a ratification that's said to complete the conditions does, and no other" (
   rules: Rules,
   steps: [Step; 6],
 ) {
-  (clause, day) = (rules.clause(), day_at(12))
+  (clause, today) = (rules.clause(), rules.day(12))
 
   // Making good a withdrawal on the same day keeps a wait running, along with its trigger.
-  running = Position(clause, register_from(steps), day_at(11)).commencement?.trigger.state
-  for prospect in Position(clause, register_from(steps), day).prospects {
-    var register = register_from(steps)
-    register.record(prospect.state.id, :ratification, day)
-    trigger = Position(clause, register, day).commencement?.trigger.state
+  running = Position(clause, rules.register(steps), dates[today - 1]).commencement?.trigger.state
+  for prospect in Position(clause, rules.register(steps), dates[today]).prospects {
+    var register = rules.register(steps)
+    register.record(prospect.state.id, :ratification, dates[today])
+    trigger = Position(clause, register, dates[today]).commencement?.trigger.state
     expect trigger
       == if prospect.would_complete() { some(running else prospect.state.id) } else { none }
   }
