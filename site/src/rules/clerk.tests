@@ -65,7 +65,9 @@ fn turn_pages() -> List<Page> {
   turned
 }
 
-pub fn Rules.day(self, slot: Slot) -> Int { if @pace == :daily { slot } else { month_ends[slot] } }
+pub fn Rules.day(self, slot: Slot) -> Int {
+  if @pace == :daily { slot } else { month_ends[slot] }
+}
 
 fn Delay.end(self, from: Int) -> Int {
   if @reckoning == :same_day { return from }
@@ -201,7 +203,9 @@ pub fn Rules.clause(self) -> Clause {
 
 pub fn Rules.register(self, steps: [Step]) -> Register {
   var register = register_of([])
-  for step in steps { register.record(id_at(step.state), step.kind, dates[@day(step.slot)]) }
+  for step in steps {
+    register.record(id_at(step.state), step.kind, dates[@day(step.slot)])
+  }
 
   register
 }

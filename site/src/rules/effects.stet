@@ -4,7 +4,7 @@ import ./clause { Clause }
 import ./commencement { Commencement }
 import ./history { Action, Consent, History }
 import ./register { Entry, Register }
-import ./terms { term_of }
+import ./terms { term_of, terms_of }
 
 pub type Effect =
   | signature_only
@@ -16,6 +16,7 @@ pub type Effect =
   | never_joins
   | takes_back
   | leaves(until: Date)
+  | stays_bound
 
 pub data Line { entry: Entry, effect: Effect }
 
@@ -35,13 +36,14 @@ fn effect_of(action: Action, history: History, clause: Clause, treaty: Commencem
     (:ratification, none) => :already_counted
     (:withdrawal, none) => :nothing_to_withdraw
     (:ratification, some(given)) => effect_of_giving(given, clause, treaty)
-    (:withdrawal, some(ended)) => effect_of_ending(ended, clause, treaty)
+    (:withdrawal, some(ended)) => effect_of_ending(ended, history, clause, treaty)
   }
 }
 
 fn effect_of_giving(consent: Consent, clause: Clause, treaty: Commencement?) -> Effect {
   claim if result is :joins(from) { treaty is some(known) and from >= known.start }
 
+  if consent.withdrawal?.day == consent.ratification.day { return :never_joins }
   found = treaty else return :counts
   if consent.ratification == found.trigger.action { return :triggers(found.start) }
   if consent.ratification.day <= found.met_on { return :counts }
@@ -49,8 +51,14 @@ fn effect_of_giving(consent: Consent, clause: Clause, treaty: Commencement?) -> 
   :joins(term.span.from)
 }
 
-fn effect_of_ending(consent: Consent, clause: Clause, treaty: Commencement?) -> Effect {
+fn effect_of_ending(
+  consent: Consent,
+  history: History,
+  clause: Clause,
+  treaty: Commencement?,
+) -> Effect {
   found = treaty else return :takes_back
   until = term_of(consent, clause, found)?.span.until else return :takes_back
-  :leaves(until)
+  is_back_in_time = terms_of(history, clause, found).any(term => term.span.covers(until))
+  if is_back_in_time { :stays_bound } else { :leaves(until) }
 }

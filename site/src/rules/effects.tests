@@ -18,3 +18,18 @@ test "every line is given its effect" {
   effects = annotate(Clause { conditions: [:states(2)] }, register).map(line => line.effect)
   expect effects == cases.map(it => it.1)
 }
+
+fn effects_of(lines: [Str]) -> List<Effect> {
+  annotate(Clause {}, register_of(lines)).map(line => line.effect)
+}
+
+test "a notice isn't said to release a state that's back before it runs out" {
+  lines = ["2026-01-10 A ratifies", "2026-05-01 A withdraws"]
+  expect effects_of(lines + ["2026-10-02 A ratifies"])[1] == :stays_bound
+  expect effects_of(lines + ["2026-10-03 A ratifies"])[1] == :leaves(day_of("2026-11-01"))
+}
+
+test "a ratification that's withdrawn the same day isn't said to count" {
+  expect effects_of(["2026-01-10 A ratifies", "2026-01-10 A withdraws"])
+    == [:never_joins, :takes_back]
+}

@@ -1,5 +1,5 @@
 import test_tabs { css, open_tab, role }
-import ./reading { look_at, rows }
+import ./reading { look_at, record, rows }
 
 with test_tabs
 
@@ -26,4 +26,15 @@ test "the actions after the chosen day are marked" {
   tab.click(role(:tab, "Register"))
   look_at(tab, "2026-03-02")
   expect tab.texts(css("tbody .left-out")) == ["21 Sep 2026", "11 May 2026"]
+}
+
+test "the register and the table of dates agree that a state which is back in time is never released" {
+  tab = open_tab("/")
+  record(tab, "Kestria", "Ratification", "2026-10-12")
+  tab.click(role(:tab, "Register"))
+  expect rows(tab)[2]
+    == "11 May 2026 | Kestria | Withdrawal | "
+      + "Gives notice, but a later ratification keeps the State bound."
+  tab.click("Dates by State")
+  expect rows(tab)[10] == "Kestria | Bound | 9 Sep 2024 | 14 Jan 2026 | – | General start date"
 }

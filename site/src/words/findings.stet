@@ -24,6 +24,7 @@ pub fn effect(value: Effect) -> Text {
     :never_joins => "Withdrawn before it took effect."
     :takes_back => "Takes the ratification back before it has taken effect."
     :leaves(until) => "Gives notice, which releases the State on {date(until)}."
+    :stays_bound => "Gives notice, but a later ratification keeps the State bound."
   }
 }
 

@@ -1,0 +1,120 @@
+// The meters, the timeline and the register's effects are each worked out apart from the position,
+// which the verdict and the table of dates draw. These check that they all tell the same story.
+import ../chart/runs { runs_of }
+import ./calendar { Span }
+import ./clerk { Few, Rules, Slot, Step, dates, horizon, id_at }
+import ./effects { annotate }
+import ./position { Position }
+import ./tally { tallies_on }
+
+fn in_the_end(rules: Rules, steps: [Step]) -> Position {
+  Position(rules.clause(), rules.register(steps), dates[horizon - 1])
+}
+
+fn covered_days(spans: [Span]) -> List<Bool> { dates.map(day => spans.any(it => it.covers(day))) }
+
+test "the meters have the clerk's count, and are all met just when the verdict has a date" (
+  rules: Rules,
+  steps: [Step; 16],
+  slot: Slot,
+  days_later: Few,
+) {
+  (clause, register, today) = (rules.clause(), rules.register(steps), rules.day(slot) + days_later)
+  treaty = Position(clause, register, dates[today]).commencement
+  shown = treaty?.met_on else dates[today]
+  roll = rules.rolls(steps)[dates.find(shown) else panic("not in the clerk's calendar")]
+  tallies = tallies_on(clause, register, shown)
+  expect (treaty is not none) == (roll.size > 0 and tallies.all(it => it.progress.is_met()))
+  expect tallies.map(it => it.condition) == clause.conditions
+  for at, tally in tallies {
+    expect tally.progress.is_met() == rules.demands[at].is_met_by(roll)
+    expect tally.is_possible() == rules.demands[at].is_met_by([0, 1, 2, 3])
+    expect tally.parts.sum(part => part.weight) == tally.progress.have
+    blocks = tally.parts.map(part => part.state)
+    expect blocks == roll.map(id_at).filter(id => blocks.has(id))
+  }
+}
+
+test "the timeline's bars are on the clerk's days, and one begins at the verdict's trigger" (
+  rules: Rules,
+  steps: [Step; 16],
+) {
+  (register, rolls) = (rules.register(steps), rules.rolls(steps))
+  runs = runs_of(rules.clause(), register)
+  expect covered_days(runs.together) == rolls.map(roll => rules.are_met_by(roll))
+  expect runs.separately.map(spans => covered_days(spans))
+    == rules.demands.map(demand => rolls.map(roll => demand.is_met_by(roll)))
+  for at, state in register.states {
+    counted = state.history.consents().map(consent => consent.span())
+    expect covered_days(counted) == rolls.map(roll => roll.has(at))
+  }
+
+  if in_the_end(rules, steps).commencement is some(treaty) {
+    expect runs.together.count(run => run.from == treaty.met_on) == 1
+  } else {
+    expect runs.together.all(run => rules.restarts and run.until is not none)
+  }
+}
+
+test "the register marks the verdict's trigger, and no other" (rules: Rules, steps: [Step; 16]) {
+  treaty = in_the_end(rules, steps).commencement
+  lines = annotate(rules.clause(), rules.register(steps))
+  expect lines.map(line => (line.entry.state, line.entry.action.kind))
+    == steps.sorted_by(step => step.slot).map(step => (id_at(step.state), step.kind))
+  marked = lines.filter(line => line.effect is :triggers(_))
+  expect marked.size == Int(treaty is not none)
+  if treaty is some(found) {
+    expect marked[0].entry == found.trigger and marked[0].effect == :triggers(found.start)
+  }
+}
+
+test "what the register says of each action is borne out by the count and the table of dates" (
+  rules: Rules,
+  steps: [Step; 16],
+) {
+  lines = annotate(rules.clause(), rules.register(steps))
+  for standing in in_the_end(rules, steps).standings {
+    spans = standing.terms.map(term => term.span)
+    var has_ratified = false
+    for line in lines.filter(it => it.entry.state == standing.state.id) {
+      (kind, day) = (line.entry.action.kind, line.entry.action.day)
+      gives = kind == :ratification and not has_ratified
+      ends = kind == :withdrawal and has_ratified
+      match line.effect {
+        :signature_only => expect kind == :signature
+        :already_counted => expect kind == :ratification and has_ratified
+        :nothing_to_withdraw => expect kind == :withdrawal and not has_ratified
+        :counts | :triggers(_) => expect gives and standing.state.history.counts_on(day)
+        :joins(from) => expect gives and spans.any(span => span.covers(from))
+        :never_joins => expect gives
+        :takes_back => expect ends
+        :leaves(until) => expect ends and spans.any(span => span.until == until)
+        :stays_bound => {
+          notice_ends = rules.clause().withdrawal_notice.after(day)
+          expect ends and spans.any(span => span.covers(day) and span.covers(notice_ends))
+        }
+      }
+
+      if kind != :signature { has_ratified = kind == :ratification }
+    }
+  }
+}
+
+test "each date in the table is accounted for in the register" (rules: Rules, steps: [Step; 16]) {
+  position = in_the_end(rules, steps)
+  lines = annotate(rules.clause(), rules.register(steps))
+  for standing in position.standings {
+    own = lines.filter(line => line.entry.state == standing.state.id)
+    for term in standing.terms {
+      that_day = own.filter(line => line.entry.action.day == term.ratified_on).map(it => it.effect)
+      if term.basis == :original {
+        expect that_day.any(effect => effect is :counts | :triggers(_))
+      } else {
+        expect that_day.has(:joins(term.span.from))
+      }
+
+      if term.basis != :latecomer { expect position.commencement?.start == term.span.from }
+      if term.span.until is some(end) { expect own.any(line => line.effect == :leaves(end)) }
+    }
+  }
+}
