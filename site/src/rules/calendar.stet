@@ -15,6 +15,17 @@ pub data Period is Json { reckoning: Reckoning, length: Length = 1 }
 // Returns the day on which something takes effect, if its period runs from `day`.
 pub fn Period.after(self, day: Day) -> Date {
   claim if @reckoning == :same_day { result == day } else { result > day }
+  claim if @reckoning == :days { time.epoch_day(result) == time.epoch_day(day) + @length }
+
+  // A month that's too short ends on its last day.
+  claim if @reckoning == :months {
+    months_apart(day, result) == @length
+      and result.day == min(day.day, time.month_length(result.year, result.month))
+  }
+
+  claim if @reckoning == :month_start {
+    months_apart(day, result) == @length + 1 and result.day == 1
+  }
 
   end = match @reckoning {
     :same_day => some(day)
@@ -24,6 +35,17 @@ pub fn Period.after(self, day: Day) -> Date {
   }
 
   end else panic("a Day leaves room for any period")
+}
+
+pub spec fn months_apart(from: Date, to: Date) -> Int {
+  (to.year - from.year) * 12 + to.month - from.month
+}
+
+// Acting later never gets a state an earlier date.
+pub proof fn periods_keep_order(period: Period, earlier: Day, later: Day) {
+  require earlier <= later
+
+  claim period.after(earlier) <= period.after(later)
 }
 
 // The days from `from` up to the day before `until`, or for ever if there's no such day.
