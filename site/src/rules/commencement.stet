@@ -4,6 +4,8 @@ import ./calendar { Day }
 import ./clause { Clause, all_hold }
 import ./register { Entry, Register, State }
 
+part proofs/commencement
+
 pub data Commencement { met_on: Day, trigger: Entry, start: Date } where met_on <= start
 
 pub fn find(clause: Clause, register: Register) -> Commencement? {
@@ -26,25 +28,71 @@ pub fn find(clause: Clause, register: Register) -> Commencement? {
     }
   }
 
-  days = register.days()
-  prove every day: Date {
-    all_hold(clause, register, day) == held_last(clause, register, days, day)
-  } by {
-    nothing_changes_between_actions(clause, register, days, day)
+  // Either way, it's the first day that would do, and there's a date whenever any day would.
+  claim if result is some(found) { fixes_date(clause, register, found.met_on) }
+  claim every day: Day {
+    if fixes_date(clause, register, day) { result is some(found) and found.met_on <= day }
   }
 
-  lapses =
-    days.filter(day => clause.on_lapse == :wait_restarts and not clause.holds_on(register, day))
-  met_on = try days.first_where(day => {
-    start = clause.start_after(day)
-    clause.holds_on(register, day) and not lapses.any(lapse => day < lapse < start)
-  })
-
+  met_on = try day_met(clause, register)
   Commencement {
     met_on,
     trigger: trigger(clause, register, met_on),
     start: clause.start_after(met_on),
   }
+}
+
+// The conditions hold on this day, and if the clause asks for it, through the wait that follows.
+pub spec fn fixes_date(clause: Clause, register: Register, from: Day) -> Bool {
+  opaque
+  all_hold(clause, register, from)
+    and (clause.on_lapse == :date_stands or every day: Date {
+      if from <= day < clause.start_after(from) { all_hold(clause, register, day) }
+    })
+}
+
+fn day_met(clause: Clause, register: Register) -> Day? {
+  claim if result is some(met_on) { fixes_date(clause, register, met_on) }
+  claim every day: Day {
+    if fixes_date(clause, register, day) { result is some(met_on) and met_on <= day }
+  }
+
+  // That goes for a day beyond the years of a register too.
+  claim if clause.on_lapse == :date_stands {
+    every day: Date {
+      if all_hold(clause, register, day) { result is some(met_on) and met_on <= day }
+    }
+  }
+
+  days = register.days()
+  prove every day: Date {
+    if all_hold(clause, register, day) {
+      any tried in days { tried <= day and all_hold(clause, register, tried) }
+    }
+  } by {
+    nothing_changes_between_actions(clause, register, days, day)
+  }
+
+  prove every day in days {
+    fixes_date(clause, register, day) == survives(clause, register, days, day)
+  } by {
+    lapses_begin_with_actions(clause, register, days, day)
+  }
+
+  prove every day: Day {
+    if fixes_date(clause, register, day) {
+      any tried in days { tried <= day and fixes_date(clause, register, tried) }
+    }
+  } by {
+    waits_begin_with_actions(clause, register, days, day)
+  }
+
+  lapses =
+    days.filter(day => clause.on_lapse == :wait_restarts and not clause.holds_on(register, day))
+  days.first_where(day => {
+    start = clause.start_after(day)
+    clause.holds_on(register, day) and not lapses.any(lapse => day < lapse < start)
+  })
 }
 
 // Takes the ratifications that stand at the close of the day in the order that they were made, and
@@ -59,40 +107,4 @@ fn trigger(clause: Clause, register: Register, met_on: Day) -> Entry {
   }
 
   panic("the conditions hold once every state that counts is in")
-}
-
-// Whether the conditions held on the last of `days` that isn't after `day`.
-spec fn held_last(clause: Clause, register: Register, days: [Day], day: Date) -> Bool {
-  days.last_where(it => it <= day) is some(latest) and all_hold(clause, register, latest)
-}
-
-// This is why `find` only has to try the days that have an action.
-proof fn nothing_changes_between_actions(
-  clause: Clause,
-  register: Register,
-  days: [Day],
-  day: Date,
-) {
-  require every state in register.states {
-    every action in state.history.actions { days.has(action.day) }
-  }
-
-  require every later in 0..days.size {
-    every earlier in 0..later { days[earlier] <= days[later] }
-  }
-
-  claim all_hold(clause, register, day) == held_last(clause, register, days, day)
-
-  if days.last_where(it => it <= day) is some(latest) {
-    // The same actions have happened by both days, so the same states count.
-    prove every state in register.states {
-      every action in state.history.actions { (action.day <= day) == (action.day <= latest) }
-    }
-
-    filter_same(
-      register.states,
-      state => state.history.counts_on(day),
-      state => state.history.counts_on(latest),
-    )
-  }
 }
