@@ -77,21 +77,84 @@ pub fn History.consents(self) -> List<Consent> {
     consent.ratification.kind == :ratification and @actions.has(consent.ratification)
   }
 
+  claim every consent in result {
+    if consent.withdrawal is some(ended) {
+      ended.kind == :withdrawal and @actions.has(ended) and ended.day >= consent.ratification.day
+    }
+  }
+
+  // Between them, they cover just the days on which the state counts.
+  claim every day: Date {
+    result.any(consent => consent.span().covers(day)) == @counts_on(day)
+  }
+
+  claim are_in_turn(result)
+
   var consents = List<Consent>(), standing: Action? = none
-  for action in @actions {
+  for at, action in @actions {
+    invariant are_in_turn(consents)
+    invariant every consent in consents {
+      consent.withdrawal is some(ended)
+        and at > 0
+        and ended.day <= @actions[at - 1].day
+        and (if standing is some(given) { ended.day <= given.day })
+    }
+
+    invariant if standing is some(given) { at > 0 and given.day <= @actions[at - 1].day }
+    invariant every day: Date {
+      stands_after(@actions[..at], day)
+        == (consents.any(consent => consent.span().covers(day))
+          or (standing is some(given) and given.day <= day))
+    }
+
     if action.kind == :ratification and standing is none { standing = action }
     if action.kind == :withdrawal and standing.take() is some(ratification) {
       consents.push(Consent { ratification, withdrawal: action })
     }
   }
 
+  prove every day: Date { stands_after(@actions, day) == @counts_on(day) }
   if standing is some(ratification) { consents.push(Consent { ratification }) }
   consents
+}
+
+// Each has ended by the day that the next is given.
+pub spec fn are_in_turn(consents: [Consent]) -> Bool {
+  every later in 0..consents.size {
+    every earlier in 0..later {
+      consents[earlier].withdrawal is some(ended) and ended.day <= consents[later].ratification.day
+    }
+  }
+}
+
+// This is `counts_on`, taken an action at a time.
+spec fn stands_after(actions: [Action], day: Date) -> Bool {
+  claim result
+    == (actions.last_where(action => action.kind != :signature and action.day <= day)
+        is some(latest)
+      and latest.kind == :ratification)
+
+  last = actions.last() else return false
+  if last.kind != :signature and last.day <= day { return last.kind == :ratification }
+  stands_after(actions[..actions.size - 1], day)
 }
 
 pub fn Consent.span(self) -> Span { Span { from: @ratification.day, until: @withdrawal?.day } }
 
 // Returns the consent that stands at the close of the day.
 pub fn History.consent_on(self, day: Date) -> Consent? {
+  claim (result is not none) == @counts_on(day)
+  claim if result is some(consent) { @has_stood(consent.ratification, day) }
+
   @consents().first_where(consent => consent.span().covers(day))
+}
+
+// The action is a ratification of this state's, which has counted from then until `day`.
+pub spec fn History.has_stood(self, action: Action, day: Date) -> Bool {
+  action.kind == :ratification
+    and @actions.has(action)
+    and action.day <= day
+    and every between: Date {
+      if action.day <= between <= day { @counts_on(between) }
+    }
 }
