@@ -2,6 +2,7 @@
 import time { Date }
 import ./calendar { Day }
 import ./clause { Clause, all_hold }
+import ./condition { Condition, is_satisfied, more_weight_does_no_harm }
 import ./register { Entry, Register, State }
 
 part proofs/commencement
@@ -34,11 +35,27 @@ pub fn find(clause: Clause, register: Register) -> Commencement? {
     if fixes_date(clause, register, day) { result is some(found) and found.met_on <= day }
   }
 
+  // The trigger is a ratification of that day, by the state that's named, and it stands at the
+  // close.
+  claim if result is some(found) {
+    found.trigger.action.day == found.met_on and stands_in(register, found.trigger, found.met_on)
+  }
+
   met_on = try day_met(clause, register)
-  Commencement {
-    met_on,
-    trigger: trigger(clause, register, met_on),
-    start: clause.start_after(met_on),
+  trigger = trigger_on(clause, register, met_on)
+
+  // A trigger from an earlier day would have fixed an earlier date.
+  proof wait_can_begin_sooner(clause, register, trigger.action.day, met_on)
+  Commencement { met_on, trigger, start: clause.start_after(met_on) }
+}
+
+// The entry is in the register under the state that it names, and has counted ever since.
+pub spec fn stands_in(register: Register, entry: Entry, day: Date) -> Bool {
+  opaque
+  any state in register.states {
+    state.id == entry.state
+      and state.profile.name == entry.name
+      and state.history.has_stood(entry.action, day)
   }
 }
 
@@ -97,13 +114,28 @@ fn day_met(clause: Clause, register: Register) -> Day? {
 
 // Takes the ratifications that stand at the close of the day in the order that they were made, and
 // returns the one that completes the conditions.
-fn trigger(clause: Clause, register: Register, met_on: Day) -> Entry {
-  claim result.action.kind == :ratification
+fn trigger_on(clause: Clause, register: Register, met_on: Day) -> Entry {
+  claim result.action.kind == :ratification and result.action.day <= met_on
+  claim stands_in(register, result, met_on)
+  claim every day: Date {
+    if result.action.day <= day <= met_on { all_hold(clause, register, day) }
+  }
 
+  roll = register.roll_on(met_on)
   var so_far = List<State>()
-  for (state, ratification) in register.roll_on(met_on) {
+  for at, (state, ratification) in roll {
+    invariant identical(so_far, roll.map(line => line.0)[..at])
+
     so_far.push(state)
-    if clause.is_met_by(register.states, so_far) { return state.entry(ratification) }
+    if clause.is_met_by(register.states, so_far) {
+      prove every day: Date {
+        if ratification.day <= day <= met_on { all_hold(clause, register, day) }
+      } by {
+        part_of_roll_is_enough(clause, register, roll.map(line => line.0), at + 1, met_on, day)
+      }
+
+      return state.entry(ratification)
+    }
   }
 
   panic("the conditions hold once every state that counts is in")

@@ -56,6 +56,7 @@ pub fn Condition.weight(self, state: State) -> Int {
 
 pub fn Condition.progress(self, region: [State], counted: [State]) -> Progress {
   claim result.is_met() == is_satisfied(self, region, counted)
+  claim result.have == counted.sum(state => @weight(state))
 
   match self {
     :states(count) => Progress { have: counted.size, need: count }
@@ -102,4 +103,16 @@ pub spec fn is_satisfied(condition: Condition, region: [State], counted: [State]
     }
     :named_state(id) => counted.any(state => state.id == id)
   }
+}
+
+// So the order of the states doesn't matter, and one more can never break a condition.
+pub proof fn more_weight_does_no_harm(
+  condition: Condition,
+  region: [State],
+  less: [State],
+  more: [State],
+) {
+  require less.sum(state => condition.weight(state)) <= more.sum(state => condition.weight(state))
+
+  claim if is_satisfied(condition, region, less) { is_satisfied(condition, region, more) }
 }

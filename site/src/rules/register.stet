@@ -85,7 +85,15 @@ pub fn Register.counted_on(self, day: Date) -> List<State> {
 
 // Returns the same states in the order that they ratified, each with its ratification.
 pub fn Register.roll_on(self, day: Date) -> List<(State, Action)> {
+  claim is_permutation(result.map(line => line.0), @states.filter(it => it.history.counts_on(day)))
   claim every line in result { line.1.kind == :ratification }
+  claim every line in result {
+    @states.has(line.0) and line.0.history.has_stood(line.1, day)
+  }
+
+  claim every later in 0..result.size {
+    every earlier in 0..later { result[earlier].1.order() <= result[later].1.order() }
+  }
 
   roll = @counted_on(day).map(state => {
     consent = state.history.consent_on(day) else panic("a state that counts has ratified")

@@ -88,3 +88,63 @@ proof fn wait_can_begin_sooner(clause: Clause, register: Register, sooner: Day, 
   calendar.periods_keep_order(clause.wait, sooner, from)
   prove clause.start_after(sooner) <= clause.start_after(from)
 }
+
+// If the first states of one day's roll meet the conditions, those hold whenever they all count.
+proof fn part_of_roll_is_enough(
+  clause: Clause,
+  register: Register,
+  roll: [State],
+  size: Int,
+  roll_day: Date,
+  day: Date,
+) {
+  require is_permutation(roll, register.states.filter(it => it.history.counts_on(roll_day)))
+  require 0 < size <= roll.size, every state in roll[..size] { state.history.counts_on(day) }
+  require every condition in clause.conditions {
+    is_satisfied(condition, register.states, roll[..size])
+  }
+
+  claim all_hold(clause, register, day)
+
+  counted = register.states.filter(it => it.history.counts_on(day))
+  part_of_roll_weighs_less(:states(1), register.states, roll, size, roll_day, day)
+  prove every condition in clause.conditions {
+    is_satisfied(condition, register.states, counted)
+  } by {
+    part_of_roll_weighs_less(condition, register.states, roll, size, roll_day, day)
+    more_weight_does_no_harm(condition, register.states, roll[..size], counted)
+  }
+}
+
+proof fn part_of_roll_weighs_less(
+  condition: Condition,
+  region: [State],
+  roll: [State],
+  size: Int,
+  roll_day: Date,
+  day: Date,
+) {
+  require is_permutation(roll, region.filter(it => it.history.counts_on(roll_day)))
+  require 0 < size <= roll.size, every state in roll[..size] { state.history.counts_on(day) }
+
+  claim roll[..size].sum(it => condition.weight(it))
+    <= region.filter(it => it.history.counts_on(day)).sum(it => condition.weight(it))
+
+  sum_same(roll[..size], it => condition.weight(it), it => weight_on(condition, it, day))
+  prove roll[..size].sum(it => weight_on(condition, it, day))
+    <= roll.sum(it => weight_on(condition, it, day))
+  permutation_sum(
+    roll,
+    region.filter(it => it.history.counts_on(roll_day)),
+    it => weight_on(condition, it, day),
+  )
+  prove roll.sum(it => weight_on(condition, it, day))
+    <= region.sum(it => weight_on(condition, it, day))
+  filter_sum(region, it => it.history.counts_on(day), it => condition.weight(it))
+}
+
+spec fn weight_on(condition: Condition, state: State, day: Date) -> Int {
+  claim result >= 0
+
+  if state.history.counts_on(day) { condition.weight(state) } else { 0 }
+}
