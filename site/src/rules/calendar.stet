@@ -55,6 +55,14 @@ pub fn Span.covers(self, day: Date) -> Bool {
   @from <= day and not (@until is some(end) and end <= day)
 }
 
+// Each span has a day in it, and a gap before the next.
+pub spec fn are_apart(spans: [Span]) -> Bool {
+  every at, span in spans {
+    span.covers(span.from)
+      and every earlier in 0..at { spans[earlier].until is some(end) and end < span.from }
+  }
+}
+
 // Reads a day that's written in the source, such as "2026-03-09".
 pub fn day_of(text: Str) -> Day {
   date = Date.parse(text) else panic("not a date")

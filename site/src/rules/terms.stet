@@ -1,6 +1,6 @@
 // The days on which a state is bound.
 import time { Date }
-import ./calendar { Day, Span }
+import ./calendar { Day, Span, are_apart }
 import ./clause { Clause }
 import ./commencement { Commencement }
 import ./history { Consent, History }
@@ -13,6 +13,37 @@ pub type Basis =
 // One unbroken stretch as a party, and the ratification that began it.
 pub data Term { ratified_on: Day, basis: Basis, span: Span }
 
+// The date that the clause gives to a ratification of this day.
+pub spec fn due_date(ratified_on: Day, clause: Clause, treaty: Commencement) -> Date {
+  if ratified_on <= treaty.met_on { return treaty.start }
+  max(treaty.start, clause.latecomer_wait.after(ratified_on))
+}
+
+// A consent binds from its date until its notice runs out, unless it was withdrawn before that
+// date, or by the close of the day that the date is reckoned from.
+pub spec fn binds(consent: Consent, clause: Clause, treaty: Commencement, day: Date) -> Bool {
+  opaque
+  due = due_date(consent.ratification.day, clause, treaty)
+  due <= day
+    and if consent.withdrawal is some(ended) {
+      ended.day >= due
+        and ended.day > consent.ratification.day
+        and ended.day > treaty.met_on
+        and day < clause.withdrawal_notice.after(ended.day)
+    }
+}
+
+// The term begins on exactly the date that its ratification is due, and gives the true reason.
+pub spec fn begins_when_due(term: Term, clause: Clause, treaty: Commencement) -> Bool {
+  term.span.from == due_date(term.ratified_on, clause, treaty) and match term.basis {
+    :original => term.ratified_on <= treaty.met_on
+    :latecomer => term.ratified_on > treaty.met_on
+      and clause.latecomer_wait.after(term.ratified_on) >= treaty.start
+    :held_back => term.ratified_on > treaty.met_on
+      and clause.latecomer_wait.after(term.ratified_on) < treaty.start
+  }
+}
+
 // Returns none if the state withdrew too soon ever to be bound.
 pub fn term_of(consent: Consent, clause: Clause, treaty: Commencement) -> Term? {
   claim if consent.withdrawal is none { result is some(term) and term.span.until is none }
@@ -20,6 +51,18 @@ pub fn term_of(consent: Consent, clause: Clause, treaty: Commencement) -> Term? 
   // No state is bound before the treaty is in force, or before it has agreed to be.
   claim if result is some(term) {
     term.span.from >= treaty.start and term.span.from >= consent.ratification.day
+  }
+
+  claim if result is some(term) {
+    term.ratified_on == consent.ratification.day and begins_when_due(term, clause, treaty)
+  }
+
+  claim if result is some(term) and consent.withdrawal is some(ended) {
+    term.span.until == clause.withdrawal_notice.after(ended.day) and term.span.from <= ended.day
+  }
+
+  claim every day: Date {
+    (result is some(term) and term.span.covers(day)) == binds(consent, clause, treaty, day)
   }
 
   ratified_on = consent.ratification.day
@@ -49,9 +92,50 @@ pub fn terms_of(history: History, clause: Clause, treaty: Commencement) -> List<
   claim every term in result { term.span.from >= treaty.start }
   claim result.is_empty() or history.actions.any(action => action.kind == :ratification)
 
+  claim every term in result {
+    begins_when_due(term, clause, treaty)
+      and history.actions.any(it => it.kind == :ratification and it.day == term.ratified_on)
+  }
+
+  // The state is bound on just the days that one of its consents binds it.
+  claim every day: Date {
+    result.any(term => term.span.covers(day))
+      == history.consents().any(consent => binds(consent, clause, treaty, day))
+  }
+
+  // No term is empty, and a state is never bound on a day that it's said to be released.
+  claim are_apart(result.map(term => term.span))
+
+  // A state that has ratified and never withdrawn isn't left without a date, and is never released.
+  claim if history.first(:ratification) is some(given) and history.first(:withdrawal) is none {
+    result.size == 1
+      and result[0].span.from == due_date(given.day, clause, treaty)
+      and result[0].span.until is none
+  }
+
+  consents = history.consents()
   var terms = List<Term>()
-  for consent in history.consents() {
+  for at, consent in consents {
+    invariant terms.size <= at and are_apart(terms.map(term => term.span))
+    invariant if at == 1 and consents[0].withdrawal is none {
+      terms.size == 1
+        and terms[0].ratified_on == consents[0].ratification.day
+        and terms[0].span.until is none
+    }
+
+    invariant every day: Date {
+      terms.any(term => term.span.covers(day))
+        == consents[..at].any(it => binds(it, clause, treaty, day))
+    }
+
+    invariant if terms.last() is some(last) {
+      every later in consents[at..] { comes_before(last.span, later, clause) }
+    }
+
     term = term_of(consent, clause, treaty) else continue
+    prove every later in consents[at + 1..] { comes_before(term.span, later, clause) } by {
+      notices_keep_order(term.span, consent, later, clause)
+    }
 
     // A state that's back before its notice has run out never stops being a party.
     if terms.last()?.span.until is some(end) and term.span.from <= end {
@@ -62,4 +146,24 @@ pub fn terms_of(history: History, clause: Clause, treaty: Commencement) -> List<
   }
 
   terms
+}
+
+// This is why joining a later consent's term onto the span neither adds a day nor loses one.
+spec fn comes_before(span: Span, later: Consent, clause: Clause) -> Bool {
+  span.from <= later.ratification.day
+    and span.until is some(end)
+    and if later.withdrawal is some(ended) { end <= clause.withdrawal_notice.after(ended.day) }
+}
+
+proof fn notices_keep_order(span: Span, consent: Consent, later: Consent, clause: Clause) {
+  require consent.withdrawal is some(ended)
+    and span.from <= ended.day <= later.ratification.day
+    and span.until == clause.withdrawal_notice.after(ended.day)
+  require if later.withdrawal is some(ended) { later.ratification.day <= ended.day }
+
+  claim comes_before(span, later, clause)
+
+  if consent.withdrawal is some(first) and later.withdrawal is some(second) {
+    calendar.periods_keep_order(clause.withdrawal_notice, first.day, second.day)
+  }
 }
