@@ -2,7 +2,7 @@
 import time { Date }
 import ./calendar { Day }
 import ./clause { Clause, all_hold }
-import ./condition { Condition, is_satisfied, more_weight_does_no_harm }
+import ./condition { Condition, is_satisfied, goes_by_weight }
 import ./register { Entry, Register, State }
 
 part proofs/commencement

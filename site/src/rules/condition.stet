@@ -105,14 +105,36 @@ pub spec fn is_satisfied(condition: Condition, region: [State], counted: [State]
   }
 }
 
-// So the order of the states doesn't matter, and one more can never break a condition.
-pub proof fn more_weight_does_no_harm(
-  condition: Condition,
-  region: [State],
-  less: [State],
-  more: [State],
-) {
-  require less.sum(state => condition.weight(state)) <= more.sum(state => condition.weight(state))
+// Only the states' total weight matters, so their order doesn't, and one more does no harm.
+pub proof fn goes_by_weight(condition: Condition, region: [State], counted: [State]) {
+  claim is_satisfied(condition, region, counted)
+      == (counted.sum(it => condition.weight(it))
+        >= weight_needed(condition, region.sum(it => condition.weight(it)))) by {
+    cases condition
+  }
 
-  claim if is_satisfied(condition, region, less) { is_satisfied(condition, region, more) }
+  weights_add_up(condition, region)
+  weights_add_up(condition, counted)
+}
+
+pub spec fn weight_needed(condition: Condition, total: Int) -> Int {
+  opaque
+  match condition {
+    :states(count) | :some_of_group(count, _) => count
+    :all_of_group(_) => max(total, 1)
+    :population(comparison, share) => {
+      (parts, whole) = share.ratio()
+      (total * parts - Int(comparison == :at_least)).floor_div(whole) + 1
+    }
+    :named_state(_) => 1
+  }
+}
+
+proof fn weights_add_up(condition: Condition, states: [State]) {
+  claim states.sum(it => condition.weight(it)) == match condition {
+    :states(_) => states.size
+    :some_of_group(_, group) | :all_of_group(group) => states.count(state => state.is_in(group))
+    :population(_, _) => states.sum(state => state.profile.population)
+    :named_state(id) => states.count(state => state.id == id)
+  }
 }

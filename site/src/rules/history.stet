@@ -45,6 +45,16 @@ pub fn History.remove(edit self, id: Int) {
 }
 
 pub fn History.up_to(self, day: Date) -> History {
+  claim result.actions == @actions.filter(action => action.day <= day)
+  claim every other: Date { result.counts_on(other) == @counts_on(min(other, day)) }
+
+  prove every other: Date {
+    stands_after(@actions.filter(action => action.day <= day), other)
+      == stands_after(@actions, min(other, day))
+  } by {
+    later_actions_are_ignored(@actions, day, other)
+  }
+
   History { actions: @actions.filter(action => action.day <= day) }
 }
 
@@ -142,6 +152,15 @@ spec fn stands_after(actions: [Action], day: Date) -> Bool {
   last = actions.last() else return false
   if last.kind != :signature and last.day <= day { return last.kind == :ratification }
   stands_after(actions[..actions.size - 1], day)
+}
+
+proof fn later_actions_are_ignored(actions: [Action], cut: Date, day: Date) {
+  claim stands_after(actions.filter(action => action.day <= cut), day)
+    == stands_after(actions, min(day, cut))
+
+  if actions.size > 0 {
+    later_actions_are_ignored(actions[..actions.size - 1], cut, day)
+  }
 }
 
 pub fn Consent.span(self) -> Span { Span { from: @ratification.day, until: @withdrawal?.day } }

@@ -1,10 +1,14 @@
 // Where the treaty and each state stand at the close of one day.
 import time { Date }
-import ./clause { Clause }
-import ./commencement { Commencement }
+import ./calendar { Day }
+import ./clause { Clause, all_hold }
+import ./commencement { Commencement, fixes_date, stands_in }
+import ./condition { Condition, is_satisfied, goes_by_weight }
 import ./prospects { Prospect, prospects_on }
-import ./register { Register, State }
-import ./terms { Term, terms_of }
+import ./register { Register, State, is_as_of }
+import ./terms { Term, binds, terms_of }
+
+part proofs/position
 
 pub table Status | label: Str {
   party          | "Bound"
@@ -42,7 +46,50 @@ pub fn is_in_force(treaty: Commencement?, day: Date) -> Bool {
 
 // Actions after `day` are left out, so this is what the secretariat could have said at the time.
 pub fn Position.new(clause: Clause, register: Register, day: Date) -> Position {
+  // It has just what the rules give for the register as it stood, so their claims hold of it.
+  spec then = register.up_to(day)
+  claim result.day == day and result.commencement == commencement.find(clause, then)
+  claim result.standings.size == register.states.size
+  claim every at, standing in result.standings {
+    is_as_of(standing.state, register.states[at], day)
+      and follows_from(standing, clause, result.commencement, day)
+  }
+
+  claim if result.commencement is none {
+    result.prospects == prospects_on(clause, then, day)
+  } else {
+    result.prospects.is_empty()
+  }
+
+  // The verdict is true of the whole register too, and doesn't rest on a later action.
+  claim if result.commencement is some(found) {
+    found.met_on <= day
+      and all_hold(clause, register, found.met_on)
+      and stands_in(register, found.trigger, found.met_on)
+  }
+
+  // It never says that the conditions aren't met while they hold, or once a date has been fixed.
+  claim every from: Day {
+    if (from == day and all_hold(clause, register, from))
+        or (from <= day and fixes_date(clause, register, from)) {
+      result.commencement is some(found) and found.met_on <= from
+    }
+  }
+
   known = register.up_to(day)
+  prove every other: Date {
+    all_hold(clause, known, other) == all_hold(clause, register, min(other, day))
+  } by {
+    looking_back_keeps_the_count(clause, known, register, day, other)
+  }
+
+  prove every from: Day {
+    if (from == day and all_hold(clause, register, from))
+        or (from <= day and fixes_date(clause, register, from)) {
+      fixes_date(clause, known, from)
+    }
+  }
+
   treaty = commencement.find(clause, known)
   Position {
     day,
@@ -52,7 +99,22 @@ pub fn Position.new(clause: Clause, register: Register, day: Date) -> Position {
   }
 }
 
+// The state has the terms that its history gives it, and is called bound just when it's in one.
+pub spec fn follows_from(
+  standing: Standing,
+  clause: Clause,
+  treaty: Commencement?,
+  day: Date,
+) -> Bool {
+  opaque
+  history = standing.state.history
+  found = treaty else return standing.terms.is_empty() and not standing.status.is_bound()
+  standing.terms == terms_of(history, clause, found)
+    and standing.status.is_bound() == history.consents().any(it => binds(it, clause, found, day))
+}
+
 fn standing_of(state: State, clause: Clause, treaty: Commencement?, day: Date) -> Standing {
+  claim identical(result.state, state) and follows_from(result, clause, treaty, day)
   claim every term in result.terms { is_in_force(treaty, term.span.from) }
   claim if result.status.is_bound() { is_in_force(treaty, day) }
 

@@ -67,8 +67,21 @@ pub fn Register.state(self, id: StateId) -> read State? {
 
 // Returns the register as it stood at the close of the day.
 pub fn Register.up_to(self, day: Date) -> Register {
+  claim result.states.size == @states.size
+  claim every at, state in @states { is_as_of(result.states[at], state, day) }
+
   states = @states.map(state => State { ..state, history: state.history.up_to(day) })
   Register { states, next_id: @next_id }
+}
+
+// `known` is the same state, with just its actions after `day` left out.
+pub spec fn is_as_of(known: State, state: State, day: Date) -> Bool {
+  known.id == state.id
+    and known.profile == state.profile
+    and known.history.actions == state.history.actions.filter(action => action.day <= day)
+    and every other: Date {
+      known.history.counts_on(other) == state.history.counts_on(min(other, day))
+    }
 }
 
 // Returns the states that count toward the conditions at the close of the day.

@@ -112,7 +112,8 @@ proof fn part_of_roll_is_enough(
     is_satisfied(condition, register.states, counted)
   } by {
     part_of_roll_weighs_less(condition, register.states, roll, size, roll_day, day)
-    more_weight_does_no_harm(condition, register.states, roll[..size], counted)
+    goes_by_weight(condition, register.states, roll[..size])
+    goes_by_weight(condition, register.states, counted)
   }
 }
 
