@@ -3,7 +3,7 @@ import time { Date }
 import ./calendar { Day }
 import ./clause { Clause, all_hold }
 import ./condition { Condition, is_satisfied, goes_by_weight }
-import ./register { Entry, Register, State }
+import ./register { Entry, Register, State, count_changes_with_actions, lists_action_days }
 
 part proofs/commencement
 

@@ -5,6 +5,8 @@ import unicode
 import ./calendar { Day }
 import ./history { Action, History, Kind }
 
+part proofs/register
+
 pub type StateId = distinct Int
 pub StateId is Json
 

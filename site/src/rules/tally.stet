@@ -1,7 +1,7 @@
 // How each condition stands on a day, and which states make up its figure.
 import time { Date }
 import ./clause { Clause }
-import ./condition { Condition, Progress }
+import ./condition { Condition, Progress, goes_by_weight, is_satisfied }
 import ./register { Register, StateId }
 
 pub data Part { key state: StateId, name: Text, weight: Int }
@@ -12,7 +12,27 @@ pub data Tally { condition: Condition, progress: Progress, parts: List<Part>, mo
 pub fn Tally.is_possible(self) -> Bool { @most >= @progress.need }
 
 pub fn tallies_on(clause: Clause, register: Register, day: Date) -> List<Tally> {
+  spec counting = register.states.filter(state => state.history.counts_on(day))
+
+  // Each meter counts the states that the verdict does, and is met just when its condition is.
+  claim result.map(tally => tally.condition) == clause.conditions
+  claim every tally in result {
+    tally.progress.have == counting.sum(state => tally.condition.weight(state))
+      and tally.progress.is_met() == is_satisfied(tally.condition, register.states, counting)
+      and tally.is_possible() == is_satisfied(tally.condition, register.states, register.states)
+  }
+
   counted = register.roll_on(day).map(((state, _)) => state)
+  prove every condition in clause.conditions {
+    counted.sum(it => condition.weight(it)) == counting.sum(it => condition.weight(it))
+      and is_satisfied(condition, register.states, counted)
+        == is_satisfied(condition, register.states, counting)
+  } by {
+    permutation_sum(counted, counting, it => condition.weight(it))
+    goes_by_weight(condition, register.states, counted)
+    goes_by_weight(condition, register.states, counting)
+  }
+
   clause.conditions.map(condition => {
     parts =
       counted.map(it => Part { state: it.id, name: it.profile.name, weight: condition.weight(it) })

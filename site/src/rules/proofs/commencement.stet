@@ -1,14 +1,5 @@
 part of commencement
 
-spec fn lists_action_days(register: Register, days: [Day]) -> Bool {
-  (every state in register.states {
-    every action in state.history.actions { days.has(action.day) }
-  })
-    and every later in 0..days.size {
-      every earlier in 0..later { days[earlier] <= days[later] }
-    }
-}
-
 // Whether the conditions held on the last of `days` that isn't after `day`.
 spec fn held_last(clause: Clause, register: Register, days: [Day], day: Date) -> Bool {
   days.last_where(it => it <= day) is some(latest) and all_hold(clause, register, latest)
@@ -25,18 +16,7 @@ proof fn nothing_changes_between_actions(
 
   claim all_hold(clause, register, day) == held_last(clause, register, days, day)
 
-  if days.last_where(it => it <= day) is some(latest) {
-    // The same actions have happened by both days, so the same states count.
-    prove every state in register.states {
-      every action in state.history.actions { (action.day <= day) == (action.day <= latest) }
-    }
-
-    filter_same(
-      register.states,
-      state => state.history.counts_on(day),
-      state => state.history.counts_on(latest),
-    )
-  }
+  count_changes_with_actions(register, days, day)
 }
 
 // This is `fixes_date`, with the wait only watched on `days`.
