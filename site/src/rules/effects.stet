@@ -4,7 +4,7 @@ import ./clause { Clause }
 import ./commencement { Commencement }
 import ./history { Action, Consent, History }
 import ./register { Entry, Register }
-import ./terms { term_of, terms_of }
+import ./terms { binds, due_date, term_of, terms_of }
 
 pub type Effect =
   | signature_only
@@ -21,6 +21,18 @@ pub type Effect =
 pub data Line { entry: Entry, effect: Effect }
 
 pub fn annotate(clause: Clause, register: Register) -> List<Line> {
+  claim result.map(line => line.entry) == register.entries()
+  claim every line in result {
+    register.state(line.entry.state) is some(state)
+      and is_borne_out(
+        line.effect,
+        line.entry.action,
+        state.history,
+        clause,
+        commencement.find(clause, register),
+      )
+  }
+
   treaty = commencement.find(clause, register)
   register.entries().map(entry => {
     state = register.state(entry.state) else panic("an entry comes from a state")
@@ -28,7 +40,41 @@ pub fn annotate(clause: Clause, register: Register) -> List<Line> {
   })
 }
 
+// What a line says is true of the count, the verdict and the state's terms.
+pub spec fn is_borne_out(
+  effect: Effect,
+  action: Action,
+  history: History,
+  clause: Clause,
+  treaty: Commencement?,
+) -> Bool {
+  opaque
+  (kind, day) = (action.kind, action.day)
+  notice_ends = clause.withdrawal_notice.after(day)
+  match effect {
+    :signature_only => kind == :signature
+    :already_counted | :never_joins => kind == :ratification
+    :nothing_to_withdraw | :takes_back => kind == :withdrawal
+    :counts => kind == :ratification and history.counts_on(day)
+    :triggers(start) =>
+      treaty is some(found) and found.trigger.action == action and found.start == start
+    :joins(from) => kind == :ratification
+      and is_bound(history, clause, treaty, from)
+      and treaty is some(found)
+      and from == due_date(day, clause, found)
+    :leaves(until) =>
+      kind == :withdrawal and until == notice_ends and not is_bound(history, clause, treaty, until)
+    :stays_bound => kind == :withdrawal and is_bound(history, clause, treaty, notice_ends)
+  }
+}
+
+spec fn is_bound(history: History, clause: Clause, treaty: Commencement?, day: Date) -> Bool {
+  treaty is some(found) and history.consents().any(consent => binds(consent, clause, found, day))
+}
+
 fn effect_of(action: Action, history: History, clause: Clause, treaty: Commencement?) -> Effect {
+  claim is_borne_out(result, action, history, clause, treaty)
+
   consent =
     history.consents().first_where(it => it.ratification == action or it.withdrawal == action)
   match (action.kind, consent) {
