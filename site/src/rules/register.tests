@@ -1,4 +1,5 @@
 import ./calendar { day_of }
+import ./clerk { Few, dates }
 import ./fixtures { id_of, names, register_of }
 
 fn counted(register: Register, day: Str) -> Text { names(register.counted_on(day_of(day))) }
@@ -56,4 +57,58 @@ test "a saved register reads back, unless it's been edited to repeat a state or 
   expect json.try_decode<Register>(saved.replace(`"B"`, `"a"`)) is none
   expect json.try_decode<Register>(saved.replace(`"id":2`, `"id":1`)) is none
   expect json.try_decode<Register>(saved.replace(`"id":6`, `"id":5`)) is none
+}
+
+// States and actions are picked by their places, counting around those that are left.
+type Edit =
+  | record(state: Few, kind: Kind, day: Few)
+  | amend(line: Few, state: Few, kind: Kind, day: Few)
+  | delete(line: Few)
+  | replace_state(state: Few)
+  | reload
+
+test "an edited register has the lines of a plain list, and can always be saved" (
+  edits: [Edit; 24],
+) {
+  var register = register_of([])
+  var listed = register.states.map(state => state.id), lines = List<(StateId, Action)>()
+  for turn, change in edits {
+    match change {
+      :record(state, kind, day) => {
+        id = register.record(listed[state], kind, dates[day])
+        lines.push((listed[state], Action { id, day: dates[day], kind }))
+      }
+      :amend(line, state, kind, day) => if lines.size > 0 {
+        at = line % lines.size
+        lines[at] = (listed[state], Action { id: lines[at].1.id, day: dates[day], kind })
+        register.amend_action(listed[state], lines[at].1)
+      }
+      :delete(line) => if lines.size > 0 {
+        register.remove_action(lines.remove(line % lines.size).1.id)
+      }
+      :replace_state(state) => {
+        gone = listed.remove(state)
+        lines.retain(line => line.0 != gone)
+        register.remove_state(gone)
+        listed.push(register.add_state(Profile { name: "State {turn}", population: 1 }))
+      }
+      :reload => register = json.decode<Register>(json.encode(register))
+    }
+
+    // The sort is stable, so a day's lines stay in the order that they were first entered.
+    expect register.entries().map(it => (it.state, it.action))
+      == lines.sorted_by(line => line.1.day)
+    expect register.states.map(state => state.id) == listed
+    for state in register.states {
+      own = lines.filter(line => line.0 == state.id).map(line => line.1)
+      expect state.history.actions == own.sorted_by(action => action.day)
+    }
+  }
+}
+
+test "a file whose actions are out of order is put in order as it's read" {
+  saved = `[{"id":3,"day":"2026-01-05","kind":"withdrawal"},`
+    + `{"id":2,"day":"2026-01-05","kind":"ratification"},`
+    + `{"id":4,"day":"2026-01-01","kind":"signature"}]`
+  expect json.decode<History>(saved).actions.map(action => action.id) == [4, 2, 3]
 }
