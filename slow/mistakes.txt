@@ -1,0 +1,155 @@
+# Mistakes for plant-mistakes. Each has its file and title, the right code, and then the wrong code.
+
+# These are in the figures that were found to be unchecked when the page was first built.
+
+views/dates_table.stet: the table ignores the chosen day
+- desk.position.standings.map
++ desk.latest.standings.map
+
+views/dates_table.stet: the columns always have the last term
+- standing.terms.first_where(it => it.span.covers(day)) else
++ standing.terms.last_where(it => it.span.from > day) else
+
+words/findings.stet: a named state's meter reads the wrong way
+- { "ratified" } else { "missing" }
++ { "missing" } else { "ratified" }
+
+words/findings.stet: a shortfall doesn't name the state
+- Shortfall { condition: tally.condition, progress: tally.progress }
++ Shortfall { condition: if tally.condition is :named_state(_) { :states(1) } else { tally.condition }, progress: tally.progress }
+
+views/timeline.stet: the lanes stop at the chosen day
+- desk.latest.standings.sorted_by
++ desk.position.standings.sorted_by
+
+# These are in the rest of what's drawn and worded.
+
+desk.stet: the latest position is the first day's
+- @register.days().last()
++ @register.days().first()
+
+desk.stet: looking back uses another clause
+-   Position(@clause, @register, day)
++   Position(Treaty.blank().clause, @register, day)
+
+views/verdict.stet: the seal goes by the latest day
+- is_in_force(desk.position.commencement, desk.position.day)
++ is_in_force(desk.position.commencement, desk.latest.day)
+
+views/verdict.stet: a state that's leaving isn't counted as bound
+- it.status.is_bound()
++ it.status == :party
+
+views/verdict.stet: a state that has only ratified is said to have a date
+- it.status == :waiting
++ it.status is :waiting | :ratified
+
+views/meters.stet: the meters show the trigger's count before it has happened
+- desk.position.commencement?.met_on
++ desk.latest.commencement?.met_on
+
+views/meters.stet: an earlier day is labelled as the trigger
+- if desk.position.commencement is not none
++ if desk.latest.commencement is not none
+
+views/meters.stet: a threshold that can't be met is off the meter
+- max(tally.most, tally.progress.need)
++ tally.most
+
+views/one_more.stet: two candidates are called the only one
+- 1 => "Only this one
++ 1..=9 => "Only this one
+
+views/one_more.stet: the only candidate is called one of several
+- 1 => "Only this one
++ 99 => "Only this one
+
+views/one_more.stet: hindsight names nobody, when nobody would have done
+- if @names.is_empty() {
++ if @names.size > 99 {
+
+views/dates_table.stet: a state that ratified again shows its first ratification
+- consents().last()
++ consents().first()
+
+views/register_table.stet: the wrong lines are marked as the trigger
+- line.effect is :triggers(_)
++ line.effect is :joins(_)
+
+views/timeline.stet: the conditions' bars stop at the chosen day
+- runs_of(desk.clause, desk.register)
++ runs_of(desk.clause, desk.register.up_to(desk.position.day))
+
+views/timeline.stet: the treaty's line is at the trigger
+- @axis.percent(treaty.start)
++ @axis.percent(treaty.met_on)
+
+views/timeline.stet: an action's mark is off its day
+- @axis.percent(action.day)
++ 100.0 - @axis.percent(action.day)
+
+views/timeline.stet: a tick is off its day
+- @axis.percent(tick.day)
++ 100.0 - @axis.percent(tick.day)
+
+views/scrubber.stet: the line stays at the latest day
+- axis.percent(desk.position.day)
++ axis.percent(desk.latest.day)
+
+views/builder.stet: the notice's menu starts from the general wait
+- period={desk.clause.withdrawal_notice}
++ period={desk.clause.wait}
+
+words/findings.stet: "more than" is worded as "at least"
+- "over {phrases.share(share)}
++ "{phrases.share(share)}
+
+words/findings.stet: every state of a group is worded as any
+- "every {group} State"
++ "any {group} State"
+
+words/findings.stet: an empty withdrawal is said to take something back
+- "No effect: there is no ratification to withdraw."
++ effect(:takes_back)
+
+words/findings.stet: a ratification that never took effect is said to count
+- "Withdrawn before it took effect."
++ effect(:counts)
+
+words/findings.stet: a ratification that counts is said to have no effect
+- "Counts toward the conditions."
++ effect(:already_counted)
+
+words/findings.stet: a withdrawal is said to have no effect
+- "Takes the ratification back before it has taken effect."
++ effect(:nothing_to_withdraw)
+
+words/article.stet: the article always says that the wait starts again
+- lapse(clause.on_lapse)
++ lapse(:wait_restarts)
+
+# These are in the parts of the rules that no claim covers.
+
+rules/history.stet: a day's actions go in the reverse of the order entered
+- (@day, @id)
++ (@day, -@id)
+
+rules/position.stet: a signature hides a withdrawal
+- if state.history.first(:ratification) is not none {
++ if state.history.first(:ratification) is not none and state.history.first(:signature) is none {
+
+rules/effects.stet: a ratification on the triggering day is a latecomer's
+- consent.ratification.day <= found.met_on
++ consent.ratification.day < found.met_on
+
+rules/tally.stet: a meter leaves out the blocks of weight one
+- part.weight > 0
++ part.weight > 1
+
+rules/condition.stet: three quarters is three fifths
+- | 3              | 4
++ | 3              | 5
+
+rules/register.stet: a register that's read back uses its last id again
+- highest_id = max(state_ids.max() else 0, action_ids.max() else 0)
++ highest_id = max(state_ids.max() else 0, (action_ids.max() else 0) - 1)
