@@ -1,4 +1,5 @@
 import test_tabs { css, open_tab, role }
+import ./views/reading { look_at }
 
 with test_tabs
 
@@ -13,6 +14,19 @@ test "the first screen has the example's trigger and start date" {
     "three months after that day",
     "13 of 16",
     "and 1 with a date to come",
+  ]
+}
+
+test "on the eve of the trigger, ten states have ratified and none has a date" {
+  tab = open_tab("/")
+  look_at(tab, "2025-10-13")
+  expect tab.texts(css(".verdict dd")) == [
+    "None yet",
+    "it has to be a ratification",
+    "Not fixed",
+    "it runs from the trigger",
+    "0 of 16",
+    "on this day",
   ]
 }
 

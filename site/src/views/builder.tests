@@ -15,6 +15,14 @@ test "each way to reckon the wait moves the start date" {
   expect headline(tab) == "In force since 14 October 2025"
 }
 
+test "each period has its own menus, and its own place in the article" {
+  tab = open_tab("/")
+  expect ["General wait", "Latecomer’s wait", "Notice"].map(name => tab.value("{name}: length"))
+    == ["3", "30", "6"]
+  tab.type("Notice: reckoning", "days later")
+  expect tab.has_text(css(".paper"), "six days after the day it is notified")
+}
+
 test "an earliest date leaves nobody bound until then, and can be cleared" {
   tab = open_tab("/")
   enter(tab, "but not before", "2030-01-01")

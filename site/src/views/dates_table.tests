@@ -35,6 +35,7 @@ test "nobody has a date while the conditions aren't met" {
   tab.click("Dates by State")
   lines = rows(tab)
   expect lines[0] == "Aldermark | Ratified | 19 May 2025 | – | –"
+  expect lines[4] == "Elstrand | Ratified | 21 Sep 2026 | – | –"
   expect lines[10] == "Kestria | Withdrawn | 9 Sep 2024 | – | –"
   expect lines.all(line => line.ends_with("| – | –"))
 }

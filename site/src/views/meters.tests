@@ -6,6 +6,7 @@ with test_tabs
 test "the meters have the count on the triggering day" {
   tab = open_tab("/")
   expect tab.texts(css(".meters h2")) == ["The count on 14 October 2025"]
+  expect tab.texts(css(".meters .key")) == ["the trigger"]
   expect tab.texts(css(".meters .met b")) == ["11", "2", "63.2%"]
   expect tab.texts(css(".meters small"))
     == ["Met, with one to spare.", "Met exactly.", "Met, with 26,500,000 to spare."]
@@ -20,6 +21,7 @@ test "the meters have the count on the triggering day" {
 test "a condition that isn't met says what it needs" {
   tab = open_tab("/")
   look_at(tab, "2025-03-10")
+  expect tab.texts(css(".meters header > *")) == ["The count on 10 March 2025"]
   expect tab.texts(css(".meters li:not(.met) b")) == ["6", "1", "31.7%"]
   expect tab.texts(css(".meters small"))
     == ["Needs four more States.", "Needs one more coastal State.", "Needs 36,500,000 more people."]
@@ -33,6 +35,8 @@ test "a condition that can never be met is pointed out" {
     "This can’t be met, even if every State ratifies.",
     "Met, with 59,500,000 to spare.",
   ]
+  expect tab.attribute(css(".meters li:nth-child(2) .part"), "style") == "width: 50%;"
+  expect tab.attribute(css(".meters li:nth-child(2) .threshold"), "style") == "left: 100%;"
 }
 
 test "a named state is missing until it ratifies" {
@@ -43,4 +47,16 @@ test "a named state is missing until it ratifies" {
   expect tab.texts(reading) == ["ratified", "Met exactly."]
   tab.type("State in (d)", "Belmora")
   expect tab.texts(reading) == ["missing", "Needs Belmora."]
+}
+
+// Two of the three upstream states have ratified, and 51 of the region's 100 million people.
+test "a whole group and a share to exceed have their own words and figures" {
+  tab = open_tab("/")
+  tab.click("New")
+  tab.click("Example: one ratification short")
+  expect tab.texts(css(".meters li :is(p > span, b, small)")) == [
+    "(a) five States", "5", "Met exactly.",
+    "(b) every upstream State", "2", "Needs one more upstream State.",
+    "(c) over 55 per cent of the population", "51.0%", "Needs 4,000,001 more people.",
+  ]
 }

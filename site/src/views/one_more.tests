@@ -1,5 +1,5 @@
 import test_tabs { css, open_tab }
-import ./reading { headline, look_at, trigger }
+import ./reading { enter, headline, look_at, record, trigger }
 
 with test_tabs
 
@@ -36,4 +36,22 @@ test "a long list of states that would have done is given as a number" {
   tab = open_tab("/")
   tab.click("Remove condition (b)")
   expect tab.texts(css(".one-more b")) == ["any one of 7 States"]
+}
+
+test "the heading says whether one state would do, or any of several" {
+  tab = open_tab("/")
+  look_at(tab, "2025-10-13")
+  expect tab.texts(css(".one-more .lead")) == ["Any one of these would complete the conditions."]
+  tab.click("New")
+  tab.click("Example: one ratification short")
+  expect tab.texts(css(".one-more .lead")) == ["Only this one would complete the conditions."]
+}
+
+test "if the trigger took two ratifications on one day, no single one would have done" {
+  tab = open_tab("/")
+  enter(tab, "Number in (b)", "3")
+  record(tab, "Belmora", "Ratification", "2025-10-14")
+  expect trigger(tab) == "Ratification by Belmora on 14 October 2025"
+  expect tab.texts(css(".one-more .muted"))
+    == ["The day before the trigger, no single ratification would have been enough."]
 }

@@ -19,6 +19,26 @@ test "the register has the latest action first, and says what each did" {
   ]
   expect lines[10]
     == "10 Mar 2025 | Fennick | Ratification | No effect: this State is already counted."
+  expect lines[11..13] == [
+    "17 Feb 2025 | Halvora | Ratification | Counts toward the conditions.",
+    "20 Jan 2025 | Elstrand | Withdrawal | Takes the ratification back before it has taken effect.",
+  ]
+  expect tab.texts(css("tbody .trigger"))
+    == ["Completes the conditions. The treaty takes effect on 14 January 2026."]
+}
+
+test "actions that come to nothing say so" {
+  tab = open_tab("/")
+  for kind in ["Ratification", "Withdrawal", "Withdrawal"] {
+    record(tab, "Norhaven", kind, "2026-10-01")
+  }
+
+  tab.click(role(:tab, "Register"))
+  expect rows(tab)[..3] == [
+    "1 Oct 2026 | Norhaven | Withdrawal | No effect: there is no ratification to withdraw.",
+    "1 Oct 2026 | Norhaven | Withdrawal | Takes the ratification back before it has taken effect.",
+    "1 Oct 2026 | Norhaven | Ratification | Withdrawn before it took effect.",
+  ]
 }
 
 test "the actions after the chosen day are marked" {

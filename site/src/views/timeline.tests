@@ -43,6 +43,21 @@ test "the bars are drawn at their dates, and none is bound before the treaty's l
   expect bars.size == 14 and bars.all(bar => bar.x > start - 0.5)
 }
 
+// On that axis, 1 July 2024 is day 149, and the trigger is on day 619.
+test "the marks, the ticks and the chosen day's line are drawn at their dates" {
+  tab = open_tab("/")
+  look_at(tab, "2026-01-14")
+  plot = tab.bounding_box(css(".plot"))
+  mark = tab.bounding_box(css(".marks .trigger"))
+  expect tab.texts(css(".tick"))[0] == "Jul 2024"
+  places = [
+    (tab.bounding_boxes(css(".tick"))[0].x, 149.0),
+    (mark.x + mark.width / 2.0, 619.0),
+    (tab.bounding_box(css(".later")).x, 711.0),
+  ]
+  for (x, day) in places { expect (x - plot.x - plot.width * day / 1093.0).abs() < 0.5 }
+}
+
 test "a drag snaps to a nearby event, and stops when the button is let go" {
   tab = open_tab("/")
   scrubber = css(".scrubber")

@@ -42,4 +42,10 @@ test "a clause with no conditions is still a sentence" {
   expect opening.text.ends_with("any State has ratified it and not withdrawn.")
 }
 
+test "a clause whose date stands says so" {
+  expect paragraphs(Clause { on_lapse: :date_stands }, Register())[1].text
+    == "If those conditions cease to be met before this Treaty enters into force, the date of "
+      + "entry into force shall not be affected."
+}
+
 expect [0, 25, 26, 27].map(place => letter(place)) == ["a", "z", "aa", "ab"]
