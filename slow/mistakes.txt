@@ -130,9 +130,9 @@ words/article.stet: the article always says that the wait starts again
 
 # These are in the parts of the rules that no claim covers.
 
-rules/history.stet: a day's actions go in the reverse of the order entered
-- (@day, @id)
-+ (@day, -@id)
+rules/history.stet: a corrected action goes to the end of its day
+- @actions.sort_by(it => it.order())
++ @actions.sort_by(it => it.day)
 
 rules/position.stet: a signature hides a withdrawal
 - if state.history.first(:ratification) is not none {
@@ -150,6 +150,6 @@ rules/condition.stet: three quarters is three fifths
 - | 3              | 4
 + | 3              | 5
 
-rules/register.stet: a register that's read back uses its last id again
-- highest_id = max(state_ids.max() else 0, action_ids.max() else 0)
-+ highest_id = max(state_ids.max() else 0, (action_ids.max() else 0) - 1)
+rules/register.stet: a day's lines are listed by state
+- all.sorted_by(entry => entry.action.order())
++ all.sorted_by(entry => entry.action.day)
