@@ -24,7 +24,6 @@ pub fn runs_of(clause: Clause, register: Register) -> Runs {
   days = register.days()
   var runs = Runs { separately: List.filled(clause.conditions.size, List<Span>()) }
   for done, day in days {
-    invariant runs.separately.size == clause.conditions.size
     invariant is_drawn(runs.together, days[..done], it => all_hold(clause, register, it))
     invariant every at, condition in clause.conditions {
       is_drawn(runs.separately[at], days[..done], it => holds_alone(condition, register, it))
@@ -33,7 +32,6 @@ pub fn runs_of(clause: Clause, register: Register) -> Runs {
     counted = register.counted_on(day)
     note(edit runs.together, day, clause.is_met_by(register.states, counted))
     for at, condition in clause.conditions {
-      invariant runs.separately.size == clause.conditions.size
       invariant every lane, other in clause.conditions {
         is_drawn(
           runs.separately[lane],

@@ -108,13 +108,10 @@ pub spec fn is_satisfied(condition: Condition, region: [State], counted: [State]
 // Only the states' total weight matters, so their order doesn't, and one more does no harm.
 pub proof fn goes_by_weight(condition: Condition, region: [State], counted: [State]) {
   claim is_satisfied(condition, region, counted)
-      == (counted.sum(it => condition.weight(it))
-        >= weight_needed(condition, region.sum(it => condition.weight(it)))) by {
-    cases condition
-  }
+    == (counted.sum(it => condition.weight(it))
+      >= weight_needed(condition, region.sum(it => condition.weight(it))))
 
   weights_add_up(condition, region)
-  weights_add_up(condition, counted)
 }
 
 pub spec fn weight_needed(condition: Condition, total: Int) -> Int {

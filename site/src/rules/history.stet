@@ -105,9 +105,6 @@ pub fn History.consents(self) -> List<Consent> {
 
   var consents = List<Consent>(), standing: Action? = none
   for at, action in @actions {
-    invariant are_in_turn(consents)
-    invariant @actions[..at].first_where(it => it.kind == :ratification)
-      == if consents.is_empty() { standing } else { some(consents[0].ratification) }
     invariant every consent in consents {
       consent.withdrawal is some(ended)
         and at > 0

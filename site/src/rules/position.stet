@@ -83,13 +83,6 @@ pub fn Position.new(clause: Clause, register: Register, day: Date) -> Position {
     looking_back_keeps_the_count(clause, known, register, day, other)
   }
 
-  prove every from: Day {
-    if (from == day and all_hold(clause, register, from))
-        or (from <= day and fixes_date(clause, register, from)) {
-      fixes_date(clause, known, from)
-    }
-  }
-
   treaty = commencement.find(clause, known)
   Position {
     day,

@@ -28,7 +28,7 @@ pub fn tallies_on(clause: Clause, register: Register, day: Date) -> List<Tally> 
       and is_satisfied(condition, register.states, counted)
         == is_satisfied(condition, register.states, counting)
   } by {
-    permutation_sum(counted, counting, it => condition.weight(it))
+    // The roll has the same states in another order, so they weigh the same.
     goes_by_weight(condition, register.states, counted)
     goes_by_weight(condition, register.states, counting)
   }

@@ -163,6 +163,7 @@ proof fn notices_keep_order(span: Span, consent: Consent, later: Consent, clause
 
   claim comes_before(span, later, clause)
 
+  // The later notice runs out no sooner.
   if consent.withdrawal is some(first) and later.withdrawal is some(second) {
     calendar.periods_keep_order(clause.withdrawal_notice, first.day, second.day)
   }

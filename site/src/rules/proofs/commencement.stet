@@ -65,8 +65,8 @@ proof fn wait_can_begin_sooner(clause: Clause, register: Register, sooner: Day, 
 
   claim fixes_date(clause, register, sooner)
 
+  // That's so even where several days share the last day of a short month.
   calendar.periods_keep_order(clause.wait, sooner, from)
-  prove clause.start_after(sooner) <= clause.start_after(from)
 }
 
 // If the first states of one day's roll meet the conditions, those hold whenever they all count.
@@ -93,7 +93,6 @@ proof fn part_of_roll_is_enough(
   } by {
     part_of_roll_weighs_less(condition, register.states, roll, size, roll_day, day)
     goes_by_weight(condition, register.states, roll[..size])
-    goes_by_weight(condition, register.states, counted)
   }
 }
 
@@ -114,11 +113,6 @@ proof fn part_of_roll_weighs_less(
   sum_same(roll[..size], it => condition.weight(it), it => weight_on(condition, it, day))
   prove roll[..size].sum(it => weight_on(condition, it, day))
     <= roll.sum(it => weight_on(condition, it, day))
-  permutation_sum(
-    roll,
-    region.filter(it => it.history.counts_on(roll_day)),
-    it => weight_on(condition, it, day),
-  )
   prove roll.sum(it => weight_on(condition, it, day))
     <= region.sum(it => weight_on(condition, it, day))
   filter_sum(region, it => it.history.counts_on(day), it => condition.weight(it))

@@ -19,6 +19,7 @@ proof fn looking_back_keeps_the_count(
     is_satisfied(condition, known.states, counted_then)
       == is_satisfied(condition, register.states, counted)
   } by {
+    // The weights are the same in both registers, and nothing else matters.
     looking_back_keeps_weights(condition, known.states, register.states, cut, day)
     goes_by_weight(condition, known.states, counted_then)
     goes_by_weight(condition, register.states, counted)
