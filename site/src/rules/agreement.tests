@@ -73,20 +73,23 @@ test "what the register says of each action is borne out by the count and the ta
   steps: [Step; 16],
 ) {
   lines = annotate(rules.clause(), rules.register(steps))
-  for standing in in_the_end(rules, steps).standings {
-    spans = standing.terms.map(term => term.span)
+  position = in_the_end(rules, steps)
+  for standing in position.standings {
+    (history, spans) = (standing.state.history, standing.terms.map(term => term.span))
     var has_ratified = false
     for line in lines.filter(it => it.entry.state == standing.state.id) {
       (kind, day) = (line.entry.action.kind, line.entry.action.day)
       gives = kind == :ratification and not has_ratified
       ends = kind == :withdrawal and has_ratified
+      is_late = position.commencement is some(treaty) and day > treaty.met_on
+      withdrew_that_day = history.actions.any(it => it.kind == :withdrawal and it.day == day)
       match line.effect {
         :signature_only => expect kind == :signature
         :already_counted => expect kind == :ratification and has_ratified
         :nothing_to_withdraw => expect kind == :withdrawal and not has_ratified
-        :counts | :triggers(_) => expect gives and standing.state.history.counts_on(day)
-        :joins(from) => expect gives and spans.any(span => span.covers(from))
-        :never_joins => expect gives
+        :counts | :triggers(_) => expect gives and not is_late and history.counts_on(day)
+        :joins(from) => expect gives and is_late and spans.any(span => span.covers(from))
+        :never_joins => expect gives and (is_late or withdrew_that_day)
         :takes_back => expect ends
         :leaves(until) => expect ends and spans.any(span => span.until == until)
         :stays_bound => {
