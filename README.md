@@ -20,26 +20,44 @@ It's written in Stet, whose pages are experimental, and it has only been tried i
 
 ## The rules that it keeps
 
-These are proved of the functions in site/src/rules, for every clause and register, and for calls that return:
+### Proved
+
+These hold for every clause and register:
 
 - **A signature alone never counts.** A state counts on a day exactly when it has ratified by then and hasn't withdrawn since. A state that has never ratified is never called bound.
 - **No state is counted twice,** however often it ratifies. No two states have the same name, ignoring case and the spaces around it.
-- **The conditions hold together on one day,** with shares of the population compared exactly. If the clause says that the date stands, that day is the first in the calendar on which they hold, and it's always found. If it says that the wait starts again, they hold on every day of the wait.
+- **The conditions hold together on one day,** with shares of the population compared exactly. If the clause says that the date stands, that day is the first on which they hold. If it says that the wait starts again, it's the first from which they hold on every day of the wait. Either way, if there is such a day, it's found.
+- **The trigger** is a ratification in the register, made on that day by the state that's named, and that state still counts at the day's close.
+- **The general start date** is the end of the wait, or the clause's earliest date if that's later. Each period has exactly its length in days or months.
 - **No state is bound before the treaty takes effect,** and none has a date while the treaty has none.
+- **Each state's dates are exact.** It's bound from the general date, or from a latecomer's own if that's later, until its notice runs out, as "Where the brief was silent" has it. Once the treaty has a date, so has every state that has ratified and never withdrawn, reckoned from its first ratification.
 - **One more ratification** is said to complete the conditions exactly when all of them would hold with that state added. Every state that doesn't yet count is tried.
+- **The position on any day,** which the verdict, the table of dates and the candidates are drawn from, is what those rules give with just the later actions left out. It never has the conditions unmet on a day from 1800 to 2999 on which they hold.
+- **The other panels agree with it.** A meter counts the same states, and is met exactly when its condition is. The timeline's bars cover just the days on which a condition holds, they all hold, or a state counts. A date that the register gives for an action is the start date for the whole register, that ratification's own date, or the end of that notice, and a state that's said to be released isn't bound that day.
 
-These are only tested:
+### Where the proofs stop
 
-- The length of each period, which is checked against four real treaties, and the ends of months.
-- Which ratification is the trigger, and the order of actions within a day.
-- That a wait which starts again runs from the earliest day that it can, the days on which a state leaves or rejoins, and that looking back leaves out just the later actions. These are compared with a separate day-by-day model, on generated registers.
-- Editing the register, and all that the page draws, words and saves. No claim covers a view, so page tests read back its figures, tables and timeline.
+- They cover calls that return. That the rules never panic is only tested.
+- They end at the values that a view is given. No claim covers desk.stet, which picks the day, or the views, or the wording.
+- If a state ratifies or withdraws more than once in a day, the claims don't say which withdrawal ends which ratification. Its dates then rest on tests.
+- The claims share a few one-line helpers with the code, which are only tested: whether a state is in a group, what each fraction is, which days a span covers, and finding a state or its first action of a kind.
+
+### Only tested
+
+- **Against a separate day-by-day model,** on generated registers of four states, with every kind of condition and period, across a year's end and a leap day: which of one day's ratifications is the trigger, a state's dates when it acts more than once in a day, which label its status gets beyond bound or not, and a meter's blocks. The model checks the proved dates again too.
+- **Against the position,** on the same registers: that the register lists every action in order, marks one trigger, accounts for each date in the table, and says rightly which actions had no effect.
+- **Against a plain list:** editing the register, the order of actions within a day, and reading back a save.
+- **By examples:** all that the page draws, words and saves, what a state would fall short by, and the periods of four real treaties. `slow/plant-mistakes` plants each mistake of slow/mistakes.txt in a copy of the project, and fails unless a test catches it. The gate doesn't run it, since it takes about half an hour.
+
+### Checked as it runs
+
+A treaty that's read from a file or from the browser is refused if it lists a state or an action twice. Dates and numbers are refused outside their ranges, whether they're typed or read.
 
 ## Where the brief was silent
 
-- Conditions are judged at the close of a day, so a ratification and a withdrawal on one day cancel out. Actions that share a day go in the order that they were entered, and the trigger is the one that makes up the number.
+- Conditions are judged at the close of a day, so a ratification and a withdrawal on one day cancel out, and the register says that the ratification never took effect. Actions that share a day go in the order that they were entered, and the trigger is the one that makes up the number.
 - A state can ratify without signing. A repeated ratification stays in the register, marked as having no effect.
-- A state stops counting on the day that it withdraws. If it wasn't yet bound, it never is. If it was, it stays bound through its notice, and isn't on the day that it's released.
+- A state stops counting on the day that it withdraws. If it wasn't yet bound, it never is. If it was, it stays bound through its notice, and isn't on the day that it's released. If a new ratification takes effect by that day, it's never released, and the register says so.
 - The drafter chooses whether a withdrawal that breaks the conditions during the wait makes it start again. Once in force, the treaty stays in force, however many leave.
 - A latecomer is a state that ratifies after the triggering day. Its date is the later of its own and the general one.
 - Three months after 30 November is the last day of February.
@@ -49,6 +67,6 @@ These are only tested:
 
 ## The code
 
-In site/src, rules/ has the rules and their claims, words/ turns them into English, chart/ has the timeline's arithmetic, desk.stet holds the open treaty, and views/ draws it.
+In site/src, rules/ has the rules and their claims, with the longer lemmas in rules/proofs/ and the model in rules/clerk.tests. Beside it, words/ turns the rules into English, chart/ has the timeline's arithmetic, desk.stet holds the open treaty, and views/ draws it.
 
 The page uses Stet's look, data_table, undo, uploads, icons, dialog, toasts, tabs, menus, tooltips, shortcuts and MultiSelect. It leaves three parts that might have fitted. Sortable isn't needed, since the order of conditions has no effect and the register goes by date. Zoomable enlarges a whole picture and pans it by dragging, which here chooses the day. Panes fill a fixed height, and this page scrolls as one document.
