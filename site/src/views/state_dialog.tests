@@ -33,6 +33,15 @@ test "a state can't be added twice" {
   expect rows(tab).size == 16 and tab.is_disabled("Undo")
 }
 
+test "a state can't be added again under a name that only looks the same" {
+  tab = open_states()
+  tab.click("New")
+  tab.click("Example: a wait that starts again")
+  begin_state(tab, each("Great  Skarn", "Great\u{a0}Skarn", "Great Sk\u{ad}arn\u{200b}"), "5")
+  tab.click("Save")
+  expect tab.is_visible("Great Skarn is already listed, and no State may be counted twice.")
+}
+
 test "a state needs a name and some people" {
   tab = open_states()
   (name, population) = each((" ", "5"), ("Aach", ""), ("Aach", "0"), ("Aach", "many"))
@@ -49,6 +58,14 @@ test "a group is matched whatever its case, and is kept even if Enter wasn't pre
   if each(true, false) { tab.press("enter") }
   tab.click("Save")
   expect rows(tab)[14] == "Orlune | coastal | 3,000,000 | 1.5%"
+  expect trigger(tab) == "Ratification by Orlune on 28 July 2025"
+}
+
+test "a group that's pasted with a soft hyphen is still the same group" {
+  tab = open_states()
+  tab.click("Change Orlune")
+  tab.type("Groups it belongs to", "coast\u{ad}al")
+  tab.click("Save")
   expect trigger(tab) == "Ratification by Orlune on 28 July 2025"
 }
 
