@@ -4,6 +4,7 @@ import time { Date }
 import unicode
 import ./calendar { Day }
 import ./history { Action, History, Kind }
+import ./spelling
 
 part proofs/register
 
@@ -139,7 +140,16 @@ pub fn Register.entries(self) -> List<Entry> {
   all.sorted_by(entry => entry.action.order())
 }
 
+// A state other than `except` has a name that a reader would take for this one.
+spec fn is_taken(name: Str, states: [State], except: StateId?) -> Bool {
+  any state in states {
+    state.id != except and spelling.key_of(state.profile.name) == spelling.key_of(name)
+  }
+}
+
 pub fn Register.add_state(edit self, profile: Profile) -> StateId {
+  claim fails == is_taken(profile.name, old @states, except: none)
+
   @check_name_is_free(profile.name, except: none)
   id = StateId(@next_id)
   @next_id += 1
@@ -148,6 +158,8 @@ pub fn Register.add_state(edit self, profile: Profile) -> StateId {
 }
 
 pub fn Register.amend_state(edit self, id: StateId, profile: Profile) {
+  claim fails == is_taken(profile.name, old @states, except: id)
+
   @check_name_is_free(profile.name, except: id)
   at = @states.find_where(state => state.id == id) else return
   @states[at].profile = profile
