@@ -166,9 +166,9 @@ pub fn Register.amend_state(edit self, id: StateId, profile: Profile) {
 }
 
 fn Register.check_name_is_free(self, name: Str, except: StateId?) {
-  wanted = unicode.name_key(name)
+  wanted = spelling.key_of(name)
   for state in @states {
-    if state.id != except and unicode.name_key(state.profile.name) == wanted {
+    if state.id != except and spelling.key_of(state.profile.name) == wanted {
       fail NameTaken { name: state.profile.name }
     }
   }

@@ -3,6 +3,7 @@ import json { Json }
 import unicode
 import ./clause { Clause }
 import ./register { Register }
+import ./spelling
 
 pub data Treaty is Json { title: Text, clause: Clause, register: Register }
 
@@ -23,10 +24,10 @@ pub fn Treaty.groups(self) -> List<Text> {
 // Spells each group as the treaty already does, so that "Coastal" doesn't become a second group
 // beside "coastal". Blanks and repeats are dropped.
 pub fn Treaty.spell_groups(self, typed: [Text]) -> List<Text> {
-  known = Map.of(@groups(), group => (unicode.name_key(group), group))
+  known = Map.of(@groups(), group => (spelling.key_of(group), group))
   var spelled = Map<Text, Text>()
   for group in typed {
-    name_key = unicode.name_key(group)
+    name_key = spelling.key_of(group)
     if not name_key.is_empty() {
       spelled[name_key] = known.get(name_key) else unicode.trim(group)
     }
