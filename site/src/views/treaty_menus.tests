@@ -68,6 +68,22 @@ test "a file that isn't a sound treaty changes nothing" {
     and tab.is_disabled("Undo")
 }
 
+test "a file with a slip that would change the answer unnoticed isn't opened" {
+  tab = open_tab("/")
+  sound = json.encode(amber_sea.treaty())
+  (right, slip) = each(
+    (`"conditions"`, `"condition"`),
+    (`{"states":10}`, `{"named_state":44}`),
+    (`4500000,"groups":["coastal"]`, `4500000,"groups":["Coastal"]`),
+    ("Belmora", "Alder\u{ad}mark"),
+    (`"id":43`, `"id":9223372036854775806`),
+  )
+  expect sound.contains(right)
+  tab.add_file("edited.json", "application/json", sound.replace(right, slip).bytes)
+  tab.type(css("input[type=file]"), "edited.json")
+  expect tab.is_disabled("Undo")
+}
+
 test "a drafter is asked before their own work is replaced" {
   tab = open_tab("/")
   enter(tab, "Number in (a)", "12")
