@@ -23,7 +23,7 @@ pub data Entry { state: StateId, name: Text, action: Action }
 
 pub data NameTaken { name: Text }
 
-pub type Register { pub readonly states: List<State>, next_id: Int }
+pub type Register { pub readonly states: List<State>, pub readonly next_id: Int }
   // No state is listed twice, whether by its id or under its name.
   claim every later in 0..@states.size {
     every earlier in 0..later { are_different(@states[earlier], @states[later]) }

@@ -1,7 +1,6 @@
 // Starting another treaty, and keeping one in a file.
 import browser
 import icons { Icon }
-import json
 import uploads
 import widgets/dialog
 import widgets/menus { Menu, MenuItem }
@@ -11,6 +10,7 @@ import ../examples/amber_sea
 import ../examples/skarn_plateau
 import ../examples/verdane_river
 import ../rules/treaty { Treaty }
+import ../rules/treaty_file
 
 fn has_own_work() -> Bool {
   ready_made = [Treaty.blank(), amber_sea.treaty(), verdane_river.treaty(), skarn_plateau.treaty()]
@@ -35,7 +35,7 @@ action open_file(file: File) {
   queue if running
 
   text = await Files.read_text(file)
-  treaty = json.try_decode<Treaty>(text else "") else {
+  treaty = treaty_file.parse(text else "") catch _ {
     toasts.show("That file isn’t a treaty that this page can read.", kind: :error)
     return
   }
@@ -45,7 +45,7 @@ action open_file(file: File) {
 
 fn save_file() {
   name = if desk.treaty.title.is_blank() { "Treaty" } else { desk.treaty.title.trim() }
-  Files.download(File([json.pretty(json.encode(desk.treaty))], "{name}.json"))
+  Files.download(File([treaty_file.text_of(desk.treaty)], "{name}.json"))
 }
 
 pub view TreatyMenus() {

@@ -1,3 +1,4 @@
+import json
 import test_tabs { BrowserTab, css, open_tab, role }
 import ./reading { enter, headline, look_at, record, trigger }
 
