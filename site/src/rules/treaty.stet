@@ -13,8 +13,20 @@ pub fn Treaty.blank() -> Treaty {
 
 // Returns the groups that a state belongs to or that the clause asks for.
 pub fn Treaty.groups(self) -> List<Text> {
+  claim every state in @register.states {
+    every group in state.profile.groups { result.has(group) }
+  }
+
+  claim every condition in @clause.conditions {
+    if condition is :some_of_group(_, group) | :all_of_group(group) { result.has(group) }
+  }
+
   var groups = Set.of(@register.states.flat_map(state => state.profile.groups))
-  for condition in @clause.conditions {
+  for at, condition in @clause.conditions {
+    invariant every earlier in @clause.conditions[..at] {
+      if earlier is :some_of_group(_, group) | :all_of_group(group) { groups.has(group) }
+    }
+
     if condition is :some_of_group(_, group) | :all_of_group(group) { groups.add(group) }
   }
 

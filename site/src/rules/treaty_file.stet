@@ -19,7 +19,36 @@ pub fn text_of(treaty: Treaty) -> Text { json.pretty(json.encode(treaty)) }
 pub fn parse(text: Str) -> Treaty {
   claim if succeeds { is_sound(result) }
 
-  json.try_decode<Treaty>(text) else fail Flaw.malformed("")
+  // A misspelt field would otherwise be skipped, and take its default.
+  found = json.decode_strict<Treaty>(text) catch error { fail Flaw.malformed("{error}") }
+  if flaw_in(found) is some(flaw) { fail flaw }
+  found
+}
+
+fn flaw_in(treaty: Treaty) -> Flaw? {
+  claim (result is none) == is_sound(treaty)
+
+  names = treaty.register.states.map(state => state.profile.name)
+  if find_twins(names) is some((name, _)) { return :state_twice(name) }
+  if find_twins(treaty.groups()) is some((one, other)) { return :group_twice(one, other) }
+  for condition in treaty.clause.conditions {
+    if condition is :named_state(id) and treaty.register.state(id) is none {
+      return :unlisted_state
+    }
+  }
+
+  if treaty.register.next_id > largest_id { :id_too_large } else { none }
+}
+
+fn find_twins(names: [Text]) -> (Text, Text)? {
+  claim (result is none) == are_distinct(names)
+
+  keys = names.map(name => spelling.key_of(name))
+  for later, name_key in keys {
+    if keys[..later].find(name_key) is some(earlier) { return (names[earlier], names[later]) }
+  }
+
+  none
 }
 
 spec fn is_sound(treaty: Treaty) -> Bool {

@@ -10,7 +10,7 @@ import ../examples/amber_sea
 import ../examples/skarn_plateau
 import ../examples/verdane_river
 import ../rules/treaty { Treaty }
-import ../rules/treaty_file
+import ../rules/treaty_file { Flaw }
 
 fn has_own_work() -> Bool {
   ready_made = [Treaty.blank(), amber_sea.treaty(), verdane_river.treaty(), skarn_plateau.treaty()]
@@ -31,12 +31,23 @@ action switch_to(treaty: Treaty) {
   desk.look_at(none)
 }
 
+fn describe(flaw: Flaw) -> Text {
+  match flaw {
+    :malformed(detail) => "({detail})"
+    :state_twice(name) => "It lists {name} twice."
+    :group_twice(one, other) => "It spells a group both as “{one}” and as “{other}”."
+    :unlisted_state => "Its clause names a State that isn’t listed."
+    :id_too_large => "One of its ids is too large."
+  }
+}
+
 action open_file(file: File) {
   queue if running
 
-  text = await Files.read_text(file)
-  treaty = treaty_file.parse(text else "") catch _ {
-    toasts.show("That file isn’t a treaty that this page can read.", kind: :error)
+  refusal = "That file isn’t a treaty that this page can read."
+  text = await Files.read_text(file) else return toasts.show(refusal, kind: :error)
+  treaty = treaty_file.parse(text) catch flaw {
+    toasts.show("{refusal} {describe(flaw)}", kind: :error)
     return
   }
 

@@ -60,29 +60,42 @@ test "a downloaded treaty opens in another browser, and Undo brings back what it
   expect trigger(other) == "Ratification by Marisca on 14 October 2025"
 }
 
+fn refuses(tab: BrowserTab, contents: [u8], reason: Str) -> Bool {
+  name = "{contents.size} {reason.size}.json"
+  tab.add_file(name, "application/json", contents)
+  tab.type(css("input[type=file]"), name)
+  tab.is_visible("That file isn’t a treaty that this page can read. {reason}".trim())
+    and tab.is_disabled("Undo")
+}
+
 test "a file that isn't a sound treaty changes nothing" {
   tab = open_tab("/")
   listed_twice = json.encode(amber_sea.treaty()).replace("Belmora", "Aldermark")
-  tab.add_file("bad.json", "application/json", each("", "\{}", listed_twice[..]).bytes)
-  tab.type(css("input[type=file]"), "bad.json")
-  expect tab.is_visible("That file isn’t a treaty that this page can read.")
-    and tab.is_disabled("Undo")
+  expect refuses(tab, [0xff], "")
+  expect refuses(tab, "", "(must be JSON, but is empty)")
+  expect refuses(tab, "\{}", `("title": is needed)`)
+  expect refuses(tab, listed_twice, `("register": must not list a state or an action twice)`)
 }
 
 test "a file with a slip that would change the answer unnoticed isn't opened" {
   tab = open_tab("/")
   sound = json.encode(amber_sea.treaty())
-  (right, slip) = each(
-    (`"conditions"`, `"condition"`),
-    (`{"states":10}`, `{"named_state":44}`),
-    (`4500000,"groups":["coastal"]`, `4500000,"groups":["Coastal"]`),
-    ("Belmora", "Alder\u{ad}mark"),
-    (`"id":43`, `"id":9223372036854775806`),
-  )
-  expect sound.contains(right)
-  tab.add_file("edited.json", "application/json", sound.replace(right, slip).bytes)
-  tab.type(css("input[type=file]"), "edited.json")
-  expect tab.is_disabled("Undo")
+  slips: List<(Str, Str, Str)> = [
+    (
+      `"conditions"`,
+      `"condition"`,
+      `("clause": line 1: condition isn't allowed here. Did you mean conditions?)`,
+    ),
+    (`{"states":10}`, `{"named_state":44}`, "Its clause names a State that isn’t listed."),
+    (
+      `4500000,"groups":["coastal"]`,
+      `4500000,"groups":["Coastal"]`,
+      "It spells a group both as “Coastal” and as “coastal”.",
+    ),
+    ("Belmora", "Alder\u{ad}mark", "It lists Aldermark twice."),
+    (`"id":43`, `"id":9223372036854775806`, "One of its ids is too large."),
+  ]
+  for (right, slip, reason) in slips { expect refuses(tab, sound.replace(right, slip), reason) }
 }
 
 test "a drafter is asked before their own work is replaced" {
