@@ -61,3 +61,29 @@ test "the page survives being used at random" {
   set_time_limit(120s)
   open_tab("/").run_random_steps(80)
 }
+
+// A number only takes effect once it's entered, since 1 is on the way to 12.
+test "whatever has taken effect outlasts a reload, with the focus still in its field" {
+  tab = open_tab("/")
+  entries: List<(Str, Str)> = [
+    ("Number in (a)", "9"),
+    ("Group in (b)", "island"),
+    ("Comparison in (c)", "more than"),
+    ("Share in (c)", "per cent"),
+    ("Percentage in (c)", "40"),
+    ("General wait: reckoning", "days later"),
+    ("but not before", "2030-01-01"),
+    ("If the conditions lapse", "the wait has to start again"),
+    ("Latecomer’s wait: length", "45"),
+    ("Notice: length", "2"),
+    ("Title of the treaty", "Draft 2"),
+  ]
+  for (field, text) in entries {
+    before = tab.value(field)
+    tab.type(field, text)
+    if text.to_int() is not none { tab.press("enter") }
+    entered = tab.value(field)
+    tab.reload()
+    expect entered != before and tab.value(field) == entered
+  }
+}
