@@ -39,24 +39,42 @@ pub live can_redo = @steps.can_redo()
 // This counts the changes that other tabs have made, after which an id may mean something else.
 pub var outside_changes = 0
 
+// Whether the latest step of Undo is a title that's still being typed.
+var is_retitling = false
+
 fn hear_of_other_tab() {
   @steps.clear()
+  @is_retitling = false
   @outside_changes += 1
 }
 
-// Every edit comes through here, so that it's saved and can be undone.
+fn save(edited: Treaty) {
+  @saved.set(edited)
+  @is_retitling = false
+}
+
+// Every edit but the title's comes through here, so that it's saved and can be undone.
 pub fn change<E>(make_change: fn(edit Treaty) fails E) fails E {
   var edited = copy @treaty
   @steps.change(edit edited, make_change)
-  @saved.set(edited)
+  save(edited)
 }
+
+// A title is saved at each key, but all the typing up to `finish_title` is one step of Undo.
+pub fn retitle(title: Str) {
+  if not @is_retitling { @steps.record(copy @treaty) }
+  save(Treaty { ..@treaty, title })
+  @is_retitling = true
+}
+
+pub fn finish_title() { @is_retitling = false }
 
 pub fn undo_change() {
   var earlier = copy @treaty
-  if @steps.undo(edit earlier) { @saved.set(earlier) }
+  if @steps.undo(edit earlier) { save(earlier) }
 }
 
 pub fn redo_change() {
   var later = copy @treaty
-  if @steps.redo(edit later) { @saved.set(later) }
+  if @steps.redo(edit later) { save(later) }
 }

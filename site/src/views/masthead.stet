@@ -31,7 +31,8 @@ pub view Masthead() {
       aria-label="Title of the treaty"
       placeholder="Title of the treaty"
       value={desk.treaty.title}
-      on.change={desk.change(it => it.title = copy value)}
+      on.input={desk.retitle(value)}
+      on.blur={desk.finish_title()}
     />
   </header>
 }
