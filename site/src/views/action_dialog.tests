@@ -86,3 +86,13 @@ test "a correction can't be saved into a treaty that another tab has replaced" {
   other.click("Example: one ratification short")
   expect not tab.is_visible("Save")
 }
+
+test "a new action isn't saved under another state when another tab replaces the treaty" {
+  (tab, other) = (open_tab("/"), open_tab("/"))
+  tab.click("Record an action")
+  tab.type(css("#acting-state"), "Belmora")
+  tab.type("Date of the action", "2027-01-31")
+  other.click("New")
+  other.click("Example: one ratification short")
+  expect tab.is_disabled("Save") and tab.value("Date of the action") == "2027-01-31"
+}
