@@ -1,4 +1,6 @@
+import json
 import test_tabs { BrowserTab, css, open_tab, role }
+import ../examples/amber_sea
 import ./reading { rows, trigger }
 
 with test_tabs
@@ -95,4 +97,23 @@ test "a new action isn't saved under another state when another tab replaces the
   other.click("New")
   other.click("Example: one ratification short")
   expect tab.is_disabled("Save") and tab.value("Date of the action") == "2027-01-31"
+}
+
+// An id can come to mean another State, or none, so no form may go on holding one.
+test "no form can be saved with what it picked before another tab changed the States" {
+  tab = open_tab("/")
+  forms: List<List<Str>> = [
+    ["Go back to 13 October 2025", "Record a ratification by Belmora"],
+    ["Signature by Belmora on 12 March 2024"],
+    ["States", "Change Belmora"],
+  ]
+  replaced = json.encode(amber_sea.treaty()).replace("Belmora", "Aach")
+  for clicks in forms {
+    tab.store(:local, "treaty", json.encode(amber_sea.treaty()))
+    tab.reload()
+    for target in clicks { tab.click(target) }
+    expect tab.is_enabled("Save")
+    tab.store(:local, "treaty", replaced)
+    expect tab.count(css("dialog .primary:enabled")) == 0
+  }
 }
