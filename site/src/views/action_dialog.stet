@@ -64,12 +64,15 @@ fn remove(id: Int) {
   @is_open = false
 }
 
-task close_if_stale {
+task drop_stale_ids {
   restart on desk.outside_changes
 
-  if @is_open and @draft.amends is not none {
+  if not @is_open { return }
+  if @draft.amends is not none {
     @is_open = false
     toasts.show("Another tab changed the treaty, so this correction was closed.", kind: :warning)
+  } else if @draft.state.take() is not none {
+    toasts.show("Another tab changed the treaty, so choose the State again.", kind: :warning)
   }
 }
 
