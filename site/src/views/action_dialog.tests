@@ -1,7 +1,7 @@
 import json
 import test_tabs { BrowserTab, css, open_tab, role }
 import ../examples/amber_sea
-import ./reading { rows, trigger }
+import ./reading { click_beside_dialog, rows, trigger }
 
 with test_tabs
 
@@ -116,4 +116,12 @@ test "no form can be saved with what it picked before another tab changed the St
     tab.store(:local, "treaty", replaced)
     expect tab.count(css("dialog .primary:enabled")) == 0
   }
+}
+
+test "a stray click beside the form doesn't lose what was entered" {
+  tab = open_tab("/")
+  tab.click("Record an action")
+  tab.type("Date of the action", "2027-01-31")
+  click_beside_dialog(tab)
+  expect tab.value("Date of the action") == "2027-01-31"
 }

@@ -30,3 +30,9 @@ pub fn record(tab: BrowserTab, state: Str, kind: Str, day: Str) {
 pub fn look_at(tab: BrowserTab, day: Str) { enter(tab, "At the close of", day) }
 
 pub fn shown_day(tab: BrowserTab) -> Text { tab.value("At the close of") }
+
+pub fn click_beside_dialog(tab: BrowserTab) {
+  tab.point_at(css("dialog"), -20.0, 0.0)
+  tab.pointer_down()
+  tab.pointer_up()
+}

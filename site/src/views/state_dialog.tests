@@ -1,5 +1,5 @@
 import test_tabs { BrowserTab, css, open_tab, role }
-import ./reading { headline, rows, trigger }
+import ./reading { click_beside_dialog, headline, rows, trigger }
 
 with test_tabs
 
@@ -104,4 +104,14 @@ test "a group that the clause asked for before it had any members is matched too
   tab.type("Groups it belongs to", "Coastal")
   tab.click("Save")
   expect rows(tab) == ["Aach | coastal | 1 | 100.0%"]
+}
+
+test "a stray click beside the form doesn't lose what was typed" {
+  tab = open_states()
+  begin_state(tab, "Aach", "5")
+  click_beside_dialog(tab)
+  expect tab.value("Name") == "Aach"
+  tab.press("escape")
+  tab.click("Change Orlune")
+  expect tab.value("Name") == "Orlune"
 }
