@@ -1,5 +1,5 @@
 // The form that records an action, or corrects one. It says what the action will do beforehand.
-import widgets/dialog { Dialog }
+import widgets/dialog { AlertDialog }
 import widgets/toasts
 import ../desk
 import ../rules/calendar { Day }
@@ -79,10 +79,11 @@ task drop_stale_ids {
 pub view ActionDialog() {
   if @is_open {
     title = if @draft.amends is none { "Record an action" } else { "Correct an action" }
-    <Dialog aria-label={title} on.close={@is_open = false}>
+    // A plain Dialog would close at a click outside, and lose the entries.
+    <AlertDialog aria-label={title} on.close={@is_open = false}>
       <h2>{title}</h2>
       <Form/>
-    </Dialog>
+    </AlertDialog>
   }
 }
 

@@ -2,7 +2,7 @@
 import text_search
 import unicode
 import widgets/combobox { MultiSelect, Option }
-import widgets/dialog { Dialog }
+import widgets/dialog { AlertDialog }
 import widgets/toasts
 import ../desk
 import ../rules/register { Name, Population, Profile, StateId }
@@ -87,10 +87,11 @@ task close_if_stale {
 pub view StateDialog() {
   if @is_open {
     title = if @draft.amends is none { "Add a State" } else { "Change a State" }
-    <Dialog aria-label={title} on.close={@is_open = false}>
+    // A plain Dialog would close at a click outside, and lose the entries.
+    <AlertDialog aria-label={title} on.close={@is_open = false}>
       <h2>{title}</h2>
       <Form/>
-    </Dialog>
+    </AlertDialog>
   }
 }
 
