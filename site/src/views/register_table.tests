@@ -58,3 +58,15 @@ test "the register and the table of dates agree that a state which is back in ti
   tab.click("Dates by State")
   expect rows(tab)[10] == "Kestria | Bound | 9 Sep 2024 | 14 Jan 2026 | – | General start date"
 }
+
+test "with the oldest first, a day's actions are in the order that they count in" {
+  tab = open_tab("/")
+  record(tab, "Belmora", "Ratification", "2024-01-01")
+  record(tab, "Belmora", "Withdrawal", "2024-01-01")
+  tab.click(role(:tab, "Register"))
+  tab.click(role(:button, "Date"))
+  expect rows(tab)[..2] == [
+    "1 Jan 2024 | Belmora | Ratification | Withdrawn before it took effect.",
+    "1 Jan 2024 | Belmora | Withdrawal | Takes the ratification back before it has taken effect.",
+  ]
+}
