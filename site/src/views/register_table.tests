@@ -1,4 +1,4 @@
-import test_tabs { css, open_tab, role }
+import test_tabs { css, open_tab, role, wait }
 import ./reading { look_at, record, rows }
 
 with test_tabs
@@ -69,4 +69,22 @@ test "with the oldest first, a day's actions are in the order that they count in
     "1 Jan 2024 | Belmora | Ratification | Withdrawn before it took effect.",
     "1 Jan 2024 | Belmora | Withdrawal | Takes the ratification back before it has taken effect.",
   ]
+}
+
+test "sorting by date gives the register's own order or its reverse, and a date can be found" {
+  tab = open_tab("/")
+  tab.click("New")
+  tab.click("Example: one ratification short")
+  record(tab, "Quillon", "Ratification", "2025-03-22")
+  record(tab, "Sorrel", "Withdrawal", "2026-08-31")
+  tab.click(role(:tab, "Register"))
+  latest_first = rows(tab)
+  expect latest_first.size == 11
+  tab.click(role(:button, "Date"))
+  expect rows(tab) == latest_first.reversed()
+  tab.click(role(:button, "Date"))
+  expect rows(tab) == latest_first
+  tab.type(css("input[type=search]"), "2025-03-22")
+  wait(1s)
+  expect rows(tab) == latest_first[7..]
 }
