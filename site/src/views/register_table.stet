@@ -12,6 +12,7 @@ import ../words/findings
 data Row {
   id: Int,
   day: Date,
+  place: Text,  // The column of dates sorts by this, so that a day's actions keep their order.
   state: Text,
   kind: Text,
   effect: Text,
@@ -21,11 +22,12 @@ data Row {
 
 Row is fields.Fields
 
-fn row_of(line: Line) -> Row {
+fn row_of(line: Line, place: Int) -> Row {
   action = line.entry.action
   Row {
     id: action.id,
     day: action.day,
+    place: place.zero_pad(9),
     state: line.entry.name,
     kind: action.kind.label,
     effect: findings.effect(line.effect),
@@ -36,18 +38,19 @@ fn row_of(line: Line) -> Row {
 
 pub view RegisterTable() {
   live columns = [
-    column("day", "Date", width: 112),
-    column("state", "State", width: 120, cell_class: "wrap"),
+    column("place", "Date", width: 112, searchable: false),
+    column("state", "State", width: 120, cell_class: "wrap", also_shows: ["day"]),
     column("kind", "Action", filter: true, width: 108),
     column("effect", "Effect", sortable: false, cell_class: "wrap"),
     data_table.actions_column("Corrections"),
   ]
-  live table = data_table.table(desk.lines.reversed().map(row_of), row => "{row.id}", @columns)
+  live rows = List.filled_by(desk.lines.size, place => row_of(desk.lines[place], place))
+  live table = data_table.table(@rows.reversed(), row => "{row.id}", @columns)
 
   <DataTable table={@table} label="Register" empty="No actions have been recorded yet.">
     view cell(row, field) {
       match field {
-        "day" => <span class.left-out={row.day > desk.position.day}>
+        "place" => <span class.left-out={row.day > desk.position.day}>
           {english.short_date(row.day)}
         </span>
         "effect" => <span class={if row.is_trigger { "trigger" } else { "muted" }}>
