@@ -39,3 +39,10 @@ test "a date can be typed a key at a time, though it's incomplete on the way" {
   tab.focus("Title of the treaty")
   expect tab.value(field) == "2025-03-04" and tab.screen().contains("4 March 2025")
 }
+
+test "the day is shown even when it's past the last year that can be entered" {
+  tab = open_tab("/")
+  record(tab, "Belmora", "Ratification", "2999-12-31")
+  tab.click("Next event")
+  expect shown_day(tab) == "3000-01-30"
+}
