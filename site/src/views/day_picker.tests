@@ -46,3 +46,20 @@ test "the day is shown even when it's past the last year that can be entered" {
   tab.click("Next event")
   expect shown_day(tab) == "3000-01-30"
 }
+
+test "every day that the buttons lead to is shown, at both ends of the calendar" {
+  tab = open_tab("/")
+  for _ in 0..3 { tab.click("Remove condition (a)") }
+  record(tab, "Belmora", "Ratification", "1800-01-01")
+  record(tab, "Belmora", "Withdrawal", "2999-12-31")
+  tab.click("Next event")
+  expect shown_day(tab) == "3000-06-30"
+  tab.click("Go back to 31 December 1799")
+  expect shown_day(tab) == "1799-12-31"
+  tab.click("Next event")
+  expect shown_day(tab) == "1800-01-01"
+  look_at(tab, "0226-01-01")
+  expect shown_day(tab) == "1800-01-01"
+  look_at(tab, "")
+  expect shown_day(tab) == "2999-12-31"
+}
