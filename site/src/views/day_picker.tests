@@ -59,7 +59,8 @@ test "every day that the buttons lead to is shown, at both ends of the calendar"
   tab.click("Next event")
   expect shown_day(tab) == "1800-01-01"
   look_at(tab, "0226-01-01")
-  expect shown_day(tab) == "1800-01-01"
+  look_at(tab, "1026-01-01")
+  expect shown_day(tab) == "1800-01-01" and tab.is_visible("Enter a year from 1800 to 2999.")
   look_at(tab, "")
   expect shown_day(tab) == "2999-12-31"
 }
