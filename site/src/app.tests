@@ -87,3 +87,11 @@ test "whatever has taken effect outlasts a reload, with the focus still in its f
     expect entered != before and tab.value(field) == entered
   }
 }
+
+test "a save that can't be read can be downloaded before it's replaced" {
+  tab = open_tab("/")
+  tab.store(:local, "treaty", "damaged")
+  tab.reload()
+  tab.click("Download what was saved")
+  expect tab.downloads().map(file => file.text()) == ["damaged"]
+}
