@@ -1,3 +1,4 @@
+import browser
 import site
 import widgets/dialog
 import widgets/shortcuts
@@ -35,11 +36,7 @@ view Page() {
 
   <div class="page" on.keydown={press(event)}>
     <Masthead/>
-    if desk.is_unreadable {
-      <p class="alert warning" role="alert">
-        "The treaty that was saved in this browser can’t be read, so an example is shown."
-      </p>
-    }
+    if desk.is_unreadable { <UnreadableSave/> }
     <main class="desk">
       <div class="drafting"><Builder/><Article/></div>
       <div class="findings">
@@ -54,4 +51,17 @@ view Page() {
     <toasts.ToastList/>
     <tooltips.Tooltips/>
   </div>
+}
+
+view UnreadableSave() {
+  fn download() {
+    text = desk.saved_text() else return
+    Files.download(File([text], "Unreadable treaty.json"))
+  }
+
+  <p class="alert warning" role="alert">
+    "The treaty that was saved in this browser can’t be read, so an example is shown. "
+    "Your next change will replace it. "
+    <button class="link" on.click={download()}>"Download what was saved"</button>
+  </p>
 }

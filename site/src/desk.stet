@@ -8,7 +8,9 @@ import ./rules/effects
 import ./rules/position { Position }
 import ./rules/treaty { Treaty }
 
-live saved = storage.slot("treaty", amber_sea.treaty(), on.outside_change: hear_of_other_tab())
+const storage_key = "treaty"
+
+live saved = storage.slot(storage_key, amber_sea.treaty(), on.outside_change: hear_of_other_tab())
 var steps = undo.History<Treaty>.new(max_steps: 200)
 var today = locale.local_date(Clock.now()) else time.date(Clock.now())
 
@@ -29,6 +31,9 @@ pub live position = if @chosen_day is some(day) {
 } else {
   @latest
 }
+
+// Returns what's saved as it is, for when that can't be read as a treaty.
+pub fn saved_text() -> Text? { Storage.get(:local, storage_key) }
 
 // With none, the page follows the register's latest entry.
 pub fn look_at(day: Date?) { @chosen_day = day }
