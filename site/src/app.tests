@@ -95,3 +95,10 @@ test "a save that can't be read can be downloaded before it's replaced" {
   tab.click("Download what was saved")
   expect tab.downloads().map(file => file.text()) == ["damaged"]
 }
+
+// A test can't kill the browser, so this checks for the one area that outlasts that.
+test "a change is saved where a crash can't undo it" {
+  tab = open_tab("/")
+  tab.type("Title of the treaty", "Draft 2")
+  expect (tab.stored(:unsent, "treaty") else "").contains("Draft 2")
+}
