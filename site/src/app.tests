@@ -1,4 +1,6 @@
+import json
 import test_tabs { css, open_tab, role }
+import ./examples/skarn_plateau
 import ./views/reading { look_at }
 
 with test_tabs
@@ -52,7 +54,7 @@ test "every sheet fits a phone" {
 
 test "the page says so if what was saved can't be read" {
   tab = open_tab("/")
-  tab.store(:local, "treaty", "damaged")
+  tab.store(each(:unsent, :local), "treaty", "damaged")
   tab.reload()
   expect tab.has_text(css(".alert.warning"), "can’t be read")
 }
@@ -90,10 +92,12 @@ test "whatever has taken effect outlasts a reload, with the focus still in its f
 
 test "a save that can't be read can be downloaded before it's replaced" {
   tab = open_tab("/")
-  tab.store(:local, "treaty", "damaged")
+  tab.store(each(:unsent, :local), "treaty", "damaged")
   tab.reload()
   tab.click("Download what was saved")
   expect tab.downloads().map(file => file.text()) == ["damaged"]
+  tab.type("Title of the treaty", "Draft 2")
+  expect not tab.is_visible("Download what was saved")
 }
 
 // A test can't kill the browser, so this checks for the one area that outlasts that.
@@ -101,4 +105,14 @@ test "a change is saved where a crash can't undo it" {
   tab = open_tab("/")
   tab.type("Title of the treaty", "Draft 2")
   expect (tab.stored(:unsent, "treaty") else "").contains("Draft 2")
+}
+
+test "a treaty that an earlier version saved is still there, and takes changes" {
+  tab = open_tab("/")
+  tab.store(:local, "treaty", json.encode(skarn_plateau.treaty()))
+  tab.reload()
+  tab.type("Title of the treaty", "Draft 2")
+  tab.reload()
+  expect tab.value("Title of the treaty") == "Draft 2"
+  expect tab.texts(css(".verdict h2")) == ["In force since 28 February 2026"]
 }

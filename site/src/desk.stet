@@ -10,11 +10,17 @@ import ./rules/treaty { Treaty }
 
 const storage_key = "treaty"
 
-live saved = storage.slot(storage_key, amber_sea.treaty(), on.outside_change: hear_of_other_tab())
+// Only `:unsent` outlasts a crash of the browser. Earlier versions of the page saved in `:local`,
+// so that's read until there has been a change.
+live legacy = storage.slot(storage_key, amber_sea.treaty(), on.outside_change: hear_of_other_tab())
+
+live saved =
+  storage.slot(storage_key, @legacy.value, area: :unsent, on.outside_change: hear_of_other_tab())
+
 var steps = undo.History<Treaty>.new(max_steps: 200)
 var today = locale.local_date(Clock.now()) else time.date(Clock.now())
 
-pub live is_unreadable = @saved.is_unreadable
+pub live is_unreadable = @saved.is_unreadable or (@saved.found is none and @legacy.is_unreadable)
 pub live treaty = @saved.value
 pub live clause = @treaty.clause
 pub live register = @treaty.register
@@ -33,7 +39,9 @@ pub live position = if @chosen_day is some(day) {
 }
 
 // Returns what's saved as it is, for when that can't be read as a treaty.
-pub fn saved_text() -> Text? { Storage.get(:local, storage_key) }
+pub fn saved_text() -> Text? {
+  Storage.get(if @saved.is_unreadable { :unsent } else { :local }, storage_key)
+}
 
 // With none, the page follows the register's latest entry.
 pub fn look_at(day: Date?) { @chosen_day = day }

@@ -109,11 +109,11 @@ test "no form can be saved with what it picked before another tab changed the St
   ]
   replaced = json.encode(amber_sea.treaty()).replace("Belmora", "Aach")
   for clicks in forms {
-    tab.store(:local, "treaty", json.encode(amber_sea.treaty()))
+    tab.store(:unsent, "treaty", json.encode(amber_sea.treaty()))
     tab.reload()
     for target in clicks { tab.click(target) }
     expect tab.is_enabled("Save")
-    tab.store(:local, "treaty", replaced)
+    tab.store(:unsent, "treaty", replaced)
     expect tab.count(css("dialog .primary:enabled")) == 0
   }
 }
