@@ -112,3 +112,11 @@ test "a file whose actions are out of order is put in order as it's read" {
     + `{"id":4,"day":"2026-01-01","kind":"signature"}]`
   expect json.decode<History>(saved).actions.map(action => action.id) == [4, 2, 3]
 }
+
+test "a correction to an action or a state that's gone changes nothing" {
+  var register = register_of(["2026-01-05 A ratifies"])
+  before = copy register
+  (state, id) = each((id_of("A"), 6), (StateId(9), 5))
+  register.amend_action(state, Action { id, day: day_of("2026-01-06"), kind: :withdrawal })
+  expect register == before
+}
