@@ -29,6 +29,12 @@ pub type Register { pub readonly states: List<State>, pub readonly next_id: Int 
     every earlier in 0..later { are_different(@states[earlier], @states[later]) }
   }
   claim every state in @states { Int(state.id) < @next_id }
+  // No two actions share an id, now or later. A register in which they did couldn't be read back.
+  claim every id: Int { times_used(id, @states) <= Int(id < @next_id) }
+
+spec fn times_used(id: Int, states: [State]) -> Int {
+  states.sum(state => state.history.actions.count(action => action.id == id))
+}
 
 // A register is saved as its states. That may be edited by hand, so it's checked as it's read.
 pub Register is StandIn {
