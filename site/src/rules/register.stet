@@ -48,6 +48,11 @@ pub Register is StandIn {
     action_ids = states.flat_map(state => state.history.actions.map(action => action.id))
     if has_repeat(names) or has_repeat(state_ids) or has_repeat(action_ids) { return none }
     highest_id = max(state_ids.max() else 0, action_ids.max() else 0)
+    prove every id: Int { times_used(id, states) <= Int(id <= highest_id) } by {
+      uses_are_listed(id, states)
+      listed_once(id, action_ids)
+    }
+
     Register { states, next_id: try highest_id.checked_add(1) }
   }
 }
@@ -80,6 +85,10 @@ pub fn Register.up_to(self, day: Date) -> Register {
   claim every at, state in @states { is_as_of(result.states[at], state, day) }
 
   states = @states.map(state => State { ..state, history: state.history.up_to(day) })
+  prove every id: Int { times_used(id, states) <= times_used(id, @states) } by {
+    looking_back_adds_no_use(id, states, @states, day)
+  }
+
   Register { states, next_id: @next_id }
 }
 
@@ -167,7 +176,7 @@ pub fn Register.amend_state(edit self, id: StateId, profile: Profile) {
   claim fails == is_taken(profile.name, old @states, except: id)
 
   @check_name_is_free(profile.name, except: id)
-  at = @states.find_where(state => state.id == id) else return
+  at = @states.find_where(state => state.id == id) else panic("the state is listed")
   @states[at].profile = profile
 }
 
@@ -190,18 +199,31 @@ pub fn Register.record(edit self, state: StateId, kind: Kind, day: Day) -> ignor
   action.id
 }
 
-// Replaces the action that has this one's id, which may have been another state's.
-pub fn Register.amend_action(edit self, state: StateId, action: Action) {
+// Replaces the action that has this one's id, which may have been another state's. Returns false if
+// that action or the state has gone.
+pub fn Register.amend_action(edit self, state: StateId, action: Action) -> ignorable Bool {
+  claim result or identical(self, old self)
+
+  if @state(state) is none or @place_of_action(action.id) is none { return false }
   @remove_action(action.id)
   @file_under(state, action)
+  true
 }
 
 fn Register.file_under(edit self, id: StateId, action: Action) {
-  at = @states.find_where(state => state.id == id) else return
+  proved require action.id < @next_id and times_used(action.id, @states) == 0
+
+  at = @states.find_where(state => state.id == id) else panic("the state is listed")
   @states[at].history.add(action)
 }
 
 pub fn Register.remove_action(edit self, id: Int) {
-  at = @states.find_where(state => state.history.actions.any(it => it.id == id)) else return
+  claim times_used(id, @states) == 0 and @next_id == old @next_id
+
+  at = @place_of_action(id) else return
   @states[at].history.remove(id)
+}
+
+fn Register.place_of_action(self, id: Int) -> Size? {
+  @states.find_where(state => state.history.actions.any(action => action.id == id))
 }

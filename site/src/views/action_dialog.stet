@@ -32,13 +32,12 @@ pub fn open_action(id: Int) {
 }
 
 // Returns the action's id, or none if the form isn't complete. Another tab may have removed the
-// state since it was chosen.
+// state or the action since it was chosen.
 fn Draft.enter_in(self, edit register: Register) -> Int? {
   state = try register.state(StateId(try @state))?.id
   day = try @day
   id = @amends else return register.record(state, @kind, day)
-  register.amend_action(state, Action { id, day, kind: @kind })
-  id
+  if register.amend_action(state, Action { id, day, kind: @kind }) { id } else { none }
 }
 
 fn preview() -> effects.Line? {

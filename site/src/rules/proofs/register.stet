@@ -34,3 +34,34 @@ pub proof fn count_changes_with_actions(register: Register, days: [Day], day: Da
     )
   }
 }
+
+proof fn uses_are_listed(id: Int, states: [State]) {
+  claim times_used(id, states)
+    == states
+      .flat_map(state => state.history.actions.map(action => action.id))
+      .count(it => it == id)
+
+  if states.size > 0 { uses_are_listed(id, states[..states.size - 1]) }
+}
+
+proof fn listed_once(id: Int, ids: [Int]) {
+  require not has_repeat(ids)
+
+  claim ids.count(it => it == id) <= Int(ids.has(id))
+
+  if ids.size > 0 { listed_once(id, ids[..ids.size - 1]) }
+}
+
+proof fn looking_back_adds_no_use(id: Int, known: [State], states: [State], day: Date) {
+  require known.size == states.size
+  require every at, state in states {
+    known[at].history.actions == state.history.actions.filter(action => action.day <= day)
+  }
+
+  claim times_used(id, known) <= times_used(id, states)
+
+  last = states.size - 1
+  if last >= 0 {
+    looking_back_adds_no_use(id, known[..last], states[..last], day)
+  }
+}
