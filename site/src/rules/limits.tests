@@ -1,0 +1,56 @@
+// The clerk keeps to short periods in one winter. These go to the ends of what a drafter can enter.
+import ../chart/axis { Axis }
+import ../chart/runs { runs_of }
+import ../words/findings
+import ./calendar { Day, day_of }
+import ./clause { Clause }
+import ./clerk { Few, id_at }
+import ./effects { annotate }
+import ./history { Kind }
+import ./position { Position }
+import ./register { Population, Profile, Register }
+import ./tally { tallies_on }
+
+type When = first_day | last_day | on(Day)
+
+fn When.day(self) -> Day {
+  match self {
+    :first_day => day_of("1800-01-01")
+    :last_day => day_of("2999-12-31")
+    :on(day) => day
+  }
+}
+
+test "every panel has an answer for any clause, populations and dates" (
+  clause: Clause,
+  kept_conditions: Few,
+  populations: [Population; 4],
+  actions: [(Few, Kind, When); 10],
+) {
+  var drafted = copy clause, register = Register()
+
+  // Few registers meet a long list of random conditions.
+  drafted.conditions.truncate(kept_conditions)
+  for at, population in populations {
+    _ = register.add_state(Profile { name: "State {at}", population })
+  }
+
+  for (state, kind, when) in actions { register.record(id_at(state), kind, when.day()) }
+
+  expect annotate(drafted, register).size == 10
+  expect runs_of(drafted, register).separately.size == drafted.conditions.size
+  days = Position(drafted, register, When.last_day.day()).milestones()
+  axis = Axis.around(days[0], days[days.size - 1])
+  expect 1 <= axis.ticks().size <= 8
+  for day in days + [axis.first, axis.last] {
+    position = Position(drafted, register, day)
+    if position.standings.any(it => it.status.is_bound()) {
+      expect position.commencement is some(treaty) and treaty.start <= day
+    }
+
+    for tally in tallies_on(drafted, register, day) {
+      expect not findings.figure(tally).is_empty()
+        and not findings.margin(tally, register).is_empty()
+    }
+  }
+}
