@@ -16,7 +16,15 @@ It's written in Stet, whose pages are experimental, and it has only been tried i
 3. **Read the answer** at the top, and each state's dates under "Dates by State".
 4. **Drag across the timeline** to see how things stood on any day. Otherwise the page shows the day of the latest action.
 
-"New" has a blank treaty and three examples. One treaty is kept in the browser, and "Download" and "Open" keep others in files. The last 200 edits can be undone until you leave the page.
+"New" has a blank treaty and three examples. One treaty is kept in the browser, and "Download" and "Open" keep others in files. The last 200 edits can be undone until you leave the page, or change the treaty in another tab.
+
+## Questions for the owner
+
+The brief doesn't settle these, so the page follows the article that it drafts.
+
+- **Should a treaty enter into force with no parties?** If the date stands, it does so even when every state has withdrawn during the wait. The alternative is to require that one state remains.
+- **Should a treaty whose wait starts again enter into force with fewer parties than its clause asks for?** It can, since a state that ratifies during the wait keeps the conditions met, but is a latecomer whose own date may come later. The alternative is to bind every state that counts on the general date.
+- **Should a withdrawal that's made good on the same day cost a state its date?** It does: the state never stops counting, but its new ratification makes it a latecomer. The alternative is to ignore both actions.
 
 ## The rules that it keeps
 
@@ -25,7 +33,9 @@ It's written in Stet, whose pages are experimental, and it has only been tried i
 These hold for every clause and register:
 
 - **A signature alone never counts.** A state counts on a day exactly when it has ratified by then and hasn't withdrawn since. A state that has never ratified is never called bound.
-- **No state is counted twice,** however often it ratifies. No two states have the same name, ignoring case and the spaces around it.
+- **No state is counted twice,** however often it ratifies. No two states have the same name, ignoring case and the spaces around it. A new or changed name is refused exactly when it matches another state's, and that also ignores the spacing inside it and characters that don't show.
+- **No two actions share an id,** which would make a save unreadable.
+- **A file that opens** has no two states or groups whose names match in that way, and its clause names no state that isn't listed.
 - **The conditions hold together on one day,** with shares of the population compared exactly. If the clause says that the date stands, that day is the first on which they hold. If it says that the wait starts again, it's the first from which they hold on every day of the wait. Either way, if there is such a day, it's found.
 - **The trigger** is a ratification in the register, made on that day by the state that's named, and that state still counts at the day's close.
 - **The general start date** is the end of the wait, or the clause's earliest date if that's later. Each period has exactly its length in days or months.
@@ -40,22 +50,24 @@ These hold for every clause and register:
 - They cover calls that return. That the rules never panic is only tested.
 - They end at the values that a view is given. No claim covers desk.stet, which picks the day, or the views, or the wording.
 - If a state ratifies or withdraws more than once in a day, the claims don't say which withdrawal ends which ratification. Its dates then rest on tests.
-- The claims share a few one-line helpers with the code, which are only tested: whether a state is in a group, what each fraction is, which days a span covers, and finding a state or its first action of a kind.
+- The claims share a few short helpers with the code, which are only tested: when two names match, whether a state is in a group, what each fraction is, which days a span covers, the order of actions and the list of them all, and finding a state or its first action of a kind.
+- Names that differ by a letter of another alphabet, or by a kind of apostrophe, don't match. A treaty that's already in the browser is only checked for case and the spaces around a name, so that it can still be opened and put right.
 
 ### Only tested
 
 - **Against a separate day-by-day model,** on generated registers of four states, with every kind of condition and period, across a year's end and a leap day: which of one day's ratifications is the trigger, a state's dates when it acts more than once in a day, which label its status gets beyond bound or not, and a meter's blocks. The model checks the proved dates again too.
 - **Against the position,** on the same registers: that the register lists every action in order, marks one trigger, accounts for each date in the table, and says rightly which actions had no effect.
 - **Against a plain list:** editing the register, the order of actions within a day, and reading back a save.
+- **On other generated input:** that a name matches however it's spaced or cased, that a downloaded treaty opens as it was and a misspelt field is refused, and that nothing panics at the limits of dates, periods and populations.
 - **By examples:** all that the page draws, words and saves, what a state would fall short by, and the periods of four real treaties. `slow/plant-mistakes` plants each mistake of slow/mistakes.txt in a copy of the project, and fails unless a test catches it. The gate doesn't run it, since it takes about half an hour.
 
 ### Checked as it runs
 
-A treaty that's read from a file or from the browser is refused if it lists a state or an action twice. Dates and numbers are refused outside their ranges, whether they're typed or read.
+A treaty that's read from a file or from the browser is refused if it lists a state or an action twice. The page says why a file was refused, and offers a save that it can't read as a download, until the next change replaces it. Dates and numbers are refused outside their ranges, whether they're typed or read.
 
 ## Where the brief was silent
 
-- Conditions are judged at the close of a day, so a ratification and a withdrawal on one day cancel out, and the register says that the ratification never took effect. Actions that share a day go in the order that they were entered, and the trigger is the one that makes up the number.
+- Conditions are judged at the close of a day, so a ratification that's withdrawn later that day never counts, and the register says that the ratification never took effect. Actions that share a day go in the order that they were entered, and the trigger is the one that makes up the number.
 - A state can ratify without signing. A repeated ratification stays in the register, marked as having no effect.
 - A state stops counting on the day that it withdraws. If it wasn't yet bound, it never is. If it was, it stays bound through its notice, and isn't on the day that it's released. If a new ratification takes effect by that day, it's never released, and the register says so.
 - The drafter chooses whether a withdrawal that breaks the conditions during the wait makes it start again. Once in force, the treaty stays in force, however many leave.
