@@ -85,9 +85,7 @@ pub fn Register.up_to(self, day: Date) -> Register {
   claim every at, state in @states { is_as_of(result.states[at], state, day) }
 
   states = @states.map(state => State { ..state, history: state.history.up_to(day) })
-  prove every id: Int { times_used(id, states) <= times_used(id, @states) } by {
-    looking_back_adds_no_use(id, states, @states, day)
-  }
+  prove every id: Int { times_used(id, states) <= times_used(id, @states) }
 
   Register { states, next_id: @next_id }
 }

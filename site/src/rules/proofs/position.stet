@@ -22,6 +22,8 @@ proof fn looking_back_keeps_the_count(
     // The weights are the same in both registers, and nothing else matters.
     looking_back_keeps_weights(condition, known.states, register.states, cut, day)
     goes_by_weight(condition, known.states, counted_then)
+
+    // The same goes for the whole register.
     goes_by_weight(condition, register.states, counted)
   }
 }

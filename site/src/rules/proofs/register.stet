@@ -51,17 +51,3 @@ proof fn listed_once(id: Int, ids: [Int]) {
 
   if ids.size > 0 { listed_once(id, ids[..ids.size - 1]) }
 }
-
-proof fn looking_back_adds_no_use(id: Int, known: [State], states: [State], day: Date) {
-  require known.size == states.size
-  require every at, state in states {
-    known[at].history.actions == state.history.actions.filter(action => action.day <= day)
-  }
-
-  claim times_used(id, known) <= times_used(id, states)
-
-  last = states.size - 1
-  if last >= 0 {
-    looking_back_adds_no_use(id, known[..last], states[..last], day)
-  }
-}
