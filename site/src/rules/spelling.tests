@@ -54,3 +54,10 @@ test "names that a reader can tell apart are different" {
   expect key_of("Isle of Ré")
     != key_of(each("Isle of Re", "Isleof Ré", "Isle-of-Ré", "Isle of Ré 2"))
 }
+
+test "in a treaty that was saved with two spellings of a group, a state keeps the one it's given" {
+  groups: List<Text> = ["coastal", "coast\u{ad}al"]
+  var draft = Treaty.blank()
+  _ = draft.register.add_state(Profile { name: "A", population: 1, groups })
+  for group in groups { expect draft.spell_groups([group]) == [group] }
+}
