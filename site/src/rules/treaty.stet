@@ -36,12 +36,18 @@ pub fn Treaty.groups(self) -> List<Text> {
 // Spells each group as the treaty already does, so that "Coastal" doesn't become a second group
 // beside "coastal". Blanks and repeats are dropped.
 pub fn Treaty.spell_groups(self, typed: [Text]) -> List<Text> {
-  known = Map.of(@groups(), group => (spelling.key_of(group), group))
+  listed = @groups()
+  known = Map.of(listed, group => (spelling.key_of(group), group))
   var spelled = Map<Text, Text>()
   for group in typed {
     name_key = spelling.key_of(group)
-    if not name_key.is_empty() {
-      spelled[name_key] = known.get(name_key) else unicode.trim(group)
+    if name_key.is_empty() { continue }
+
+    // An older save may have two spellings of a group, and then the one that was picked stands.
+    spelled[name_key] = if listed.has(group) {
+      group
+    } else {
+      known.get(name_key) else unicode.trim(group)
     }
   }
 
