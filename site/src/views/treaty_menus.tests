@@ -61,9 +61,8 @@ test "a downloaded treaty opens in another browser, and Undo brings back what it
 }
 
 fn refuses(tab: BrowserTab, contents: [u8], reason: Str) -> Bool {
-  name = "{contents.size} {reason.size}.json"
-  tab.add_file(name, "application/json", contents)
-  tab.type(css("input[type=file]"), name)
+  tab.add_file("bad.json", "application/json", contents)
+  tab.type(css("input[type=file]"), "bad.json")
   tab.is_visible("That file isn’t a treaty that this page can read. {reason}".trim())
     and tab.is_disabled("Undo")
 }
