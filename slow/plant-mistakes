@@ -53,7 +53,9 @@ def plant(copy, title, right, wrong):
 
 with tempfile.TemporaryDirectory() as folder:
     copy = Path(folder) / "project"
-    shutil.copytree(project, copy, ignore=shutil.ignore_patterns(".git", "tmp", "dist"))
+
+    # With saved/, a mistake in a saved type would be stopped before it reached the tests.
+    shutil.copytree(project, copy, ignore=shutil.ignore_patterns(".git", "tmp", "dist", "saved"))
     results = []
     for title, right, wrong in mistakes():
         if any(word in title for word in sys.argv[1:] or [""]):
