@@ -42,6 +42,50 @@ test "a state can't be added again under a name that only looks the same" {
   expect tab.is_visible("Great Skarn is already listed, and no State may be counted twice.")
 }
 
+fn open_with_port_and_vale() -> BrowserTab {
+  tab = open_states()
+  tab.click("New")
+  tab.click("A blank treaty")
+  for (name, group) in [("Port d'Or", "land-locked"), ("Nord-Vale", "coastal")] {
+    begin_state(tab, name, "5")
+    tab.type("Groups it belongs to", group)
+    tab.click("Save")
+  }
+
+  tab
+}
+
+test "a state can't be added or renamed to differ by just an apostrophe or a dash" {
+  tab = open_with_port_and_vale()
+  begin_state(tab, "Port d’Or", "5")
+  tab.click("Save")
+  expect tab.is_visible("Port d'Or is already listed, and no State may be counted twice.")
+  tab.click("Cancel")
+  tab.click("Change Port d'Or")
+  tab.type("Name", "nord–vale")
+  tab.click("Save")
+  expect tab.is_visible("Nord-Vale is already listed, and no State may be counted twice.")
+}
+
+test "a name that lacks the mark is another state's, and a name is shown as it was typed" {
+  tab = open_with_port_and_vale()
+  for name in ["Port dOr", "Nord Vale", "Val—d’Est"] {
+    begin_state(tab, name, "5")
+    tab.click("Save")
+  }
+
+  expect Set.of(tab.texts(css("tbody tr > :first-child")))
+    == Set.of(["Port d'Or", "Nord-Vale", "Port dOr", "Nord Vale", "Val—d’Est"].map(it => "{it}"))
+}
+
+test "a group that's typed with another dash is the one that's already there" {
+  tab = open_with_port_and_vale()
+  tab.click("Change Nord-Vale")
+  tab.type("Groups it belongs to", "land–locked")
+  tab.click("Save")
+  expect rows(tab)[0] == "Nord-Vale | coastal, land-locked | 5 | 50.0%"
+}
+
 test "a state needs a name and some people" {
   tab = open_states()
   (name, population) = each((" ", "5"), ("Aach", ""), ("Aach", "0"), ("Aach", "many"))

@@ -97,6 +97,13 @@ test "a file with a slip that would change the answer unnoticed isn't opened" {
   for (right, slip, reason) in slips { expect refuses(tab, sound.replace(right, slip), reason) }
 }
 
+test "a file that lists a state with two kinds of apostrophe isn't opened" {
+  listed_twice = json.encode(amber_sea.treaty())
+    .replace("Aldermark", "Port d'Or")
+    .replace("Belmora", "Port d’Or")
+  expect refuses(open_tab("/"), listed_twice, "It lists Port d'Or twice.")
+}
+
 test "a drafter is asked before their own work is replaced" {
   tab = open_tab("/")
   enter(tab, "Number in (a)", "12")
