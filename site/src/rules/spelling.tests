@@ -1,5 +1,7 @@
+import json
 import ./register { NameTaken, Profile }
 import ./treaty { Treaty }
+import ./treaty_file { Flaw }
 
 table Blank | typed: Str {
   space     | " "
@@ -17,15 +19,41 @@ table Unseen    | typed: Str {
   byte_order    | "\u{feff}"
 }
 
-data Disguise { is_upper: Bool, unseen: Unseen?, blank: Blank, more_blanks: List<Blank> }
+table Apostrophe | typed: Str {
+  straight       | "'"
+  opening        | "\u{2018}"
+  closing        | "\u{2019}"
+  modifier       | "\u{2bc}"
+}
 
-// Types "Isle of Ré" with a disguise for each character.
+table Dash     | typed: Str {
+  hyphen_minus | "-"
+  hyphen       | "\u{2010}"
+  no_break     | "\u{2011}"
+  en           | "\u{2013}"
+  em           | "\u{2014}"
+}
+
+data Disguise {
+  is_upper: Bool,
+  unseen: Unseen?,
+  blank: Blank,
+  more_blanks: List<Blank>,
+  apostrophe: Apostrophe,
+  dash: Dash,
+}
+
+// Types "L'Isle of Ré-d'Or-Sud" with a disguise for each character.
 fn disguised(disguises: [Disguise]) -> Text {
   var typed = ""
-  for at, piece in ["I", "s", "l", "e", " ", "o", "f", " ", "R", "é"] {
-    Disguise { is_upper, unseen, blank, more_blanks } = disguises[at]
+  for at, piece in unicode.graphemes("L'Isle of Ré-d'Or-Sud").list() {
+    Disguise { is_upper, unseen, blank, more_blanks, apostrophe, dash } = disguises[at]
     if piece == " " {
       typed.add("{blank.typed}{more_blanks.map(it => it.typed).join("")}")
+    } else if piece == "'" {
+      typed.add(apostrophe.typed)
+    } else if piece == "-" {
+      typed.add(dash.typed)
     } else {
       typed.add(if is_upper { unicode.upper(piece) } else { unicode.lower(piece) })
     }
@@ -37,8 +65,8 @@ fn disguised(disguises: [Disguise]) -> Text {
 }
 
 test "however a name is typed, it's the state or the group that's already listed" (
-  first: [Disguise; 10],
-  second: [Disguise; 10],
+  first: [Disguise; 21],
+  second: [Disguise; 21],
 ) {
   (listed, typed) = (disguised(first), disguised(second))
   var draft = Treaty.blank()
@@ -48,6 +76,34 @@ test "however a name is typed, it's the state or the group that's already listed
   expect draft.register.add_state(again) fails NameTaken { .. }
   expect draft.register.amend_state(other, again) fails NameTaken { .. }
   expect draft.spell_groups([typed]) == [listed]
+}
+
+test "however its names are typed, a file can't have a state or a group twice" (
+  first: [Disguise; 21],
+  second: [Disguise; 21],
+) {
+  (one, other) = (disguised(first), disguised(second))
+  var draft = Treaty.blank()
+  _ = draft.register.add_state(Profile { name: one, population: 1, groups: [one] })
+  _ = draft.register.add_state(Profile { name: "Name", population: 1, groups: ["group"] })
+  sound = treaty_file.text_of(draft)
+  expect treaty_file.parse(sound) == draft
+  expect treaty_file.parse(sound.replace(`"Name"`, json.encode(other))) fails _
+  if one != other {
+    expect treaty_file.parse(sound.replace(`"group"`, json.encode(other))) fails Flaw.group_twice(
+      _, _,
+    )
+  }
+}
+
+// This range has the Latin, Greek and Cyrillic letters, and the general punctuation.
+test "the apostrophes match each other, as do the dashes, and nothing else matches either" {
+  chars = List.filled_by(0x2400, code => Char(code))
+  for marks in [Apostrophe.all.map(it => "{it.typed}"), Dash.all.map(it => "{it.typed}")] {
+    wanted = key_of("a{marks[0]}b")
+    expect chars.filter(char => key_of("a{char}b") == wanted).map(char => "{char}")
+      == marks.sorted()
+  }
 }
 
 test "names that a reader can tell apart are different" {
