@@ -33,7 +33,7 @@ The brief doesn't settle these, so the page follows the article that it drafts.
 These hold for every clause and register:
 
 - **A signature alone never counts.** A state counts on a day exactly when it has ratified by then and hasn't withdrawn since. A state that has never ratified is never called bound.
-- **No state is counted twice,** however often it ratifies. No two states have the same name, ignoring case and the spaces around it. A new or changed name is refused exactly when it matches another state's, and that also ignores the spacing inside it and characters that don't show.
+- **No state is counted twice,** however often it ratifies. No two states have the same name, ignoring case and the spaces around it. A new or changed name is refused exactly when it matches another state's, and that also ignores the spacing inside it, characters that don't show, and the style of an apostrophe (' ‘ ’ ʼ) or a dash (- ‐ ‑ – —). A name is still shown as it was typed.
 - **No two actions share an id,** which would make a save unreadable.
 - **A file that opens** has no two states or groups whose names match in that way, and its clause names no state that isn't listed.
 - **The conditions hold together on one day,** with shares of the population compared exactly. If the clause says that the date stands, that day is the first on which they hold. If it says that the wait starts again, it's the first from which they hold on every day of the wait. Either way, if there is such a day, it's found.
@@ -51,14 +51,14 @@ These hold for every clause and register:
 - They end at the values that a view is given. No claim covers desk.stet, which picks the day, or the views, or the wording.
 - If a state ratifies or withdraws more than once in a day, the claims don't say which withdrawal ends which ratification. Its dates then rest on tests.
 - The claims share a few short helpers with the code, which are only tested: when two names match, whether a state is in a group, what each fraction is, which days a span covers, the order of actions and the list of them all, and finding a state or its first action of a kind.
-- Names that differ by a letter of another alphabet, or by a kind of apostrophe, don't match. A treaty that's already in the browser is only checked for case and the spaces around a name, so that it can still be opened and put right.
+- Names that differ by a letter of another alphabet, such as a Cyrillic о for a Latin o, don't match. A treaty that's already in the browser is only checked for case and the spaces around a name, so that it can still be opened and put right. Until it is, two spellings count as two states or groups.
 
 ### Only tested
 
 - **Against a separate day-by-day model,** on generated registers of four states, with every kind of condition and period, across a year's end and a leap day: which of one day's ratifications is the trigger, a state's dates when it acts more than once in a day, which label its status gets beyond bound or not, and a meter's blocks. The model checks the proved dates again too.
 - **Against the position,** on the same registers: that the register lists every action in order, marks one trigger, accounts for each date in the table, and says rightly which actions had no effect.
 - **Against a plain list:** editing the register, the order of actions within a day, and reading back a save.
-- **On other generated input:** that a name matches however it's spaced or cased, that a downloaded treaty opens as it was and a misspelt field is refused, and that nothing panics at the limits of dates, periods and populations.
+- **On other generated input:** that a name matches however it's spaced or cased and whichever apostrophes and dashes it has, that a downloaded treaty opens as it was and a misspelt field is refused, and that nothing panics at the limits of dates, periods and populations.
 - **By examples:** all that the page draws, words and saves, what a state would fall short by, and the periods of four real treaties. `slow/plant-mistakes` plants each mistake of slow/mistakes.txt in a copy of the project, and fails unless a test catches it. The gate doesn't run it, since it takes about half an hour.
 
 ### Checked as it runs

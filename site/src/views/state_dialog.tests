@@ -1,4 +1,6 @@
-import test_tabs { BrowserTab, css, open_tab, role }
+import json
+import test_tabs { BrowserTab, css, open_tab, role, wait }
+import ../examples/amber_sea
 import ./reading { click_beside_dialog, headline, rows, trigger }
 
 with test_tabs
@@ -84,6 +86,38 @@ test "a group that's typed with another dash is the one that's already there" {
   tab.type("Groups it belongs to", "land–locked")
   tab.click("Save")
   expect rows(tab)[0] == "Nord-Vale | coastal, land-locked | 5 | 50.0%"
+}
+
+test "a search finds a state or a group whichever apostrophe or dash is typed" {
+  tab = open_with_port_and_vale()
+  tab.type(css("input[type=search]"), each("dʼOr", "land—locked"))
+  wait(1s)
+  expect rows(tab) == ["Port d'Or | land-locked | 5 | 50.0%"]
+  tab.click("Add a State")
+  tab.type("Groups it belongs to", "land–")
+  expect tab.is_visible(role(:option, "land-locked"))
+}
+
+test "a treaty that was saved with two spellings of a state and of a group can be put right" {
+  tab = open_tab("/")
+  saved = json.encode(amber_sea.treaty())
+    .replace("Aldermark", "Port d'Or")
+    .replace("Belmora", "Port d’Or")
+    .replace(`4500000,"groups":["coastal"]`, `4500000,"groups":["sea–going"]`)
+    .replace("coastal", "sea-going")
+  tab.store(each(:unsent, :local), "treaty", saved)
+  tab.reload()
+  tab.click(role(:tab, "States"))
+  expect rows(tab).count(row => row.starts_with("Port d")) == 2
+  expect trigger(tab) == "Ratification by Dravonia on 2 March 2026"
+  tab.click("Change Port d’Or")
+  tab.type("Name", "Belmora")
+  tab.click("Save")
+  tab.click("Change Marisca")
+  tab.type("Groups it belongs to", "sea-going")
+  tab.click("Save")
+  expect rows(tab).count(row => row.starts_with("Port d")) == 1
+  expect trigger(tab) == "Ratification by Marisca on 14 October 2025"
 }
 
 test "a state needs a name and some people" {
