@@ -18,13 +18,18 @@ It's written in Stet, whose pages are experimental, and it has only been tried i
 
 "New" has a blank treaty and three examples. One treaty is kept in the browser, and "Download" and "Open" keep others in files. The last 200 edits can be undone until you leave the page, or change the treaty in another tab.
 
-## Questions for the owner
+## Holes in a clause
 
-The brief doesn't settle these, so the page follows the article that it drafts.
+The page follows the article that it drafts, even where that leaves a hole. The owner has settled these three:
 
-- **Should a treaty enter into force with no parties?** If the date stands, it does so even when every state has withdrawn during the wait. The alternative is to require that one state remains.
-- **Should a treaty whose wait starts again enter into force with fewer parties than its clause asks for?** It can, since a state that ratifies during the wait keeps the conditions met, but is a latecomer whose own date may come later. The alternative is to bind every state that counts on the general date.
-- **Should a withdrawal that's made good on the same day cost a state its date?** It does: the state never stops counting, but its new ratification makes it a latecomer. The alternative is to ignore both actions.
+- **A treaty can enter into force with no parties.** If the date stands, it does so even when every state has withdrawn during the wait.
+- **A treaty whose wait starts again can enter into force with fewer parties than its clause asks for.** A state that ratifies during the wait keeps the conditions met, but is a latecomer whose own date may come later.
+- **A withdrawal that's made good on the same day costs a state its date,** if it wasn't yet bound. It never stops counting, but its new ratification makes it a latecomer.
+
+A drafter tries a clause to find such holes, so the page points them out:
+
+- **The verdict warns of a start with too few states.** It takes the states that are or will be bound on the general start date, going by the actions up to the chosen day, and including any that have given notice. It warns if there are none, or else lists what they fall short by, in the clause's order.
+- **A start date is lost** on a day that has none when the day before had one, which can only happen if the wait starts again. Each withdrawal of that day that takes a ratification back says so, in the register and in the form, even once a new date is fixed. While the chosen day has no date, the verdict says that the conditions are no longer met, and gives the latest loss.
 
 ## The rules that it keeps
 
@@ -67,9 +72,11 @@ A treaty that's read from a file or from the browser is refused if it lists a st
 
 ## Where the brief was silent
 
+The owner has confirmed that conditions are judged at the close of a day, that a state which withdraws before it's bound never is, that the date stands by default, and that the page opens on the latest action's day.
+
 - Conditions are judged at the close of a day, so a ratification that's withdrawn later that day never counts, and the register says that the ratification never took effect. Actions that share a day go in the order that they were entered, and the trigger is the one that makes up the number.
 - A state can ratify without signing. A repeated ratification stays in the register, marked as having no effect.
-- A state stops counting on the day that it withdraws. If it wasn't yet bound, it never is. If it was, it stays bound through its notice, and isn't on the day that it's released. If a new ratification takes effect by that day, it's never released, and the register says so.
+- A state stops counting on the day that it withdraws. If it wasn't yet bound, it never is. If it was, it stays bound through its notice, and isn't on the day that it's released. If a new ratification takes effect by that day, it's never released. The register says so of both actions, and doesn't call the state a latecomer.
 - The drafter chooses whether a withdrawal that breaks the conditions during the wait makes it start again. Once in force, the treaty stays in force, however many leave.
 - A latecomer is a state that ratifies after the triggering day. Its date is the later of its own and the general one.
 - Three months after 30 November is the last day of February.
