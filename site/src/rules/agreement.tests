@@ -1,5 +1,6 @@
 // The meters, the timeline and the register's effects are each worked out apart from the position,
 // which the verdict and the table of dates draw. These check that they all tell the same story.
+import time { Date }
 import ../chart/runs { runs_of }
 import ./calendar { Span }
 import ./clerk { Few, Rules, Slot, Step, dates, horizon, id_at }
@@ -76,28 +77,35 @@ test "what the register says of each action is borne out by the count and the ta
   position = in_the_end(rules, steps)
   for standing in position.standings {
     (history, spans) = (standing.state.history, standing.terms.map(term => term.span))
-    var has_ratified = false
+    var has_ratified = false, release: Date? = none
     for line in lines.filter(it => it.entry.state == standing.state.id) {
       (kind, day) = (line.entry.action.kind, line.entry.action.day)
       gives = kind == :ratification and not has_ratified
       ends = kind == :withdrawal and has_ratified
       is_late = position.commencement is some(treaty) and day > treaty.met_on
       withdrew_that_day = history.actions.any(it => it.kind == :withdrawal and it.day == day)
+      notice_ends = rules.clause().withdrawal_notice.after(day)
       match line.effect {
         :signature_only => expect kind == :signature
         :already_counted => expect kind == :ratification and has_ratified
         :nothing_to_withdraw => expect kind == :withdrawal and not has_ratified
         :counts | :triggers(_) => expect gives and not is_late and history.counts_on(day)
-        :joins(from) => expect gives and is_late and spans.any(span => span.covers(from))
+        :joins(from) => {
+          expect gives and is_late and spans.any(span => span.from == from)
+          expect not (release is some(due) and from <= due)
+        }
+        :keeps_bound(from) => {
+          expect gives and is_late and spans.any(span => span.covers(day) and span.covers(from))
+          expect release is some(due) and from <= due
+        }
         :never_joins => expect gives and (is_late or withdrew_that_day)
         :takes_back => expect ends
         :leaves(until) => expect ends and spans.any(span => span.until == until)
-        :stays_bound => {
-          notice_ends = rules.clause().withdrawal_notice.after(day)
+        :stays_bound =>
           expect ends and spans.any(span => span.covers(day) and span.covers(notice_ends))
-        }
       }
 
+      if line.effect is :leaves(_) | :stays_bound { release = notice_ends }
       if kind != :signature { has_ratified = kind == :ratification }
     }
   }

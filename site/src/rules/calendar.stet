@@ -41,6 +41,8 @@ pub spec fn months_apart(from: Date, to: Date) -> Int {
   (to.year - from.year) * 12 + to.month - from.month
 }
 
+pub spec fn is_eve_of(eve: Date, day: Date) -> Bool { time.epoch_day(eve) + 1 == time.epoch_day(day) }
+
 // Acting later never gets a state an earlier date.
 pub proof fn periods_keep_order(period: Period, earlier: Day, later: Day) {
   require earlier <= later

@@ -1,5 +1,6 @@
 // What each line of the register did, if anything.
 import time { Date }
+import ./calendar { is_eve_of }
 import ./clause { Clause }
 import ./commencement { Commencement }
 import ./history { Action, Consent, History }
@@ -13,6 +14,7 @@ pub type Effect =
   | counts
   | triggers(start: Date)
   | joins(from: Date)
+  | keeps_bound(from: Date)
   | never_joins
   | takes_back
   | leaves(until: Date)
@@ -62,6 +64,15 @@ pub spec fn is_borne_out(
       and is_bound(history, clause, treaty, from)
       and treaty is some(found)
       and from == due_date(day, clause, found)
+      and every eve: Date {
+        if is_eve_of(eve, from) { not is_bound(history, clause, treaty, eve) }
+      }
+    :keeps_bound(from) => kind == :ratification
+      and treaty is some(found)
+      and from == due_date(day, clause, found)
+      and every between: Date {
+        if day <= between <= from { is_bound(history, clause, treaty, between) }
+      }
     :leaves(until) =>
       kind == :withdrawal and until == notice_ends and not is_bound(history, clause, treaty, until)
     :stays_bound => kind == :withdrawal and is_bound(history, clause, treaty, notice_ends)
@@ -81,20 +92,34 @@ fn effect_of(action: Action, history: History, clause: Clause, treaty: Commencem
     (:signature, _) => :signature_only
     (:ratification, none) => :already_counted
     (:withdrawal, none) => :nothing_to_withdraw
-    (:ratification, some(given)) => effect_of_giving(given, clause, treaty)
+    (:ratification, some(given)) => effect_of_giving(given, history, clause, treaty)
     (:withdrawal, some(ended)) => effect_of_ending(ended, history, clause, treaty)
   }
 }
 
-fn effect_of_giving(consent: Consent, clause: Clause, treaty: Commencement?) -> Effect {
-  claim if result is :joins(from) { treaty is some(known) and from >= known.start }
+fn effect_of_giving(
+  consent: Consent,
+  history: History,
+  clause: Clause,
+  treaty: Commencement?,
+) -> Effect {
+  claim if result is :joins(from) | :keeps_bound(from) {
+    treaty is some(known) and from >= known.start
+  }
 
   if consent.withdrawal?.day == consent.ratification.day { return :never_joins }
   found = treaty else return :counts
   if consent.ratification == found.trigger.action { return :triggers(found.start) }
   if consent.ratification.day <= found.met_on { return :counts }
-  term = term_of(consent, clause, found) else return :never_joins
-  :joins(term.span.from)
+  from = term_of(consent, clause, found)?.span.from else return :never_joins
+  is_in_time = history.consents().any(earlier => {
+    earlier.withdrawal is some(ended)
+      and ended.day <= consent.ratification.day
+      and term_of(earlier, clause, found)?.span.until is some(released)
+      and from <= released
+  })
+
+  if is_in_time { :keeps_bound(from) } else { :joins(from) }
 }
 
 fn effect_of_ending(

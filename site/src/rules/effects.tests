@@ -1,4 +1,4 @@
-import ./calendar { day_of }
+import ./calendar { Period, day_of }
 import ./fixtures { register_of }
 
 test "every line is given its effect" {
@@ -32,4 +32,25 @@ test "a notice isn't said to release a state that's back before it runs out" {
 test "a ratification that's withdrawn the same day isn't said to count" {
   expect effects_of(["2026-01-10 A ratifies", "2026-01-10 A withdraws"])
     == [:never_joins, :takes_back]
+}
+
+test "a ratification keeps a state bound only if it takes effect by the day of release" {
+  lines = ["2026-01-10 A ratifies", "2026-05-01 A withdraws"]
+  expect effects_of(lines + ["2026-10-02 A ratifies"])[2] == :keeps_bound(day_of("2026-11-01"))
+  expect effects_of(lines + ["2026-10-03 A ratifies"])[2] == :joins(day_of("2026-11-02"))
+  second_try = ["2026-06-01 A ratifies", "2026-06-02 A withdraws", "2026-08-01 A ratifies"]
+  expect effects_of(lines[..] + second_try)[2..]
+    == [:never_joins, :takes_back, :keeps_bound(day_of("2026-08-31"))]
+}
+
+test "a state that withdrew before it was bound comes back as a latecomer" {
+  lines = ["2026-01-10 A ratifies", "2026-04-09 A withdraws", "2026-04-09 A ratifies"]
+  expect effects_of(lines)[2] == :joins(day_of("2026-05-09"))
+}
+
+test "a state can leave and be back on the very day that it's first bound" {
+  clause = Clause { latecomer_wait: Period { reckoning: :same_day } }
+  register =
+    register_of(["2026-01-10 A ratifies", "2026-04-10 A withdraws", "2026-04-10 A ratifies"])
+  expect annotate(clause, register)[2].effect == :keeps_bound(day_of("2026-04-10"))
 }

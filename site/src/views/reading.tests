@@ -19,11 +19,17 @@ pub fn rows(tab: BrowserTab) -> List<Text> {
   cells.chunks(width).map(row => row.filter(cell => not cell.is_blank()).join(" | "))
 }
 
-pub fn record(tab: BrowserTab, state: Str, kind: Str, day: Str) {
+// Fills in the form for an action, and returns what it says that the action would do.
+pub fn preview(tab: BrowserTab, state: Str, kind: Str, day: Str) -> Text {
   tab.click("Record an action")
   tab.type(css("#acting-state"), state)
   tab.click(kind)
   tab.type("Date of the action", day)
+  tab.texts(css(".preview")).join("")
+}
+
+pub fn record(tab: BrowserTab, state: Str, kind: Str, day: Str) {
+  _ = preview(tab, state, kind, day)
   tab.click("Save")
 }
 

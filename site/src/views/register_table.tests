@@ -1,5 +1,6 @@
 import test_tabs { css, open_tab, role, wait }
-import ./reading { look_at, record, rows }
+import ./four_states { date_stands, open_with }
+import ./reading { look_at, preview, record, rows }
 
 with test_tabs
 
@@ -57,6 +58,27 @@ test "the register and the table of dates agree that a state which is back in ti
       + "Gives notice, but a later ratification keeps the State bound."
   tab.click("Dates by State")
   expect rows(tab)[10] == "Kestria | Bound | 9 Sep 2024 | 14 Jan 2026 | – | General start date"
+}
+
+test "a state that never left isn't called a latecomer, in the form or in the register" {
+  tab = open_with(date_stands, [("05-01", "Arden", :withdrawal)])
+  (day, ratification, withdrawal) = each(
+    (
+      "2026-10-02",
+      "Takes effect on 1 November 2026, in time to keep the State bound.",
+      "Gives notice, but a later ratification keeps the State bound.",
+    ),
+    (
+      "2026-10-03",
+      "A latecomer’s ratification, which takes effect on 2 November 2026.",
+      "Gives notice, which releases the State on 1 November 2026.",
+    ),
+  )
+  expect preview(tab, "Arden", "Ratification", day) == ratification
+  tab.click("Save")
+  tab.click(role(:tab, "Register"))
+  expect rows(tab)[0].ends_with(" | Arden | Ratification | {ratification}")
+  expect rows(tab)[1] == "1 May 2026 | Arden | Withdrawal | {withdrawal}"
 }
 
 test "with the oldest first, a day's actions are in the order that they count in" {

@@ -21,6 +21,7 @@ pub fn effect(value: Effect) -> Text {
     :counts => "Counts toward the conditions."
     :triggers(start) => "Completes the conditions. The treaty takes effect on {date(start)}."
     :joins(from) => "A latecomer’s ratification, which takes effect on {date(from)}."
+    :keeps_bound(from) => "Takes effect on {date(from)}, in time to keep the State bound."
     :never_joins => "Withdrawn before it took effect."
     :takes_back => "Takes the ratification back before it has taken effect."
     :leaves(until) => "Gives notice, which releases the State on {date(until)}."
