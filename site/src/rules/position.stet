@@ -7,6 +7,7 @@ import ./condition { Condition, is_satisfied, goes_by_weight }
 import ./prospects { Prospect, prospects_on }
 import ./register { Register, State, is_as_of }
 import ./terms { Term, binds, terms_of }
+import ./warning { Warning, warning_of }
 
 part proofs/position
 
@@ -28,6 +29,7 @@ pub data Standing { state: State, terms: List<Term>, status: Status }
 pub type Position {
   pub readonly day: Date,
   pub readonly commencement: Commencement?,
+  pub readonly warning: Warning?,
   pub readonly standings: List<Standing>,
   pub readonly prospects: List<Prospect>,
 }
@@ -49,6 +51,7 @@ pub fn Position.new(clause: Clause, register: Register, day: Date) -> Position {
   // It has just what the rules give for the register as it stood, so their claims hold of it.
   spec then = register.up_to(day)
   claim result.day == day and result.commencement == commencement.find(clause, then)
+  claim result.warning == if result.commencement is some(found) { warning_of(clause, then, found) } else { none }
   claim result.standings.size == register.states.size
   claim every at, standing in result.standings {
     is_as_of(standing.state, register.states[at], day)
@@ -87,6 +90,7 @@ pub fn Position.new(clause: Clause, register: Register, day: Date) -> Position {
   Position {
     day,
     commencement: treaty,
+    warning: if treaty is some(found) { warning_of(clause, known, found) } else { none },
     standings: known.states.map(state => standing_of(state, clause, treaty, day)),
     prospects: if treaty is none { prospects_on(clause, known, day) } else { [] },
   }

@@ -16,6 +16,7 @@ const states = [
 
 // The wait is three months, latecomers wait 30 days, and notice is six months.
 pub const date_stands = Clause { conditions: [:states(2)] }
+pub const wait_restarts = Clause { ..date_stands, on_lapse: :wait_restarts }
 
 // Arden and Brisa have ratified, which gives 2 April. Each later action's day is like "02-01".
 pub fn open_with(clause: Clause, later: [(Str, Str, Kind)]) -> BrowserTab {

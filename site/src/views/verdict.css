@@ -41,6 +41,19 @@ h2 {
 @media (prefers-reduced-motion: no-preference) { .sealed { animation: stamp .3s ease-in; } }
 @keyframes stamp { from { opacity: 0; transform: scale(1.7) rotate(-20deg); } }
 
+.caution { grid-column: 1 / -1; }
+.caution p {
+  display: flex;
+  gap: .55rem;
+  margin: .6rem 0 0;
+  padding: .5rem .75rem;
+  border-radius: var(--radius);
+  background: #ffd98a;
+  color: #3b2600;
+  font-weight: 600;
+}
+.caution :global(svg) { flex: none; height: 1lh; }
+
 dl {
   grid-column: 1 / -1;
   display: grid;

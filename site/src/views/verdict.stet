@@ -4,6 +4,7 @@ import ../desk
 import ../rules/commencement { Commencement }
 import ../rules/position { is_in_force }
 import ../words/english
+import ../words/findings
 import ../words/phrases
 import ./day_picker { DayPicker }
 
@@ -22,8 +23,19 @@ pub view Verdict() {
         none => "The conditions are not yet met"
       }
     </h2>
+    <TooFewStates/>
     <dl><Reasons/><StatesBound/></dl>
   </section>
+}
+
+view TooFewStates() {
+  <div class="caution" role="status">
+    if desk.position.commencement is some(found) and desk.position.warning is some(warning) {
+      <p>
+        <Icon name={icons.triangle_alert}/>{findings.warning(warning, found.start, desk.register)}
+      </p>
+    }
+  </div>
 }
 
 // These keep their places before there's a trigger, so that the timeline stays still in a drag.

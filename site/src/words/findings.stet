@@ -1,4 +1,5 @@
 // What the rules have found, in words.
+import time { Date }
 import ../rules/effects { Effect }
 import ../rules/register { Entry, Register }
 import ../rules/calendar { Span }
@@ -6,6 +7,7 @@ import ../rules/terms { Basis }
 import ../rules/condition { Condition }
 import ../rules/prospects { Shortfall }
 import ../rules/tally { Tally }
+import ../rules/warning { Warning }
 import ./english { date }
 import ./phrases
 
@@ -26,6 +28,16 @@ pub fn effect(value: Effect) -> Text {
     :takes_back => "Takes the ratification back before it has taken effect."
     :leaves(until) => "Gives notice, which releases the State on {date(until)}."
     :stays_bound => "Gives notice, but a later ratification keeps the State bound."
+  }
+}
+
+pub fn warning(value: Warning, start: Date, register: Register) -> Text {
+  match value {
+    :nobody_bound => "No State is bound on {date(start)}."
+    :falls_short(missing) => {
+      needs = english.list(missing.map(it => shortfall(it, register)))
+      "The States bound on {date(start)} fall short: the conditions need {needs}."
+    }
   }
 }
 
