@@ -99,7 +99,7 @@ test "what the register says of each action is borne out by the count and the ta
           expect release is some(due) and from <= due
         }
         :never_joins => expect gives and (is_late or withdrew_that_day)
-        :takes_back => expect ends
+        :takes_back | :loses_start(_) => expect ends
         :leaves(until) => expect ends and spans.any(span => span.until == until)
         :stays_bound =>
           expect ends and spans.any(span => span.covers(day) and span.covers(notice_ends))

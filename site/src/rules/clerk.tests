@@ -146,6 +146,25 @@ pub fn Rules.finding(self, steps: [Step]) -> Finding? {
   none
 }
 
+// The start date that the clerk would have given at the close of the day.
+pub fn Rules.start_known_on(self, steps: [Step], today: Int) -> Int? {
+  @finding(steps.filter(step => @day(step.slot) <= today))?.start
+}
+
+// Lists each day that has no start date though the day before had one, with that date. Only a day
+// with an action can differ from the day before.
+pub fn Rules.losses(self, steps: [Step]) -> List<(Int, Int)> {
+  var losses = List<(Int, Int)>()
+  for slot in 0..=12 {
+    day = @day(slot)
+    if @start_known_on(steps, day - 1) is some(start) and @start_known_on(steps, day) is none {
+      losses.push((day, start))
+    }
+  }
+
+  losses
+}
+
 // Says for each day whether the state is bound.
 pub fn Rules.diary(self, steps: [Step], state: Int) -> List<Bool> {
   Finding { met, start, .. } = @finding(steps) else return List.filled(horizon, false)

@@ -4,6 +4,7 @@ import ./calendar { is_eve_of }
 import ./clause { Clause }
 import ./commencement { Commencement }
 import ./history { Action, Consent, History }
+import ./losses { losses_of }
 import ./register { Entry, Register }
 import ./terms { binds, due_date, term_of, terms_of }
 
@@ -17,6 +18,7 @@ pub type Effect =
   | keeps_bound(from: Date)
   | never_joins
   | takes_back
+  | loses_start(start: Date)
   | leaves(until: Date)
   | stays_bound
 
@@ -36,9 +38,15 @@ pub fn annotate(clause: Clause, register: Register) -> List<Line> {
   }
 
   treaty = commencement.find(clause, register)
+  lost = losses_of(clause, register)
   register.entries().map(entry => {
     state = register.state(entry.state) else panic("an entry comes from a state")
-    Line { entry, effect: effect_of(entry.action, state.history, clause, treaty) }
+    effect = effect_of(entry.action, state.history, clause, treaty)
+    if effect == :takes_back and lost.first_where(it => it.day == entry.action.day) is some(loss) {
+      return Line { entry, effect: :loses_start(loss.start) }
+    }
+
+    Line { entry, effect }
   })
 }
 
@@ -56,7 +64,7 @@ pub spec fn is_borne_out(
   match effect {
     :signature_only => kind == :signature
     :already_counted | :never_joins => kind == :ratification
-    :nothing_to_withdraw | :takes_back => kind == :withdrawal
+    :nothing_to_withdraw | :takes_back | :loses_start(_) => kind == :withdrawal
     :counts => kind == :ratification and history.counts_on(day)
     :triggers(start) =>
       treaty is some(found) and found.trigger.action == action and found.start == start

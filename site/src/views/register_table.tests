@@ -1,5 +1,5 @@
 import test_tabs { css, open_tab, role, wait }
-import ./four_states { date_stands, open_with }
+import ./four_states { date_stands, open_with, wait_restarts }
 import ./reading { look_at, preview, record, rows }
 
 with test_tabs
@@ -79,6 +79,41 @@ test "a state that never left isn't called a latecomer, in the form or in the re
   tab.click(role(:tab, "Register"))
   expect rows(tab)[0].ends_with(" | Arden | Ratification | {ratification}")
   expect rows(tab)[1] == "1 May 2026 | Arden | Withdrawal | {withdrawal}"
+}
+
+const takes_back = "Takes the ratification back before it has taken effect."
+
+fn loses(start: Str) -> Text {
+  "{takes_back} The conditions lapse that day, so the start date of {start} is lost."
+}
+
+test "a withdrawal that loses a start date says so, in the form and once there's a new date" {
+  tab = open_with(wait_restarts, [
+    ("02-01", "Arden", :withdrawal), ("03-01", "Corvo", :ratification),
+  ])
+  tab.click(role(:tab, "Register"))
+  expect rows(tab)[1] == "1 Feb 2026 | Arden | Withdrawal | {loses("2 April 2026")}"
+  expect preview(tab, "Corvo", "Withdrawal", "2026-04-01") == loses("1 June 2026")
+  tab.click("Save")
+  expect rows(tab)[0] == "1 Apr 2026 | Corvo | Withdrawal | {loses("1 June 2026")}"
+  expect rows(tab)[2] == "1 Feb 2026 | Arden | Withdrawal | {loses("2 April 2026")}"
+}
+
+test "each withdrawal that takes something back that day tells of the loss, and no other" {
+  tab = open_with(wait_restarts, [
+    ("01-10", "Corvo", :ratification),
+    ("01-20", "Corvo", :withdrawal),
+    ("02-01", "Arden", :withdrawal),
+    ("02-01", "Dalby", :withdrawal),
+    ("02-01", "Brisa", :withdrawal),
+  ])
+  tab.click(role(:tab, "Register"))
+  expect rows(tab)[..4] == [
+    "1 Feb 2026 | Brisa | Withdrawal | {loses("2 April 2026")}",
+    "1 Feb 2026 | Dalby | Withdrawal | No effect: there is no ratification to withdraw.",
+    "1 Feb 2026 | Arden | Withdrawal | {loses("2 April 2026")}",
+    "20 Jan 2026 | Corvo | Withdrawal | {takes_back}",
+  ]
 }
 
 test "with the oldest first, a day's actions are in the order that they count in" {

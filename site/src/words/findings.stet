@@ -26,6 +26,7 @@ pub fn effect(value: Effect) -> Text {
     :keeps_bound(from) => "Takes effect on {date(from)}, in time to keep the State bound."
     :never_joins => "Withdrawn before it took effect."
     :takes_back => "Takes the ratification back before it has taken effect."
+    :loses_start(start) => "{effect(:takes_back)} The conditions lapse that day, so the start date of {date(start)} is lost."
     :leaves(until) => "Gives notice, which releases the State on {date(until)}."
     :stays_bound => "Gives notice, but a later ratification keeps the State bound."
   }
