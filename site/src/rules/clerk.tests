@@ -69,6 +69,11 @@ pub fn Rules.day(self, slot: Slot) -> Int {
   if @pace == :daily { slot } else { month_ends[slot] }
 }
 
+// Few drawn cases have a withdrawal during the wait. With an easier clause and a longer wait, most do.
+pub fn Rules.eventful(self) -> Rules {
+  Rules { ..self, demands: @demands[..min(@demands.size, 1)].map(it => it), wait: Delay { ..@wait, reckoning: :months } }
+}
+
 fn Delay.end(self, from: Int) -> Int {
   if @reckoning == :same_day { return from }
   if @reckoning == :days { return from + @length }

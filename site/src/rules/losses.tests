@@ -4,9 +4,10 @@ import ./effects { annotate }
 import ./fixtures { register_of }
 
 test "the lost dates are the clerk's, and the register tells of each" (
-  rules: Rules,
+  drawn: Rules,
   steps: [Step; 16],
 ) {
+  rules = each(copy drawn, drawn.eventful())
   (clause, register) = (rules.clause(), rules.register(steps))
   expected: List<(Day, Date)> =
     rules.losses(steps).map(((day, start)) => (dates[day], dates[start]))

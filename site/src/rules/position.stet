@@ -4,6 +4,7 @@ import ./calendar { Day }
 import ./clause { Clause, all_hold }
 import ./commencement { Commencement, fixes_date, stands_in }
 import ./condition { Condition, is_satisfied, goes_by_weight }
+import ./losses { Loss, losses_of }
 import ./prospects { Prospect, prospects_on }
 import ./register { Register, State, is_as_of }
 import ./terms { Term, binds, terms_of }
@@ -30,6 +31,7 @@ pub type Position {
   pub readonly day: Date,
   pub readonly commencement: Commencement?,
   pub readonly warning: Warning?,
+  pub readonly loss: Loss?,  // The latest, while no new date has been fixed.
   pub readonly standings: List<Standing>,
   pub readonly prospects: List<Prospect>,
 }
@@ -51,7 +53,8 @@ pub fn Position.new(clause: Clause, register: Register, day: Date) -> Position {
   // It has just what the rules give for the register as it stood, so their claims hold of it.
   spec then = register.up_to(day)
   claim result.day == day and result.commencement == commencement.find(clause, then)
-  claim result.warning == if result.commencement is some(found) { warning_of(clause, then, found) } else { none }
+  claim result.warning
+    == if result.commencement is some(found) { warning_of(clause, then, found) } else { none }
   claim result.standings.size == register.states.size
   claim every at, standing in result.standings {
     is_as_of(standing.state, register.states[at], day)
@@ -91,6 +94,11 @@ pub fn Position.new(clause: Clause, register: Register, day: Date) -> Position {
     day,
     commencement: treaty,
     warning: if treaty is some(found) { warning_of(clause, known, found) } else { none },
+    loss: if treaty is none {
+      losses_of(clause, register).last_where(it => it.day <= day)
+    } else {
+      none
+    },
     standings: known.states.map(state => standing_of(state, clause, treaty, day)),
     prospects: if treaty is none { prospects_on(clause, known, day) } else { [] },
   }

@@ -95,3 +95,17 @@ test "a ratification that's said to complete the conditions does, and no other" 
       == if prospect.would_complete() { some(running else prospect.state.id) } else { none }
   }
 }
+
+test "a day with no start date has the clerk's latest loss" (drawn: Rules, steps: [Step; 16]) {
+  rules = Rules { ..drawn.eventful(), restarts: true }
+  lost = rules.losses(steps)
+  for today in List.filled_by(13, slot => rules.day(slot)) {
+    loss = Position(rules.clause(), rules.register(steps), dates[today]).loss
+    if rules.start_known_on(steps, today) is none
+        and lost.last_where(it => it.0 <= today) is some((day, start)) {
+      expect loss?.day == dates[day] and loss?.start == dates[start]
+    } else {
+      expect loss is none
+    }
+  }
+}

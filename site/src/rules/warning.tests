@@ -3,11 +3,12 @@ import ./condition { Condition }
 import ./position { Position }
 
 test "the warning is given just when the clerk finds too few states bound at the start" (
-  rules: Rules,
+  drawn: Rules,
   steps: [Step; 16],
   slot: Slot,
   days_later: Few,
 ) {
+  rules = each(copy drawn, drawn.eventful())
   (clause, today) = (rules.clause(), rules.day(slot) + days_later)
   warning = Position(clause, rules.register(steps), dates[today]).warning
   known = steps.filter(step => rules.day(step.slot) <= today)

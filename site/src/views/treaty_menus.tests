@@ -41,7 +41,7 @@ test "the plateau's pact has a date, loses it, and gets another" {
   look_at(tab, "2025-03-02")
   expect headline(tab) == "Enters into force on 24 April 2025"
   tab.click("Next event")
-  expect headline(tab) == "The conditions are not yet met"
+  expect headline(tab) == "The conditions are no longer met"
 }
 
 test "a downloaded treaty opens in another browser, and Undo brings back what it replaced" {

@@ -20,6 +20,7 @@ pub view Verdict() {
       match desk.position.commencement {
         some(found) if @is_sealed => "In force since {english.date(found.start)}"
         some(found) => "Enters into force on {english.date(found.start)}"
+        none if desk.position.loss is not none => "The conditions are no longer met"
         none => "The conditions are not yet met"
       }
     </h2>
@@ -49,7 +50,17 @@ view Reasons() {
     <Fact title="General start date" answer={english.date(found.start)} detail={reckoning(found)}/>
   } else {
     <Fact title="Triggering action" answer="None yet" detail="it has to be a ratification"/>
-    <Fact title="General start date" answer="Not fixed" detail="it runs from the trigger"/>
+    <Fact
+      title="General start date"
+      answer="Not fixed"
+      detail={
+        if desk.position.loss is some(lost) {
+          findings.loss(lost)
+        } else {
+          "it runs from the trigger"
+        }
+      }
+    />
   }
 }
 

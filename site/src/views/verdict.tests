@@ -74,3 +74,36 @@ test "a state that gives notice on the start date is bound on it" {
   expect rows(tab)[0]
     == "Arden | Withdrawn | 1 Jan 2026 | 2 Apr 2026 | 2 Oct 2026 | General start date"
 }
+
+test "while there's no start date, the verdict gives the latest that was lost" {
+  tab = open_with(wait_restarts, [
+    ("02-01", "Arden", :withdrawal),
+    ("03-01", "Corvo", :ratification),
+    ("04-01", "Corvo", :withdrawal),
+  ])
+  verdicts: List<(Str, Str, Str)> = [
+    ("01-01", "The conditions are not yet met", "Not fixed, it runs from the trigger"),
+    (
+      "02-01",
+      "The conditions are no longer met",
+      "Not fixed, 2 April 2026 was lost on 1 February 2026",
+    ),
+    (
+      "02-28",
+      "The conditions are no longer met",
+      "Not fixed, 2 April 2026 was lost on 1 February 2026",
+    ),
+    ("03-01", "Enters into force on 1 June 2026", "1 June 2026, three months after that day"),
+    (
+      "04-01",
+      "The conditions are no longer met",
+      "Not fixed, 1 June 2026 was lost on 1 April 2026",
+    ),
+  ]
+  for (day, answer, start) in verdicts {
+    expect warning_on(tab, day) == "" and headline(tab) == answer
+    expect tab.texts(css(".verdict dl > :nth-child(2) dd")).join(", ") == start
+  }
+
+  expect speaks_of_a_loss(tab)
+}

@@ -1,6 +1,7 @@
 // What the rules have found, in words.
 import time { Date }
 import ../rules/effects { Effect }
+import ../rules/losses { Loss }
 import ../rules/register { Entry, Register }
 import ../rules/calendar { Span }
 import ../rules/terms { Basis }
@@ -41,6 +42,8 @@ pub fn warning(value: Warning, start: Date, register: Register) -> Text {
     }
   }
 }
+
+pub fn loss(value: Loss) -> Text { "{date(value.start)} was lost on {date(value.day)}" }
 
 pub table basis(value: Basis) -> Text {
   :original  => "General start date"
