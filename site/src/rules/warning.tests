@@ -1,5 +1,6 @@
-import ./clerk { Few, Rules, Slot, Step, dates }
+import ./clerk { Few, Rules, Slot, Step, dates, horizon }
 import ./condition { Condition }
+import ./losses { losses_of }
 import ./position { Position }
 
 test "the warning is given just when the clerk finds too few states bound at the start" (
@@ -30,5 +31,27 @@ test "the warning is given just when the clerk finds too few states bound at the
 
       expect missing.map(it => it.condition) == unmet
     }
+  }
+}
+
+fn is_no_worse(warning: Warning, worst: Warning) -> Bool {
+  (:falls_short(missing), :falls_short(most)) = (warning, worst) else return warning == worst
+  missing.all(
+    one => most.any(it => it.condition == one.condition and it.progress.have <= one.progress.have)
+  )
+}
+
+test "no day's warning is worse than those that the page leaves room for" (
+  drawn: Rules,
+  steps: [Step; 16],
+) {
+  rules = each(copy drawn, drawn.eventful())
+  (clause, register) = (rules.clause(), rules.register(steps))
+  treaty = Position(clause, register, dates[horizon - 1]).commencement
+  worst = worst_warnings(clause, register, losses_of(clause, register), treaty)
+  for day in register.days() {
+    position = Position(clause, register, day)
+    warning = position.warning else continue
+    expect worst.any(it => it.1 == position.commencement?.start and is_no_worse(warning, it.0))
   }
 }

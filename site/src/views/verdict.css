@@ -41,18 +41,27 @@ h2 {
 @media (prefers-reduced-motion: no-preference) { .sealed { animation: stamp .3s ease-in; } }
 @keyframes stamp { from { opacity: 0; transform: scale(1.7) rotate(-20deg); } }
 
-.caution { grid-column: 1 / -1; }
-.caution p {
-  display: flex;
-  gap: .55rem;
-  margin: .6rem 0 0;
-  padding: .5rem .75rem;
+.room { display: grid; }
+.room > * { grid-area: 1 / 1; }
+.unseen { visibility: hidden; }
+.unseen::before { content: attr(data-text); }
+
+/* The warning lies over the room that's left for it, so that it can't move anything. */
+.caution { grid-column: 1 / -1; position: relative; }
+.caution:not(:has(.unseen)) { position: absolute; }
+.caution :is(strong, .unseen) {
+  margin-top: .6rem;
+  padding: .5rem .75rem .5rem 2.3rem;
+  font-weight: 600;
+}
+.caution strong {
+  position: absolute;
+  inset: 0 0 auto;
   border-radius: var(--radius);
   background: #ffd98a;
   color: #3b2600;
-  font-weight: 600;
 }
-.caution :global(svg) { flex: none; height: 1lh; }
+.caution :global(svg) { position: absolute; left: .75rem; height: 1lh; }
 
 dl {
   grid-column: 1 / -1;

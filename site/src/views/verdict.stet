@@ -2,11 +2,17 @@
 import icons { Icon }
 import ../desk
 import ../rules/commencement { Commencement }
+import ../rules/losses { losses_of }
 import ../rules/position { is_in_force }
+import ../rules/warning { worst_warnings }
 import ../words/english
 import ../words/findings
 import ../words/phrases
 import ./day_picker { DayPicker }
+
+const lapsed_headline = "The conditions are no longer met"
+
+live losses = losses_of(desk.clause, desk.register)
 
 pub view Verdict() {
   live is_sealed = is_in_force(desk.position.commencement, desk.position.day)
@@ -17,49 +23,65 @@ pub view Verdict() {
     </div>
     <DayPicker/>
     <h2 aria-live="polite">
-      match desk.position.commencement {
-        some(found) if @is_sealed => "In force since {english.date(found.start)}"
-        some(found) => "Enters into force on {english.date(found.start)}"
-        none if desk.position.loss is not none => "The conditions are no longer met"
-        none => "The conditions are not yet met"
-      }
+      <Room texts={if @losses.is_empty() { [] } else { [lapsed_headline] }}>
+        match desk.position.commencement {
+          some(found) if @is_sealed => "In force since {english.date(found.start)}"
+          some(found) => "Enters into force on {english.date(found.start)}"
+          none if desk.position.loss is not none => "{lapsed_headline}"
+          none => "The conditions are not yet met"
+        }
+      </Room>
     </h2>
     <TooFewStates/>
     <dl><Reasons/><StatesBound/></dl>
   </section>
 }
 
+// Leaves room for what other days would say here, so that the timeline stays still in a drag.
+view Room(texts: List<Text>, children: view()) {
+  <span class="room">
+    for at, text in texts key at { <span class="unseen" data-text={text}></span> }
+    <span>children()</span>
+  </span>
+}
+
 view TooFewStates() {
+  live worst = worst_warnings(desk.clause, desk.register, @losses, desk.latest.commencement)
+
   <div class="caution" role="status">
-    if desk.position.commencement is some(found) and desk.position.warning is some(warning) {
-      <p>
-        <Icon name={icons.triangle_alert}/>{findings.warning(warning, found.start, desk.register)}
-      </p>
-    }
+    <Room texts={@worst.map(((warning, start)) => findings.warning(warning, start, desk.register))}>
+      if desk.position.commencement is some(found) and desk.position.warning is some(warning) {
+        <strong>
+          <Icon name={icons.triangle_alert}/>{findings.warning(warning, found.start, desk.register)}
+        </strong>
+      }
+    </Room>
   </div>
 }
 
 // These keep their places before there's a trigger, so that the timeline stays still in a drag.
 view Reasons() {
+  live lost = @losses.map(findings.loss)
+
   if desk.position.commencement is some(found) {
     <Fact
       title="Triggering action"
       answer="Ratification by {found.trigger.name}"
       detail="on {english.date(found.met_on)}"
     />
-    <Fact title="General start date" answer={english.date(found.start)} detail={reckoning(found)}/>
+    <Fact
+      title="General start date"
+      answer={english.date(found.start)}
+      detail={reckoning(found)}
+      other_details={@lost}
+    />
   } else {
     <Fact title="Triggering action" answer="None yet" detail="it has to be a ratification"/>
     <Fact
       title="General start date"
       answer="Not fixed"
-      detail={
-        if desk.position.loss is some(lost) {
-          findings.loss(lost)
-        } else {
-          "it runs from the trigger"
-        }
-      }
+      detail={desk.position.loss.map(findings.loss) else "it runs from the trigger"}
+      other_details={@lost}
     />
   }
 }
@@ -84,6 +106,6 @@ view StatesBound() {
   />
 }
 
-view Fact(title: Str, answer: Str, detail: Str) {
-  <div><dt>{title}</dt><dd>{answer}</dd><dd>{detail}</dd></div>
+view Fact(title: Str, answer: Str, detail: Str, other_details: List<Text> = []) {
+  <div><dt>{title}</dt><dd>{answer}</dd><dd><Room texts={other_details}>{detail}</Room></dd></div>
 }

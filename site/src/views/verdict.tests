@@ -15,7 +15,7 @@ const three_conditions = Clause {
 
 fn warning_on(tab: BrowserTab, day: Str) -> Text {
   look_at(tab, "2026-{day}")
-  tab.texts(css(".verdict .caution p")).join("")
+  tab.texts(css(".verdict .caution strong")).join("")
 }
 
 fn speaks_of_a_loss(tab: BrowserTab) -> Bool {
@@ -106,4 +106,49 @@ test "while there's no start date, the verdict gives the latest that was lost" {
   }
 
   expect speaks_of_a_loss(tab)
+}
+
+test "the timeline keeps its place as a drag brings each warning" {
+  tab = open_with(three_conditions, [
+    ("02-01", "Arden", :withdrawal), ("03-01", "Brisa", :withdrawal),
+  ])
+  tab.resize(each(360, 800, 1366), 800)
+  scrubber = css(".scrubber")
+  width = tab.bounding_box(scrubber).width
+  tab.point_at(scrubber, width * 0.25, 10.0)
+  tab.pointer_down()
+  top = tab.bounding_box(css(".timeline")).y
+  var seen = Set<Text>()
+
+  // The withdrawals are at 0.34 and 0.52 of the way along, and the start is at 0.74.
+  for share in [0.25, 0.43, 0.63, 0.99, 0.25] {
+    tab.point_at(scrubber, width * share, 10.0)
+    seen.add(tab.texts(css(".caution strong")).join(""))
+    expect (tab.bounding_box(css(".timeline")).y - top).abs() < 1.0
+  }
+
+  expect seen.size == 3
+}
+
+test "the warning is on a phone's first screen, and covers nothing" {
+  tab = open_with(three_conditions, [("02-01", "Arden", :withdrawal)])
+  tab.resize(360, 640)
+  (above, warning, below) = (
+    tab.bounding_box(css(".verdict .picker")),
+    tab.bounding_box(css(".caution strong")),
+    tab.bounding_box(css(".verdict dl")),
+  )
+  expect above.y + above.height < warning.y and warning.y + warning.height < min(below.y, 640.0)
+  expect not tab.overflows_horizontally(css("html"))
+}
+
+test "the words for a lost date don't change the verdict's height" {
+  tab = open_with(wait_restarts, [("02-28", "Arden", :withdrawal), ("12-01", "Dalby", :signature)])
+  tab.resize(each(390, 700, 1200, 1366), 800)
+  heights = ["01-01", "02-27", "02-28"].map(day => {
+    look_at(tab, "2026-{day}")
+    tab.bounding_box(css(".verdict")).height
+  })
+
+  expect heights.all(height => height == heights[0])
 }
