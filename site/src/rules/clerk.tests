@@ -69,9 +69,14 @@ pub fn Rules.day(self, slot: Slot) -> Int {
   if @pace == :daily { slot } else { month_ends[slot] }
 }
 
-// Few drawn cases have a withdrawal during the wait. With an easier clause and a longer wait, most do.
+// Few drawn cases have a withdrawal during the wait. With an easier clause and a longer wait, most
+// do.
 pub fn Rules.eventful(self) -> Rules {
-  Rules { ..self, demands: @demands[..min(@demands.size, 1)].map(it => it), wait: Delay { ..@wait, reckoning: :months } }
+  Rules {
+    ..self,
+    demands: @demands[..min(@demands.size, 1)].map(it => it),
+    wait: Delay { ..@wait, reckoning: :months },
+  }
 }
 
 fn Delay.end(self, from: Int) -> Int {

@@ -20,8 +20,9 @@ pub const wait_restarts = Clause { ..date_stands, on_lapse: :wait_restarts }
 
 // Arden and Brisa have ratified, which gives 2 April. Each later action's day is like "02-01".
 pub fn open_with(clause: Clause, later: [(Str, Str, Kind)]) -> BrowserTab {
-  var lines: List<invent.Line> =
-    [("2026-01-01", "Arden", :ratification), ("2026-01-02", "Brisa", :ratification)]
+  var lines: List<invent.Line> = [
+    ("2026-01-01", "Arden", :ratification), ("2026-01-02", "Brisa", :ratification),
+  ]
   for (day, name, kind) in later { lines.push(("2026-{day}", name, kind)) }
   treaty = Treaty { title: "Draft", clause, register: invent.register_of(states, lines) }
   tab = open_tab("/")
