@@ -41,7 +41,16 @@ pub spec fn months_apart(from: Date, to: Date) -> Int {
   (to.year - from.year) * 12 + to.month - from.month
 }
 
-pub spec fn is_eve_of(eve: Date, day: Date) -> Bool { time.epoch_day(eve) + 1 == time.epoch_day(day) }
+// The day before, for any day but the first that a Date can hold.
+pub spec fn eve_of(day: Date) -> Date {
+  opaque
+
+  claim if day.year > 0 {
+    every other: Date { (other < day) == (other <= result) }
+  }
+
+  day.plus_days(-1) else day
+}
 
 // Acting later never gets a state an earlier date.
 pub proof fn periods_keep_order(period: Period, earlier: Day, later: Day) {

@@ -1,10 +1,10 @@
 // What each line of the register did, if anything.
 import time { Date }
-import ./calendar { is_eve_of }
+import ./calendar { Day, eve_of }
 import ./clause { Clause }
 import ./commencement { Commencement }
 import ./history { Action, Consent, History }
-import ./losses { losses_of }
+import ./losses { Loss, is_true_loss, loses_date, losses_of }
 import ./register { Entry, Register }
 import ./terms { binds, due_date, term_of, terms_of }
 
@@ -35,6 +35,19 @@ pub fn annotate(clause: Clause, register: Register) -> List<Line> {
         clause,
         commencement.find(clause, register),
       )
+  }
+
+  // Each withdrawal that takes something back tells of a date that's lost that day, and of no
+  // other.
+  claim every line in result {
+    day = line.entry.action.day
+    match line.effect {
+      :takes_back => not loses_date(clause, register, day)
+      :loses_start(start) => any met_on: Day {
+        is_true_loss(clause, register, Loss { met_on, start, day })
+      }
+      else => true
+    }
   }
 
   treaty = commencement.find(clause, register)
@@ -72,9 +85,7 @@ pub spec fn is_borne_out(
       and is_bound(history, clause, treaty, from)
       and treaty is some(found)
       and from == due_date(day, clause, found)
-      and every eve: Date {
-        if is_eve_of(eve, from) { not is_bound(history, clause, treaty, eve) }
-      }
+      and not is_bound(history, clause, treaty, eve_of(from))
     :keeps_bound(from) => kind == :ratification
       and treaty is some(found)
       and from == due_date(day, clause, found)
@@ -92,7 +103,7 @@ spec fn is_bound(history: History, clause: Clause, treaty: Commencement?, day: D
 }
 
 fn effect_of(action: Action, history: History, clause: Clause, treaty: Commencement?) -> Effect {
-  claim is_borne_out(result, action, history, clause, treaty)
+  claim is_borne_out(result, action, history, clause, treaty) and result is not :loses_start(_)
 
   consent =
     history.consents().first_where(it => it.ratification == action or it.withdrawal == action)
@@ -111,6 +122,9 @@ fn effect_of_giving(
   clause: Clause,
   treaty: Commencement?,
 ) -> Effect {
+  proved require history.consents().has(consent)
+
+  claim is_borne_out(result, consent.ratification, history, clause, treaty)
   claim if result is :joins(from) | :keeps_bound(from) {
     treaty is some(known) and from >= known.start
   }
@@ -120,14 +134,46 @@ fn effect_of_giving(
   if consent.ratification == found.trigger.action { return :triggers(found.start) }
   if consent.ratification.day <= found.met_on { return :counts }
   from = term_of(consent, clause, found)?.span.from else return :never_joins
-  is_in_time = history.consents().any(earlier => {
+  if is_in_time(consent, from, history, clause, found) { :keeps_bound(from) } else { :joins(from) }
+}
+
+// Whether a consent takes effect, on `from`, by the day that an earlier one's notice runs out.
+fn is_in_time(
+  consent: Consent,
+  from: Date,
+  history: History,
+  clause: Clause,
+  treaty: Commencement,
+) -> Bool {
+  proved require history.consents().has(consent)
+  proved require from == due_date(consent.ratification.day, clause, treaty)
+
+  claim if result {
+    every day: Date {
+      if consent.ratification.day <= day < from { is_bound(history, clause, treaty, day) }
+    }
+  } else {
+    not is_bound(history, clause, treaty, eve_of(from))
+  }
+
+  ratified_on = consent.ratification.day
+
+  // Only a consent that had been withdrawn by then can bind the state any sooner.
+  prove every other in history.consents() {
+    from <= due_date(other.ratification.day, clause, treaty)
+      or (other.withdrawal is some(ended) and ended.day <= ratified_on)
+  } by {
+    if ratified_on <= other.ratification.day {
+      calendar.periods_keep_order(clause.latecomer_wait, ratified_on, other.ratification.day)
+    }
+  }
+
+  history.consents().any(earlier => {
     earlier.withdrawal is some(ended)
-      and ended.day <= consent.ratification.day
-      and term_of(earlier, clause, found)?.span.until is some(released)
+      and ended.day <= ratified_on
+      and term_of(earlier, clause, treaty)?.span.until is some(released)
       and from <= released
   })
-
-  if is_in_time { :keeps_bound(from) } else { :joins(from) }
 }
 
 fn effect_of_ending(

@@ -4,7 +4,7 @@ import ./calendar { Day }
 import ./clause { Clause, all_hold }
 import ./commencement { Commencement, fixes_date, stands_in }
 import ./condition { Condition, is_satisfied, goes_by_weight }
-import ./losses { Loss, losses_of }
+import ./losses { Loss, has_fixed_date, is_true_loss, loses_date, losses_of, runs_from }
 import ./prospects { Prospect, prospects_on }
 import ./register { Register, State, is_as_of }
 import ./terms { Term, binds, terms_of }
@@ -82,11 +82,29 @@ pub fn Position.new(clause: Clause, register: Register, day: Date) -> Position {
     }
   }
 
+  // This is the start date that a loss speaks of, on the day and on its eve.
+  claim runs_from(clause, register, result.commencement?.met_on, day)
+
+  // With no start date, it has the latest loss up to this day, if there has been one.
+  claim if result.loss is some(loss) {
+    result.commencement is none and loss.day <= day and is_true_loss(clause, register, loss)
+  }
+
+  claim every past: Day {
+    if result.commencement is none and past <= day and loses_date(clause, register, past) {
+      result.loss is some(loss) and past <= loss.day
+    }
+  }
+
   known = register.up_to(day)
   prove every other: Date {
     all_hold(clause, known, other) == all_hold(clause, register, min(other, day))
   } by {
     looking_back_keeps_the_count(clause, known, register, day, other)
+  }
+
+  prove every from: Day {
+    has_fixed_date(clause, register, from, day) == (from <= day and fixes_date(clause, known, from))
   }
 
   treaty = commencement.find(clause, known)

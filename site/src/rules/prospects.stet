@@ -33,7 +33,8 @@ pub fn prospects_on(clause: Clause, register: Register, day: Date) -> List<Prosp
 pub fn shortfalls(clause: Clause, region: [State], counted: [State]) -> List<Shortfall> {
   claim result.is_empty()
     == every condition in clause.conditions { is_satisfied(condition, region, counted) }
-  claim result.map(it => it.condition) == clause.conditions.filter(it => not is_satisfied(it, region, counted))
+  claim result.map(it => it.condition)
+    == clause.conditions.filter(it => not is_satisfied(it, region, counted))
 
   var missing = List<Shortfall>()
   for condition in clause.conditions {

@@ -1,12 +1,12 @@
 part of commencement
 
 // Whether the conditions held on the last of `days` that isn't after `day`.
-spec fn held_last(clause: Clause, register: Register, days: [Day], day: Date) -> Bool {
+pub spec fn held_last(clause: Clause, register: Register, days: [Day], day: Date) -> Bool {
   days.last_where(it => it <= day) is some(latest) and all_hold(clause, register, latest)
 }
 
 // This is why `find` only has to try the days that have an action.
-proof fn nothing_changes_between_actions(
+pub proof fn nothing_changes_between_actions(
   clause: Clause,
   register: Register,
   days: [Day],
