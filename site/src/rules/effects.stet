@@ -162,10 +162,6 @@ fn is_in_time(
   prove every other in history.consents() {
     from <= due_date(other.ratification.day, clause, treaty)
       or (other.withdrawal is some(ended) and ended.day <= ratified_on)
-  } by {
-    if ratified_on <= other.ratification.day {
-      calendar.periods_keep_order(clause.latecomer_wait, ratified_on, other.ratification.day)
-    }
   }
 
   history.consents().any(earlier => {

@@ -65,16 +65,13 @@ pub fn losses_of(clause: Clause, register: Register) -> List<Loss> {
   if clause.on_lapse == :date_stands { return [] }
   var losses = List<Loss>(), waiting_since: Day? = none
   for done, day in days {
+    // The start date so far runs from `waiting_since`.
     invariant has_followed(clause, register, days[..done], waiting_since)
     invariant every loss in losses {
       is_true_loss(clause, register, loss)
         and loss.met_on < loss.day < loss.start
         and done > 0
         and loss.day <= days[done - 1]
-    }
-
-    invariant every later in 0..losses.size {
-      every earlier in 0..later { losses[earlier].day < losses[later].day }
     }
 
     invariant every past in days[..done] {

@@ -1,6 +1,7 @@
 part of losses
 
-// `waiting_since` is right for the last of `days`, on which the treaty wasn't yet past its wait.
+// On the last of `days` the start date ran from `waiting_since`, which is none if the conditions
+// didn't hold.
 spec fn has_followed(clause: Clause, register: Register, days: [Day], waiting_since: Day?) -> Bool {
   last = days.last() else return waiting_since is none
   runs_from(clause, register, waiting_since, last)
@@ -77,8 +78,6 @@ proof fn a_lapse_ends_every_wait(clause: Clause, register: Register, met_on: Day
 
   prove every from: Day {
     if met_on <= from { clause.start_after(met_on) <= clause.start_after(from) }
-  } by {
-    if met_on <= from { calendar.periods_keep_order(clause.wait, met_on, from) }
   }
 }
 
@@ -90,6 +89,5 @@ proof fn losses_come_with_actions(clause: Clause, register: Register, days: [Day
 
   prove all_hold(clause, register, eve_of(day)) and not all_hold(clause, register, day)
 
-  nothing_changes_between_actions(clause, register, days, eve_of(day))
   nothing_changes_between_actions(clause, register, days, day)
 }
