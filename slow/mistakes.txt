@@ -128,7 +128,31 @@ words/article.stet: the article always says that the wait starts again
 - lapse(clause.on_lapse)
 + lapse(:wait_restarts)
 
+views/verdict.stet: the warning goes by the latest day
+- desk.position.warning
++ desk.latest.warning
+
+views/verdict.stet: the lost date that's given is the last in the register
+- desk.position.loss.map(findings.loss)
++ desk.latest.loss.map(findings.loss)
+
+views/verdict.stet: no room is left for a lost date
+- live lost = @losses.map(findings.loss)
++ live lost = List<Text>()
+
+words/findings.stet: a lost date is swapped with the day that it was lost
+- {date(value.start)} was lost on {date(value.day)}
++ {date(value.day)} was lost on {date(value.start)}
+
 # These are in the parts of the rules that no claim covers.
+
+rules/spelling.stet: a no-break hyphen is a dash of its own
+- '\u{2010}' | '\u{2011}'
++ '\u{2010}'
+
+rules/warning.stet: no room is left for a warning during a wait that's later lost
+- until: loss.day
++ until: loss.met_on
 
 rules/history.stet: a corrected action goes to the end of its day
 - @actions.sort_by(it => it.order())

@@ -7,9 +7,11 @@ import ./clause { Clause }
 import ./clerk { Few, id_at }
 import ./effects { annotate }
 import ./history { Kind }
+import ./losses { losses_of }
 import ./position { Position }
 import ./register { Population, Profile, Register }
 import ./tally { tallies_on }
+import ./warning { worst_warnings }
 
 type When = first_day | last_day | on(Day)
 
@@ -39,7 +41,17 @@ test "every panel has an answer for any clause, populations and dates" (
 
   expect annotate(drafted, register).size == 10
   expect runs_of(drafted, register).separately.size == drafted.conditions.size
-  days = Position(drafted, register, When.last_day.day()).milestones()
+  latest = Position(drafted, register, When.last_day.day())
+  for (warning, start) in worst_warnings(
+    drafted,
+    register,
+    losses_of(drafted, register),
+    latest.commencement,
+  ) {
+    expect not findings.warning(warning, start, register).is_empty()
+  }
+
+  days = latest.milestones()
   axis = Axis.around(days[0], days[days.size - 1])
   expect 1 <= axis.ticks().size <= 8
   for day in days + [axis.first, axis.last] {
