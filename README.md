@@ -31,6 +31,8 @@ A drafter tries a clause to find such holes, so the page points them out:
 - **The verdict warns of a start with too few states.** It takes the states that are or will be bound on the general start date, going by the actions up to the chosen day, and including any that have given notice. It warns if there are none, or else lists what they fall short by, in the clause's order.
 - **A start date is lost** on a day that has none when the day before had one, which can only happen if the wait starts again. Each withdrawal of that day that takes a ratification back says so, in the register and in the form, even once a new date is fixed. While the chosen day has no date, the verdict says that the conditions are no longer met, and gives the latest loss.
 
+So that these don't move the timeline during a drag, the verdict leaves room for them on the other days too. That's a blank band, in a treaty whose withdrawals during a wait could bring a warning.
+
 ## The rules that it keeps
 
 ### Proved
@@ -47,8 +49,10 @@ These hold for every clause and register:
 - **No state is bound before the treaty takes effect,** and none has a date while the treaty has none.
 - **Each state's dates are exact.** It's bound from the general date, or from a latecomer's own if that's later, until its notice runs out, as "Where the brief was silent" has it. Once the treaty has a date, so has every state that has ratified and never withdrawn, reckoned from its first ratification.
 - **One more ratification** is said to complete the conditions exactly when all of them would hold with that state added. Every state that doesn't yet count is tried.
+- **The warning** is given exactly when there's a start date and the states bound on it are none, or don't meet the conditions. It says which of those it is, and has just the unmet conditions, in the clause's order.
+- **The lost dates** are exactly those of the days that have no start date when the day before had one, and a date that has come is never lost. A day with no start date has the latest loss up to then. A line of the register that tells of a loss is a withdrawal on that day, and has the right date. No line of that day says only that it takes a ratification back.
 - **The position on any day,** which the verdict, the table of dates and the candidates are drawn from, is what those rules give with just the later actions left out. It never has the conditions unmet on a day from 1800 to 2999 on which they hold.
-- **The other panels agree with it.** A meter counts the same states, and is met exactly when its condition is. The timeline's bars cover just the days on which a condition holds, they all hold, or a state counts. A date that the register gives for an action is the start date for the whole register, that ratification's own date, or the end of that notice, and a state that's said to be released isn't bound that day.
+- **The other panels agree with it.** A meter counts the same states, and is met exactly when its condition is. The timeline's bars cover just the days on which a condition holds, they all hold, or a state counts. A date that the register gives for an action is the start date for the whole register, that ratification's own date, or the end of that notice, and a state that's said to be released isn't bound that day. One that's said to be kept bound is bound from its new ratification until that takes effect, and one that's called a latecomer wasn't bound the day before its date.
 
 ### Where the proofs stop
 
@@ -60,8 +64,8 @@ These hold for every clause and register:
 
 ### Only tested
 
-- **Against a separate day-by-day model,** on generated registers of four states, with every kind of condition and period, across a year's end and a leap day: which of one day's ratifications is the trigger, a state's dates when it acts more than once in a day, which label its status gets beyond bound or not, and a meter's blocks. The model checks the proved dates again too.
-- **Against the position,** on the same registers: that the register lists every action in order, marks one trigger, accounts for each date in the table, and says rightly which actions had no effect.
+- **Against a separate day-by-day model,** on generated registers of four states, with every kind of condition and period, across a year's end and a leap day: which of one day's ratifications is the trigger, a state's dates when it acts more than once in a day, which label its status gets beyond bound or not, and a meter's blocks. The model checks the proved dates, warnings and losses again too.
+- **Against the position,** on the same registers: that the register lists every action in order, marks one trigger, accounts for each date in the table, tells of each lost date, and says rightly which actions had no effect. Also that no day's warning lacks more than the verdict leaves room for.
 - **Against a plain list:** editing the register, the order of actions within a day, and reading back a save.
 - **On other generated input:** that a name matches however it's spaced or cased and whichever apostrophes and dashes it has, that a downloaded treaty opens as it was and a misspelt field is refused, and that nothing panics at the limits of dates, periods and populations.
 - **By examples:** all that the page draws, words and saves, what a state would fall short by, and the periods of four real treaties. `slow/plant-mistakes` plants each mistake of slow/mistakes.txt in a copy of the project, and fails unless a test catches it. The gate doesn't run it, since it takes about half an hour.
