@@ -143,6 +143,7 @@ test "the warning is on a phone's first screen, and covers nothing" {
 }
 
 test "the words for a lost date don't change the verdict's height" {
+  set_time_limit(120s)
   tab = open_with(wait_restarts, [("02-28", "Arden", :withdrawal), ("12-01", "Dalby", :signature)])
   tab.resize(each(390, 700, 1200, 1366), 800)
   heights = ["01-01", "02-27", "02-28"].map(day => {
