@@ -18,6 +18,24 @@ It's written in Stet, whose pages are experimental, and it has only been tried i
 
 "New" has a blank treaty and three examples. One treaty is kept in the browser, and "Download" and "Open" keep others in files. The last 200 edits can be undone until you leave the page, or change the treaty in another tab.
 
+## Routes
+
+A clause has one to four numbered routes, each with its own conditions. Route 1 is always open and can't be removed. Each other starts as a copy of route 1, and may have an opening date. The periods, the earliest date and the lapse rule are shared. A clause with one route never speaks of routes.
+
+- **The conditions are met** on a day when all those of one open route hold at its close. Two routes are never mixed. Start dates, lapses, losses and latecomers go by that, so adding a route never delays the general start date or takes it away.
+- **The trigger is a route's opening** if ratifications from before the triggering day, still standing at its close, already meet an open route. Otherwise it's that day's first standing ratification to complete an open route. The verdict names the route, and the lowest-numbered in a tie.
+- **An opening after the chosen day fixes nothing yet.** While there's no start date, the verdict names the next such route that the states which count already meet. The register and the timeline look ahead to openings, and "Next event" stops at each.
+- **One more ratification** offers each state that would complete a route that's open on the chosen day, and gives the others' shortfalls for each open route.
+- **There's no warning** if the states bound on the start date meet any route that's open by then. Otherwise its shortfalls are those of the trigger's route.
+
+## Measures
+
+A share can be of the population or of a measure that the drafter adds, such as "tonnage", and of the region or of one group. With a group, only its members count, both among the ratifiers and in the total. Shares are compared exactly, and a share of a total of 0 is never met.
+
+- Measures' names match as states' do, and "population" is taken. One that a condition uses can't be deleted, and deleting another deletes its figures.
+- Each state has a whole figure for each measure, from 0 to 100 billion. A blank counts as 0, and a meter says how many of the figures in its total are blank.
+- "Open" refuses what the forms would.
+
 ## Holes in a clause
 
 The page follows the article that it drafts, even where that leaves a hole. The owner has settled these three:
