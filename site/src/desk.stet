@@ -18,7 +18,9 @@ live saved =
   storage.slot(storage_key, @legacy.value, area: :unsent, on.outside_change: hear_of_other_tab())
 
 var steps = undo.History<Treaty>.new(max_steps: 200)
-var today = locale.local_date(Clock.now()) else time.date(Clock.now())
+var opened_on = today()
+
+pub fn today() -> Date { locale.local_date(Clock.now()) else time.date(Clock.now()) }
 
 pub live is_unreadable = @saved.is_unreadable or (@saved.found is none and @legacy.is_unreadable)
 pub live treaty = @saved.value
@@ -27,7 +29,7 @@ pub live register = @treaty.register
 pub live lines = effects.annotate(@clause, @register)
 
 // The register's dates are invented, so its latest entry stands for the present.
-pub live latest = Position(@clause, @register, @register.days().last() else @today)
+pub live latest = Position(@clause, @register, @register.days().last() else @opened_on)
 pub live milestones = @latest.milestones()
 
 pub var chosen_day: Date? = none

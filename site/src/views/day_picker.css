@@ -11,8 +11,8 @@
 label { display: contents; color: var(--faint); font-weight: 400; }
 
 input { width: auto; height: 1.75rem; min-height: 0; padding-block: 0; border-color: #fff6; }
-input, .icon { background: #ffffff14; color: #fff; }
-.icon:enabled:hover { background: #fff3; }
+input, .small { background: #ffffff14; color: #fff; }
+.small:enabled:hover { background: #fff3; }
 
 .left-out { margin-inline: .4rem; color: #ffd98a; }
 .link { color: #fff; }

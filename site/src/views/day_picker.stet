@@ -30,6 +30,7 @@ pub view DayPicker() {
         on.change={choose(value)}
       />
     </label>
+    <button class="small" on.click={desk.look_at(desk.today())}>"Today"</button>
     <button
       class="icon small"
       aria-label="Previous event"

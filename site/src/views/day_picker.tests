@@ -1,4 +1,5 @@
-import test_tabs { open_tab }
+import test_tabs { open_blank_tab, open_tab, wait }
+import time
 import ./reading { headline, look_at, record, shown_day }
 
 with test_tabs
@@ -63,4 +64,16 @@ test "every day that the buttons lead to is shown, at both ends of the calendar"
   expect shown_day(tab) == "1800-01-01" and tab.is_visible("Enter a year from 1800 to 2999.")
   look_at(tab, "")
   expect shown_day(tab) == "2999-12-31"
+}
+
+test "Today goes to the reader's own date, even if the page has been open overnight" {
+  tab = open_blank_tab()
+  (zone, offset) = each(("Pacific/Kiritimati", 14h), ("Pacific/Pago_Pago", -11h))
+  tab.set_time_zone(zone)
+  tab.visit("/")
+  for _ in 0..2 {
+    tab.click("Today")
+    expect shown_day(tab) == "{time.date(Clock.now() + offset)}"
+    wait(24h)
+  }
 }
