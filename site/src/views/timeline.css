@@ -31,7 +31,7 @@
 .lane {
   display: grid;
   grid-template-columns: var(--names) minmax(0, 1fr);
-  height: 1.4rem;
+  min-height: 1.4rem;
   font-size: .82rem;
 }
 
@@ -43,8 +43,10 @@
   white-space: nowrap;
 }
 
+.condition .name { padding-block: .15rem; line-height: 1.15; overflow-wrap: anywhere; white-space: normal; }
+
 .together {
-  height: 1.9rem;
+  min-height: 1.9rem;
   margin-bottom: .5rem;
   padding-bottom: .4rem;
   border-bottom: 1px solid var(--border);

@@ -71,7 +71,10 @@ view ConditionLanes() {
   live runs = runs_of(desk.clause, desk.register)
 
   for at, condition in desk.clause.conditions key at {
-    <Lane name="({article.letter(at)}) {findings.subject(condition, desk.register)}">
+    <Lane
+      class="condition"
+      name="({article.letter(at)}) {findings.subject(condition, desk.register)}"
+    >
       for span in @runs.separately[at] key span.from {
         <Bar class="holds" span={span} meaning="Holds"/>
       }

@@ -88,3 +88,14 @@ test "the timeline keeps its place on the page as the day changes" {
     expect tab.bounding_box(css(".timeline")).y == top
   }
 }
+
+test "a long condition's name is shown in full, and covers no other" {
+  tab = open_tab("/")
+  tab.resize(each(360, 1366), 800)
+  tab.type("Share in (c)", "three quarters")
+  tab.type("Comparison in (c)", "more than")
+  name = css(".lane .name", text: "(c) over three quarters of the population")
+  expect not tab.overflows_horizontally(name)
+  names = tab.bounding_boxes(css(".lane .name"))
+  expect names[2].height > names[0].height * 1.5 and names[2].y + names[2].height <= names[3].y
+}
