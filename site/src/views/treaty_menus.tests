@@ -113,3 +113,41 @@ test "a drafter is asked before their own work is replaced" {
   tab.click(answer)
   expect tab.value("Number in (a)") == number
 }
+
+// This is a download from the page as it was before it had routes or measures.
+const older_file: [u8] = embed "../examples/amber_sea_before_routes.json"
+
+test "a treaty from before there were routes has the same answer and the same article" {
+  tab = start("A blank treaty")
+  if each(true, false) {
+    tab.add_file("older.json", "application/json", older_file)
+    tab.type(css("input[type=file]"), "older.json")
+  } else {
+    tab.store(:unsent, "treaty", older_file.utf8_lossy())
+    tab.reload()
+  }
+
+  expect headline(tab) == "In force since 14 January 2026"
+  expect trigger(tab) == "Ratification by Marisca on 14 October 2025"
+  for day in ["2026-09-21", "2025-04-07"] {
+    look_at(tab, day)
+    expect not tab.screen().lower_ascii().contains("route 1")
+  }
+
+  tab.click("Copy article")
+  expect (tab.copied() else "").lines().filter(line => not line.is_empty()) == [
+    "Entry into force",
+    "1. This Treaty shall enter into force three months after the first day at the close of which "
+      + "the States that have ratified it and not withdrawn:",
+    "   (a) number at least ten;",
+    "   (b) include at least two coastal States; and",
+    "   (c) account for at least half of the region’s population.",
+    "2. If those conditions cease to be met before this Treaty enters into force, the date of "
+      + "entry into force shall not be affected.",
+    "3. For a State that ratifies after the day from which that period runs, this Treaty shall enter "
+      + "into force 30 days after the day of its ratification, but not before it has done so under "
+      + "paragraph 1.",
+    "4. A Party’s withdrawal shall take effect six months after the day it is notified. A ratification "
+      + "that is withdrawn before it has taken effect shall not bind the State.",
+  ]
+}
