@@ -101,8 +101,8 @@ views/builder.stet: the notice's menu starts from the general wait
 + period={desk.clause.wait}
 
 words/findings.stet: "more than" is worded as "at least"
-- "over {phrases.share(share)}
-+ "{phrases.share(share)}
+- "over {phrases.portion(portion)}
++ "{phrases.portion(portion)}
 
 words/findings.stet: every state of a group is worded as any
 - "every {group} State"

@@ -2,7 +2,7 @@
 // no code with them. Days are numbered from 0, and the four states are those of the fixtures.
 import ./calendar { Day, Period, Reckoning, day_of }
 import ./clause { Clause }
-import ./condition { Comparison, Condition, Fraction, Share }
+import ./condition { Comparison, Condition, Fraction, Portion, Share }
 import ./fixtures { register_of }
 import ./history { Kind }
 import ./register { Register, StateId }
@@ -20,6 +20,7 @@ pub type Pace = daily | month_ends
 const month_ends = [0, 1, 29, 30, 31, 32, 33, 61, 62, 63, 91, 92, 122]
 
 pub type Group = coastal | island | arctic
+pub type Measure = people | tonnage
 pub type Tenths = Int where 1 <= it <= 10
 
 pub type Demand =
@@ -30,6 +31,7 @@ pub type Demand =
   | fraction(Comparison, Fraction)
   | tenths(Comparison, Tenths)  // Some states always have exactly this share between them.
   | just_under(Comparison, Tenths)
+  | portion(Comparison, Fraction, Measure, Group?)
 
 pub type Demands = List<Demand> where it.size <= 3
 pub type Short = Int where 1 <= it <= 3
@@ -96,6 +98,11 @@ table members(group: Group) -> List<Int> {
   :arctic  => []
 }
 
+table figures(measure: Measure) -> List<Int> {
+  :people  => [40, 30, 20, 10]
+  :tonnage => [20, 10, 30, 0]
+}
+
 table twelfths(fraction: Fraction) -> Int {
   :quarter        => 3
   :third          => 4
@@ -118,6 +125,12 @@ pub fn Demand.is_met_by(self, inside: [Int]) -> Bool {
     :fraction(comparison, fraction) => reaches(percent * 12, comparison, twelfths(fraction) * 100)
     :tenths(comparison, tenths) => reaches(percent, comparison, tenths * 10)
     :just_under(comparison, tenths) => reaches(percent, comparison, tenths * 10 - 1)
+    :portion(comparison, fraction, measure, group) => {
+      among = group.map(members) else [0, 1, 2, 3]
+      total = among.sum(state => figures(measure)[state])
+      have = among.filter(state => inside.has(state)).sum(state => figures(measure)[state])
+      total > 0 and reaches(have * 12, comparison, twelfths(fraction) * total)
+    }
   }
 }
 
@@ -216,6 +229,12 @@ fn Demand.condition(self) -> Condition {
     :fraction(comparison, fraction) => :population(comparison, Share.fraction(fraction))
     :tenths(comparison, tenths) => :population(comparison, Share.percent(tenths * 10))
     :just_under(comparison, tenths) => :population(comparison, Share.percent(tenths * 10 - 1))
+    :portion(comparison, fraction, measure, group) => :portion(Portion {
+      comparison,
+      share: Share.fraction(fraction),
+      measure: if measure == :tonnage { "tonnage" } else { none },
+      group: if group is some(one) { one.name } else { none },
+    })
   }
 }
 

@@ -1,6 +1,7 @@
 // The conditions that a clause can set, and how near some states come to meeting one.
 import json { Json }
-import ./register { State, StateId }
+import time { Date }
+import ./register { Figure, Name, State, StateId }
 
 pub type Count = Int where 1 <= it <= 999, "Enter a number from 1 to 999."
 pub type Percent = Int where 1 <= it <= 100, "Enter a number from 1 to 100."
@@ -30,16 +31,79 @@ pub fn Share.ratio(self) -> (Percent, Percent) {
 pub type Comparison = at_least | more_than
 pub Comparison is Json
 
+// With no measure it's a share of the population, and with no group, of the whole region's.
+pub data Portion is Json {
+  comparison: Comparison,
+  share: Share,
+  measure: Name? = none,
+  group: Name? = none,
+}
+
+// `:population` is how a share of the region's population has always been saved.
 pub type Condition =
   | states(Count)
   | some_of_group(Count, Text)
   | all_of_group(Text)
   | population(Comparison, Share)
   | named_state(StateId)
+  | portion(Portion)
 
 pub Condition is Json
 
-// Both figures are numbers of states, or of people for a condition about population.
+pub fn Portion.condition(self) -> Condition {
+  claim result.as_portion() == self
+
+  if @measure is none and @group is none {
+    :population(@comparison, @share)
+  } else {
+    :portion(self)
+  }
+}
+
+pub fn Condition.as_portion(self) -> Portion? {
+  match self {
+    :population(comparison, share) => Portion { comparison, share }
+    :portion(portion) => portion
+    else => none
+  }
+}
+
+pub fn Condition.group(self) -> Text? {
+  match self {
+    :some_of_group(_, group) | :all_of_group(group) => group
+    :portion(portion) => try portion.group
+    else => none
+  }
+}
+
+fn Portion.takes_in(self, state: State) -> Bool {
+  if @group is some(group) { state.is_in(group) } else { true }
+}
+
+fn Portion.weight(self, state: State) -> Figure {
+  // A state outside the group adds nothing, to the ratifiers or to the total, and nor does a blank.
+  claim result
+    == if @group is some(group) and not state.profile.groups.has(group) {
+      0
+    } else if @measure is some(measure) {
+      state.profile.figures.get(measure) else 0
+    } else {
+      state.profile.population
+    }
+
+  if not @takes_in(state) { return 0 }
+  measure = @measure else return state.profile.population
+  state.profile.figures.get(measure) else 0
+}
+
+// Returns how many of the figures that make up this condition's total are blank.
+pub fn Condition.blanks(self, region: [State]) -> Int {
+  :portion(portion) = self else return 0
+  measure = portion.measure else return 0
+  region.count(state => portion.takes_in(state) and not state.profile.figures.has(measure))
+}
+
+// Both figures are numbers of states, or for a share, amounts of what it's a share of.
 pub data Progress { have: Int, need: Int }
 
 pub fn Progress.is_met(self) -> Bool { @have >= @need }
@@ -51,6 +115,7 @@ pub fn Condition.weight(self, state: State) -> Int {
     :some_of_group(_, group) | :all_of_group(group) => if state.is_in(group) { 1 } else { 0 }
     :population(_, _) => state.profile.population
     :named_state(id) => if state.id == id { 1 } else { 0 }
+    :portion(portion) => portion.weight(state)
   }
 }
 
@@ -68,9 +133,13 @@ pub fn Condition.progress(self, region: [State], counted: [State]) -> Progress {
     }
     :population(comparison, share) => Progress {
       have: people(counted),
-      need: people_needed(comparison, share, people(region)),
+      need: amount_needed(comparison, share, people(region)),
     }
     :named_state(id) => Progress { have: counted.count(state => state.id == id), need: 1 }
+    :portion(portion) => Progress {
+      have: amount(counted, portion),
+      need: amount_needed(portion.comparison, portion.share, amount(region, portion)),
+    }
   }
 }
 
@@ -78,10 +147,13 @@ fn members(states: [State], group: Str) -> Int { states.count(state => state.is_
 
 pub fn people(states: [State]) -> Int { states.sum(state => state.profile.population) }
 
-fn people_needed(comparison: Comparison, share: Share, total: Int) -> Int {
+fn amount(states: [State], portion: Portion) -> Int { states.sum(state => portion.weight(state)) }
+
+// At least 1 is needed, so that a share of a total of 0 is never met.
+fn amount_needed(comparison: Comparison, share: Share, total: Int) -> Int {
   (parts, whole) = share.ratio()
   match comparison {
-    :at_least => (total * parts).ceil_div(whole)
+    :at_least => max((total * parts).ceil_div(whole), 1)
     :more_than => (total * parts).floor_div(whole) + 1
   }
 }
@@ -95,14 +167,37 @@ pub spec fn is_satisfied(condition: Condition, region: [State], counted: [State]
       ratified = counted.count(state => state.is_in(group))
       ratified > 0 and ratified >= region.count(state => state.is_in(group))
     }
-    :population(comparison, share) => {
-      (parts, whole) = share.ratio()
-      ratified = counted.sum(state => state.profile.population) * whole
-      threshold = region.sum(state => state.profile.population) * parts
-      if comparison == :at_least { ratified >= threshold } else { ratified > threshold }
-    }
+    :population(comparison, share) => reaches(
+      counted.sum(state => state.profile.population),
+      comparison,
+      share,
+      region.sum(state => state.profile.population),
+    )
     :named_state(id) => counted.any(state => state.id == id)
+    :portion(portion) => reaches(
+      counted.sum(state => portion.weight(state)),
+      portion.comparison,
+      portion.share,
+      region.sum(state => portion.weight(state)),
+    )
   }
+}
+
+spec fn reaches(ratified: Int, comparison: Comparison, share: Share, total: Int) -> Bool {
+  (parts, whole) = share.ratio()
+  ratified > 0
+    and if comparison == :at_least {
+      ratified * whole >= total * parts
+    } else {
+      ratified * whole > total * parts
+    }
+}
+
+// A share of a total of 0 is never met, whichever states ratify.
+pub proof fn share_of_nothing_is_never_met(portion: Portion, region: [State], day: Date) {
+  require region.sum(state => portion.weight(state)) == 0
+
+  claim not is_satisfied(:portion(portion), region, region.filter(it => it.history.counts_on(day)))
 }
 
 // Only the states' total weight matters, so their order doesn't, and one more does no harm.
@@ -119,12 +214,15 @@ pub spec fn weight_needed(condition: Condition, total: Int) -> Int {
   match condition {
     :states(count) | :some_of_group(count, _) => count
     :all_of_group(_) => max(total, 1)
-    :population(comparison, share) => {
-      (parts, whole) = share.ratio()
-      (total * parts - Int(comparison == :at_least)).floor_div(whole) + 1
-    }
+    :population(comparison, share) => least_that_reaches(comparison, share, total)
     :named_state(_) => 1
+    :portion(portion) => least_that_reaches(portion.comparison, portion.share, total)
   }
+}
+
+spec fn least_that_reaches(comparison: Comparison, share: Share, total: Int) -> Int {
+  (parts, whole) = share.ratio()
+  max((total * parts - Int(comparison == :at_least)).floor_div(whole) + 1, 1)
 }
 
 proof fn weights_add_up(condition: Condition, states: [State]) {
@@ -133,5 +231,6 @@ proof fn weights_add_up(condition: Condition, states: [State]) {
     :some_of_group(_, group) | :all_of_group(group) => states.count(state => state.is_in(group))
     :population(_, _) => states.sum(state => state.profile.population)
     :named_state(id) => states.count(state => state.id == id)
+    :portion(portion) => states.sum(state => portion.weight(state))
   }
 }

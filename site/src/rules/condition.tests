@@ -36,3 +36,21 @@ test "the weights of the states add up to the progress" (
 ) {
   expect counted.sum(state => condition.weight(state)) == condition.progress(counted, counted).have
 }
+
+const half_of_people = Portion { comparison: :at_least, share: Share.fraction(:half) }
+const half_of_tonnage = Portion { ..half_of_people, measure: "tonnage" }
+
+test "in a group's share, only its members count, among the ratifiers and in the total" {
+  expect figures(:portion(half_of_tonnage), "ABD") == (30, 30)
+  expect figures(:portion(Portion { ..half_of_tonnage, group: "coastal" }), "ABD") == (10, 20)
+  expect figures(:portion(Portion { ..half_of_people, group: "coastal" }), "AD") == (10, 30)
+}
+
+test "a share of a total of 0 is never met" {
+  nothing = each(
+    Portion { ..half_of_tonnage, group: "island" },
+    Portion { ..half_of_people, group: "arctic" },
+  )
+  comparison = each(Comparison.at_least, Comparison.more_than)
+  expect figures(:portion(Portion { ..nothing, comparison }), "ABCD") == (0, 1)
+}

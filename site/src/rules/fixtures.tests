@@ -1,13 +1,15 @@
 // A small region for the tests of the rules.
 import ./calendar { day_of }
 import ./history { Kind }
-import ./register { Profile, Register, State, StateId }
+import ./register { Figure, Profile, Register, State, StateId }
 
-// The populations add up to 100, so each is also a percentage.
+fn tons(figure: Figure) -> Map<Text, Figure> { Map.of([figure], it => ("tonnage", it)) }
+
+// The populations add up to 100, so each is also a percentage. D's tonnage is blank.
 const profiles = [
-  Profile { name: "A", population: 40 },
-  Profile { name: "B", population: 30, groups: ["coastal"] },
-  Profile { name: "C", population: 20, groups: ["coastal"] },
+  Profile { name: "A", population: 40, figures: tons(20) },
+  Profile { name: "B", population: 30, groups: ["coastal"], figures: tons(10) },
+  Profile { name: "C", population: 20, groups: ["coastal"], figures: tons(30) },
   Profile { name: "D", population: 10, groups: ["coastal", "island"] },
 ]
 

@@ -13,9 +13,16 @@ pub StateId is Json
 
 pub type Name = Text where not it.is_blank(), "Enter a name."
 pub type Population = Int where 1 <= it <= 100_000_000_000, "Enter a number from 1 to 100 billion."
+pub type Figure =
+  Int where 0 <= it <= 100_000_000_000, "Enter a whole number from 0 to 100 billion."
 
-// Groups are the classes that a clause can ask for, such as "coastal".
-pub data Profile is Json { name: Name, population: Population, groups: List<Text> = [] }
+pub data Profile is Json {
+  name: Name,
+  population: Population,
+  groups: List<Text> = [],             // The classes that a clause can ask for, such as "coastal".
+  figures: Map<Text, Figure> = Map(),  // By the measure's name. A blank is left out.
+}
+
 pub data State is Json { key id: StateId, profile: Profile, history: History }
 
 // One line of the register.

@@ -18,16 +18,16 @@ pub fn Treaty.groups(self) -> List<Text> {
   }
 
   claim every condition in @clause.conditions {
-    if condition is :some_of_group(_, group) | :all_of_group(group) { result.has(group) }
+    if condition.group() is some(group) { result.has(group) }
   }
 
   var groups = Set.of(@register.states.flat_map(state => state.profile.groups))
   for at, condition in @clause.conditions {
     invariant every earlier in @clause.conditions[..at] {
-      if earlier is :some_of_group(_, group) | :all_of_group(group) { groups.has(group) }
+      if earlier.group() is some(group) { groups.has(group) }
     }
 
-    if condition is :some_of_group(_, group) | :all_of_group(group) { groups.add(group) }
+    if condition.group() is some(group) { groups.add(group) }
   }
 
   groups.keys().sorted()

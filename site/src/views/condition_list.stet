@@ -2,7 +2,7 @@
 import icons { Icon }
 import widgets/menus
 import ../desk
-import ../rules/condition { Comparison, Condition, Count, Fraction, Share }
+import ../rules/condition { Comparison, Condition, Count, Fraction, Portion, Share }
 import ../rules/register { StateId }
 import ../words/article
 import ../words/english
@@ -84,18 +84,8 @@ view ConditionField(letter: Str, condition: Condition, on.change: Condition) {
         <GroupField letter={letter} group={group} on.change={on.change(:all_of_group(value))}/>
         "State"
       }
-      :population(comparison, share) => {
-        <ComparisonField
-          letter={letter}
-          comparison={comparison}
-          on.change={on.change(:population(value, share))}
-        />
-        <ShareField
-          letter={letter}
-          share={share}
-          on.change={on.change(:population(comparison, value))}
-        />
-        "of the population"
+      :population(_, _) | :portion(_) => if condition.as_portion() is some(portion) {
+        <PortionField letter={letter} portion={portion} on.change={on.change(value.condition())}/>
       }
       :named_state(id) => <StateField
         letter={letter}
@@ -123,6 +113,30 @@ view GroupField(letter: Str, group: Text, on.change: Text) {
   <select aria-label="Group in {letter}" value={group} on.change={on.change(value)}>
     if not @groups.has(group) { <option value={group}>{group}</option> }
     for name in @groups { <option value={name}>{name}</option> }
+  </select>
+}
+
+view PortionField(letter: Str, portion: Portion, on.change: Portion) {
+  <ComparisonField
+    letter={letter}
+    comparison={portion.comparison}
+    on.change={on.change(Portion { ..portion, comparison: value })}
+  />
+  <ShareField
+    letter={letter}
+    share={portion.share}
+    on.change={on.change(Portion { ..portion, share: value })}
+  />
+  "of the {phrases.measure(portion)} of"
+  <select
+    aria-label="States in {letter}"
+    value={portion.group}
+    on.change={on.change(Portion { ..portion, group: value })}
+  >
+    <option value="">"the region"</option>
+    for group in desk.treaty.groups() {
+      if not group.is_blank() { <option value={group}>"the {group} States"</option> }
+    }
   </select>
 }
 

@@ -1,5 +1,5 @@
 import test_tabs { css, open_tab }
-import ./reading { enter, headline, trigger }
+import ./reading { enter, headline, look_at, trigger }
 
 with test_tabs
 
@@ -55,4 +55,19 @@ test "each kind of condition can be added" {
   tab.click("Add a condition")
   tab.click(choice)
   expect tab.texts(css(".lettered li"))[3] == wording
+}
+
+// The coastal states have 69 million people, and Pellam and Marisca have 6 million of them.
+test "a share can be of one group's population, and of the region's again" {
+  tab = open_tab("/")
+  tab.type("States in (c)", "the coastal States")
+  expect trigger(tab) == "Ratification by Elstrand on 21 September 2026"
+  look_at(tab, "2025-10-14")
+  expect tab.texts(css(".meters li:last-child :is(p > span, b, small)")) == [
+    "(c) half of the population of the coastal States",
+    "8.6%",
+    "Needs 28,500,000 more people from coastal States.",
+  ]
+  tab.type("States in (c)", "the region")
+  expect trigger(tab) == "Ratification by Marisca on 14 October 2025"
 }

@@ -1,6 +1,6 @@
 // A clause, drafted as an article of the treaty.
 import ../rules/clause { Clause, OnLapse }
-import ../rules/condition { Condition }
+import ../rules/condition { Condition, Portion }
 import ../rules/register { Register }
 import ./english
 import ./phrases
@@ -53,9 +53,15 @@ fn requirement(condition: Condition, register: Register) -> Text {
     :states(count) => "number at least {english.number(count)}"
     :some_of_group(count, group) => "include at least {english.count(count, "{group} State")}"
     :all_of_group(group) => "include every {group} State"
-    :population(comparison, share) => "account for {phrases.comparison(comparison)} {phrases.share(share)} of the region’s population"
+    :population(comparison, share) => requirement(:portion(Portion { comparison, share }), register)
     :named_state(id) => "include {phrases.state_name(id, register)}"
+    :portion(portion) => "account for {phrases.comparison(portion.comparison)} {amount(portion)}"
   }
+}
+
+fn amount(portion: Portion) -> Text {
+  if portion.group is not none { return phrases.portion(portion) }
+  "{phrases.share(portion.share)} of the region’s {phrases.measure(portion)}"
 }
 
 fn lapse(rule: OnLapse) -> Text {

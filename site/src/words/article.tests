@@ -49,3 +49,20 @@ test "a clause whose date stands says so" {
 }
 
 expect [0, 25, 26, 27].map(place => letter(place)) == ["a", "z", "aa", "ab"]
+
+test "a share says what it's a share of, and whose" {
+  people = Portion { comparison: :at_least, share: Share.fraction(:half), group: "coastal" }
+  clause = Clause {
+    conditions: [
+      :portion(Portion { comparison: :at_least, share: Share.percent(60), measure: "tonnage" }),
+      :portion(Portion { ..people, measure: "tonnage" }),
+      :portion(Portion { ..people, comparison: :more_than }),
+    ],
+  }
+
+  expect plain_text(clause, Register()).lines()[3..6] == [
+    "   (a) account for at least 60 per cent of the region’s tonnage;",
+    "   (b) account for at least half of the tonnage of the coastal States; and",
+    "   (c) account for more than half of the population of the coastal States.",
+  ]
+}

@@ -5,7 +5,7 @@ import ../rules/losses { Loss }
 import ../rules/register { Entry, Register }
 import ../rules/calendar { Span }
 import ../rules/terms { Basis }
-import ../rules/condition { Condition }
+import ../rules/condition { Condition, Portion }
 import ../rules/prospects { Shortfall }
 import ../rules/tally { Tally }
 import ../rules/warning { Warning }
@@ -62,15 +62,16 @@ pub fn subject(condition: Condition, register: Register) -> Text {
     :states(count) => english.count(count, "State")
     :some_of_group(count, group) => english.count(count, "{group} State")
     :all_of_group(group) => "every {group} State"
-    :population(:at_least, share) => "{phrases.share(share)} of the population"
-    :population(:more_than, share) => "over {phrases.share(share)} of the population"
+    :population(comparison, share) => subject(:portion(Portion { comparison, share }), register)
     :named_state(id) => phrases.state_name(id, register)
+    :portion(portion) if portion.comparison == :more_than => "over {phrases.portion(portion)}"
+    :portion(portion) => phrases.portion(portion)
   }
 }
 
 pub fn figure(tally: Tally) -> Text {
   match tally.condition {
-    :population(_, _) => english.percentage(tally.progress.have, tally.most)
+    :population(_, _) | :portion(_) => english.percentage(tally.progress.have, tally.most)
     :named_state(_) => if tally.progress.is_met() { "ratified" } else { "missing" }
     else => "{tally.progress.have}"
   }
@@ -91,8 +92,16 @@ pub fn shortfall(value: Shortfall, register: Register) -> Text {
   match value.condition {
     :states(_) => english.count(missing, "more State")
     :some_of_group(_, group) | :all_of_group(group) => english.count(missing, "more {group} State")
-    :population(_, _) =>
-      "{missing.with_commas()} more {if missing == 1 { "person" } else { "people" }}"
+    :population(_, _) => more_people(missing)
     :named_state(id) => phrases.state_name(id, register)
+    :portion(portion) => {
+      amount = portion.measure.map(measure => "{missing.with_commas()} more in {measure}")
+      members = portion.group.map(group => " from {group} States") else ""
+      "{amount else more_people(missing)}{members}"
+    }
   }
+}
+
+fn more_people(missing: Int) -> Text {
+  "{missing.with_commas()} more {if missing == 1 { "person" } else { "people" }}"
 }

@@ -1,6 +1,6 @@
 // The parts of a clause, in words.
 import ../rules/calendar { Period }
-import ../rules/condition { Comparison, Share }
+import ../rules/condition { Comparison, Portion, Share }
 import ../rules/register { Register, StateId }
 import ./english
 
@@ -10,6 +10,14 @@ pub fn share(value: Share) -> Text {
     :percent(percent) => "{percent} per cent"
   }
 }
+
+// Gives "half of the tonnage", and for a group goes on "of the coastal States".
+pub fn portion(value: Portion) -> Text {
+  members = value.group.map(group => " of the {group} States") else ""
+  "{share(value.share)} of the {measure(value)}{members}"
+}
+
+pub fn measure(value: Portion) -> Text { value.measure else "population" }
 
 pub table comparison(value: Comparison) -> Str {
   :at_least  => "at least"
