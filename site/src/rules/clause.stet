@@ -3,7 +3,7 @@ import json { Json }
 import time { Date }
 import ./calendar { Day, Period }
 import ./condition { Condition, is_satisfied }
-import ./register { Register, State }
+import ./register { Name, Register, State }
 
 // What happens if a withdrawal breaks the conditions before the treaty has entered into force.
 pub type OnLapse = date_stands | wait_restarts
@@ -41,6 +41,12 @@ pub spec fn all_hold(clause: Clause, register: Register, day: Date) -> Bool {
   counted = register.states.filter(state => state.history.counts_on(day))
   counted.size > 0
     and every condition in clause.conditions { is_satisfied(condition, register.states, counted) }
+}
+
+pub fn Clause.rename_measure(edit self, from: Str, to: Name) {
+  for edit condition in @conditions {
+    if edit condition is :portion(portion) and portion.measure == from { portion.measure = to }
+  }
 }
 
 // Returns the day of entry into force, if the conditions are met on `day`.

@@ -6,6 +6,7 @@ import ./condition { Comparison, Condition, Fraction, Portion, Share }
 import ./fixtures { register_of }
 import ./history { Kind }
 import ./register { Register, StateId }
+import ./treaty { Treaty }
 
 pub type Few = Int where 0 <= it <= 3
 
@@ -256,4 +257,8 @@ pub fn Rules.register(self, steps: [Step]) -> Register {
   }
 
   register
+}
+
+pub fn Rules.treaty(self, steps: [Step]) -> Treaty {
+  Treaty { title: "Draft", measures: ["tonnage"], clause: @clause(), register: @register(steps) }
 }

@@ -76,6 +76,10 @@ pub fn Condition.group(self) -> Text? {
   }
 }
 
+pub fn Condition.measure(self) -> Text? {
+  if self is :portion(portion) { try portion.measure } else { none }
+}
+
 fn Portion.takes_in(self, state: State) -> Bool {
   if @group is some(group) { state.is_in(group) } else { true }
 }

@@ -194,6 +194,20 @@ fn Register.check_name_is_free(self, name: Str, except: StateId?) {
   }
 }
 
+// Files each state's figure for a measure under another name, or with none, deletes it.
+pub fn Register.move_figures(edit self, from: Str, to: Text?) {
+  states = @states.map(state => State { ..state, profile: state.profile.with_figure_moved(from, to) })
+  prove every id: Int { times_used(id, states) <= times_used(id, @states) }
+
+  @states = states
+}
+
+fn Profile.with_figure_moved(self, from: Str, to: Text?) -> Profile {
+  var figures = copy @figures
+  if figures.swap_remove(from) is some(figure) and to is some(name) { figures[name] = figure }
+  Profile { ..self, figures }
+}
+
 pub fn Register.remove_state(edit self, id: StateId) { @states.retain(state => state.id != id) }
 
 // Returns the new action's id.

@@ -2,10 +2,19 @@
 import json { Json }
 import unicode
 import ./clause { Clause }
-import ./register { Register }
+import ./register { Name, Register }
 import ./spelling
 
-pub data Treaty is Json { title: Text, clause: Clause, register: Register }
+// The measures are what a share can be of besides the population, such as "tonnage".
+pub data Treaty is Json {
+  title: Text,
+  measures: List<Name> = [],
+  clause: Clause,
+  register: Register,
+}
+
+pub data MeasureTaken { name: Text }
+pub data MeasureInUse {}
 
 pub fn Treaty.blank() -> Treaty {
   Treaty { title: "Untitled treaty", clause: Clause {}, register: Register() }
@@ -52,4 +61,53 @@ pub fn Treaty.spell_groups(self, typed: [Text]) -> List<Text> {
   }
 
   spelled.values()
+}
+
+// Returns the name of everything that a share can be of.
+pub fn Treaty.quantities(self) -> List<Text> {
+  var names: List<Text> = ["population"]
+  for measure in @measures { names.push(measure) }
+  names
+}
+
+// A reader would take the name for the population's, or for a measure's other than `except`.
+spec fn is_taken(name: Str, measures: [Name], except: Text?) -> Bool {
+  spelling.key_of(name) == spelling.key_of("population") or any measure in measures {
+    except != measure and spelling.key_of(measure) == spelling.key_of(name)
+  }
+}
+
+pub fn Treaty.add_measure(edit self, name: Name) {
+  claim fails == is_taken(name, old @measures, except: none)
+
+  @check_measure_is_free(name, except: none)
+  @measures.push(name)
+}
+
+pub fn Treaty.rename_measure(edit self, from: Text, to: Name) {
+  claim fails == is_taken(to, old @measures, except: from)
+
+  @check_measure_is_free(to, except: from)
+  at = @measures.find_where(measure => measure == from) else panic("the measure is listed")
+  @measures[at] = to
+  @clause.rename_measure(from, to)
+  @register.move_figures(from, to)
+}
+
+fn Treaty.check_measure_is_free(self, name: Str, except: Text?) {
+  wanted = spelling.key_of(name)
+  if wanted == spelling.key_of("population") { fail MeasureTaken { name: "population" } }
+  for measure in @measures {
+    if except != measure and spelling.key_of(measure) == wanted {
+      fail MeasureTaken { name: measure }
+    }
+  }
+}
+
+pub fn Treaty.remove_measure(edit self, name: Text) {
+  claim fails == any condition in old @clause.conditions { condition.measure() == name }
+
+  if @clause.conditions.any(condition => condition.measure() == name) { fail MeasureInUse {} }
+  @measures.retain(measure => measure != name)
+  @register.move_figures(name, to: none)
 }

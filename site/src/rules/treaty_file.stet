@@ -7,7 +7,9 @@ pub type Flaw =
   | malformed(Text)
   | state_twice(Text)
   | group_twice(Text, Text)
+  | measure_twice(Text)
   | unlisted_state
+  | unlisted_measure(Text)
   | id_too_large
 
 // Many programs that edit JSON would round a larger id, and new ids are counted on from the
@@ -31,14 +33,27 @@ fn flaw_in(treaty: Treaty) -> Flaw? {
   names = treaty.register.states.map(state => state.profile.name)
   if find_twins(names) is some((name, _)) { return :state_twice(name) }
   if find_twins(treaty.groups()) is some((one, other)) { return :group_twice(one, other) }
+  if find_twins(treaty.quantities()) is some((name, _)) { return :measure_twice(name) }
   for condition in treaty.clause.conditions {
     if condition is :named_state(id) and treaty.register.state(id) is none {
       return :unlisted_state
+    }
+
+    if condition.measure() is some(name) and not is_listed(name, treaty) {
+      return :unlisted_measure(name)
+    }
+  }
+
+  for state in treaty.register.states {
+    for name, _ in state.profile.figures {
+      if not is_listed(name, treaty) { return :unlisted_measure(name) }
     }
   }
 
   if treaty.register.next_id > largest_id { :id_too_large } else { none }
 }
+
+fn is_listed(name: Str, treaty: Treaty) -> Bool { treaty.measures.any(measure => measure == name) }
 
 fn find_twins(names: [Text]) -> (Text, Text)? {
   claim (result is none) == are_distinct(names)
@@ -59,6 +74,13 @@ spec fn is_sound(treaty: Treaty) -> Bool {
       if condition is :named_state(id) {
         any state in states { state.id == id }
       }
+    })
+    and are_distinct(treaty.quantities())
+    and (every condition in treaty.clause.conditions {
+      if condition.measure() is some(name) { is_listed(name, treaty) }
+    })
+    and (every state in states {
+      every name, _ in state.profile.figures { is_listed(name, treaty) }
     })
     and treaty.register.next_id <= largest_id
 }

@@ -1,18 +1,43 @@
+import ./clause { Clause }
 import ./clerk { Rules, Step }
-
-fn treaty_of(rules: Rules, steps: [Step]) -> Treaty {
-  Treaty { title: "Draft", clause: rules.clause(), register: rules.register(steps) }
-}
+import ./condition { Portion, Share }
+import ./fixtures { register_of }
 
 test "a treaty that's downloaded opens as it was" (rules: Rules, steps: [Step; 6]) {
-  draft = treaty_of(rules, steps)
+  draft = rules.treaty(steps)
   expect parse(text_of(draft)) == draft
 }
 
 test "a file is refused if any one of its fields is misspelt" (rules: Rules, steps: [Step; 2]) {
-  pieces = text_of(treaty_of(rules, steps)).split_text(`":`).list()
+  pieces = text_of(rules.treaty(steps)).split_text(`":`).list()
   for at in 1..pieces.size {
     misspelt = pieces[..at].join(`":`) + `x":` + pieces[at..].join(`":`)
-    expect parse(misspelt) fails Flaw.malformed(_)
+    if pieces[at - 1].ends_with("tonnage") {
+      expect parse(misspelt) fails Flaw.unlisted_measure("tonnagex")
+    } else {
+      expect parse(misspelt) fails Flaw.malformed(_)
+    }
   }
+}
+
+test "a file is refused for whatever the forms would refuse of measures and figures" {
+  share = Portion { comparison: :at_least, share: Share.fraction(:half), measure: "tonnage" }
+  clause = Clause { conditions: [:portion(share)] }
+  sound =
+    json.encode(Treaty { title: "", measures: ["tonnage"], clause, register: register_of([]) })
+  (list, figure) = (`["tonnage"]`, `"tonnage":20`)
+  for fine in [`"tonnage":0`, `"tonnage":100000000000`] {
+    expect parse(sound.replace(figure, fine)) succeeds
+  }
+
+  for slip in ["-1", "1.5", "100000000001", `20,"tonnage":20`] {
+    expect parse(sound.replace(figure, `"tonnage":` + slip)) fails Flaw.malformed(_)
+  }
+
+  expect parse(sound.replace(list, `["tonnage"," "]`)) fails Flaw.malformed(_)
+  expect parse(sound.replace(list, `["tonnage","Tonnage"]`)) fails Flaw.measure_twice("tonnage")
+  expect parse(sound.replace(list, `["tonnage","Population"]`)) fails Flaw.measure_twice(
+    "population"
+  )
+  expect parse(sound.replace(`:"tonnage"`, `:"trade"`)) fails Flaw.unlisted_measure("trade")
 }

@@ -36,7 +36,9 @@ fn describe(flaw: Flaw) -> Text {
     :malformed(detail) => "({detail})"
     :state_twice(name) => "It lists {name} twice."
     :group_twice(one, other) => "It spells a group both as “{one}” and as “{other}”."
+    :measure_twice(name) => "It has the measure “{name}” twice."
     :unlisted_state => "Its clause names a State that isn’t listed."
+    :unlisted_measure(name) => "It uses the measure “{name}”, which isn’t listed."
     :id_too_large => "One of its ids is too large."
   }
 }
