@@ -9,6 +9,7 @@ import ./views/action_dialog { ActionDialog }
 import ./views/article { Article }
 import ./views/builder { Builder }
 import ./views/masthead { Masthead }
+import ./views/measures { MeasureDialog }
 import ./views/meters { Meters }
 import ./views/one_more { OneMore }
 import ./views/records { Records }
@@ -47,6 +48,7 @@ view Page() {
     </main>
     <ActionDialog/>
     <StateDialog/>
+    <MeasureDialog/>
     <dialog.ConfirmDialog/>
     <toasts.ToastList/>
     <tooltips.Tooltips/>

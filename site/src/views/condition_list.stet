@@ -51,6 +51,10 @@ view AddMenu() {
     <menus.MenuItem on.click={add(:population(:at_least, half))}>
       "A share of the population"
     </menus.MenuItem>
+    for at, measure in desk.treaty.measures key at {
+      portion = Portion { comparison: :at_least, share: half, measure }
+      <menus.MenuItem on.click={add(:portion(portion))}>"A share of the {measure}"</menus.MenuItem>
+    }
     if desk.register.states.first() is some(state) {
       <menus.MenuItem on.click={add(:named_state(state.id))}>"One particular State"</menus.MenuItem>
     }
@@ -127,7 +131,20 @@ view PortionField(letter: Str, portion: Portion, on.change: Portion) {
     share={portion.share}
     on.change={on.change(Portion { ..portion, share: value })}
   />
-  "of the {phrases.measure(portion)} of"
+  "of the"
+  if desk.treaty.measures.is_empty() {
+    " population "
+  } else {
+    <select
+      aria-label="Measure in {letter}"
+      value={portion.measure}
+      on.change={on.change(Portion { ..portion, measure: value })}
+    >
+      <option value="">"population"</option>
+      for at, measure in desk.treaty.measures key at { <option value={measure}>{measure}</option> }
+    </select>
+  }
+  "of"
   <select
     aria-label="States in {letter}"
     value={portion.group}
