@@ -7,7 +7,13 @@ import ./register { Register, StateId }
 pub data Part { key state: StateId, name: Text, weight: Int }
 
 // The parts are in the order that the states ratified. `most` is what all the states would give.
-pub data Tally { condition: Condition, progress: Progress, parts: List<Part>, most: Int }
+pub data Tally {
+  condition: Condition,
+  progress: Progress,
+  parts: List<Part>,
+  most: Int,
+  blanks: Int,  // How many of the figures that make up `most` are blank.
+}
 
 pub fn Tally.is_possible(self) -> Bool { @most >= @progress.need }
 
@@ -41,6 +47,7 @@ pub fn tallies_on(clause: Clause, register: Register, day: Date) -> List<Tally> 
       progress: condition.progress(register.states, counted),
       parts: parts.filter(part => part.weight > 0),
       most: condition.progress(register.states, register.states).have,
+      blanks: condition.blanks(register.states),
     }
   })
 }

@@ -1,30 +1,37 @@
-// A small treaty for the tests of withdrawals, whose dates are all in 2026.
+// A small treaty for the tests of withdrawals, routes and measures, whose dates are all in 2026.
 import json
 import test_tabs { BrowserTab, open_tab }
 import ../examples/invent
 import ../rules/clause { Clause }
 import ../rules/history { Kind }
-import ../rules/register { Profile }
+import ../rules/register { Figure, Profile }
 import ../rules/treaty { Treaty }
 
+fn tons(figure: Figure) -> Map<Text, Figure> { Map.of([figure], it => ("tonnage", it)) }
+
 const states = [
-  Profile { name: "Arden", population: 6 },
-  Profile { name: "Brisa", population: 2 },
-  Profile { name: "Corvo", population: 1 },
-  Profile { name: "Dalby", population: 1 },
+  Profile { name: "Arden", population: 6, figures: tons(20) },
+  Profile { name: "Brisa", population: 2, groups: ["coastal"], figures: tons(50) },
+  Profile { name: "Corvo", population: 1, groups: ["coastal"], figures: tons(25) },
+  Profile { name: "Dalby", population: 1, groups: ["coastal"], figures: tons(5) },
 ]
 
 // The wait is three months, latecomers wait 30 days, and notice is six months.
 pub const date_stands = Clause { conditions: [:states(2)] }
 pub const wait_restarts = Clause { ..date_stands, on_lapse: :wait_restarts }
 
-// Arden and Brisa have ratified, which gives 2 April. Each later action's day is like "02-01".
+// Arden and Brisa have ratified, which with either of those clauses gives 2 April.
 pub fn open_with(clause: Clause, later: [(Str, Str, Kind)]) -> BrowserTab {
-  var lines: List<invent.Line> = [
-    ("2026-01-01", "Arden", :ratification), ("2026-01-02", "Brisa", :ratification),
-  ]
-  for (day, name, kind) in later { lines.push(("2026-{day}", name, kind)) }
-  treaty = Treaty { title: "Draft", clause, register: invent.register_of(states, lines) }
+  first: List<(Str, Str, Kind)> = [("01-01", "Arden", :ratification), ("01-02", "Brisa", :ratification)]
+  open_with_only(clause, first + later)
+}
+
+// Each action's day is like "02-01".
+pub fn open_with_only(clause: Clause, actions: [(Str, Str, Kind)]) -> BrowserTab {
+  var lines = List<invent.Line>()
+  for (day, name, kind) in actions { lines.push(("2026-{day}", name, kind)) }
+  register = invent.register_of(states, lines)
+  treaty = Treaty { title: "Draft", measures: ["tonnage"], clause, register }
   tab = open_tab("/")
   tab.store(:unsent, "treaty", json.encode(treaty))
   tab.reload()

@@ -1,4 +1,8 @@
-import test_tabs { BrowserTab, css, open_tab }
+import test_tabs { BrowserTab, css, open_tab, role }
+import ../rules/clause { Clause }
+import ../rules/condition { Portion, Share }
+import ./four_states { open_with_only }
+import ./reading { headline, record, rows, trigger }
 
 with test_tabs
 
@@ -62,4 +66,97 @@ test "a measure can't be renamed after another tab has deleted it" {
   other.click("Change the measure tonnage")
   other.click("Delete")
   expect not tab.is_visible("Save") and listed(tab) == ["population"]
+}
+
+const half_of_coastal_tonnage = Portion {
+  comparison: :at_least,
+  share: Share.fraction(:half),
+  measure: "tonnage",
+  group: "coastal",
+}
+
+fn open_coastal_share() -> BrowserTab {
+  tab = open_with_only(Clause { conditions: [:portion(half_of_coastal_tonnage)] }, [
+    ("01-01", "Arden", :ratification), ("01-02", "Corvo", :ratification),
+  ])
+  tab.click(role(:tab, "States"))
+  tab
+}
+
+fn set_tonnage(tab: BrowserTab, state: Str, figure: Str) {
+  tab.click("Change {state}")
+  tab.type("Figure for tonnage", figure)
+  tab.click("Save")
+}
+
+fn meter(tab: BrowserTab) -> List<Text> { tab.texts(css(".meters li :is(b, small)")) }
+
+test "a share of a group's tonnage leaves out the other states" {
+  tab = open_coastal_share()
+  expect meter(tab) == ["31.2%", "Needs 15 more in tonnage from coastal States."]
+  expect tab.texts(css(".candidates button")) == ["Brisa"]
+}
+
+test "a blank figure counts as 0, and the meter says how many of its own are blank" {
+  tab = open_coastal_share()
+  for state in ["Arden", "Brisa"] { set_tonnage(tab, state, "") }
+  expect trigger(tab) == "Ratification by Corvo on 2 January 2026"
+  expect headline(tab) == "Enters into force on 2 April 2026"
+  expect meter(tab) == ["83.3%", "Met, with ten to spare.", "One figure is blank, and counts as 0."]
+  tab.type("States in (a)", "the region")
+  expect meter(tab)[2] == "Two figures are blank, and count as 0."
+  expect rows(tab)[1..3]
+    == ["Brisa | coastal | 2 | 20.0% | blank", "Corvo | coastal | 1 | 10.0% | 25"]
+}
+
+test "a share of a total of 0 isn't met even once every state has ratified" {
+  tab = open_coastal_share()
+  for state in ["Brisa", "Corvo", "Dalby"] { set_tonnage(tab, state, "0") }
+  for state in ["Brisa", "Dalby"] { record(tab, state, "Ratification", "2026-02-01") }
+  expect headline(tab) == "The conditions are not yet met"
+  expect meter(tab) == ["0.0%", "This can’t be met, even if every State ratifies."]
+}
+
+test "a figure has to be a whole number from 0 to 100 billion, whichever button saves it" {
+  tab = open_coastal_share()
+  tab.click("Add a State")
+  tab.type("Name", "Aach")
+  tab.type("Number of people", "10")
+  button = each("Save", "Save and add another")
+  for figure in ["-1", "1.5", "100000000001", "many"] {
+    tab.type("Figure for tonnage", figure)
+    tab.click(button)
+    expect tab.value("Name") == "Aach" and tab.count(css("tbody tr")) == 4
+    expect tab.value("Figure for tonnage") == figure
+  }
+
+  tab.type("Figure for tonnage", "100,000,000,000")
+  tab.click(button)
+  expect rows(tab)[0] == "Aach | 10 | 50.0% | 100,000,000,000"
+}
+
+test "each measure has its own column" {
+  tab = open_coastal_share()
+  add_measure(tab, "trade")
+  tab.click("Change Dalby")
+  tab.type("Figure for trade", "7")
+  tab.click("Save")
+  expect tab.texts(css("thead th"))[4..6] == ["tonnage", "trade"]
+  expect rows(tab)[2..]
+    == ["Corvo | coastal | 1 | 10.0% | 25 | blank", "Dalby | coastal | 1 | 10.0% | 5 | 7"]
+}
+
+test "a new state gets no figure for a measure that another tab has renamed" {
+  (tab, other) = (open_coastal_share(), open_tab("/"))
+  tab.click("Add a State")
+  tab.type("Name", "Aach")
+  tab.type("Number of people", "10")
+  tab.type("Figure for tonnage", "9")
+  other.click("Change the measure tonnage")
+  other.type("Name", "trade")
+  other.click("Save")
+  expect tab.value("Figure for trade") == ""
+  tab.click("Save")
+  expect rows(tab)[0] == "Aach | 10 | 50.0% | blank"
+  expect not (tab.stored(:unsent, "treaty") else "tonnage").contains("tonnage")
 }

@@ -51,5 +51,6 @@ view Meter(letter: Str, tally: Tally) {
     <small class={if tally.is_possible() { "muted" } else { "danger" }}>
       {findings.margin(tally, desk.register)}
     </small>
+    if tally.blanks > 0 { <small class="warning">{findings.blanks(tally.blanks)}</small> }
   </li>
 }

@@ -5,16 +5,19 @@ import widgets/combobox { MultiSelect, Option }
 import widgets/dialog { AlertDialog }
 import widgets/toasts
 import ../desk
-import ../rules/register { Name, Population, Profile, StateId }
+import ../rules/register { Figure, Name, Population, Profile, StateId }
+
+data FigureDraft { measure: Text, figure: Figure? }
 
 data Draft {
   amends: StateId? = none,
   name: Name? = none,
   population: Population? = none,
   groups: List<Text> = [],
+  figures: List<FigureDraft>,
 }
 
-var draft = Draft {}
+var draft = Draft { figures: [] }
 var problem: Text? = none
 var is_open = false
 
@@ -25,7 +28,21 @@ fn open(start: Draft) {
   (@draft, @problem, @typed_group, @is_open) = (start, none, "", true)
 }
 
-pub fn open_new() { open(Draft {}) }
+// Gives each of the treaty's measures a field.
+fn fields_for(figures: Map<Text, Figure>) -> List<FigureDraft> {
+  desk.treaty.measures.map(measure => FigureDraft { measure, figure: figures.get(measure) })
+}
+
+fn Draft.entered_figures(self) -> Map<Text, Figure> {
+  var entered = Map<Text, Figure>()
+  for field in @figures {
+    if field.figure is some(figure) { entered[field.measure] = figure }
+  }
+
+  entered
+}
+
+pub fn open_new() { open(Draft { figures: fields_for(Map()) }) }
 
 pub fn open_state(id: StateId) {
   listed = desk.register.state(id)?.profile else return
@@ -34,6 +51,7 @@ pub fn open_state(id: StateId) {
     name: listed.name,
     population: listed.population,
     groups: listed.groups,
+    figures: fields_for(listed.figures),
   })
 }
 
@@ -42,11 +60,19 @@ fn filled_in() -> Profile? {
     name: try Name.of(unicode.trim(try @draft.name)),
     population: try @draft.population,
     groups: desk.treaty.spell_groups(@draft.groups + [@typed_group]),
+    figures: @draft.entered_figures(),
   }
 }
 
 fn save(stays_open: Bool) {
   profile = filled_in() else return
+
+  // A figure that doesn't read would pass as a blank. Only "Save" has the browser refuse it.
+  if stays_open and not Window.find(".figure:invalid", "class").is_empty() {
+    Window.click_match("dialog .primary", 0)
+    return
+  }
+
   amends = @draft.amends
   desk.change(it => match amends {
     some(id) => it.register.amend_state(id, profile)
@@ -78,6 +104,7 @@ fn remove(id: StateId) {
 task close_if_stale {
   restart on desk.outside_changes
 
+  @draft.figures = fields_for(@draft.entered_figures())
   if @is_open and @draft.amends is not none {
     @is_open = false
     toasts.show("Another tab changed the treaty, so this State’s form was closed.", kind: :warning)
@@ -110,6 +137,17 @@ view Form() {
     <label>
       "Number of people" <input inputmode="numeric" required value={edit @draft.population}/>
     </label>
+    for at, field in @draft.figures key at {
+      <label>
+        "Figure for {field.measure}"
+        <input
+          class="figure"
+          inputmode="numeric"
+          placeholder="A blank counts as 0"
+          value={edit @draft.figures[at].figure}
+        />
+      </label>
+    }
     <GroupsField key={desk.register.states.size}/>
     if @problem is some(message) { <p class="alert danger" role="alert">{message}</p> }
     <footer>

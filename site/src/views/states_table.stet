@@ -4,33 +4,38 @@ import icons { Icon }
 import extra/data_table { DataTable, column }
 import ../desk
 import ../rules/condition { people }
-import ../rules/register { State, StateId }
+import ../rules/register { Figure, Name, State, StateId }
 import ../words/english
 import ./state_dialog
 
-data Row { id: Int, name: Text, groups: Text, population: Int }
+data Row { id: Int, name: Text, groups: Text, population: Int, figures: List<Figure?> }
 
 Row is fields.Fields
 
-fn row_of(state: State) -> Row {
+fn row_of(state: State, measures: [Name]) -> Row {
   profile = state.profile
   Row {
     id: Int(state.id),
     name: profile.name,
     groups: profile.groups.join(", "),
     population: profile.population,
+    figures: measures.map(measure => profile.figures.get(measure)),
   }
 }
 
+fn figure_field(at: Int) -> Text { "figure-{at}" }
+
 pub view StatesTable() {
+  live measures = desk.treaty.measures
+  live figure_columns =
+    List.filled_by(@measures.size, at => column(figure_field(at), @measures[at], numeric: true, has_data: false))
   live columns = [
     column("name", "State", cell_class: "wrap"),
     column("groups", "Groups", cell_class: "wrap"),
     column("population", "Population"),
     column("share", "Share of the region", numeric: true, has_data: false),
-    data_table.actions_column("Changes"),
-  ]
-  live rows = desk.register.states.map(row_of)
+  ] + @figure_columns + [data_table.actions_column("Changes")]
+  live rows = desk.register.states.map(state => row_of(state, @measures))
   live table = data_table.table(@rows, row => "{row.id}", @columns, default_sort: "name")
   live total = people(desk.register.states)
 
@@ -46,8 +51,15 @@ pub view StatesTable() {
         >
           <Icon name={icons.pencil}/>
         </button>
-        else => "{@table.cell_text(row, field)}"
+        "name" | "groups" => "{@table.cell_text(row, field)}"
+        else => for at, figure in row.figures key at {
+          if field == figure_field(at) { <FigureCell figure={figure}/> }
+        }
       }
     }
   </DataTable>
+}
+
+view FigureCell(figure: Figure?) {
+  if figure is some(known) { "{known.with_commas()}" } else { <span class="muted">"blank"</span> }
 }

@@ -15,6 +15,11 @@ pub fn plural(value: Int, noun: Str) -> Text {
   if value == 1 { noun } else { "{noun}s" }
 }
 
+pub fn capitalized(word: Str) -> Text {
+  first = word.first_bytes(1)
+  first.upper_ascii() + (word.strip_prefix(first) else word)
+}
+
 // This rounds down, so that a share that's just short of half is never shown as 50.0%.
 pub fn percentage(part: Int, total: Int) -> Text {
   tenths = if total == 0 { 0 } else { part * 1000 / total }

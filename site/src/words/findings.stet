@@ -86,6 +86,11 @@ pub fn margin(tally: Tally, register: Register) -> Text {
   "Needs {shortfall(missing, register)}."
 }
 
+pub fn blanks(count: Int) -> Text {
+  if count == 1 { return "One figure is blank, and counts as 0." }
+  "{english.capitalized(english.number(count))} figures are blank, and count as 0."
+}
+
 // Gives what's still needed, such as "one more coastal State".
 pub fn shortfall(value: Shortfall, register: Register) -> Text {
   missing = value.progress.need - value.progress.have
