@@ -1,38 +1,42 @@
 // The stretches of time for which the conditions hold.
 import time { Date }
 import ../rules/calendar { Day, Span }
-import ../rules/clause { Clause, all_hold }
 import ../rules/condition { Condition, is_satisfied }
 import ../rules/register { Register, count_changes_with_actions }
+import ../rules/route { Route, route_holds, turning_days }
 
-// `separately` has a list for each of the clause's conditions.
+// `separately` has a list for each of the route's conditions, whether or not it's open.
 pub data Runs { separately: List<List<Span>>, together: List<Span> = [] }
 
-pub fn runs_of(clause: Clause, register: Register) -> Runs {
-  // The bars cover just the days on which the verdict would say that the conditions hold.
+pub fn runs_of(route: Route, register: Register) -> Runs {
+  // The bars cover just the days on which the verdict would say that the route holds.
   claim every day: Date {
-    covers(result.together, day) == all_hold(clause, register, day)
+    covers(result.together, day) == route_holds(route, register, day)
   }
 
-  claim result.separately.size == clause.conditions.size
-  claim every at, condition in clause.conditions {
+  claim result.separately.size == route.conditions.size
+  claim every at, condition in route.conditions {
     every day: Date {
       covers(result.separately[at], day) == holds_alone(condition, register, day)
     }
   }
 
-  days = register.days()
-  var runs = Runs { separately: List.filled(clause.conditions.size, List<Span>()) }
+  days = turning_days([route], register)
+  var runs = Runs { separately: List.filled(route.conditions.size, List<Span>()) }
   for done, day in days {
-    invariant is_drawn(runs.together, days[..done], it => all_hold(clause, register, it))
-    invariant every at, condition in clause.conditions {
+    invariant is_drawn(runs.together, days[..done], it => route_holds(route, register, it))
+    invariant every at, condition in route.conditions {
       is_drawn(runs.separately[at], days[..done], it => holds_alone(condition, register, it))
     }
 
     counted = register.counted_on(day)
-    note(edit runs.together, day, clause.is_met_by(register.states, counted))
-    for at, condition in clause.conditions {
-      invariant every lane, other in clause.conditions {
+    note(
+      edit runs.together,
+      day,
+      route.is_open_on(day) and route.is_met_by(register.states, counted),
+    )
+    for at, condition in route.conditions {
+      invariant every lane, other in route.conditions {
         is_drawn(
           runs.separately[lane],
           days[..done + Int(lane < at)],
@@ -53,7 +57,7 @@ pub fn runs_of(clause: Clause, register: Register) -> Runs {
 
 spec fn covers(spans: [Span], day: Date) -> Bool { spans.any(span => span.covers(day)) }
 
-// Like a whole clause, it needs a state. That only matters for a share of a region with none in it.
+// Like a whole route, it needs a state.
 spec fn holds_alone(condition: Condition, register: Register, day: Date) -> Bool {
   counted = register.states.filter(state => state.history.counts_on(day))
   counted.size > 0 and is_satisfied(condition, register.states, counted)

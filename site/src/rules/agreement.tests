@@ -24,7 +24,7 @@ test "the meters have the clerk's count, and are all met just when the verdict h
   treaty = Position(clause, register, dates[today]).commencement
   shown = treaty?.met_on else dates[today]
   roll = rules.rolls(steps)[dates.find(shown) else panic("not in the clerk's calendar")]
-  tallies = tallies_on(clause, register, shown)
+  tallies = tallies_on(clause.routes()[0], register, shown)
   expect (treaty is not none) == (roll.size > 0 and tallies.all(it => it.progress.is_met()))
   expect tallies.map(it => it.condition) == clause.conditions
   for at, tally in tallies {
@@ -41,7 +41,7 @@ test "the timeline's bars are on the clerk's days, and one begins at the verdict
   steps: [Step; 16],
 ) {
   (register, rolls) = (rules.register(steps), rules.rolls(steps))
-  runs = runs_of(rules.clause(), register)
+  runs = runs_of(rules.clause().routes()[0], register)
   expect covered_days(runs.together) == rolls.map(roll => rules.are_met_by(roll))
   expect runs.separately.map(spans => covered_days(spans))
     == rules.demands.map(demand => rolls.map(roll => demand.is_met_by(roll)))

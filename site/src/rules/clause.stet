@@ -4,6 +4,7 @@ import time { Date }
 import ./calendar { Day, Period }
 import ./condition { Condition, is_satisfied }
 import ./register { Name, Register, State }
+import ./route { Route }
 
 // What happens if a withdrawal breaks the conditions before the treaty has entered into force.
 pub type OnLapse = date_stands | wait_restarts
@@ -18,6 +19,8 @@ pub data Clause is Json {
   latecomer_wait: Period = Period { reckoning: :days, length: 30 },
   withdrawal_notice: Period = Period { reckoning: :months, length: 6 },
 }
+
+pub fn Clause.routes(self) -> List<Route> { [Route { conditions: @conditions }] }
 
 // Whatever its conditions say, a treaty needs at least one state.
 pub fn Clause.is_met_by(self, region: [State], counted: [State]) -> Bool {

@@ -40,7 +40,7 @@ test "every panel has an answer for any clause, populations and dates" (
   for (state, kind, when) in actions { register.record(id_at(state), kind, when.day()) }
 
   expect annotate(drafted, register).size == 10
-  expect runs_of(drafted, register).separately.size == drafted.conditions.size
+  expect runs_of(drafted.routes()[0], register).separately.size == drafted.conditions.size
   latest = Position(drafted, register, When.last_day.day())
   for (warning, start) in worst_warnings(
     drafted,
@@ -60,7 +60,7 @@ test "every panel has an answer for any clause, populations and dates" (
       expect position.commencement is some(treaty) and treaty.start <= day
     }
 
-    for tally in tallies_on(drafted, register, day) {
+    for tally in tallies_on(drafted.routes()[0], register, day) {
       expect not findings.figure(tally).is_empty()
         and not findings.margin(tally, register).is_empty()
     }

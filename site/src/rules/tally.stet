@@ -1,8 +1,8 @@
 // How each condition stands on a day, and which states make up its figure.
 import time { Date }
-import ./clause { Clause }
 import ./condition { Condition, Progress, goes_by_weight, is_satisfied }
 import ./register { Register, StateId }
+import ./route { Route }
 
 pub data Part { key state: StateId, name: Text, weight: Int }
 
@@ -17,11 +17,11 @@ pub data Tally {
 
 pub fn Tally.is_possible(self) -> Bool { @most >= @progress.need }
 
-pub fn tallies_on(clause: Clause, register: Register, day: Date) -> List<Tally> {
+pub fn tallies_on(route: Route, register: Register, day: Date) -> List<Tally> {
   spec counting = register.states.filter(state => state.history.counts_on(day))
 
   // Each meter counts the states that the verdict does, and is met just when its condition is.
-  claim result.map(tally => tally.condition) == clause.conditions
+  claim result.map(tally => tally.condition) == route.conditions
   claim every tally in result {
     tally.progress.have == counting.sum(state => tally.condition.weight(state))
       and tally.progress.is_met() == is_satisfied(tally.condition, register.states, counting)
@@ -29,7 +29,7 @@ pub fn tallies_on(clause: Clause, register: Register, day: Date) -> List<Tally> 
   }
 
   counted = register.roll_on(day).map(((state, _)) => state)
-  prove every condition in clause.conditions {
+  prove every condition in route.conditions {
     counted.sum(it => condition.weight(it)) == counting.sum(it => condition.weight(it))
       and is_satisfied(condition, register.states, counted)
         == is_satisfied(condition, register.states, counting)
@@ -39,7 +39,7 @@ pub fn tallies_on(clause: Clause, register: Register, day: Date) -> List<Tally> 
     goes_by_weight(condition, register.states, counting)
   }
 
-  clause.conditions.map(condition => {
+  route.conditions.map(condition => {
     parts =
       counted.map(it => Part { state: it.id, name: it.profile.name, weight: condition.weight(it) })
     Tally {

@@ -9,7 +9,7 @@ import ../words/findings
 pub view Meters() {
   // Once the conditions have been met, the count that matters is that day's.
   live day = desk.position.commencement?.met_on else desk.position.day
-  live tallies = tallies_on(desk.clause, desk.register, @day)
+  live tallies = tallies_on(desk.clause.routes()[0], desk.register, @day)
 
   <section class="panel meters" aria-label="The conditions">
     <header>
@@ -51,6 +51,8 @@ view Meter(letter: Str, tally: Tally) {
     <small class={if tally.is_possible() { "muted" } else { "danger" }}>
       {findings.margin(tally, desk.register)}
     </small>
-    if tally.blanks > 0 { <small class="warning">{findings.blanks(tally.blanks)}</small> }
+    if tally.blanks > 0 {
+      <small class="warning">{findings.blanks(tally.blanks)}</small>
+    }
   </li>
 }

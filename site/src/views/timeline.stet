@@ -68,7 +68,7 @@ view Bar(span: Span, meaning: Str, ...span) {
 }
 
 view ConditionLanes() {
-  live runs = runs_of(desk.clause, desk.register)
+  live runs = runs_of(desk.clause.routes()[0], desk.register)
 
   for at, condition in desk.clause.conditions key at {
     <Lane
