@@ -30,7 +30,7 @@ pub live lines = effects.annotate(@clause, @register)
 
 // The register's dates are invented, so its latest entry stands for the present.
 pub live latest = Position(@clause, @register, @register.days().last() else @opened_on)
-pub live milestones = @latest.milestones()
+pub live milestones = @latest.milestones(@clause)
 
 pub var chosen_day: Date? = none
 

@@ -23,17 +23,24 @@ test "the meters have the clerk's count, and are all met just when the verdict h
   (clause, register, today) = (rules.clause(), rules.register(steps), rules.day(slot) + days_later)
   treaty = Position(clause, register, dates[today]).commencement
   shown = treaty?.met_on else dates[today]
-  roll = rules.rolls(steps)[dates.find(shown) else panic("not in the clerk's calendar")]
-  tallies = tallies_on(clause.routes()[0], register, shown)
-  expect (treaty is not none) == (roll.size > 0 and tallies.all(it => it.progress.is_met()))
-  expect tallies.map(it => it.condition) == clause.conditions
-  for at, tally in tallies {
-    expect tally.progress.is_met() == rules.demands[at].is_met_by(roll)
-    expect tally.is_possible() == rules.demands[at].is_met_by([0, 1, 2, 3])
-    expect tally.parts.sum(part => part.weight) == tally.progress.have
-    blocks = tally.parts.map(part => part.state)
-    expect blocks == roll.map(id_at).filter(id => blocks.has(id))
+  day = dates.find(shown) else panic("not in the clerk's calendar")
+  roll = rules.rolls(steps)[day]
+  var met = List<Int>()
+  for place, route in clause.routes() {
+    (way, tallies) = (rules.ways()[place], tallies_on(route, register, shown))
+    is_all_met = roll.size > 0 and tallies.all(it => it.progress.is_met())
+    if is_all_met and rules.is_open(way, day) { met.push(place) }
+    expect tallies.map(it => it.condition) == route.conditions
+    for at, tally in tallies {
+      expect tally.progress.is_met() == way.demands[at].is_met_by(roll)
+      expect tally.is_possible() == way.demands[at].is_met_by([0, 1, 2, 3])
+      expect tally.parts.sum(part => part.weight) == tally.progress.have
+      blocks = tally.parts.map(part => part.state)
+      expect blocks == roll.map(id_at).filter(id => blocks.has(id))
+    }
   }
+
+  expect if treaty is some(found) { met.has(found.route) } else { met.is_empty() }
 }
 
 test "the timeline's bars are on the clerk's days, and one begins at the verdict's trigger" (
@@ -41,19 +48,23 @@ test "the timeline's bars are on the clerk's days, and one begins at the verdict
   steps: [Step; 16],
 ) {
   (register, rolls) = (rules.register(steps), rules.rolls(steps))
-  runs = runs_of(rules.clause().routes()[0], register)
-  expect covered_days(runs.together) == rolls.map(roll => rules.are_met_by(roll))
-  expect runs.separately.map(spans => covered_days(spans))
-    == rules.demands.map(demand => rolls.map(roll => demand.is_met_by(roll)))
+  runs = rules.clause().routes().map(route => runs_of(route, register))
+  for at, way in rules.ways() {
+    expect covered_days(runs[at].together)
+      == List.filled_by(horizon, day => rules.is_open(way, day) and way.is_met_by(rolls[day]))
+    expect runs[at].separately.map(spans => covered_days(spans))
+      == way.demands.map(demand => rolls.map(roll => demand.is_met_by(roll)))
+  }
+
   for at, state in register.states {
     counted = state.history.consents().map(consent => consent.span())
     expect covered_days(counted) == rolls.map(roll => roll.has(at))
   }
 
   if in_the_end(rules, steps).commencement is some(treaty) {
-    expect runs.together.count(run => run.from == treaty.met_on) == 1
+    expect runs[treaty.route].together.count(run => run.from == treaty.met_on) == 1
   } else {
-    expect runs.together.all(run => rules.restarts and run.until is not none)
+    expect runs.flat_map(it => it.together).all(run => rules.restarts and run.until is not none)
   }
 }
 
@@ -63,9 +74,9 @@ test "the register marks the verdict's trigger, and no other" (rules: Rules, ste
   expect lines.map(line => (line.entry.state, line.entry.action.kind))
     == steps.sorted_by(step => step.slot).map(step => (id_at(step.state), step.kind))
   marked = lines.filter(line => line.effect is :triggers(_))
-  expect marked.size == Int(treaty is not none)
-  if treaty is some(found) {
-    expect marked[0].entry == found.trigger and marked[0].effect == :triggers(found.start)
+  expect marked.size == Int(treaty?.trigger is not none)
+  if treaty is some(found) and found.trigger is some(entry) {
+    expect marked[0].entry == entry and marked[0].effect == :triggers(found.start)
   }
 }
 

@@ -2,17 +2,23 @@
 import json { Json }
 import time { Date }
 import ./calendar { Day, Period }
-import ./condition { Condition, is_satisfied }
+import ./condition { Condition }
 import ./register { Name, Register, State }
-import ./route { Route }
+import ./route { Route, meets, route_holds }
 
 // What happens if a withdrawal breaks the conditions before the treaty has entered into force.
 pub type OnLapse = date_stands | wait_restarts
 
 pub OnLapse is Json
 
+pub const most_routes = 4
+
+pub type Fallbacks = List<Route> where it.size < most_routes, "must have no more than three routes"
+
+// `conditions` are those of route 1, which is always there and always open.
 pub data Clause is Json {
   conditions: List<Condition> = [],
+  fallbacks: Fallbacks = [],
   wait: Period = Period { reckoning: :months, length: 3 },
   not_before: Day? = none,
   on_lapse: OnLapse = :date_stands,
@@ -20,34 +26,73 @@ pub data Clause is Json {
   withdrawal_notice: Period = Period { reckoning: :months, length: 6 },
 }
 
-pub fn Clause.routes(self) -> List<Route> { [Route { conditions: @conditions }] }
+// The rules know a route by its place in this list, which is one less than its number.
+pub fn Clause.routes(self) -> List<Route> {
+  claim result == [Route { opens: none, conditions: @conditions }] + @fallbacks
 
-// Whatever its conditions say, a treaty needs at least one state.
-pub fn Clause.is_met_by(self, region: [State], counted: [State]) -> Bool {
-  claim result
-    == (counted.size > 0
-      and every condition in @conditions { is_satisfied(condition, region, counted) })
-
-  counted.size > 0 and @conditions.all(condition => condition.progress(region, counted).is_met())
+  var routes: List<Route> = [Route { conditions: @conditions }]
+  routes.extend(@fallbacks)
+  routes
 }
 
-// Whether all the conditions hold together at the close of the day.
+pub fn Clause.has_several_routes(self) -> Bool { not @fallbacks.is_empty() }
+
+pub fn Clause.all_conditions(self) -> List<Condition> {
+  claim every route in @routes() {
+    every condition in route.conditions { result.has(condition) }
+  }
+
+  @routes().flat_map(route => route.conditions)
+}
+
+pub data Opening { route: Size, day: Day }
+
+// These are in the order of their routes.
+pub fn Clause.openings(self) -> List<Opening> {
+  var openings = List<Opening>()
+  for at, route in @routes() {
+    if route.opens is some(day) { openings.push(Opening { route: at, day }) }
+  }
+
+  openings
+}
+
+// Returns the first route that's open on the day, and that these states meet.
+pub fn Clause.route_met_by(self, region: [State], counted: [State], day: Date) -> Size? {
+  spec routes = @routes()
+  claim if result is some(at) {
+    at < routes.size and routes[at].is_open_on(day) and meets(routes[at], region, counted)
+  }
+
+  claim every at, route in routes {
+    if route.is_open_on(day) and meets(route, region, counted) {
+      result is some(first) and first <= at
+    }
+  }
+
+  @routes().find_where(route => route.is_open_on(day) and route.is_met_by(region, counted))
+}
+
+// Whether the conditions are met at the close of the day.
 pub fn Clause.holds_on(self, register: Register, day: Date) -> Bool {
   claim result == all_hold(self, register, day)
 
-  @is_met_by(register.states, register.counted_on(day))
+  @route_met_by(register.states, register.counted_on(day), day) is not none
 }
 
-// Every condition is satisfied by the same states, which are those that count on this one day.
+// All the conditions of one open route hold together. Two routes are never mixed.
 pub spec fn all_hold(clause: Clause, register: Register, day: Date) -> Bool {
   opaque
-  counted = register.states.filter(state => state.history.counts_on(day))
-  counted.size > 0
-    and every condition in clause.conditions { is_satisfied(condition, register.states, counted) }
+  any route in clause.routes() { route_holds(route, register, day) }
 }
 
 pub fn Clause.rename_measure(edit self, from: Str, to: Name) {
-  for edit condition in @conditions {
+  rename_in(edit @conditions, from, to)
+  for edit route in @fallbacks { rename_in(edit route.conditions, from, to) }
+}
+
+fn rename_in(edit conditions: List<Condition>, from: Str, to: Name) {
+  for edit condition in conditions {
     if edit condition is :portion(portion) and portion.measure == from { portion.measure = to }
   }
 }

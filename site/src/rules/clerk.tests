@@ -6,6 +6,7 @@ import ./condition { Comparison, Condition, Fraction, Portion, Share }
 import ./fixtures { register_of }
 import ./history { Kind }
 import ./register { Register, StateId }
+import ./route { Route }
 import ./treaty { Treaty }
 
 pub type Few = Int where 0 <= it <= 3
@@ -38,9 +39,13 @@ pub type Demands = List<Demand> where it.size <= 3
 pub type Short = Int where 1 <= it <= 3
 pub data Delay { reckoning: Reckoning, length: Short }
 
+pub data Way { opens: Slot?, demands: Demands }
+pub type Ways = List<Way> where it.size <= 3
+
 pub data Rules {
   pace: Pace,
   demands: Demands,
+  other_ways: Ways,
   wait: Delay,
   late: Delay,
   notice: Delay,
@@ -78,6 +83,7 @@ pub fn Rules.eventful(self) -> Rules {
   Rules {
     ..self,
     demands: @demands[..min(@demands.size, 1)].map(it => it),
+    other_ways: @other_ways[..min(@other_ways.size, 1)].map(it => it),
     wait: Delay { ..@wait, reckoning: :months },
   }
 }
@@ -135,8 +141,23 @@ pub fn Demand.is_met_by(self, inside: [Int]) -> Bool {
   }
 }
 
-pub fn Rules.are_met_by(self, inside: [Int]) -> Bool {
+pub fn Way.is_met_by(self, inside: [Int]) -> Bool {
   inside.size > 0 and @demands.all(demand => demand.is_met_by(inside))
+}
+
+pub fn Rules.ways(self) -> List<Way> {
+  var ways: List<Way> = [Way { opens: none, demands: @demands }]
+  ways.extend(@other_ways)
+  ways
+}
+
+pub fn Rules.is_open(self, way: Way, day: Int) -> Bool {
+  way.opens is none or day >= @day(way.opens else 0)
+}
+
+// The first way that's open that day, and that these states meet.
+pub fn Rules.way_met_by(self, inside: [Int], day: Int) -> Int? {
+  try @ways().find_where(way => @is_open(way, day) and way.is_met_by(inside))
 }
 
 // Lists the states that count at the close of each day, in the order that they came to.
@@ -154,16 +175,29 @@ pub fn Rules.rolls(self, steps: [Step]) -> List<List<Int>> {
   rolls
 }
 
-pub data Finding { met: Int, trigger: Int, start: Int }
+// With no trigger, it's the way's opening.
+pub data Finding { met: Int, way: Int, trigger: Int?, start: Int }
 
-pub fn Rules.finding(self, steps: [Step]) -> Finding? {
+// A day after `today` fixes nothing.
+pub fn Rules.finding(self, steps: [Step], today: Int = horizon) -> Finding? {
   rolls = @rolls(steps)
-  held = rolls.map(roll => @are_met_by(roll))
-  for met in 0..=@day(12) {
+  held = List.filled_by(horizon, day => @way_met_by(rolls[day], day) is not none)
+  for met in 0..=min(@day(12), today) {
     start = max(@wait.end(met), @day(@floor else 0))
     if not held[met] or (@restarts and held[met..start].has(false)) { continue }
-    for at, trigger in rolls[met] {
-      if @are_met_by(rolls[met][..at + 1]) { return Finding { met, trigger, start } }
+    leavers =
+      steps.filter(it => @day(it.slot) == met and it.kind == :withdrawal).map(it => it.state)
+    var inside = if met == 0 {
+      List<Int>()
+    } else {
+      rolls[met - 1].filter(it => not leavers.has(it))
+    }
+
+    if @way_met_by(inside, met) is some(way) { return Finding { met, way, trigger: none, start } }
+    for trigger in rolls[met] {
+      if inside.has(trigger) { continue }
+      inside.push(trigger)
+      if @way_met_by(inside, met) is some(way) { return Finding { met, way, trigger, start } }
     }
   }
 
@@ -172,11 +206,11 @@ pub fn Rules.finding(self, steps: [Step]) -> Finding? {
 
 // The start date that the clerk would have given at the close of the day.
 pub fn Rules.start_known_on(self, steps: [Step], today: Int) -> Int? {
-  @finding(steps.filter(step => @day(step.slot) <= today))?.start
+  @finding(steps.filter(step => @day(step.slot) <= today), today)?.start
 }
 
 // Lists each day that has no start date though the day before had one, with that date. Only a day
-// with an action can differ from the day before.
+// with an action or an opening can differ from the day before.
 pub fn Rules.losses(self, steps: [Step]) -> List<(Int, Int)> {
   var losses = List<(Int, Int)>()
   for slot in 0..=12 {
@@ -190,8 +224,8 @@ pub fn Rules.losses(self, steps: [Step]) -> List<(Int, Int)> {
 }
 
 // Says for each day whether the state is bound.
-pub fn Rules.diary(self, steps: [Step], state: Int) -> List<Bool> {
-  Finding { met, start, .. } = @finding(steps) else return List.filled(horizon, false)
+pub fn Rules.diary(self, steps: [Step], state: Int, today: Int = horizon) -> List<Bool> {
+  Finding { met, start, .. } = @finding(steps, today) else return List.filled(horizon, false)
   var due: Int? = none, is_member = false, released = 0, diary = List<Bool>()
   for day in 0..horizon {
     if due == day and day > met { is_member = true }
@@ -242,6 +276,10 @@ fn Demand.condition(self) -> Condition {
 pub fn Rules.clause(self) -> Clause {
   Clause {
     conditions: @demands.map(demand => demand.condition()),
+    fallbacks: @other_ways.map(way => Route {
+      opens: way.opens.map(slot => dates[@day(slot)]),
+      conditions: way.demands.map(demand => demand.condition()),
+    }),
     wait: @wait.period(),
     not_before: @floor.map(slot => dates[@day(slot)]),
     on_lapse: if @restarts { :wait_restarts } else { :date_stands },

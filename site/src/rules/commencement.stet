@@ -1,13 +1,16 @@
-// When a treaty enters into force, and which action brought that about.
+// When a treaty enters into force, and what brought that about.
 import time { Date }
 import ./calendar { Day }
 import ./clause { Clause, all_hold }
 import ./condition { Condition, is_satisfied, goes_by_weight }
-import ./register { Entry, Register, State, count_changes_with_actions, lists_action_days }
+import ./register { Entry, Register, State, count_changes_with_actions }
+import ./route { Route, lists_turning_days, meets, route_holds, turning_days }
 
 part proofs/commencement
 
-pub data Commencement { met_on: Day, trigger: Entry, start: Date } where met_on <= start
+// `route` is the trigger's. If no ratification is the trigger, that route's opening is.
+pub data Commencement { met_on: Day, route: Size, trigger: Entry?, start: Date }
+  where met_on <= start
 
 pub fn find(clause: Clause, register: Register) -> Commencement? {
   // The conditions hold together on one day, and the treaty starts no sooner.
@@ -35,18 +38,23 @@ pub fn find(clause: Clause, register: Register) -> Commencement? {
     if fixes_date(clause, register, day) { result is some(found) and found.met_on <= day }
   }
 
-  // The trigger is a ratification of that day, by the state that's named, and it stands at the
-  // close.
-  claim if result is some(found) {
-    found.trigger.action.day == found.met_on and stands_in(register, found.trigger, found.met_on)
-  }
+  claim if result is some(found) { has_true_trigger(clause, register, found) }
 
   met_on = try day_met(clause, register)
-  trigger = trigger_on(clause, register, met_on)
+  (route, trigger) = trigger_on(clause, register, met_on)
+  Commencement { met_on, route, trigger, start: clause.start_after(met_on) }
+}
 
-  // A trigger from an earlier day would have fixed an earlier date.
-  proof wait_can_begin_sooner(clause, register, trigger.action.day, met_on)
-  Commencement { met_on, trigger, start: clause.start_after(met_on) }
+// The route that's named holds on the triggering day. Either it opens that day, or the trigger is a
+// ratification of that day, by the state that's named, which stands at the close.
+pub spec fn has_true_trigger(clause: Clause, register: Register, found: Commencement) -> Bool {
+  route = clause.routes().get(found.route) else return false
+  route_holds(route, register, found.met_on)
+    and if found.trigger is some(entry) {
+      entry.action.day == found.met_on and stands_in(register, entry, found.met_on)
+    } else {
+      route.opens == found.met_on
+    }
 }
 
 // The entry is in the register under the state that it names, and has counted ever since.
@@ -81,7 +89,7 @@ fn day_met(clause: Clause, register: Register) -> Day? {
     }
   }
 
-  days = register.days()
+  days = turning_days(clause.routes(), register)
   prove every day: Date {
     if all_hold(clause, register, day) {
       any tried in days { tried <= day and all_hold(clause, register, tried) }
@@ -112,30 +120,45 @@ fn day_met(clause: Clause, register: Register) -> Day? {
   })
 }
 
-// Takes the ratifications that stand at the close of the day in the order that they were made, and
-// returns the one that completes the conditions.
-fn trigger_on(clause: Clause, register: Register, met_on: Day) -> Entry {
-  claim result.action.kind == :ratification and result.action.day <= met_on
-  claim stands_in(register, result, met_on)
-  claim every day: Date {
-    if result.action.day <= day <= met_on { all_hold(clause, register, day) }
+// Takes the ratifications that stand at the close of the day, first those of earlier days all
+// together, and then that day's in the order that they were made. Returns the route that they come
+// to meet, with the ratification that completes it if that took one.
+fn trigger_on(clause: Clause, register: Register, met_on: Day) -> (Size, Entry?) {
+  proved require every day: Day {
+    fixes_date(clause, register, met_on)
+      and (day >= met_on or not fixes_date(clause, register, day))
   }
 
-  roll = register.roll_on(met_on)
-  var so_far = List<State>()
-  for at, (state, ratification) in roll {
-    invariant identical(so_far, roll.map(line => line.0)[..at])
+  claim has_true_trigger(clause, register, Commencement {
+    met_on,
+    route: result.0,
+    trigger: result.1,
+    start: met_on,
+  })
 
-    so_far.push(state)
-    if clause.is_met_by(register.states, so_far) {
+  roll = register.roll_on(met_on)
+  states = roll.map(((state, _)) => state)
+  earlier = roll.find_where(((_, ratification)) => ratification.day == met_on) else roll.size
+  for size in earlier..=roll.size {
+    route = clause.route_met_by(register.states, states[..size], met_on) else continue
+    spec met = clause.routes()[route]
+    proof part_of_roll_is_enough(met, register, states, size, met_on, met_on)
+    if size == earlier {
+      // If the route had been open before, these ratifications would have fixed an earlier date.
+      spec last = roll[size - 1].1.day
+      spec sooner: Day = max(last, met.opens else last)
       prove every day: Date {
-        if ratification.day <= day <= met_on { all_hold(clause, register, day) }
+        if sooner <= day <= met_on { all_hold(clause, register, day) }
       } by {
-        part_of_roll_is_enough(clause, register, roll.map(line => line.0), at + 1, met_on, day)
+        part_of_roll_is_enough(met, register, states, size, met_on, day)
       }
 
-      return state.entry(ratification)
+      proof wait_can_begin_sooner(clause, register, sooner, met_on)
+      return (route, none)
     }
+
+    (state, ratification) = roll[size - 1]
+    return (route, state.entry(ratification))
   }
 
   panic("the conditions hold once every state that counts is in")

@@ -1,12 +1,12 @@
 import ./calendar { day_of }
 import ./condition { Share }
-import ./fixtures { register_of }
+import ./fixtures { id_of, register_of }
 
 const two_states = Clause { conditions: [:states(2)] }
 
 fn outcome(clause: Clause, lines: [Str]) -> Text {
   found = find(clause, register_of(lines)) else return "never"
-  "{found.trigger.name} on {found.met_on}, in force {found.start}"
+  "{found.trigger?.name else "opening"} on {found.met_on}, in force {found.start}"
 }
 
 test "the treaty starts three months after the last condition is met" {
@@ -84,4 +84,28 @@ test "a withdrawal that's made good on the same day doesn't restart the wait" {
   lines = ["2026-01-01 A ratifies", "2026-01-02 B ratifies", "2026-02-01 A withdraws"]
   expect outcome(strict, lines + ["2026-02-01 C ratifies"])
     == "B on 2026-01-02, in force 2026-04-02"
+}
+
+fn or_from_february(first: Condition, second: Condition) -> Clause {
+  Clause {
+    conditions: [first],
+    fallbacks: [Route { opens: day_of("2026-02-01"), conditions: [second] }],
+  }
+}
+
+test "an opening is the trigger only if earlier ratifications that still stand meet its route" {
+  clause = or_from_february(:states(3), :states(2))
+  lines = ["2026-01-01 A ratifies", "2026-01-02 B ratifies", "2026-02-01 C ratifies"]
+  expect outcome(clause, lines) == "opening on 2026-02-01, in force 2026-05-01"
+  expect outcome(clause, lines + ["2026-02-01 B withdraws"])
+    == "C on 2026-02-01, in force 2026-05-01"
+  expect outcome(clause, lines[..2] + ["2026-02-01 B withdraws", "2026-02-01 B ratifies"])
+    == "B on 2026-02-01, in force 2026-05-01"
+}
+
+test "the trigger's route is the one that's completed first, though a lower one is met that day" {
+  clause = or_from_february(:states(2), :named_state(id_of("A")))
+  (first, second, route) = each(("A", "B", 1), ("B", "A", 0))
+  found = find(clause, register_of(["2026-02-02 {first} ratifies", "2026-02-02 {second} ratifies"]))
+  expect found?.trigger?.name == "A" and found?.route == route
 }

@@ -80,7 +80,7 @@ pub spec fn is_borne_out(
     :nothing_to_withdraw | :takes_back | :loses_start(_) => kind == :withdrawal
     :counts => kind == :ratification and history.counts_on(day)
     :triggers(start) =>
-      treaty is some(found) and found.trigger.action == action and found.start == start
+      treaty is some(found) and found.trigger?.action == action and found.start == start
     :joins(from) => kind == :ratification
       and is_bound(history, clause, treaty, from)
       and treaty is some(found)
@@ -131,7 +131,7 @@ fn effect_of_giving(
 
   if consent.withdrawal?.day == consent.ratification.day { return :never_joins }
   found = treaty else return :counts
-  if consent.ratification == found.trigger.action { return :triggers(found.start) }
+  if found.trigger?.action == consent.ratification { return :triggers(found.start) }
   if consent.ratification.day <= found.met_on { return :counts }
   from = term_of(consent, clause, found)?.span.from else return :never_joins
   if is_in_time(consent, from, history, clause, found) { :keeps_bound(from) } else { :joins(from) }

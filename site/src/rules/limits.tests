@@ -33,6 +33,7 @@ test "every panel has an answer for any clause, populations and dates" (
 
   // Few registers meet a long list of random conditions.
   drafted.conditions.truncate(kept_conditions)
+  for edit route in drafted.fallbacks { route.conditions.truncate(kept_conditions) }
   for at, population in populations {
     _ = register.add_state(Profile { name: "State {at}", population })
   }
@@ -40,7 +41,10 @@ test "every panel has an answer for any clause, populations and dates" (
   for (state, kind, when) in actions { register.record(id_at(state), kind, when.day()) }
 
   expect annotate(drafted, register).size == 10
-  expect runs_of(drafted.routes()[0], register).separately.size == drafted.conditions.size
+  for route in drafted.routes() {
+    expect runs_of(route, register).separately.size == route.conditions.size
+  }
+
   latest = Position(drafted, register, When.last_day.day())
   for (warning, start) in worst_warnings(
     drafted,
@@ -51,7 +55,7 @@ test "every panel has an answer for any clause, populations and dates" (
     expect not findings.warning(warning, start, register).is_empty()
   }
 
-  days = latest.milestones()
+  days = latest.milestones(drafted)
   axis = Axis.around(days[0], days[days.size - 1])
   expect 1 <= axis.ticks().size <= 8
   for day in days + [axis.first, axis.last] {
@@ -60,7 +64,7 @@ test "every panel has an answer for any clause, populations and dates" (
       expect position.commencement is some(treaty) and treaty.start <= day
     }
 
-    for tally in tallies_on(drafted.routes()[0], register, day) {
+    for tally in drafted.routes().flat_map(route => tallies_on(route, register, day)) {
       expect not findings.figure(tally).is_empty()
         and not findings.margin(tally, register).is_empty()
     }

@@ -3,7 +3,8 @@ import time { Date }
 import ./calendar { Day, eve_of }
 import ./clause { Clause, all_hold }
 import ./commencement { nothing_changes_between_actions }
-import ./register { Register, lists_action_days }
+import ./register { Register }
+import ./route { lists_turning_days, turning_days }
 
 part proofs/losses
 
@@ -55,7 +56,7 @@ pub fn losses_of(clause: Clause, register: Register) -> List<Loss> {
   // A date that has come is never said to be lost.
   claim every loss in result { loss.met_on < loss.day < loss.start }
 
-  days = register.days()
+  days = turning_days(clause.routes(), register)
   prove every day: Day {
     if loses_date(clause, register, day) { clause.on_lapse == :wait_restarts and days.has(day) }
   } by {

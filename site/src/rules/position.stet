@@ -1,12 +1,13 @@
 // Where the treaty and each state stand at the close of one day.
 import time { Date }
 import ./calendar { Day }
-import ./clause { Clause, all_hold }
-import ./commencement { Commencement, fixes_date, stands_in }
+import ./clause { Clause, Opening, all_hold }
+import ./commencement { Commencement, fixes_date, has_true_trigger }
 import ./condition { Condition, is_satisfied, goes_by_weight }
 import ./losses { Loss, has_fixed_date, is_true_loss, loses_date, losses_of, runs_from }
-import ./prospects { Prospect, prospects_on }
+import ./prospects { Prospect, next_opening_met, prospects_on }
 import ./register { Register, State, is_as_of }
+import ./route { Route, route_holds }
 import ./terms { Term, binds, terms_of }
 import ./warning { Warning, warning_of }
 
@@ -31,7 +32,8 @@ pub type Position {
   pub readonly day: Date,
   pub readonly commencement: Commencement?,
   pub readonly warning: Warning?,
-  pub readonly loss: Loss?,  // The latest, while no new date has been fixed.
+  pub readonly loss: Loss?,        // The latest, while no new date has been fixed.
+  pub readonly awaited: Opening?,  // The next that would fix one, if nothing else happened.
   pub readonly standings: List<Standing>,
   pub readonly prospects: List<Prospect>,
 }
@@ -48,11 +50,19 @@ pub fn is_in_force(treaty: Commencement?, day: Date) -> Bool {
   treaty is some(found) and found.start <= day
 }
 
-// Actions after `day` are left out, so this is what the secretariat could have said at the time.
+// Actions after `day` are left out, and an opening after it fixes nothing yet. So this is what the
+// secretariat could have said at the time.
 pub fn Position.new(clause: Clause, register: Register, day: Date) -> Position {
   // It has just what the rules give for the register as it stood, so their claims hold of it.
   spec then = register.up_to(day)
-  claim result.day == day and result.commencement == commencement.find(clause, then)
+  claim result.day == day
+  claim result.commencement
+    == if commencement.find(clause, then) is some(found) and found.met_on <= day {
+      found
+    } else {
+      none
+    }
+
   claim result.warning
     == if result.commencement is some(found) { warning_of(clause, then, found) } else { none }
   claim result.standings.size == register.states.size
@@ -63,15 +73,16 @@ pub fn Position.new(clause: Clause, register: Register, day: Date) -> Position {
 
   claim if result.commencement is none {
     result.prospects == prospects_on(clause, then, day)
+      and result.awaited == next_opening_met(clause, then, day)
   } else {
-    result.prospects.is_empty()
+    result.prospects.is_empty() and result.awaited is none
   }
 
   // The verdict is true of the whole register too, and doesn't rest on a later action.
   claim if result.commencement is some(found) {
     found.met_on <= day
       and all_hold(clause, register, found.met_on)
-      and stands_in(register, found.trigger, found.met_on)
+      and has_true_trigger(clause, register, found)
   }
 
   // It never says that the conditions aren't met while they hold, or once a date has been fixed.
@@ -98,7 +109,11 @@ pub fn Position.new(clause: Clause, register: Register, day: Date) -> Position {
 
   known = register.up_to(day)
   prove every other: Date {
-    all_hold(clause, known, other) == all_hold(clause, register, min(other, day))
+    if other <= day {
+      all_hold(clause, known, other) == all_hold(clause, register, other)
+    } else if all_hold(clause, register, day) {
+      all_hold(clause, known, other)
+    }
   } by {
     looking_back_keeps_the_count(clause, known, register, day, other)
   }
@@ -107,7 +122,13 @@ pub fn Position.new(clause: Clause, register: Register, day: Date) -> Position {
     has_fixed_date(clause, register, from, day) == (from <= day and fixes_date(clause, known, from))
   }
 
-  treaty = commencement.find(clause, known)
+  treaty: Commencement? = if commencement.find(clause, known) is some(found)
+      and found.met_on <= day {
+    found
+  } else {
+    none
+  }
+
   Position {
     day,
     commencement: treaty,
@@ -117,6 +138,7 @@ pub fn Position.new(clause: Clause, register: Register, day: Date) -> Position {
     } else {
       none
     },
+    awaited: if treaty is none { next_opening_met(clause, known, day) } else { none },
     standings: known.states.map(state => standing_of(state, clause, treaty, day)),
     prospects: if treaty is none { prospects_on(clause, known, day) } else { [] },
   }
@@ -162,8 +184,9 @@ fn status_of(state: State, terms: [Term], day: Date) -> Status {
 }
 
 // Returns the days on which something happens or is due to, in order.
-pub fn Position.milestones(self) -> List<Date> {
+pub fn Position.milestones(self, clause: Clause) -> List<Date> {
   var days = Set<Date>()
+  for opening in clause.openings() { days.add(opening.day) }
   if @commencement is some(treaty) { days.add(treaty.start) }
   for standing in @standings {
     for action in standing.state.history.actions { days.add(action.day) }

@@ -17,11 +17,11 @@ test "a state goes through each status in turn" {
 
 test "the treaty's dates and its trigger are the clerk's" (rules: Rules, steps: [Step; 16]) {
   found = Position(rules.clause(), rules.register(steps), dates[horizon - 1]).commencement
-  expected = rules.finding(steps).map(it => (dates[it.met], id_at(it.trigger), dates[it.start]))
-  expect found.map(it => (it.met_on, it.trigger.state, it.start)) == expected
-  if found is some(treaty) {
-    expect treaty.trigger.action.kind == :ratification
-      and treaty.trigger.action.day == treaty.met_on
+  expected =
+    rules.finding(steps).map(it => (dates[it.met], it.way, it.trigger.map(id_at), dates[it.start]))
+  expect found.map(it => (it.met_on, Int(it.route), it.trigger?.state, it.start)) == expected
+  if found is some(treaty) and treaty.trigger is some(entry) {
+    expect entry.action.kind == :ratification and entry.action.day == treaty.met_on
   }
 }
 
@@ -51,7 +51,7 @@ test "each state's status is the one that the clerk would have given at the time
   known = steps.filter(step => rules.day(step.slot) <= today)
   standings = Position(rules.clause(), rules.register(steps), dates[today]).standings
   for state in 0..4 {
-    diary = rules.diary(known, state)
+    diary = rules.diary(known, state, today)
     kinds = known.filter(step => step.state == state).map(step => step.kind)
     expect standings[state].status == clerk_status(
       is_bound: diary[today],
@@ -80,19 +80,21 @@ table clerk_status(
 }
 
 test "a ratification that's said to complete the conditions does, and no other" (
-  rules: Rules,
+  drawn: Rules,
   steps: [Step; 6],
 ) {
+  rules = each(copy drawn, Rules { ..drawn.eventful(), restarts: true })
   (clause, today) = (rules.clause(), rules.day(12))
 
   // Making good a withdrawal on the same day keeps a wait running, along with its trigger.
-  running = Position(clause, rules.register(steps), dates[today - 1]).commencement?.trigger.state
+  running = Position(clause, rules.register(steps), dates[today - 1]).commencement
   for prospect in Position(clause, rules.register(steps), dates[today]).prospects {
     var register = rules.register(steps)
     register.record(prospect.state.id, :ratification, dates[today])
-    trigger = Position(clause, register, dates[today]).commencement?.trigger.state
-    expect trigger
-      == if prospect.would_complete() { some(running else prospect.state.id) } else { none }
+    treaty = Position(clause, register, dates[today]).commencement
+    expect (treaty is not none) == prospect.would_complete()
+    if treaty is not none and running is not none { expect treaty == running }
+    if treaty is not none and running is none { expect treaty?.trigger?.state == prospect.state.id }
   }
 }
 
@@ -106,6 +108,21 @@ test "a day with no start date has the clerk's latest loss" (drawn: Rules, steps
       expect loss?.day == dates[day] and loss?.start == dates[start]
     } else {
       expect loss is none
+    }
+  }
+}
+
+test "a day with no start date awaits the opening that would fix one if nothing else happened" (
+  rules: Rules,
+  steps: [Step; 6],
+) {
+  for today in List.filled_by(13, slot => rules.day(slot)) {
+    awaited = Position(rules.clause(), rules.register(steps), dates[today]).awaited
+    known = steps.filter(step => rules.day(step.slot) <= today)
+    if rules.finding(known) is some(ahead) and ahead.met > today {
+      expect awaited?.day == dates[ahead.met] and awaited?.route == ahead.way
+    } else {
+      expect awaited is none
     }
   }
 }

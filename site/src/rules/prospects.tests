@@ -9,7 +9,7 @@ test "a further ratification has to complete all the conditions" {
   found = prospects_on(clause, register, day_of("2026-01-01"))
   expect found.map(it => "{it.state.profile.name} {it.would_complete()}")
     == ["B true", "C true", "D false"]
-  expect found[2].shortfalls.map(it => it.progress) == [Progress { have: 50, need: 60 }]
+  expect found[2].gaps[0].shortfalls.map(it => it.progress) == [Progress { have: 50, need: 60 }]
 }
 
 test "a state that has withdrawn can ratify again, but one that counts can't count twice" {

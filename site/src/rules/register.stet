@@ -13,8 +13,9 @@ pub StateId is Json
 
 pub type Name = Text where not it.is_blank(), "Enter a name."
 pub type Population = Int where 1 <= it <= 100_000_000_000, "Enter a number from 1 to 100 billion."
-pub type Figure =
-  Int where 0 <= it <= 100_000_000_000, "Enter a whole number from 0 to 100 billion."
+
+pub type Figure = Int
+  where 0 <= it <= 100_000_000_000, "Enter a whole number from 0 to 100 billion."
 
 pub data Profile is Json {
   name: Name,
@@ -196,7 +197,8 @@ fn Register.check_name_is_free(self, name: Str, except: StateId?) {
 
 // Files each state's figure for a measure under another name, or with none, deletes it.
 pub fn Register.move_figures(edit self, from: Str, to: Text?) {
-  states = @states.map(state => State { ..state, profile: state.profile.with_figure_moved(from, to) })
+  states =
+    @states.map(state => State { ..state, profile: state.profile.with_figure_moved(from, to) })
   prove every id: Int { times_used(id, states) <= times_used(id, @states) }
 
   @states = states

@@ -26,13 +26,14 @@ pub fn Treaty.groups(self) -> List<Text> {
     every group in state.profile.groups { result.has(group) }
   }
 
-  claim every condition in @clause.conditions {
+  claim every condition in @clause.all_conditions() {
     if condition.group() is some(group) { result.has(group) }
   }
 
   var groups = Set.of(@register.states.flat_map(state => state.profile.groups))
-  for at, condition in @clause.conditions {
-    invariant every earlier in @clause.conditions[..at] {
+  conditions = @clause.all_conditions()
+  for at, condition in conditions {
+    invariant every earlier in conditions[..at] {
       if earlier.group() is some(group) { groups.has(group) }
     }
 
@@ -105,9 +106,9 @@ fn Treaty.check_measure_is_free(self, name: Str, except: Text?) {
 }
 
 pub fn Treaty.remove_measure(edit self, name: Text) {
-  claim fails == any condition in old @clause.conditions { condition.measure() == name }
+  claim fails == any condition in old @clause.all_conditions() { condition.measure() == name }
 
-  if @clause.conditions.any(condition => condition.measure() == name) { fail MeasureInUse {} }
+  if @clause.all_conditions().any(condition => condition.measure() == name) { fail MeasureInUse {} }
   @measures.retain(measure => measure != name)
   @register.move_figures(name, to: none)
 }

@@ -34,7 +34,7 @@ fn flaw_in(treaty: Treaty) -> Flaw? {
   if find_twins(names) is some((name, _)) { return :state_twice(name) }
   if find_twins(treaty.groups()) is some((one, other)) { return :group_twice(one, other) }
   if find_twins(treaty.quantities()) is some((name, _)) { return :measure_twice(name) }
-  for condition in treaty.clause.conditions {
+  for condition in treaty.clause.all_conditions() {
     if condition is :named_state(id) and treaty.register.state(id) is none {
       return :unlisted_state
     }
@@ -70,13 +70,13 @@ spec fn is_sound(treaty: Treaty) -> Bool {
   states = treaty.register.states
   are_distinct(states.map(state => state.profile.name))
     and are_distinct(treaty.groups())
-    and (every condition in treaty.clause.conditions {
+    and (every condition in treaty.clause.all_conditions() {
       if condition is :named_state(id) {
         any state in states { state.id == id }
       }
     })
     and are_distinct(treaty.quantities())
-    and (every condition in treaty.clause.conditions {
+    and (every condition in treaty.clause.all_conditions() {
       if condition.measure() is some(name) { is_listed(name, treaty) }
     })
     and (every state in states {

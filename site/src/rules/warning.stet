@@ -7,6 +7,7 @@ import ./condition { is_satisfied }
 import ./losses { Loss }
 import ./prospects { Shortfall, shortfalls }
 import ./register { Register }
+import ./route { Route, meets }
 import ./terms { binds, terms_of }
 
 pub type Warning = nobody_bound | falls_short(List<Shortfall>)
@@ -16,16 +17,17 @@ pub fn warning_of(clause: Clause, register: Register, treaty: Commencement) -> W
     state.history.consents().any(consent => binds(consent, clause, treaty, treaty.start))
   })
 
-  // A start passes without a word just when some states are bound then, and they meet the clause.
-  claim (result is none)
-    == (parties.size > 0 and every condition in clause.conditions {
-      is_satisfied(condition, register.states, parties)
-    })
+  // A start passes without a word just when the states that are bound then meet a route that's open
+  // by then.
+  claim (result is none) == any route in clause.routes() {
+    route.is_open_on(treaty.start) and meets(route, register.states, parties)
+  }
 
   claim (result is some(:nobody_bound)) == parties.is_empty()
   claim if result is some(:falls_short(missing)) {
-    missing.map(it => it.condition)
-      == clause.conditions.filter(it => not is_satisfied(it, register.states, parties))
+    clause.routes().get(treaty.route) is some(route)
+      and missing.map(it => it.condition)
+        == route.conditions.filter(it => not is_satisfied(it, register.states, parties))
   }
 
   bound = register.states.filter(state => {
@@ -33,9 +35,11 @@ pub fn warning_of(clause: Clause, register: Register, treaty: Commencement) -> W
   })
 
   if bound.is_empty() { return :nobody_bound }
-  missing = shortfalls(clause, register.states, bound)
-  if missing.is_empty() { none } else { :falls_short(missing) }
+  if clause.route_met_by(register.states, bound, treaty.start) is not none { return none }
+  :falls_short(shortfalls(clause.routes()[treaty.route], register.states, bound))
 }
+
+data Wait { start: Date, days: Span, routes: List<Route> }
 
 // Returns the worst warnings that any day could have, each with its start date. Working out every
 // day's own would be too slow, so these go by the states that stay all through each wait.
@@ -45,21 +49,33 @@ pub fn worst_warnings(
   lost: [Loss],
   treaty: Commencement?,
 ) -> List<(Warning, Date)> {
-  var waits = lost.map(loss => (loss.start, Span { from: loss.met_on, until: loss.day }))
+  routes = clause.routes()
+
+  // A loss doesn't say which route was its trigger's, so each that was open is allowed for.
+  var waits = lost.map(loss => Wait {
+    start: loss.start,
+    days: Span { from: loss.met_on, until: loss.day },
+    routes: routes.filter(route => route.is_open_on(loss.met_on)),
+  })
+
   if treaty is some(found) {
-    waits.push((found.start, Span { from: found.met_on, until: found.start.plus_days(1) }))
+    days = Span { from: found.met_on, until: found.start.plus_days(1) }
+    waits.push(Wait { start: found.start, days, routes: [routes[found.route]] })
   }
 
   var worst = List<(Warning, Date)>()
-  for (start, wait) in waits {
+  for wait in waits {
     staying = register.states.filter(state => {
-      state.history.counts_on(wait.from)
-        and not state.history.actions.any(it => it.kind == :withdrawal and wait.covers(it.day))
+      state.history.counts_on(wait.days.from)
+        and not state.history.actions.any(it => it.kind == :withdrawal and wait.days.covers(it.day))
     })
 
-    missing = shortfalls(clause, register.states, staying)
-    if staying.is_empty() { worst.push((:nobody_bound, start)) }
-    if not missing.is_empty() { worst.push((:falls_short(missing), start)) }
+    if clause.route_met_by(register.states, staying, wait.start) is not none { continue }
+    if staying.is_empty() { worst.push((:nobody_bound, wait.start)) }
+    for route in wait.routes {
+      missing = shortfalls(route, register.states, staying)
+      if not missing.is_empty() { worst.push((:falls_short(missing), wait.start)) }
+    }
   }
 
   worst

@@ -1,7 +1,8 @@
-import ./clerk { Few, Rules, Slot, Step, dates, horizon }
+import ./clerk { Few, Finding, Rules, Slot, Step, dates, horizon }
 import ./condition { Condition }
 import ./losses { losses_of }
 import ./position { Position }
+import ./route { turning_days }
 
 test "the warning is given just when the clerk finds too few states bound at the start" (
   drawn: Rules,
@@ -13,20 +14,20 @@ test "the warning is given just when the clerk finds too few states bound at the
   (clause, today) = (rules.clause(), rules.day(slot) + days_later)
   warning = Position(clause, rules.register(steps), dates[today]).warning
   known = steps.filter(step => rules.day(step.slot) <= today)
-  start = rules.finding(known)?.start else {
+  Finding { start, way, .. } = rules.finding(known, today) else {
     expect warning is none
     return
   }
 
   bound = [0, 1, 2, 3].filter(state => rules.diary(known, state)[start])
   match warning {
-    none => expect rules.are_met_by(bound)
+    none => expect rules.way_met_by(bound, start) is not none
     some(:nobody_bound) => expect bound.is_empty()
     some(:falls_short(missing)) => {
-      expect not bound.is_empty() and not rules.are_met_by(bound)
+      expect not bound.is_empty() and rules.way_met_by(bound, start) is none
       var unmet = List<Condition>()
-      for at, demand in rules.demands {
-        if not demand.is_met_by(bound) { unmet.push(clause.conditions[at]) }
+      for at, demand in rules.ways()[way].demands {
+        if not demand.is_met_by(bound) { unmet.push(clause.routes()[way].conditions[at]) }
       }
 
       expect missing.map(it => it.condition) == unmet
@@ -49,7 +50,7 @@ test "no day's warning is worse than those that the page leaves room for" (
   (clause, register) = (rules.clause(), rules.register(steps))
   treaty = Position(clause, register, dates[horizon - 1]).commencement
   worst = worst_warnings(clause, register, losses_of(clause, register), treaty)
-  for day in register.days() {
+  for day in turning_days(clause.routes(), register) {
     position = Position(clause, register, day)
     warning = position.warning else continue
     expect worst.any(it => it.1 == position.commencement?.start and is_no_worse(warning, it.0))

@@ -22,7 +22,9 @@ pub const wait_restarts = Clause { ..date_stands, on_lapse: :wait_restarts }
 
 // Arden and Brisa have ratified, which with either of those clauses gives 2 April.
 pub fn open_with(clause: Clause, later: [(Str, Str, Kind)]) -> BrowserTab {
-  first: List<(Str, Str, Kind)> = [("01-01", "Arden", :ratification), ("01-02", "Brisa", :ratification)]
+  first: List<(Str, Str, Kind)> = [
+    ("01-01", "Arden", :ratification), ("01-02", "Brisa", :ratification),
+  ]
   open_with_only(clause, first + later)
 }
 

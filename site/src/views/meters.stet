@@ -29,7 +29,7 @@ pub view Meters() {
 view Meter(letter: Str, tally: Tally) {
   live is_met = tally.progress.is_met()
   live full = F64(max(tally.most, tally.progress.need))
-  live trigger = desk.position.commencement?.trigger.state
+  live trigger = desk.position.commencement?.trigger?.state
 
   <li class.met={@is_met}>
     <p>

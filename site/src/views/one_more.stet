@@ -18,7 +18,7 @@ pub view OneMore() {
       <Hindsight met_on={treaty.met_on}/>
     } else if @states.is_empty() {
       <p class="lead">"Add the region’s States to begin."</p>
-    } else if not desk.clause.is_met_by(@states, @states) {
+    } else if not desk.clause.routes().any(route => route.is_met_by(@states, @states)) {
       <p class="lead">"No number of ratifications would do."</p>
       <p class="muted">"The clause asks for more than this region has. Ease it, or add States."</p>
     } else {
@@ -85,7 +85,7 @@ view FallingShort(prospects: List<Prospect>) {
     <summary>"Why {english.count(prospects.size, "State")} would fall short"</summary>
     <ul>
       for prospect in prospects key prospect.state.id {
-        needs = prospect.shortfalls.map(it => findings.shortfall(it, desk.register))
+        needs = prospect.gaps[0].shortfalls.map(it => findings.shortfall(it, desk.register))
         <li>
           "With " <b>{prospect.state.profile.name}</b> ", it still needs {english.list(needs)}."
         </li>

@@ -91,7 +91,7 @@ fn save(stays_open: Bool) {
 }
 
 fn remove(id: StateId) {
-  if desk.clause.conditions.has(:named_state(id)) {
+  if desk.clause.all_conditions().has(:named_state(id)) {
     @problem = "The clause names this State. Remove that condition first."
     return
   }

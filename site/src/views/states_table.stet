@@ -27,14 +27,18 @@ fn figure_field(at: Int) -> Text { "figure-{at}" }
 
 pub view StatesTable() {
   live measures = desk.treaty.measures
-  live figure_columns =
-    List.filled_by(@measures.size, at => column(figure_field(at), @measures[at], numeric: true, has_data: false))
+  live figure_columns = List.filled_by(
+    @measures.size,
+    at => column(figure_field(at), @measures[at], numeric: true, has_data: false),
+  )
   live columns = [
     column("name", "State", cell_class: "wrap"),
     column("groups", "Groups", cell_class: "wrap"),
     column("population", "Population"),
     column("share", "Share of the region", numeric: true, has_data: false),
-  ] + @figure_columns + [data_table.actions_column("Changes")]
+  ]
+    + @figure_columns
+    + [data_table.actions_column("Changes")]
   live rows = desk.register.states.map(state => row_of(state, @measures))
   live table = data_table.table(@rows, row => "{row.id}", @columns, default_sort: "name")
   live total = people(desk.register.states)

@@ -101,7 +101,7 @@ view StateLane(standing: Standing) {
       // There are too many marks to tab through, and the register has the same buttons.
       <button
         class="plain mark kind-{action.kind.name}"
-        class.trigger={desk.latest.commencement?.trigger.action == action}
+        class.trigger={desk.latest.commencement?.trigger?.action == action}
         tabindex="-1"
         aria-label={title}
         data-tip={title}

@@ -66,7 +66,7 @@ view Reasons() {
   if desk.position.commencement is some(found) {
     <Fact
       title="Triggering action"
-      answer="Ratification by {found.trigger.name}"
+      answer={findings.trigger(found)}
       detail="on {english.date(found.met_on)}"
     />
     <Fact

@@ -1,5 +1,6 @@
 // What the rules have found, in words.
 import time { Date }
+import ../rules/commencement { Commencement }
 import ../rules/effects { Effect }
 import ../rules/losses { Loss }
 import ../rules/register { Entry, Register }
@@ -14,6 +15,11 @@ import ./phrases
 
 pub fn entry(value: Entry) -> Text {
   "{value.action.kind.label} by {value.name} on {date(value.action.day)}"
+}
+
+pub fn trigger(treaty: Commencement) -> Text {
+  ratification = treaty.trigger else return "Opening of {phrases.route(treaty.route)}"
+  "Ratification by {ratification.name}"
 }
 
 pub fn effect(value: Effect) -> Text {

@@ -35,6 +35,8 @@ pub fn period(value: Period, origin: Str) -> Text {
   }
 }
 
+pub fn route(at: Int) -> Text { "route {at + 1}" }
+
 pub fn state_name(id: StateId, register: Register) -> Text {
   register.state(id)?.profile.name else "a State that isn’t listed"
 }

@@ -5,14 +5,14 @@ pub spec fn held_last(clause: Clause, register: Register, days: [Day], day: Date
   days.last_where(it => it <= day) is some(latest) and all_hold(clause, register, latest)
 }
 
-// This is why `find` only has to try the days that have an action.
+// This is why `find` only has to try the days that have an action or an opening.
 pub proof fn nothing_changes_between_actions(
   clause: Clause,
   register: Register,
   days: [Day],
   day: Date,
 ) {
-  require lists_action_days(register, days)
+  require lists_turning_days(clause.routes(), register, days)
 
   claim all_hold(clause, register, day) == held_last(clause, register, days, day)
 
@@ -28,7 +28,7 @@ spec fn survives(clause: Clause, register: Register, days: [Day], from: Day) -> 
 }
 
 proof fn lapses_begin_with_actions(clause: Clause, register: Register, days: [Day], from: Day) {
-  require lists_action_days(register, days)
+  require lists_turning_days(clause.routes(), register, days)
 
   claim fixes_date(clause, register, from) == survives(clause, register, days, from)
 
@@ -40,7 +40,7 @@ proof fn lapses_begin_with_actions(clause: Clause, register: Register, days: [Da
 }
 
 proof fn waits_begin_with_actions(clause: Clause, register: Register, days: [Day], from: Day) {
-  require lists_action_days(register, days), fixes_date(clause, register, from)
+  require lists_turning_days(clause.routes(), register, days), fixes_date(clause, register, from)
 
   claim any tried in days { tried <= from and fixes_date(clause, register, tried) }
 
@@ -69,9 +69,10 @@ proof fn wait_can_begin_sooner(clause: Clause, register: Register, sooner: Day, 
   calendar.periods_keep_order(clause.wait, sooner, from)
 }
 
-// If the first states of one day's roll meet the conditions, those hold whenever they all count.
+// If the first states of one day's roll meet a route, it holds whenever it's open and they all
+// count.
 proof fn part_of_roll_is_enough(
-  clause: Clause,
+  route: Route,
   register: Register,
   roll: [State],
   size: Int,
@@ -80,15 +81,13 @@ proof fn part_of_roll_is_enough(
 ) {
   require is_permutation(roll, register.states.filter(it => it.history.counts_on(roll_day)))
   require 0 < size <= roll.size, every state in roll[..size] { state.history.counts_on(day) }
-  require every condition in clause.conditions {
-    is_satisfied(condition, register.states, roll[..size])
-  }
+  require route.is_open_on(day), meets(route, register.states, roll[..size])
 
-  claim all_hold(clause, register, day)
+  claim route_holds(route, register, day)
 
   counted = register.states.filter(it => it.history.counts_on(day))
   part_of_roll_weighs_less(:states(1), register.states, roll, size, roll_day, day)
-  prove every condition in clause.conditions {
+  prove every condition in route.conditions {
     is_satisfied(condition, register.states, counted)
   } by {
     part_of_roll_weighs_less(condition, register.states, roll, size, roll_day, day)

@@ -16,7 +16,7 @@ proof fn follows_a_day(
   waiting_since: Day?,
 ) {
   require clause.on_lapse == :wait_restarts,
-    lists_action_days(register, days),
+    lists_turning_days(clause.routes(), register, days),
     0 <= done < days.size
   require has_followed(clause, register, days[..done], waiting_since)
 
@@ -45,7 +45,7 @@ proof fn follows_a_day(
   }
 }
 
-// Nothing changes in the days between two actions.
+// Nothing changes in the days between two turning days.
 proof fn reaches_the_eve(
   clause: Clause,
   register: Register,
@@ -53,7 +53,7 @@ proof fn reaches_the_eve(
   done: Int,
   waiting_since: Day?,
 ) {
-  require lists_action_days(register, days), 0 <= done < days.size
+  require lists_turning_days(clause.routes(), register, days), 0 <= done < days.size
   require done == 0 or days[done - 1] < days[done]
   require has_followed(clause, register, days[..done], waiting_since)
 
@@ -81,9 +81,9 @@ proof fn a_lapse_ends_every_wait(clause: Clause, register: Register, met_on: Day
   }
 }
 
-// This is why only the days that have an action are tried.
+// This is why only the turning days are tried.
 proof fn losses_come_with_actions(clause: Clause, register: Register, days: [Day], day: Day) {
-  require lists_action_days(register, days), loses_date(clause, register, day)
+  require lists_turning_days(clause.routes(), register, days), loses_date(clause, register, day)
 
   claim clause.on_lapse == :wait_restarts and days.has(day)
 

@@ -1,5 +1,6 @@
 part of position
 
+// No route ever closes, so what holds on the last known day goes on holding.
 proof fn looking_back_keeps_the_count(
   clause: Clause,
   known: Register,
@@ -10,12 +11,39 @@ proof fn looking_back_keeps_the_count(
   require known.states.size == register.states.size
   require every at, state in register.states { is_as_of(known.states[at], state, cut) }
 
-  claim all_hold(clause, known, day) == all_hold(clause, register, min(day, cut))
+  claim if day <= cut {
+    all_hold(clause, known, day) == all_hold(clause, register, day)
+  } else if all_hold(clause, register, cut) {
+    all_hold(clause, known, day)
+  }
+
+  prove every route in clause.routes() {
+    if route.is_open_on(min(day, cut)) or day <= cut {
+      route_holds(route, known, day) == route_holds(route, register, min(day, cut))
+    }
+  } by {
+    looking_back_keeps_a_route(route, known, register, cut, day)
+  }
+}
+
+proof fn looking_back_keeps_a_route(
+  route: Route,
+  known: Register,
+  register: Register,
+  cut: Date,
+  day: Date,
+) {
+  require known.states.size == register.states.size
+  require every at, state in register.states { is_as_of(known.states[at], state, cut) }
+
+  claim if route.is_open_on(min(day, cut)) or day <= cut {
+    route_holds(route, known, day) == route_holds(route, register, min(day, cut))
+  }
 
   counted_then = known.states.filter(it => it.history.counts_on(day))
   counted = register.states.filter(it => it.history.counts_on(min(day, cut)))
   looking_back_keeps_weights(:states(1), known.states, register.states, cut, day)
-  prove every condition in clause.conditions {
+  prove every condition in route.conditions {
     is_satisfied(condition, known.states, counted_then)
       == is_satisfied(condition, register.states, counted)
   } by {
