@@ -37,6 +37,20 @@ pub fn Clause.routes(self) -> List<Route> {
 
 pub fn Clause.has_several_routes(self) -> Bool { not @fallbacks.is_empty() }
 
+pub fn Clause.can_add_route(self) -> Bool { @fallbacks.size + 1 < most_routes }
+
+pub fn Clause.add_route(edit self) {
+  require @can_add_route()
+
+  claim @routes() == (old self).routes() + [Route { opens: none, conditions: @conditions }]
+
+  @fallbacks.push(Route { conditions: @conditions })
+}
+
+pub fn Clause.conditions_of(self, route: Size) -> edit List<Condition> {
+  if route == 0 { @conditions } else { @fallbacks[route - 1].conditions }
+}
+
 pub fn Clause.all_conditions(self) -> List<Condition> {
   claim every route in @routes() {
     every condition in route.conditions { result.has(condition) }

@@ -1,7 +1,9 @@
+import ./calendar { day_of }
 import ./clause { Clause }
 import ./clerk { Rules, Step }
 import ./condition { Portion, Share }
 import ./fixtures { register_of }
+import ./route { Route }
 
 test "a treaty that's downloaded opens as it was" (rules: Rules, steps: [Step; 6]) {
   draft = rules.treaty(steps)
@@ -40,4 +42,22 @@ test "a file is refused for whatever the forms would refuse of measures and figu
     "population"
   )
   expect parse(sound.replace(`:"tonnage"`, `:"trade"`)) fails Flaw.unlisted_measure("trade")
+}
+
+test "a file is refused for a fifth route, or for a slip in any of its routes" {
+  route = Route { opens: day_of("2026-07-01"), conditions: [:some_of_group(1, "island")] }
+  clause = Clause { fallbacks: [Route {}, Route {}, route] }
+  sound =
+    json.encode(Treaty { title: "", measures: ["tonnage"], clause, register: register_of([]) })
+  condition = `{"some_of_group":[1,"island"]}`
+  share = `{"portion":{"comparison":"at_least","share":{"percent":5},"measure":"tonnage"}}`
+  expect parse(sound.replace(condition, share)) succeeds
+  expect parse(sound.replace(`"fallbacks":[`, `"fallbacks":[{},`)) fails Flaw.malformed(_)
+  expect parse(sound.replace("2026-07-01", "3026-07-01")) fails Flaw.malformed(_)
+  expect parse(sound.replace(condition, `{"named_state":44}`)) fails Flaw.unlisted_state
+  expect parse(
+    sound.replace(condition, share.replace("tonnage", "trade"))
+  ) fails Flaw.unlisted_measure(_)
+  of_group = share.replace(`"measure":"tonnage"`, `"group":"Coastal"`)
+  expect parse(sound.replace(condition, of_group)) fails Flaw.group_twice(_, _)
 }

@@ -1,13 +1,22 @@
 // The menus from which a clause is composed.
 import ../desk
-import ./condition_list { ConditionList }
 import ./measures { MeasureList }
 import ./period_field { PeriodField }
+import ./route_list { RouteList }
 
 pub view Builder() {
   <section class="panel" aria-label="The clause">
     <header><h2>"Compose the clause"</h2></header>
-    <fieldset><legend>"Ratifications are needed from"</legend><ConditionList/></fieldset>
+    <fieldset>
+      <legend>
+        if desk.clause.has_several_routes() {
+          "Ratifications are needed by any one route"
+        } else {
+          "Ratifications are needed from"
+        }
+      </legend>
+      <RouteList/>
+    </fieldset>
     <fieldset><legend>"Shares are measured by"</legend><MeasureList/></fieldset>
     <fieldset>
       <legend>"The treaty then takes effect"</legend>

@@ -1,4 +1,4 @@
-// The clause's conditions, each as a phrase with its menus.
+// A route's conditions, each as a phrase with its menus.
 import icons { Icon }
 import widgets/menus
 import ../desk
@@ -8,41 +8,47 @@ import ../words/article
 import ../words/english
 import ../words/phrases
 
-pub view ConditionList() {
-  if desk.clause.conditions.is_empty() {
+pub view ConditionList(route: Size) {
+  live conditions = copy desk.clause.conditions_of(route)
+
+  if @conditions.is_empty() {
     <p class="muted">"With no conditions, the first ratification is enough."</p>
   }
   <ol tabindex="-1">
-    for at, condition in desk.clause.conditions key at {
-      letter = "({article.letter(at)})"
+    for at, condition in @conditions key at {
+      name = "({article.letter(at)}){phrases.naming_route("of", route, desk.clause)}"
       <li>
-        <i>{letter}</i>
+        <i>"({article.letter(at)})"</i>
         <ConditionField
-          letter={letter}
+          letter={name}
           condition={condition}
-          on.change={desk.change(it => it.clause.conditions[at] = copy value)}
+          on.change={desk.change(it => it.clause.conditions_of(route)[at] = copy value)}
         />
         <button
           class="ghost icon small"
-          aria-label="Remove condition {letter}"
-          on.click={desk.change(it => _ = it.clause.conditions.remove(at))}
+          aria-label="Remove condition {name}"
+          on.click={desk.change(it => _ = it.clause.conditions_of(route).remove(at))}
         >
           <Icon name={icons.x}/>
         </button>
       </li>
     }
   </ol>
-  <AddMenu/>
+  <AddMenu route={route}/>
 }
 
-fn add(condition: Condition) { desk.change(it => it.clause.conditions.push(condition)) }
-
-view AddMenu() {
+view AddMenu(route: Size) {
   live group = desk.treaty.groups().first() else "coastal"
   half = Share.fraction(:half)
 
+  fn add(condition: Condition) {
+    desk.change(it => it.clause.conditions_of(route).push(condition))
+  }
+
   <menus.Menu class="small add">
-    view label() { <Icon name={icons.plus}/>"Add a condition" }
+    view label() {
+      <Icon name={icons.plus}/>"Add a condition{phrases.naming_route("to", route, desk.clause)}"
+    }
     <menus.MenuItem on.click={add(:states(3))}>"A number of States"</menus.MenuItem>
     <menus.MenuItem on.click={add(:some_of_group(2, @group))}>
       "Some States of a group"

@@ -1,5 +1,6 @@
 // The parts of a clause, in words.
 import ../rules/calendar { Period }
+import ../rules/clause { Clause }
 import ../rules/condition { Comparison, Portion, Share }
 import ../rules/register { Register, StateId }
 import ./english
@@ -36,6 +37,13 @@ pub fn period(value: Period, origin: Str) -> Text {
 }
 
 pub fn route(at: Int) -> Text { "route {at + 1}" }
+
+pub fn route_title(at: Int) -> Text { english.capitalized(route(at)) }
+
+// Gives " by route 2", or nothing for a clause that has only the one.
+pub fn naming_route(preposition: Str, at: Int, clause: Clause) -> Text {
+  if clause.has_several_routes() { " {preposition} {route(at)}" } else { "" }
+}
 
 pub fn state_name(id: StateId, register: Register) -> Text {
   register.state(id)?.profile.name else "a State that isn’t listed"

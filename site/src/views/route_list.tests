@@ -1,0 +1,51 @@
+import test_tabs { BrowserTab, css, open_tab, role }
+import ./reading { enter, headline }
+
+with test_tabs
+
+fn open_with_second_route() -> BrowserTab {
+  tab = open_tab("/")
+  tab.click("Add a route")
+  tab
+}
+
+test "a route starts as a copy of route 1, and is then changed by itself" {
+  tab = open_with_second_route()
+  expect tab.value("Number in (a) of route 2") == "10"
+    and tab.value("Opening date of route 2") == ""
+  expect headline(tab) == "In force since 14 January 2026"
+  tab.click("Remove condition (b) of route 2")
+  expect headline(tab) == "In force since 28 October 2025"
+  enter(tab, "Opening date of route 2", "2025-08-15")
+  enter(tab, "Number in (a) of route 1", "12")
+  tab.reload()
+  expect headline(tab) == "In force since 15 November 2025"
+  expect tab.value("Number in (a) of route 2") == "10" and tab.count(css(".route li")) == 5
+  enter(tab, "Opening date of route 2", "")
+  expect headline(tab) == "In force since 28 October 2025"
+}
+
+test "there are up to four routes, and any but the first can be removed" {
+  tab = open_with_second_route()
+  enter(tab, "Number in (a) of route 2", "2")
+  tab.click("Add a route")
+  expect tab.value("Number in (a) of route 3") == "10"
+  enter(tab, "Number in (a) of route 3", "3")
+  tab.click("Add a route")
+  expect not tab.is_visible("Add a route") and not tab.is_visible("Remove route 1")
+  tab.click("Remove route 2")
+  expect tab.value("Number in (a) of route 2") == "3" and tab.count(css(".route")) == 3
+  tab.click("Undo")
+  expect tab.value("Number in (a) of route 2") == "2" and tab.count(css(".route")) == 4
+}
+
+test "a state can't be deleted while any route names it" {
+  tab = open_with_second_route()
+  tab.click("Add a condition to route 2")
+  tab.click("One particular State")
+  expect tab.value("State in (d) of route 2") == "1"
+  tab.click(role(:tab, "States"))
+  tab.click("Change Aldermark")
+  tab.click("Delete")
+  expect tab.is_visible("The clause names this State. Remove that condition first.")
+}
