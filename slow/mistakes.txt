@@ -125,8 +125,8 @@ words/findings.stet: a withdrawal is said to have no effect
 + effect(:nothing_to_withdraw)
 
 words/article.stet: the article always says that the wait starts again
-- lapse(clause.on_lapse)
-+ lapse(:wait_restarts)
+- lapse(clause.on_lapse,
++ lapse(:wait_restarts,
 
 views/verdict.stet: the warning goes by the latest day
 - desk.position.warning

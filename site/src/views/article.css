@@ -20,6 +20,7 @@ ol {
 li { margin-top: .5rem; }
 p { margin: 0; }
 
+.alternative { margin-top: .4rem; padding-inline-start: .6rem; }
 .lettered { padding-inline-start: 1.8rem; }
 .lettered li { margin-top: .2rem; }
 .lettered li::marker { content: "(" counter(list-item, lower-alpha) ") "; }

@@ -27,13 +27,18 @@ pub view Article() {
       for at, paragraph in article.paragraphs(desk.clause, desk.register) key at {
         <li>
           <p>{paragraph.text}</p>
-          if not paragraph.items.is_empty() {
-            <ol class="lettered">
-              for place, item in paragraph.items key place { <li>{item}</li> }
-            </ol>
+          if not paragraph.items.is_empty() { <Lettered items={paragraph.items}/> }
+          for place, route in paragraph.alternatives key place {
+            <div class="alternative"><p>{route.text}</p><Lettered items={route.items}/></div>
           }
         </li>
       }
     </ol>
   </section>
+}
+
+view Lettered(items: List<Text>) {
+  <ol class="lettered">
+    for place, item in items key place { <li>{item}</li> }
+  </ol>
 }

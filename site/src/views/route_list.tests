@@ -49,3 +49,17 @@ test "a state can't be deleted while any route names it" {
   tab.click("Delete")
   expect tab.is_visible("The clause names this State. Remove that condition first.")
 }
+
+test "the article has each route's own conditions" {
+  tab = open_with_second_route()
+  for _ in 0..2 { tab.click("Remove condition (b) of route 2") }
+  enter(tab, "Opening date of route 2", "2025-08-15")
+  expect tab.texts(css(".alternative :is(p, li)")) == [
+    "Route 1, open at all times, requires that they:",
+    "number at least ten;",
+    "include at least two coastal States; and",
+    "account for at least half of the region’s population; or",
+    "Route 2, open from 15 August 2025, requires that they:",
+    "number at least ten.",
+  ]
+}

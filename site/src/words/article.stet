@@ -2,19 +2,23 @@
 import ../rules/clause { Clause, OnLapse }
 import ../rules/condition { Condition, Portion }
 import ../rules/register { Register }
+import ../rules/route { Route }
 import ./english
 import ./phrases
 
 pub const heading = "Entry into force"
 
-pub data Paragraph { text: Text, items: List<Text> = [] }
+pub data Alternative { text: Text, items: List<Text> }
+
+// The first paragraph has items if the clause has one route, and alternatives if it has several.
+pub data Paragraph { text: Text, items: List<Text> = [], alternatives: List<Alternative> = [] }
 
 pub fn paragraphs(clause: Clause, register: Register) -> List<Paragraph> {
   latecomer = phrases.period(clause.latecomer_wait, "the day of its ratification")
   notice = phrases.period(clause.withdrawal_notice, "the day it is notified")
   [
     opening(clause, register),
-    Paragraph { text: lapse(clause.on_lapse) },
+    Paragraph { text: lapse(clause.on_lapse, clause.has_several_routes()) },
     Paragraph {
       text: "For a State that ratifies after the day from which that period runs, this Treaty "
         + "shall enter into force {latecomer}, but not before it has done so under paragraph 1.",
@@ -30,22 +34,46 @@ fn opening(clause: Clause, register: Register) -> Paragraph {
   floor = clause.not_before.map(day => ", though not before {english.date(day)},") else ""
   start = "This Treaty shall enter into force{floor} "
     + phrases.period(clause.wait, "the first day at the close of which")
+  if clause.has_several_routes() {
+    routes = clause.routes()
+    return Paragraph {
+      text: "{start} the States that have ratified it and not withdrawn meet all the conditions of "
+        + "any one of the following routes that is then open:",
+      alternatives: List.filled_by(routes.size, at => alternative(routes, at, register)),
+    }
+  }
+
   if clause.conditions.is_empty() {
     return Paragraph { text: "{start} any State has ratified it and not withdrawn." }
   }
 
-  var items = List<Text>()
-  for at, condition in clause.conditions {
-    items.push("{requirement(condition, register)}{punctuation(clause.conditions.size - 1 - at)}")
-  }
-
+  items = requirements(clause.conditions, register, ending: ".")
   Paragraph { text: "{start} the States that have ratified it and not withdrawn:", items }
 }
 
-table punctuation(items_left: Int) -> Str {
-  0    => "."
-  1    => "; and"
-  else => ";"
+fn alternative(routes: [Route], at: Size, register: Register) -> Alternative {
+  Route { opens, conditions } = routes[at]
+  when = opens.map(day => "from {english.date(day)}") else "at all times"
+  asked: List<Condition> = if conditions.is_empty() { [:states(1)] } else { conditions }
+  Alternative {
+    text: "{phrases.route_title(at)}, open {when}, requires that they:",
+    items: requirements(asked, register, ending: if at + 1 < routes.size { "; or" } else { "." }),
+  }
+}
+
+fn requirements(conditions: [Condition], register: Register, ending: Str) -> List<Text> {
+  var items = List<Text>()
+  for at, condition in conditions {
+    items.push("{requirement(condition, register)}{punctuation(conditions.size - 1 - at, ending)}")
+  }
+
+  items
+}
+
+table punctuation(items_left: Int, ending: Str) -> Text {
+  0 | _ => ending
+  1 | _ => "; and"
+  _ | _ => ";"
 }
 
 fn requirement(condition: Condition, register: Register) -> Text {
@@ -64,10 +92,16 @@ fn amount(portion: Portion) -> Text {
   "{phrases.share(portion.share)} of the region’s {phrases.measure(portion)}"
 }
 
-fn lapse(rule: OnLapse) -> Text {
+fn lapse(rule: OnLapse, has_routes: Bool) -> Text {
+  they = if has_routes { "those of any open route" } else { "they" }
   outcome = match rule {
     :date_stands => "the date of entry into force shall not be affected"
-    :wait_restarts => "the period shall run afresh from the day on which they are next met"
+    :wait_restarts => "the period shall run afresh from the day on which {they} are next met"
+  }
+
+  if has_routes {
+    return "If, before this Treaty enters into force, there ceases to be any open route whose "
+      + "conditions are all met, {outcome}."
   }
 
   "If those conditions cease to be met before this Treaty enters into force, {outcome}."
@@ -78,6 +112,10 @@ pub fn plain_text(clause: Clause, register: Register) -> Text {
   for at, paragraph in paragraphs(clause, register) {
     text.add("\n{at + 1}. {paragraph.text}\n")
     for place, item in paragraph.items { text.add("   ({letter(place)}) {item}\n") }
+    for route in paragraph.alternatives {
+      text.add("   {route.text}\n")
+      for place, item in route.items { text.add("      ({letter(place)}) {item}\n") }
+    }
   }
 
   text

@@ -66,3 +66,30 @@ test "a share says what it's a share of, and whose" {
     "   (c) account for more than half of the population of the coastal States.",
   ]
 }
+
+test "several routes are set out as alternatives, and a lapse is of them all" {
+  clause = Clause {
+    conditions: [:states(4)],
+    fallbacks: [
+      Route { opens: day_of("2026-07-01"), conditions: [:states(2), :named_state(id_of("B"))] },
+      Route {},
+    ],
+    on_lapse: :wait_restarts,
+  }
+
+  expect plain_text(clause, register_of([])).lines().filter(line => not line.is_empty())[1..10] == [
+    "1. This Treaty shall enter into force three months after the first day at the close of which "
+      + "the States that have ratified it and not withdrawn meet all the conditions of any one of "
+      + "the following routes that is then open:",
+    "   Route 1, open at all times, requires that they:",
+    "      (a) number at least four; or",
+    "   Route 2, open from 1 July 2026, requires that they:",
+    "      (a) number at least two; and",
+    "      (b) include B; or",
+    "   Route 3, open at all times, requires that they:",
+    "      (a) number at least one.",
+    "2. If, before this Treaty enters into force, there ceases to be any open route whose conditions "
+      + "are all met, the period shall run afresh from the day on which those of any open route are "
+      + "next met.",
+  ]
+}
