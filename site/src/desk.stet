@@ -30,7 +30,15 @@ pub live lines = effects.annotate(@clause, @register)
 
 // The register's dates are invented, so its latest entry stands for the present.
 pub live latest = Position(@clause, @register, @register.days().last() else @opened_on)
-pub live milestones = @latest.milestones(@clause)
+
+// Like the register, this looks ahead to any routes that open after that.
+pub live outlook = if @clause.openings().map(it => it.day).max() is some(last) and last > @latest.day {
+  Position(@clause, @register, last)
+} else {
+  @latest
+}
+
+pub live milestones = @outlook.milestones(@clause)
 
 pub var chosen_day: Date? = none
 

@@ -2,9 +2,12 @@
 import json
 import test_tabs { BrowserTab, open_tab }
 import ../examples/invent
+import ../rules/calendar { day_of }
 import ../rules/clause { Clause }
+import ../rules/condition { Portion, Share }
 import ../rules/history { Kind }
 import ../rules/register { Figure, Profile }
+import ../rules/route { Route }
 import ../rules/treaty { Treaty }
 
 fn tons(figure: Figure) -> Map<Text, Figure> { Map.of([figure], it => ("tonnage", it)) }
@@ -20,7 +23,14 @@ const states = [
 pub const date_stands = Clause { conditions: [:states(2)] }
 pub const wait_restarts = Clause { ..date_stands, on_lapse: :wait_restarts }
 
-// Arden and Brisa have ratified, which with either of those clauses gives 2 April.
+const most_tonnage = Portion { comparison: :at_least, share: Share.percent(60), measure: "tonnage" }
+
+pub const from_july =
+  Route { opens: day_of("2026-07-01"), conditions: [:states(2), :portion(most_tonnage)] }
+
+pub const two_routes = Clause { conditions: [:states(4)], fallbacks: [from_july] }
+
+// Arden and Brisa have ratified, which gives 2 April if two states are enough.
 pub fn open_with(clause: Clause, later: [(Str, Str, Kind)]) -> BrowserTab {
   first: List<(Str, Str, Kind)> = [
     ("01-01", "Arden", :ratification), ("01-02", "Brisa", :ratification),

@@ -46,7 +46,7 @@ view Room(texts: List<Text>, children: view()) {
 }
 
 view TooFewStates() {
-  live worst = worst_warnings(desk.clause, desk.register, @losses, desk.latest.commencement)
+  live worst = worst_warnings(desk.clause, desk.register, @losses, desk.outlook.commencement)
 
   <div class="caution" role="status">
     <Room texts={@worst.map(((warning, start)) => findings.warning(warning, start, desk.register))}>
@@ -62,12 +62,14 @@ view TooFewStates() {
 // These keep their places before there's a trigger, so that the timeline stays still in a drag.
 view Reasons() {
   live lost = @losses.map(findings.loss)
+  live awaited = desk.clause.openings().map(findings.awaited)
 
   if desk.position.commencement is some(found) {
     <Fact
       title="Triggering action"
       answer={findings.trigger(found)}
-      detail="on {english.date(found.met_on)}"
+      detail={findings.trigger_day(found, desk.clause)}
+      other_details={@awaited}
     />
     <Fact
       title="General start date"
@@ -76,7 +78,7 @@ view Reasons() {
       other_details={@lost}
     />
   } else {
-    <Fact title="Triggering action" answer="None yet" detail="it has to be a ratification"/>
+    <Fact title="Triggering action" answer="None yet" detail={possible_trigger()} other_details={@awaited}/>
     <Fact
       title="General start date"
       answer="Not fixed"
@@ -84,6 +86,15 @@ view Reasons() {
       other_details={@lost}
     />
   }
+}
+
+fn possible_trigger() -> Text {
+  if desk.position.awaited is some(opening) { return findings.awaited(opening) }
+  if desk.clause.openings().any(opening => opening.day > desk.position.day) {
+    return "it can be a ratification, or the opening of a route"
+  }
+
+  "it has to be a ratification"
 }
 
 fn reckoning(found: Commencement) -> Text {

@@ -1,5 +1,6 @@
 // What the rules have found, in words.
 import time { Date }
+import ../rules/clause { Clause, Opening }
 import ../rules/commencement { Commencement }
 import ../rules/effects { Effect }
 import ../rules/losses { Loss }
@@ -20,6 +21,16 @@ pub fn entry(value: Entry) -> Text {
 pub fn trigger(treaty: Commencement) -> Text {
   ratification = treaty.trigger else return "Opening of {phrases.route(treaty.route)}"
   "Ratification by {ratification.name}"
+}
+
+pub fn trigger_day(treaty: Commencement, clause: Clause) -> Text {
+  names_route = clause.has_several_routes() and treaty.trigger is not none
+  "on {date(treaty.met_on)}{if names_route { ", by {phrases.route(treaty.route)}" } else { "" }}"
+}
+
+pub fn awaited(opening: Opening) -> Text {
+  "{phrases.route_title(opening.route)} opens on {date(opening.day)}, "
+    + "and the States that count already meet it."
 }
 
 pub fn effect(value: Effect) -> Text {
