@@ -85,9 +85,9 @@ view FallingShort(prospects: List<Prospect>) {
     <summary>"Why {english.count(prospects.size, "State")} would fall short"</summary>
     <ul>
       for prospect in prospects key prospect.state.id {
-        needs = prospect.gaps[0].shortfalls.map(it => findings.shortfall(it, desk.register))
+        needs = prospect.gaps.map(gap => findings.gap(gap, desk.clause, desk.register))
         <li>
-          "With " <b>{prospect.state.profile.name}</b> ", it still needs {english.list(needs)}."
+          "With " <b>{prospect.state.profile.name}</b> ", {needs.join("; ")}."
         </li>
       }
     </ul>

@@ -1,4 +1,5 @@
 import test_tabs { css, open_tab }
+import ./four_states { open_with_only, two_routes }
 import ./reading { enter, headline, look_at, record, trigger }
 
 with test_tabs
@@ -54,4 +55,24 @@ test "if the trigger took two ratifications on one day, no single one would have
   expect trigger(tab) == "Ratification by Belmora on 14 October 2025"
   expect tab.texts(css(".one-more .muted"))
     == ["The day before the trigger, no single ratification would have been enough."]
+}
+
+test "only the routes that are open are tried, and each has its own shortfalls" {
+  tab = open_with_only(two_routes, [("01-01", "Arden", :ratification)])
+  look_at(tab, "2026-06-30")
+  expect tab.is_visible("No single ratification would be enough.")
+  tab.click("Why three States would fall short")
+  expect tab.texts(css(".one-more li"))[0] == "With Brisa, route 1 still needs two more States."
+  look_at(tab, "2026-07-01")
+  expect tab.texts(css(".candidates button")) == ["Brisa"]
+  expect tab.texts(css(".one-more li"))[0]
+    == "With Corvo, route 1 still needs two more States; route 2 still needs 15 more in tonnage."
+}
+
+test "a clause isn't called hopeless while any route could be met, even one that's yet to open" {
+  tab = open_with_only(two_routes, [("01-01", "Arden", :ratification)])
+  enter(tab, "Number in (a) of route 1", "5")
+  expect tab.texts(css(".one-more .lead")) == ["No single ratification would be enough."]
+  enter(tab, "Number in (a) of route 2", "5")
+  expect tab.texts(css(".one-more .lead")) == ["No number of ratifications would do."]
 }

@@ -8,7 +8,7 @@ import ../rules/register { Entry, Register }
 import ../rules/calendar { Span }
 import ../rules/terms { Basis }
 import ../rules/condition { Condition, Portion }
-import ../rules/prospects { Shortfall }
+import ../rules/prospects { Gap, Shortfall }
 import ../rules/tally { Tally }
 import ../rules/warning { Warning }
 import ./english { date }
@@ -106,6 +106,11 @@ pub fn margin(tally: Tally, register: Register) -> Text {
 pub fn blanks(count: Int) -> Text {
   if count == 1 { return "One figure is blank, and counts as 0." }
   "{english.capitalized(english.number(count))} figures are blank, and count as 0."
+}
+
+pub fn gap(value: Gap, clause: Clause, register: Register) -> Text {
+  needs = english.list(value.shortfalls.map(it => shortfall(it, register)))
+  "{if clause.has_several_routes() { phrases.route(value.route) } else { "it" }} still needs {needs}"
 }
 
 // Gives what's still needed, such as "one more coastal State".
