@@ -1,3 +1,6 @@
+h3 { margin: .8rem 0 .3rem; font: 1.05rem/1.3 var(--font-heading); }
+header + h3 { margin-top: 0; }
+h3 + p { margin: 0; }
 ul { display: grid; gap: .4rem; margin: 0; padding: 0; list-style: none; }
 li { display: grid; gap: .15rem; margin: 0; }
 li p { display: flex; align-items: center; gap: .4rem; margin: 0; overflow-wrap: anywhere; }

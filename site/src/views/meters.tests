@@ -1,5 +1,6 @@
 import test_tabs { css, open_tab }
-import ./reading { look_at }
+import ./four_states { open_with, two_routes }
+import ./reading { enter, look_at }
 
 with test_tabs
 
@@ -59,4 +60,20 @@ test "a whole group and a share to exceed have their own words and figures" {
     "(b) every upstream State", "2", "Needs one more upstream State.",
     "(c) over 55 per cent of the population", "51.0%", "Needs 4,000,001 more people.",
   ]
+}
+
+test "the meters are grouped by route, and only the trigger's route marks its block" {
+  tab = open_with(two_routes, [])
+  expect tab.texts(css(".meters :is(h3, p > span, b)")) == [
+    "Route 1, always open", "(a) four States", "2",
+    "Route 2, open from 1 July 2026", "(a) two States", "2", "(b) 60 per cent of the tonnage",
+    "70.0%",
+  ]
+  look_at(tab, "2026-08-01")
+  expect tab.texts(css(".meters header > *")) == ["The count on 1 July 2026"]
+  expect tab.count(css(".meters .trigger")) == 0
+  enter(tab, "Number in (a) of route 1", "2")
+  expect tab.texts(css(".meters header > *")) == ["The count on 2 January 2026", "the trigger"]
+  expect tab.count(css(".meters .trigger")) == 1
+  expect tab.attribute(css(".meters ul:first-of-type .trigger"), "data-tip") == "Brisa"
 }

@@ -9,6 +9,7 @@ import ../rules/calendar { Span }
 import ../rules/terms { Basis }
 import ../rules/condition { Condition, Portion }
 import ../rules/prospects { Gap, Shortfall }
+import ../rules/route { Route }
 import ../rules/tally { Tally }
 import ../rules/warning { Warning }
 import ./english { date }
@@ -71,6 +72,11 @@ pub table basis(value: Basis) -> Text {
 pub fn span(value: Span) -> Text {
   end = value.until.map(day => " until {date(day)}") else ""
   "from {date(value.from)}{end}"
+}
+
+pub fn route_heading(at: Int, route: Route) -> Text {
+  when = route.opens.map(day => "open from {date(day)}") else "always open"
+  "{phrases.route_title(at)}, {when}"
 }
 
 // A short name for a condition.
