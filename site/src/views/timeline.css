@@ -45,6 +45,8 @@
 
 .condition .name { padding-block: .15rem; line-height: 1.15; overflow-wrap: anywhere; white-space: normal; }
 
+.route { font: 700 .9rem var(--font-heading); }
+
 .together {
   min-height: 1.9rem;
   margin-bottom: .5rem;
@@ -81,6 +83,9 @@
   box-shadow: 0 0 0 1.5px var(--card);
   rotate: 45deg;
 }
+
+.opening { width: 4px; height: 14px; border-radius: 1px; background: var(--foreground); }
+.marks > .opening { cursor: default; }
 
 .trigger { background: var(--wax); box-shadow: 0 0 0 2px var(--card), 0 0 0 3.5px var(--wax); }
 

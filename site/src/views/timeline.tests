@@ -1,4 +1,5 @@
 import test_tabs { BrowserTab, css, open_tab }
+import ./four_states { open_with, two_routes }
 import ./reading { headline, look_at, shown_day }
 
 with test_tabs
@@ -98,4 +99,21 @@ test "a long condition's name is shown in full, and covers no other" {
   expect not tab.overflows_horizontally(name)
   names = tab.bounding_boxes(css(".lane .name"))
   expect names[2].height > names[0].height * 1.5 and names[2].y + names[2].height <= names[3].y
+}
+
+test "the lanes are grouped by route, and look ahead to an opening" {
+  tab = open_with(two_routes, [])
+  expect tab.texts(css(".lane .name"))[..7] == [
+    "Route 1, always open", "(a) four States", "All together",
+    "Route 2, open from 1 July 2026", "(a) two States", "(b) 60 per cent of the tonnage",
+    "All together",
+  ]
+  expect lane(tab, "All together of route 1").is_empty()
+  expect lane(tab, "(a) two States of route 2") == ["Holds from 2 January 2026"]
+  expect lane(tab, "All together of route 2") == ["All hold from 1 July 2026"]
+  expect lane(tab, "Brisa")[1] == "Bound from 1 October 2026"
+  expect tab.name_of(css(".marks .trigger")) == "Opening of route 2 on 1 July 2026"
+  (mark, bar) = (tab.bounding_box(css(".marks .opening")), tab.bounding_box(css(".together .bar")))
+  expect (mark.x + mark.width / 2.0 - bar.x).abs() < 0.5
+  expect tab.bounding_box(css(".in-force")).x == tab.bounding_boxes(css(".marks .bound"))[0].x
 }
