@@ -7,13 +7,17 @@ import widgets/menus { Menu, MenuItem }
 import widgets/toasts
 import ../desk
 import ../examples/amber_sea
+import ../examples/ombry_straits
 import ../examples/skarn_plateau
 import ../examples/verdane_river
 import ../rules/treaty { Treaty }
 import ../rules/treaty_file { Flaw }
 
 fn has_own_work() -> Bool {
-  ready_made = [Treaty.blank(), amber_sea.treaty(), verdane_river.treaty(), skarn_plateau.treaty()]
+  ready_made = [
+    Treaty.blank(), amber_sea.treaty(), verdane_river.treaty(), skarn_plateau.treaty(),
+    ombry_straits.treaty(),
+  ]
   not ready_made.has(desk.treaty)
 }
 
@@ -73,6 +77,9 @@ pub view TreatyMenus() {
     </MenuItem>
     <MenuItem on.click={switch_to(skarn_plateau.treaty())}>
       "Example: a wait that starts again"
+    </MenuItem>
+    <MenuItem on.click={switch_to(ombry_straits.treaty())}>
+      "Example: a fallback route, by share of trade"
     </MenuItem>
   </Menu>
   <uploads.FileButton

@@ -44,6 +44,15 @@ test "the plateau's pact has a date, loses it, and gets another" {
   expect headline(tab) == "The conditions are no longer met"
 }
 
+test "the straits agreement starts by its fallback route, unless the last two states ratify" {
+  tab = start("Example: a fallback route, by share of trade")
+  expect tab.texts(css(".meters b")) == ["6", "6", "90.0%"]
+  tab.click("Next event")
+  expect trigger(tab) == "Opening of route 2 on 1 July 2026"
+  for state in ["Farrow", "Hesper"] { record(tab, state, "Ratification", "2026-05-04") }
+  expect trigger(tab) == "Ratification by Hesper on 4 May 2026, by route 1"
+}
+
 test "a downloaded treaty opens in another browser, and Undo brings back what it replaced" {
   tab = start("Example: a wait that starts again")
   tab.type("Title of the treaty", "Draft 2")
