@@ -1,6 +1,7 @@
 import json
 import test_tabs { css, open_tab, role }
 import ./examples/skarn_plateau
+import ./views/four_states { open_with, two_routes }
 import ./views/reading { look_at }
 
 with test_tabs
@@ -44,7 +45,13 @@ test "the article can be copied" {
 }
 
 test "every sheet fits a phone" {
+  set_time_limit(120s)
   tab = open_tab("/")
+  if each(false, true) {
+    tab.click("New")
+    tab.click("Example: a fallback route, by share of trade")
+  }
+
   tab.resize(360, 800)
   for sheet in ["Timeline", "Dates by State", "Register", "States"] {
     tab.click(role(:tab, sheet))
@@ -62,6 +69,11 @@ test "the page says so if what was saved can't be read" {
 test "the page survives being used at random" {
   set_time_limit(120s)
   open_tab("/").run_random_steps(80)
+}
+
+test "a treaty with routes and a measure survives it too" {
+  set_time_limit(120s)
+  open_with(two_routes, []).run_random_steps(80)
 }
 
 // A number only takes effect once it's entered, since 1 is on the way to 12.

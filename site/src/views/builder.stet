@@ -17,7 +17,6 @@ pub view Builder() {
       </legend>
       <RouteList/>
     </fieldset>
-    <fieldset><legend>"Shares are measured by"</legend><MeasureList/></fieldset>
     <fieldset>
       <legend>"The treaty then takes effect"</legend>
       <PeriodField
@@ -65,5 +64,6 @@ pub view Builder() {
         on.change={desk.change(it => it.clause.withdrawal_notice = value)}
       />
     </fieldset>
+    <fieldset><legend>"Shares are measured by"</legend><MeasureList/></fieldset>
   </section>
 }

@@ -23,7 +23,7 @@
 .in-force span {
   position: absolute;
   bottom: .1rem;
-  left: .3rem;
+  left: min(.3rem, 100% - 3rem);
   color: var(--wax);
   font-weight: 700;
 }
