@@ -32,7 +32,8 @@ pub live lines = effects.annotate(@clause, @register)
 pub live latest = Position(@clause, @register, @register.days().last() else @opened_on)
 
 // Like the register, this looks ahead to any routes that open after that.
-pub live outlook = if @clause.openings().map(it => it.day).max() is some(last) and last > @latest.day {
+pub live outlook = if @clause.openings().map(it => it.day).max() is some(last)
+    and last > @latest.day {
   Position(@clause, @register, last)
 } else {
   @latest

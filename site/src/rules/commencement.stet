@@ -1,7 +1,7 @@
 // When a treaty enters into force, and what brought that about.
 import time { Date }
 import ./calendar { Day }
-import ./clause { Clause, all_hold }
+import ./clause { Clause, Fallbacks, all_hold }
 import ./condition { Condition, is_satisfied, goes_by_weight }
 import ./register { Entry, Register, State, count_changes_with_actions }
 import ./route { Route, lists_turning_days, meets, route_holds, turning_days }
@@ -43,6 +43,28 @@ pub fn find(clause: Clause, register: Register) -> Commencement? {
   met_on = try day_met(clause, register)
   (route, trigger) = trigger_on(clause, register, met_on)
   Commencement { met_on, route, trigger, start: clause.start_after(met_on) }
+}
+
+// Adding a route, in any place, never delays the start date or takes it away. That goes for any
+// day's position too, since the conditions are met no later.
+pub proof fn more_routes_never_delay(clause: Clause, fallbacks: Fallbacks, register: Register) {
+  require every route in clause.fallbacks { fallbacks.has(route) }
+
+  spec wider = Clause { ..clause, fallbacks }
+  claim if find(clause, register) returns some(before) and find(wider, register) returns outcome {
+    outcome is some(after) and after.met_on <= before.met_on and after.start <= before.start
+  }
+
+  prove every day: Date {
+    if all_hold(clause, register, day) { all_hold(wider, register, day) }
+  }
+
+  if find(clause, register) is some(before) {
+    prove fixes_date(wider, register, before.met_on)
+    if find(wider, register) is some(after) {
+      calendar.periods_keep_order(clause.wait, after.met_on, before.met_on)
+    }
+  }
 }
 
 // The route that's named holds on the triggering day. Either it opens that day, or the trigger is a
@@ -112,8 +134,25 @@ fn day_met(clause: Clause, register: Register) -> Day? {
     waits_begin_with_actions(clause, register, days, day)
   }
 
+  first_survivor(clause, register, days)
+}
+
+fn first_survivor(clause: Clause, register: Register, days: [Day]) -> Day? {
+  proved require lists_turning_days(clause.routes(), register, days)
+
+  claim if result is some(first) { days.has(first) and survives(clause, register, days, first) }
+  claim every day in days {
+    if survives(clause, register, days, day) { result is some(first) and first <= day }
+  }
+
   lapses =
     days.filter(day => clause.on_lapse == :wait_restarts and not clause.holds_on(register, day))
+  prove every day in days {
+    survives(clause, register, days, day)
+      == (all_hold(clause, register, day)
+        and not lapses.any(lapse => day < lapse < clause.start_after(day)))
+  }
+
   days.first_where(day => {
     start = clause.start_after(day)
     clause.holds_on(register, day) and not lapses.any(lapse => day < lapse < start)

@@ -2,7 +2,7 @@
 import time { Date }
 import ./calendar { Day }
 import ./clause { Clause, Opening, all_hold }
-import ./commencement { Commencement, fixes_date, has_true_trigger }
+import ./commencement { Commencement, fixes_date, has_true_trigger, stands_in }
 import ./condition { Condition, is_satisfied, goes_by_weight }
 import ./losses { Loss, has_fixed_date, is_true_loss, loses_date, losses_of, runs_from }
 import ./prospects { Prospect, next_opening_met, prospects_on }
@@ -127,6 +127,12 @@ pub fn Position.new(clause: Clause, register: Register, day: Date) -> Position {
     found
   } else {
     none
+  }
+
+  prove if treaty is some(found) { has_true_trigger(clause, register, found) } by {
+    if treaty is some(found) {
+      looking_back_keeps_the_trigger(clause, known, register, day, found)
+    }
   }
 
   Position {

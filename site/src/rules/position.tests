@@ -126,3 +126,20 @@ test "a day with no start date awaits the opening that would fix one if nothing 
     }
   }
 }
+
+test "on no day does another route delay the start date, or take it away" (
+  drawn: Rules,
+  steps: [Step; 16],
+) {
+  rules = each(copy drawn, drawn.eventful())
+  (clause, register) = (rules.clause(), rules.register(steps))
+  for at in 0..clause.fallbacks.size {
+    var fewer = copy clause
+    _ = fewer.fallbacks.remove(at)
+    for day in List.filled_by(13, slot => dates[rules.day(slot)]) {
+      before = Position(fewer, register, day).commencement else continue
+      expect Position(clause, register, day).commencement is some(after)
+        and after.start <= before.start
+    }
+  }
+}

@@ -66,6 +66,9 @@ pub fn Treaty.spell_groups(self, typed: [Text]) -> List<Text> {
 
 // Returns the name of everything that a share can be of.
 pub fn Treaty.quantities(self) -> List<Text> {
+  claim result.size == @measures.size + 1 and result[0] == "population"
+  claim every at, measure in @measures { result[at + 1] == measure }
+
   var names: List<Text> = ["population"]
   for measure in @measures { names.push(measure) }
   names
@@ -106,7 +109,9 @@ fn Treaty.check_measure_is_free(self, name: Str, except: Text?) {
 }
 
 pub fn Treaty.remove_measure(edit self, name: Text) {
-  claim fails == any condition in old @clause.all_conditions() { condition.measure() == name }
+  claim fails == any route in old @clause.routes() {
+    any condition in route.conditions { condition.measure() == name }
+  }
 
   if @clause.all_conditions().any(condition => condition.measure() == name) { fail MeasureInUse {} }
   @measures.retain(measure => measure != name)

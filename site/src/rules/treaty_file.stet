@@ -38,19 +38,26 @@ fn flaw_in(treaty: Treaty) -> Flaw? {
     if condition is :named_state(id) and treaty.register.state(id) is none {
       return :unlisted_state
     }
+  }
 
-    if condition.measure() is some(name) and not is_listed(name, treaty) {
-      return :unlisted_measure(name)
-    }
+  if find_unlisted_measure(treaty) is some(name) { return :unlisted_measure(name) }
+  if treaty.register.next_id > largest_id { :id_too_large } else { none }
+}
+
+fn find_unlisted_measure(treaty: Treaty) -> Text? {
+  claim (result is none) == lists_its_measures(treaty)
+
+  for condition in treaty.clause.all_conditions() {
+    if condition.measure() is some(name) and not is_listed(name, treaty) { return name }
   }
 
   for state in treaty.register.states {
     for name, _ in state.profile.figures {
-      if not is_listed(name, treaty) { return :unlisted_measure(name) }
+      if not is_listed(name, treaty) { return name }
     }
   }
 
-  if treaty.register.next_id > largest_id { :id_too_large } else { none }
+  none
 }
 
 fn is_listed(name: Str, treaty: Treaty) -> Bool { treaty.measures.any(measure => measure == name) }
@@ -76,13 +83,18 @@ spec fn is_sound(treaty: Treaty) -> Bool {
       }
     })
     and are_distinct(treaty.quantities())
-    and (every condition in treaty.clause.all_conditions() {
-      if condition.measure() is some(name) { is_listed(name, treaty) }
-    })
-    and (every state in states {
-      every name, _ in state.profile.figures { is_listed(name, treaty) }
-    })
+    and lists_its_measures(treaty)
     and treaty.register.next_id <= largest_id
+}
+
+spec fn lists_its_measures(treaty: Treaty) -> Bool {
+  opaque
+  (every condition in treaty.clause.all_conditions() {
+    if condition.measure() is some(name) { is_listed(name, treaty) }
+  })
+    and every state in treaty.register.states {
+      every name, _ in state.profile.figures { is_listed(name, treaty) }
+    }
 }
 
 spec fn are_distinct(names: [Text]) -> Bool {

@@ -25,8 +25,10 @@ pub const wait_restarts = Clause { ..date_stands, on_lapse: :wait_restarts }
 
 const most_tonnage = Portion { comparison: :at_least, share: Share.percent(60), measure: "tonnage" }
 
-pub const from_july =
-  Route { opens: day_of("2026-07-01"), conditions: [:states(2), :portion(most_tonnage)] }
+pub const from_july = Route {
+  opens: day_of("2026-07-01"),
+  conditions: [:states(2), :portion(most_tonnage)],
+}
 
 pub const two_routes = Clause { conditions: [:states(4)], fallbacks: [from_july] }
 

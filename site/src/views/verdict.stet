@@ -78,7 +78,12 @@ view Reasons() {
       other_details={@lost}
     />
   } else {
-    <Fact title="Triggering action" answer="None yet" detail={possible_trigger()} other_details={@awaited}/>
+    <Fact
+      title="Triggering action"
+      answer="None yet"
+      detail={possible_trigger()}
+      other_details={@awaited}
+    />
     <Fact
       title="General start date"
       answer="Not fixed"

@@ -26,6 +26,23 @@ proof fn looking_back_keeps_the_count(
   }
 }
 
+proof fn looking_back_keeps_the_trigger(
+  clause: Clause,
+  known: Register,
+  register: Register,
+  cut: Date,
+  found: Commencement,
+) {
+  require known.states.size == register.states.size
+  require every at, state in register.states { is_as_of(known.states[at], state, cut) }
+  require found.met_on <= cut, has_true_trigger(clause, known, found)
+
+  claim has_true_trigger(clause, register, found)
+
+  looking_back_keeps_a_route(clause.routes()[found.route], known, register, cut, found.met_on)
+  prove if found.trigger is some(entry) { stands_in(register, entry, found.met_on) }
+}
+
 proof fn looking_back_keeps_a_route(
   route: Route,
   known: Register,
