@@ -59,12 +59,7 @@ pub proof fn more_routes_never_delay(clause: Clause, fallbacks: Fallbacks, regis
     if all_hold(clause, register, day) { all_hold(wider, register, day) }
   }
 
-  if find(clause, register) is some(before) {
-    prove fixes_date(wider, register, before.met_on)
-    if find(wider, register) is some(after) {
-      calendar.periods_keep_order(clause.wait, after.met_on, before.met_on)
-    }
-  }
+  if find(clause, register) is some(before) { prove fixes_date(wider, register, before.met_on) }
 }
 
 // The route that's named holds on the triggering day. Either it opens that day, or the trigger is a

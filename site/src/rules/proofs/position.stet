@@ -40,7 +40,6 @@ proof fn looking_back_keeps_the_trigger(
   claim has_true_trigger(clause, register, found)
 
   looking_back_keeps_a_route(clause.routes()[found.route], known, register, cut, found.met_on)
-  prove if found.trigger is some(entry) { stands_in(register, entry, found.met_on) }
 }
 
 proof fn looking_back_keeps_a_route(
