@@ -1,6 +1,6 @@
 # Treaty Commencement Clause Builder
 
-A web page for drafting the clause that says when a treaty takes effect, and trying it against a register of invented states. It finds the triggering ratification, the general start date and each latecomer's own date, and shows which single further ratification would complete the conditions.
+A web page for drafting the clause that says when a treaty takes effect, and trying it against a register of invented states. It finds the trigger, the general start date and each latecomer's own date, and shows which single further ratification would complete the conditions.
 
 It's written in Stet, whose pages are experimental, and it has only been tried in Chromium.
 
@@ -11,18 +11,18 @@ It's written in Stet, whose pages are experimental, and it has only been tried i
 
 ## Using it
 
-1. **Compose the clause** from the menus. It can ask for a number of states, some or all of a group, a share of the population, or one particular state. The article is drafted below, ready to copy.
+1. **Compose the clause** from the menus. It can ask for a number of states, some or all of a group, a share of the population or of a measure such as tonnage, or one particular state, and it can have fallback routes. The article is drafted below, ready to copy.
 2. **Add states, and record** their signatures, ratifications and withdrawals. The form says what an action will do before you save it.
 3. **Read the answer** at the top, and each state's dates under "Dates by State".
-4. **Drag across the timeline** to see how things stood on any day. Otherwise the page shows the day of the latest action.
+4. **Drag across the timeline** to see how things stood on any day. Otherwise the page shows the day of the latest action, and "Today" goes to the real date.
 
-"New" has a blank treaty and three examples. One treaty is kept in the browser, and "Download" and "Open" keep others in files. The last 200 edits can be undone until you leave the page, or change the treaty in another tab.
+"New" has a blank treaty and four examples. One treaty is kept in the browser, and "Download" and "Open" keep others in files. The last 200 edits can be undone until you leave the page, or change the treaty in another tab.
 
 ## Routes
 
 A clause has one to four numbered routes, each with its own conditions. Route 1 is always open and can't be removed. Each other starts as a copy of route 1, and may have an opening date. The periods, the earliest date and the lapse rule are shared. A clause with one route never speaks of routes.
 
-- **The conditions are met** on a day when all those of one open route hold at its close. Two routes are never mixed. Start dates, lapses, losses and latecomers go by that, so adding a route never delays the general start date or takes it away.
+- **The conditions are met** on a day when all those of one open route hold at its close. Two routes are never mixed. Start dates, lapses, losses and latecomers go by that, so adding a route never delays the general start date or takes it away. It can still delay one state's own date, since an earlier trigger may make that state a latecomer.
 - **The trigger is a route's opening** if ratifications from before the triggering day, still standing at its close, already meet an open route. Otherwise it's that day's first standing ratification to complete an open route. The verdict names the route, and the lowest-numbered in a tie.
 - **An opening after the chosen day fixes nothing yet.** While there's no start date, the verdict names the next such route that the states which count already meet. The register and the timeline look ahead to openings, and "Next event" stops at each.
 - **One more ratification** offers each state that would complete a route that's open on the chosen day, and gives the others' shortfalls for each open route.
@@ -60,37 +60,41 @@ These hold for every clause and register:
 - **A signature alone never counts.** A state counts on a day exactly when it has ratified by then and hasn't withdrawn since. A state that has never ratified is never called bound.
 - **No state is counted twice,** however often it ratifies. No two states have the same name, ignoring case and the spaces around it. A new or changed name is refused exactly when it matches another state's, and that also ignores the spacing inside it, characters that don't show, and the style of an apostrophe (' ‘ ’ ʼ) or a dash (- ‐ ‑ – —). A name is still shown as it was typed.
 - **No two actions share an id,** which would make a save unreadable.
-- **A file that opens** has no two states or groups whose names match in that way, and its clause names no state that isn't listed.
-- **The conditions hold together on one day,** with shares of the population compared exactly. If the clause says that the date stands, that day is the first on which they hold. If it says that the wait starts again, it's the first from which they hold on every day of the wait. Either way, if there is such a day, it's found.
-- **The trigger** is a ratification in the register, made on that day by the state that's named, and that state still counts at the day's close.
+- **A measure's name** is refused exactly when it matches another's in that way, or "population". Deleting one is refused exactly when a condition of some route uses it.
+- **A file that opens** has no two states, groups or measures whose names match in that way, and no measure named "population". No route names a state or a measure that isn't listed, and no state has a figure for such a measure.
+- **A share is compared exactly.** A state outside its group adds nothing to the ratifiers or to the total, and nor does a blank. A share of a total of 0 is never met.
+- **The conditions hold together on one day,** which means all those of one route that's open that day. If the clause says that the date stands, that day is the first on which they hold. If it says that the wait starts again, it's the first from which they hold on every day of the wait. Either way, if there is such a day, it's found.
+- **The trigger's route** is open and met on that day. Either it opens that day and its opening is the trigger, or the trigger is a ratification in the register, made on that day by the state that's named, and that state still counts at the day's close.
+- **Adding a route** never delays the general start date or takes it away.
 - **The general start date** is the end of the wait, or the clause's earliest date if that's later. Each period has exactly its length in days or months.
 - **No state is bound before the treaty takes effect,** and none has a date while the treaty has none.
 - **Each state's dates are exact.** It's bound from the general date, or from a latecomer's own if that's later, until its notice runs out, as "Where the brief was silent" has it. Once the treaty has a date, so has every state that has ratified and never withdrawn, reckoned from its first ratification.
-- **One more ratification** is said to complete the conditions exactly when all of them would hold with that state added. Every state that doesn't yet count is tried.
-- **The warning** is given exactly when there's a start date and the states bound on it are none, or don't meet the conditions. It says which of those it is, and has just the unmet conditions, in the clause's order.
+- **One more ratification** is said to complete the conditions exactly when all those of a route that's open that day would hold with that state added. Every state that doesn't yet count is tried.
+- **The opening that's awaited** is the next of a route that the states which count already meet, and the lowest-numbered in a tie.
+- **The warning** is given exactly when there's a start date and the states bound on it are none, or meet no route that's open by then. It says which of those it is, and has just the unmet conditions of the trigger's route, in their order.
 - **The lost dates** are exactly those of the days that have no start date when the day before had one, and a date that has come is never lost. A day with no start date has the latest loss up to then. A line of the register that tells of a loss is a withdrawal on that day, and has the right date. No line of that day says only that it takes a ratification back.
-- **The position on any day,** which the verdict, the table of dates and the candidates are drawn from, is what those rules give with just the later actions left out. It never has the conditions unmet on a day from 1800 to 2999 on which they hold.
-- **The other panels agree with it.** A meter counts the same states, and is met exactly when its condition is. The timeline's bars cover just the days on which a condition holds, they all hold, or a state counts. A date that the register gives for an action is the start date for the whole register, that ratification's own date, or the end of that notice, and a state that's said to be released isn't bound that day. One that's said to be kept bound is bound from its new ratification until that takes effect, and one that's called a latecomer wasn't bound the day before its date.
+- **The position on any day,** which the verdict, the table of dates and the candidates are drawn from, is what those rules give with just the later actions left out, and no date fixed by a later opening. It never has the conditions unmet on a day from 1800 to 2999 on which they hold.
+- **The other panels agree with it.** A meter counts the same states, and is met exactly when its condition is. The timeline's bars cover just the days on which a condition holds, a route is open and all of its hold, or a state counts. A date that the register gives for an action is the start date for the whole register, that ratification's own date, or the end of that notice, and a state that's said to be released isn't bound that day. One that's said to be kept bound is bound from its new ratification until that takes effect, and one that's called a latecomer wasn't bound the day before its date.
 
 ### Where the proofs stop
 
 - They cover calls that return. That the rules never panic is only tested.
-- They end at the values that a view is given. No claim covers desk.stet, which picks the day, or the views, or the wording.
+- They end at the values that a view is given. No claim covers desk.stet, which picks the day and how far the timeline looks ahead, or the views, or the wording.
 - If a state ratifies or withdraws more than once in a day, the claims don't say which withdrawal ends which ratification. Its dates then rest on tests.
 - The claims share a few short helpers with the code, which are only tested: when two names match, whether a state is in a group, what each fraction is, which days a span covers, the order of actions and the list of them all, and finding a state or its first action of a kind.
 - Names that differ by a letter of another alphabet, such as a Cyrillic о for a Latin o, don't match. A treaty that's already in the browser is only checked for case and the spaces around a name, so that it can still be opened and put right. Until it is, two spellings count as two states or groups.
 
 ### Only tested
 
-- **Against a separate day-by-day model,** on generated registers of four states, with every kind of condition and period, across a year's end and a leap day: which of one day's ratifications is the trigger, a state's dates when it acts more than once in a day, which label its status gets beyond bound or not, and a meter's blocks. The model checks the proved dates, warnings and losses again too.
-- **Against the position,** on the same registers: that the register lists every action in order, marks one trigger, accounts for each date in the table, tells of each lost date, and says rightly which actions had no effect. Also that no day's warning lacks more than the verdict leaves room for.
+- **Against a separate day-by-day model,** on generated registers of four states, with up to four routes and every kind of condition and period, across a year's end and a leap day: whether the trigger is an opening or which of one day's ratifications, which route is named when several are met, which conditions each open route would still lack, a state's dates when it acts more than once in a day, which label its status gets beyond bound or not, and a meter's blocks. The model checks the proved dates, warnings and losses again too.
+- **Against the position,** on the same registers: that the register lists every action in order, marks the trigger if it's an action, accounts for each date in the table, tells of each lost date, and says rightly which actions had no effect. Also that no day's warning lacks more than the verdict leaves room for.
 - **Against a plain list:** editing the register, the order of actions within a day, and reading back a save.
-- **On other generated input:** that a name matches however it's spaced or cased and whichever apostrophes and dashes it has, that a downloaded treaty opens as it was and a misspelt field is refused, and that nothing panics at the limits of dates, periods and populations.
-- **By examples:** all that the page draws, words and saves, what a state would fall short by, and the periods of four real treaties. `slow/plant-mistakes` plants each mistake of slow/mistakes.txt in a copy of the project, and fails unless a test catches it. The gate doesn't run it, since it takes about half an hour.
+- **On other generated input:** that a name matches however it's spaced or cased and whichever apostrophes and dashes it has, that a downloaded treaty opens as it was and a misspelt field is refused, that renaming a measure changes nothing else and deleting one leaves no figure, and that nothing panics at the limits of dates, periods and populations.
+- **By examples:** all that the page draws, words and saves, what a state would fall short by, how many figures are blank, that a download from before routes and measures has the same answer and article, and the periods of four real treaties. `slow/plant-mistakes` plants each mistake of slow/mistakes.txt in a copy of the project, and fails unless a test catches it. The gate doesn't run it, since it takes about an hour.
 
 ### Checked as it runs
 
-A treaty that's read from a file or from the browser is refused if it lists a state or an action twice. The page says why a file was refused, and offers a save that it can't read as a download, until the next change replaces it. Dates and numbers are refused outside their ranges, whether they're typed or read.
+A treaty that's read from a file or from the browser is refused if it lists a state or an action twice, or has more than four routes. The page says why a file was refused, and offers a save that it can't read as a download, until the next change replaces it. Dates and numbers are refused outside their ranges, whether they're typed or read.
 
 ## Where the brief was silent
 
@@ -102,9 +106,10 @@ The owner has confirmed that conditions are judged at the close of a day, that a
 - The drafter chooses whether a withdrawal that breaks the conditions during the wait makes it start again. Once in force, the treaty stays in force, however many leave.
 - A latecomer is a state that ratifies after the triggering day. Its date is the later of its own and the general one.
 - Three months after 30 November is the last day of February.
-- The region is every listed state, and populations and groups don't change over time. Percentages are shown rounded down.
-- A treaty needs at least one ratification, and "every State" of a group with no members is never met.
-- Dates run from 1800 to 2999, counts and periods up to 999, and populations up to 100 billion.
+- The region is every listed state, and populations, figures and groups don't change over time. Percentages are shown rounded down.
+- Removing a route renumbers those after it. "Next event" stops at every opening, even one that changes nothing.
+- A treaty needs at least one ratification, by any route, and "every State" of a group with no members is never met.
+- Dates run from 1800 to 2999, counts and periods up to 999, and populations and figures up to 100 billion.
 
 ## The code
 

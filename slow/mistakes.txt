@@ -19,7 +19,7 @@ words/findings.stet: a shortfall doesn't name the state
 + Shortfall { condition: if tally.condition is :named_state(_) { :states(1) } else { tally.condition }, progress: tally.progress }
 
 views/timeline.stet: the lanes stop at the chosen day
-- desk.latest.standings.sorted_by
+- desk.outlook.standings.sorted_by
 + desk.position.standings.sorted_by
 
 # These are in the rest of what's drawn and worded.
@@ -49,8 +49,8 @@ views/meters.stet: the meters show the trigger's count before it has happened
 + desk.latest.commencement?.met_on
 
 views/meters.stet: an earlier day is labelled as the trigger
-- if desk.position.commencement is not none
-+ if desk.latest.commencement is not none
+- if desk.position.commencement?.trigger is not none
++ if desk.latest.commencement?.trigger is not none
 
 views/meters.stet: a threshold that can't be met is off the meter
 - max(tally.most, tally.progress.need)
@@ -77,8 +77,8 @@ views/register_table.stet: the wrong lines are marked as the trigger
 + line.effect is :joins(_)
 
 views/timeline.stet: the conditions' bars stop at the chosen day
-- runs_of(desk.clause, desk.register)
-+ runs_of(desk.clause, desk.register.up_to(desk.position.day))
+- runs_of(route, desk.register)
++ runs_of(route, desk.register.up_to(desk.position.day))
 
 views/timeline.stet: the treaty's line is at the trigger
 - @axis.percent(treaty.start)
@@ -143,6 +143,60 @@ views/verdict.stet: no room is left for a lost date
 words/findings.stet: a lost date is swapped with the day that it was lost
 - {date(value.start)} was lost on {date(value.day)}
 + {date(value.day)} was lost on {date(value.start)}
+
+# These are in routes and measures.
+
+views/timeline.stet: the states' lanes don't look ahead to an opening
+- desk.outlook.standings.sorted_by
++ desk.latest.standings.sorted_by
+
+views/timeline.stet: an opening's mark is off its day
+- @axis.percent(day)
++ 100.0 - @axis.percent(day)
+
+views/meters.stet: every route marks the trigger's block
+- if @treaty?.route == at {
++ if at < 9 {
+
+views/one_more.stet: one hopeless route makes the clause hopeless
+- desk.clause.routes().any(
++ desk.clause.routes().all(
+
+views/verdict.stet: an opening on the chosen day is still to come
+- opening.day > desk.position.day
++ opening.day >= desk.position.day
+
+views/route_list.stet: the last route is always the one that's removed
+- fallbacks.remove(at - 1)
++ fallbacks.pop()
+
+views/state_dialog.stet: a figure that doesn't read is saved as a blank
+- ".figure:invalid"
++ ".other:invalid"
+
+rules/commencement.stet: a ratification that stood from before is the trigger, and not the opening
+- return (route, none)
++ return (route, roll[size - 1].0.entry(roll[size - 1].1))
+
+rules/prospects.stet: of two routes that open together, the higher is awaited
+- found.day <= opens
++ found.day < opens
+
+rules/prospects.stet: a shortfall is given under another route's number
+- Gap { route: at,
++ Gap { route: found.size,
+
+rules/warning.stet: no room is left for a warning by a fallback route
+- routes: [routes[found.route]]
++ routes: [routes[0]]
+
+rules/condition.stet: a meter counts the blanks outside its group
+- portion.takes_in(state) and not
++ not
+
+rules/clause.stet: a measure is only renamed in route 1
+- rename_in(edit route.conditions, from, to)
++ rename_in(edit route.conditions, to, to)
 
 # These are in the parts of the rules that no claim covers.
 
