@@ -81,7 +81,7 @@ These hold for every clause and register:
 - They cover calls that return. That the rules never panic is only tested.
 - They end at the values that a view is given. No claim covers desk.stet, which picks the day and how far the timeline looks ahead, or the views, or the wording.
 - If a state ratifies or withdraws more than once in a day, the claims don't say which withdrawal ends which ratification. Its dates then rest on tests.
-- The claims share a few short helpers with the code, which are only tested: when two names match, whether a state is in a group, what each fraction is, which days a span covers, the order of actions and the list of them all, and finding a state or its first action of a kind.
+- The claims share a few short helpers with the code, which are only tested: when two names match, whether a state is in a group, which group or measure a condition asks for, what each fraction is, which days a span covers, the order of actions and the list of them all, and finding a state or its first action of a kind.
 - Names that differ by a letter of another alphabet, such as a Cyrillic о for a Latin o, don't match. A treaty that's already in the browser is only checked for case and the spaces around a name, so that it can still be opened and put right. Until it is, two spellings count as two states or groups.
 
 ### Only tested
