@@ -45,7 +45,7 @@
 
 .condition .name { padding-block: .15rem; line-height: 1.15; overflow-wrap: anywhere; white-space: normal; }
 
-.route { font: 700 .9rem var(--font-heading); }
+.heading { font: 700 .9rem var(--font-heading); }
 
 .together {
   min-height: 1.9rem;

@@ -76,7 +76,7 @@ view RouteLanes(at: Size, route: Route) {
   live of_route = phrases.naming_route("of", at, desk.clause)
 
   if desk.clause.has_several_routes() {
-    <Lane class="condition route" name={findings.route_heading(at, route)}>
+    <Lane class="condition heading" name={findings.route_heading(at, route)}>
       if route.opens is some(day) { <OpeningMark at={at} day={day}/> }
     </Lane>
   }
