@@ -55,7 +55,7 @@
   font-weight: 700;
 }
 
-/* Presses go through to the scrubber, except on a mark. */
+/* Presses go through to the scrubber, except on an action's mark. */
 .marks { position: relative; pointer-events: none; }
 .marks::before {
   content: "";
@@ -85,7 +85,7 @@
 }
 
 .opening { width: 4px; height: 14px; border-radius: 1px; background: var(--foreground); }
-.marks > .opening { cursor: default; }
+.marks > .opening { pointer-events: none; }
 
 .trigger { background: var(--wax); box-shadow: 0 0 0 2px var(--card), 0 0 0 3.5px var(--wax); }
 

@@ -94,16 +94,13 @@ view RouteLanes(at: Size, route: Route) {
 }
 
 view OpeningMark(at: Size, day: Date) {
-  live title = "Opening of {phrases.route(at)} on {english.date(day)}"
-
   <span
     class="mark opening"
     class.trigger={
       desk.outlook.commencement is some(treaty) and treaty.route == at and treaty.trigger is none
     }
     role="img"
-    aria-label={@title}
-    data-tip={@title}
+    aria-label="Opening of {phrases.route(at)} on {english.date(day)}"
     style.left="{@axis.percent(day)}%"
   ></span>
 }

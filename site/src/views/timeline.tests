@@ -117,3 +117,12 @@ test "the lanes are grouped by route, and look ahead to an opening" {
   expect (mark.x + mark.width / 2.0 - bar.x).abs() < 0.5
   expect tab.bounding_box(css(".in-force")).x == tab.bounding_boxes(css(".marks .bound"))[0].x
 }
+
+test "a press on an opening's mark goes to its day" {
+  tab = open_with(two_routes, [])
+  (mark, plot) = (tab.bounding_box(css(".marks .opening")), tab.bounding_box(css(".scrubber")))
+  tab.point_at(css(".scrubber"), mark.x + 2.0 - plot.x, mark.y + 7.0 - plot.y)
+  tab.pointer_down()
+  tab.pointer_up()
+  expect shown_day(tab) == "2026-07-01"
+}
