@@ -90,7 +90,7 @@ These hold for every clause and register:
 - **Against the position,** on the same registers: that the register lists every action in order, marks the trigger if it's an action, accounts for each date in the table, tells of each lost date, and says rightly which actions had no effect. Also that no day's warning lacks more than the verdict leaves room for.
 - **Against a plain list:** editing the register, the order of actions within a day, and reading back a save.
 - **On other generated input:** that a name matches however it's spaced or cased and whichever apostrophes and dashes it has, that a downloaded treaty opens as it was and a misspelt field is refused, that renaming a measure changes nothing else and deleting one leaves no figure, and that nothing panics at the limits of dates, periods and populations.
-- **By examples:** all that the page draws, words and saves, what a state would fall short by, how many figures are blank, that a download from before routes and measures has the same answer and article, and the periods of four real treaties. `slow/plant-mistakes` plants each mistake of slow/mistakes.txt in a copy of the project, and fails unless a test catches it. The gate doesn't run it, since it takes about an hour.
+- **By examples:** all that the page draws, words and saves, what a state would fall short by, how many figures are blank, that a download from before routes and measures has the same answer and article, and the periods of four real treaties. `slow/plant-mistakes` plants each mistake of slow/mistakes.txt in a copy of the project, and fails unless a test catches it. The gate doesn't run it, since it takes about half an hour.
 
 ### Checked as it runs
 

@@ -1,4 +1,5 @@
 # Mistakes for plant-mistakes. Each has its file and title, the right code, and then the wrong code.
+# A line after those names the tests to try first, if they aren't the file's own.
 
 # These are in the figures that were found to be unchecked when the page was first built.
 
@@ -13,10 +14,12 @@ views/dates_table.stet: the columns always have the last term
 words/findings.stet: a named state's meter reads the wrong way
 - { "ratified" } else { "missing" }
 + { "missing" } else { "ratified" }
+? views/meters.tests
 
 words/findings.stet: a shortfall doesn't name the state
 - Shortfall { condition: tally.condition, progress: tally.progress }
 + Shortfall { condition: if tally.condition is :named_state(_) { :states(1) } else { tally.condition }, progress: tally.progress }
+? views/meters.tests
 
 views/timeline.stet: the lanes stop at the chosen day
 - desk.outlook.standings.sorted_by
@@ -27,22 +30,27 @@ views/timeline.stet: the lanes stop at the chosen day
 desk.stet: the latest position is the first day's
 - @register.days().last()
 + @register.days().first()
+? views/day_picker.tests
 
 desk.stet: looking back uses another clause
 -   Position(@clause, @register, day)
 +   Position(Treaty.blank().clause, @register, day)
+? views/day_picker.tests
 
 views/verdict.stet: the seal goes by the latest day
 - is_in_force(desk.position.commencement, desk.position.day)
 + is_in_force(desk.position.commencement, desk.latest.day)
+? views/day_picker.tests
 
 views/verdict.stet: a state that's leaving isn't counted as bound
 - it.status.is_bound()
 + it.status == :party
+? views/day_picker.tests
 
 views/verdict.stet: a state that has only ratified is said to have a date
 - it.status == :waiting
 + it.status is :waiting | :ratified
+? app.tests
 
 views/meters.stet: the meters show the trigger's count before it has happened
 - desk.position.commencement?.met_on
@@ -95,6 +103,7 @@ views/timeline.stet: a tick is off its day
 views/scrubber.stet: the line stays at the latest day
 - axis.percent(desk.position.day)
 + axis.percent(desk.latest.day)
+? views/timeline.tests
 
 views/builder.stet: the notice's menu starts from the general wait
 - period={desk.clause.withdrawal_notice}
@@ -103,26 +112,32 @@ views/builder.stet: the notice's menu starts from the general wait
 words/findings.stet: "more than" is worded as "at least"
 - "over {phrases.portion(portion)}
 + "{phrases.portion(portion)}
+? views/meters.tests
 
 words/findings.stet: every state of a group is worded as any
 - "every {group} State"
 + "any {group} State"
+? views/meters.tests
 
 words/findings.stet: an empty withdrawal is said to take something back
 - "No effect: there is no ratification to withdraw."
 + effect(:takes_back)
+? views/register_table.tests
 
 words/findings.stet: a ratification that never took effect is said to count
 - "Withdrawn before it took effect."
 + effect(:counts)
+? views/register_table.tests
 
 words/findings.stet: a ratification that counts is said to have no effect
 - "Counts toward the conditions."
 + effect(:already_counted)
+? views/register_table.tests
 
 words/findings.stet: a withdrawal is said to have no effect
 - "Takes the ratification back before it has taken effect."
 + effect(:nothing_to_withdraw)
+? views/register_table.tests
 
 words/article.stet: the article always says that the wait starts again
 - lapse(clause.on_lapse,
@@ -143,6 +158,7 @@ views/verdict.stet: no room is left for a lost date
 words/findings.stet: a lost date is swapped with the day that it was lost
 - {date(value.start)} was lost on {date(value.day)}
 + {date(value.day)} was lost on {date(value.start)}
+? views/verdict.tests
 
 # These are in routes and measures.
 
@@ -165,6 +181,7 @@ views/one_more.stet: one hopeless route makes the clause hopeless
 views/verdict.stet: an opening on the chosen day is still to come
 - opening.day > desk.position.day
 + opening.day >= desk.position.day
+? views/routes.tests
 
 views/route_list.stet: the last route is always the one that's removed
 - fallbacks.remove(at - 1)
@@ -173,6 +190,7 @@ views/route_list.stet: the last route is always the one that's removed
 views/state_dialog.stet: a figure that doesn't read is saved as a blank
 - ".figure:invalid"
 + ".other:invalid"
+? views/measures.tests
 
 rules/commencement.stet: a ratification that stood from before is the trigger, and not the opening
 - return (route, none)
@@ -181,6 +199,7 @@ rules/commencement.stet: a ratification that stood from before is the trigger, a
 rules/prospects.stet: of two routes that open together, the higher is awaited
 - found.day <= opens
 + found.day < opens
+? rules/position.tests
 
 rules/prospects.stet: a shortfall is given under another route's number
 - Gap { route: at,
@@ -193,10 +212,12 @@ rules/warning.stet: no room is left for a warning by a fallback route
 rules/condition.stet: a meter counts the blanks outside its group
 - portion.takes_in(state) and not
 + not
+? views/measures.tests
 
 rules/clause.stet: a measure is only renamed in route 1
 - rename_in(edit route.conditions, from, to)
 + rename_in(edit route.conditions, to, to)
+? rules/treaty.tests
 
 # These are in the parts of the rules that no claim covers.
 
@@ -211,6 +232,7 @@ rules/warning.stet: no room is left for a warning during a wait that's later los
 rules/history.stet: a corrected action goes to the end of its day
 - @actions.sort_by(it => it.order())
 + @actions.sort_by(it => it.day)
+? rules/register.tests
 
 rules/position.stet: a signature hides a withdrawal
 - if state.history.first(:ratification) is not none {
@@ -223,10 +245,12 @@ rules/effects.stet: a ratification on the triggering day is a latecomer's
 rules/tally.stet: a meter leaves out the blocks of weight one
 - part.weight > 0
 + part.weight > 1
+? rules/agreement.tests
 
 rules/condition.stet: three quarters is three fifths
 - | 3              | 4
 + | 3              | 5
+? rules/agreement.tests
 
 rules/register.stet: a day's lines are listed by state
 - all.sorted_by(entry => entry.action.order())

@@ -16,8 +16,9 @@ project = Path(__file__).resolve().parent.parent
 def mistakes():
     for block in (project / "slow/mistakes.txt").read_text().strip().split("\n\n"):
         if not block.startswith("#"):
-            title, right, wrong = block.split("\n")
-            yield title, right.removeprefix("- "), wrong.removeprefix("+ ")
+            title, right, wrong, *hint = block.split("\n")
+            likeliest = (hint[0] if hint else title.split(":")[0]).removeprefix("? ")
+            yield title, right.removeprefix("- "), wrong.removeprefix("+ "), likeliest
 
 
 def stet(copy, *arguments):
@@ -26,27 +27,27 @@ def stet(copy, *arguments):
     )
 
 
-def outcome(copy, source):
+def outcome(copy, likeliest):
     if stet(copy, "check").returncode != 0:
         return "STALE, since it doesn't compile"
 
-    # The file's own tests are much quicker than all of them, and are usually enough.
-    own = source.with_suffix(".tests")
-    for tests in [[own], []] if own.exists() else [[]]:
+    # One file's tests are much quicker than all of them, and are usually enough.
+    first = (copy / "site/src" / likeliest).with_suffix(".tests")
+    for tests in [[first], []] if first.exists() else [[]]:
         if failure := re.search(r"(\w+\.\w+:\d+): (failed|panic)", stet(copy, "test", *tests).stdout):
             return f"caught at {failure[1]}"
 
     return "MISSED"
 
 
-def plant(copy, title, right, wrong):
+def plant(copy, title, right, wrong, likeliest):
     source = copy / "site/src" / title.split(":")[0]
     text = source.read_text()
     if text.count(right) != 1:
         return "STALE, since its line has changed"
 
     source.write_text(text.replace(right, wrong))
-    result = outcome(copy, source)
+    result = outcome(copy, likeliest)
     source.write_text(text)
     return result
 
@@ -57,9 +58,9 @@ with tempfile.TemporaryDirectory() as folder:
     # With saved/, a mistake in a saved type would be stopped before it reached the tests.
     shutil.copytree(project, copy, ignore=shutil.ignore_patterns(".git", "tmp", "dist", "saved"))
     results = []
-    for title, right, wrong in mistakes():
+    for title, *mistake in mistakes():
         if any(word in title for word in sys.argv[1:] or [""]):
-            results.append(plant(copy, title, right, wrong))
+            results.append(plant(copy, title, *mistake))
             print(f"{title}: {results[-1]}", flush=True)
 
 caught = sum(result.startswith("caught") for result in results)
