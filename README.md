@@ -36,6 +36,17 @@ A share can be of the population or of a measure that the drafter adds, such as 
 - Each state has a whole figure for each measure, from 0 to 100 billion. A blank counts as 0, and a meter says how many of the figures in its total are blank.
 - "Open" refuses what the forms would.
 
+## Named days
+
+The clause has a tick box, "A State may name its own date", which starts unticked, in older treaties too. While it's ticked, the article has a last paragraph that allows this, and the form for a ratification has an optional "Named day". Unticking it keeps the named days, but ignores them.
+
+- **The named day becomes the state's own date,** whether that's sooner or later than it would otherwise have had, and any ratifier may name one. Its basis is "Named by the State". Withdrawals, the warning, the timeline and "Next event" treat it as any other state's date.
+- **No state is bound before the treaty takes effect,** so one that names a day before the general start date has that date instead. Its basis is then "Named by the State, held to the general date".
+- **The state still counts from the day that it ratifies.** Naming a day never changes the trigger, the general start date or another state's dates.
+- **It can be the day of the ratification, but no earlier.** The form and "Open" refuse an earlier one, and "Open" refuses one on a signature or a withdrawal. Correcting a ratification to either of those drops its named day.
+- **That holds while the box is unticked too,** so that no named day is lost unseen. The form then refuses to move a ratification past the day that it names, and says to tick the box to change that day.
+- **The register and the form's preview** end with "It names 10 May 2026." A repeated ratification still has no effect, and its line leaves out any day that it names.
+
 ## Holes in a clause
 
 The page follows the article that it drafts, even where that leaves a hole. The owner has settled these three:
