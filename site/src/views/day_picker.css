@@ -14,5 +14,6 @@ input { width: auto; height: 1.75rem; min-height: 0; padding-block: 0; border-co
 input, .small { background: #ffffff14; color: #fff; }
 .small:enabled:hover { background: #fff3; }
 
+.arrows { display: flex; gap: inherit; }
 .left-out { margin-inline: .4rem; color: #ffd98a; }
 .link { color: #fff; }

@@ -31,24 +31,26 @@ pub view DayPicker() {
       />
     </label>
     <button class="small" on.click={desk.look_at(desk.today())}>"Today"</button>
-    <button
-      class="icon small"
-      aria-label="Previous event"
-      data-tip="Previous event"
-      disabled={@previous is none}
-      on.click={desk.look_at(@previous)}
-    >
-      <Icon name={icons.chevron_left}/>
-    </button>
-    <button
-      class="icon small"
-      aria-label="Next event"
-      data-tip="Next event"
-      disabled={@next is none}
-      on.click={desk.look_at(@next)}
-    >
-      <Icon name={icons.chevron_right}/>
-    </button>
+    <span class="arrows">
+      <button
+        class="icon small"
+        aria-label="Previous event"
+        data-tip="Previous event"
+        disabled={@previous is none}
+        on.click={desk.look_at(@previous)}
+      >
+        <Icon name={icons.chevron_left}/>
+      </button>
+      <button
+        class="icon small"
+        aria-label="Next event"
+        data-tip="Next event"
+        disabled={@next is none}
+        on.click={desk.look_at(@next)}
+      >
+        <Icon name={icons.chevron_right}/>
+      </button>
+    </span>
     if @left_out > 0 {
       <span class="left-out">
         "{@left_out.with_noun("later action", "later actions")} left out"

@@ -77,3 +77,13 @@ test "Today goes to the reader's own date, even if the page has been open overni
     wait(24h)
   }
 }
+
+test "the two arrows stay side by side on a phone of any width" {
+  set_time_limit(120s)
+  tab = open_tab("/")
+  for width in 300..=440 by 10 {
+    tab.resize(width, 800)
+    (previous, next) = (tab.bounding_box("Previous event"), tab.bounding_box("Next event"))
+    expect next.y == previous.y and previous.x < next.x < previous.x + 2.0 * previous.width
+  }
+}
