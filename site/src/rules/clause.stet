@@ -24,6 +24,7 @@ pub data Clause is Json {
   on_lapse: OnLapse = :date_stands,
   latecomer_wait: Period = Period { reckoning: :days, length: 30 },
   withdrawal_notice: Period = Period { reckoning: :months, length: 6 },
+  allows_named_days: Bool = false,
 }
 
 // The rules know a route by its place in this list, which is one less than its number.

@@ -24,13 +24,14 @@ table kind_of(verb: Str) -> Kind {
   else        => panic("no such verb")
 }
 
-// Each line is like "2026-01-05 A ratifies".
+// Each line is like "2026-01-05 A ratifies", and may go on " naming 2026-02-01".
 pub fn register_of(lines: [Str]) -> Register {
   var register = Register()
   for profile in profiles { _ = register.add_state(profile) }
   for line in lines {
-    [day, name, verb] = line.words().list() else panic("not three words")
-    register.record(id_of(name), kind_of(verb), day_of(day))
+    (action, named) = line.cut_text(" naming ")
+    [day, name, verb] = action.words().list() else panic("not three words")
+    register.record(id_of(name), kind_of(verb), day_of(day), named_day: named.map(day_of))
   }
 
   register

@@ -11,7 +11,10 @@ pub table Kind | label: Str {
 
 pub Kind is Json
 
-pub data Action is Json { key id: Int, day: Day, kind: Kind }
+// `named_day` is the day from which the state says that it will be bound, if the clause lets it.
+pub data Action is Json { key id: Int, day: Day, kind: Kind, named_day: Day? = none }
+  where named_day is none or kind == :ratification, "must be a ratification to name a day",
+    not (named_day is some(named) and named < day), "must not name a day before its own"
 
 // Ids rise as actions are entered, so they give the order of those that share a day.
 pub fn Action.order(self) -> (Day, Int) { (@day, @id) }

@@ -213,8 +213,14 @@ fn Profile.with_figure_moved(self, from: Str, to: Text?) -> Profile {
 pub fn Register.remove_state(edit self, id: StateId) { @states.retain(state => state.id != id) }
 
 // Returns the new action's id.
-pub fn Register.record(edit self, state: StateId, kind: Kind, day: Day) -> ignorable Int {
-  action = Action { id: @next_id, day, kind }
+pub fn Register.record(
+  edit self,
+  state: StateId,
+  kind: Kind,
+  day: Day,
+  named_day: Day? = none,
+) -> ignorable Int {
+  action = Action { id: @next_id, day, kind, named_day }
   @next_id += 1
   @file_under(state, action)
   action.id

@@ -61,3 +61,22 @@ test "a file is refused for a fifth route, or for a slip in any of its routes" {
   of_group = share.replace(`"measure":"tonnage"`, `"group":"Coastal"`)
   expect parse(sound.replace(condition, of_group)) fails Flaw.group_twice(_, _)
 }
+
+test "a file may name a ratification's own day, but no earlier one, and none for another action" {
+  clause = Clause { allows_named_days: each(true, false) }
+  register = register_of(["2026-05-01 C ratifies naming 2026-05-10"])
+  draft = Treaty { title: "", measures: ["tonnage"], clause, register }
+  sound = json.encode(draft)
+  expect parse(sound) == draft
+  expect parse(sound.replace("2026-05-10", "2026-05-01")) succeeds
+  slips: List<(Str, Str)> = [
+    ("2026-05-10", "2026-04-30"),
+    ("2026-05-01", "2026-05-11"),
+    ("2026-05-10", "3026-05-10"),
+    ("ratification", "signature"),
+    ("ratification", "withdrawal"),
+  ]
+  for (right, slip) in slips {
+    expect parse(sound.replace(right, slip)) fails Flaw.malformed(_)
+  }
+}
