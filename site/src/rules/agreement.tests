@@ -129,13 +129,20 @@ test "each date in the table is accounted for in the register" (rules: Rules, st
     own = lines.filter(line => line.entry.state == standing.state.id)
     for term in standing.terms {
       that_day = own.filter(line => line.entry.action.day == term.ratified_on).map(it => it.effect)
-      if term.basis == :original {
+      is_named = term.basis is :named | :named_too_soon
+      if term.basis == :original
+          or (is_named
+            and position.commencement is some(treaty)
+            and term.ratified_on <= treaty.met_on) {
         expect that_day.any(effect => effect is :counts | :triggers(_))
       } else {
         expect that_day.has(:joins(term.span.from))
       }
 
-      if term.basis != :latecomer { expect position.commencement?.start == term.span.from }
+      if term.basis is not :latecomer | :named {
+        expect position.commencement?.start == term.span.from
+      }
+
       if term.span.until is some(end) { expect own.any(line => line.effect == :leaves(end)) }
     }
   }

@@ -3,6 +3,7 @@ import json { Json }
 import time { Date }
 import ./calendar { Day, Period }
 import ./condition { Condition }
+import ./history { Action }
 import ./register { Name, Register, State }
 import ./route { Route, meets, route_holds }
 
@@ -120,4 +121,9 @@ pub fn Clause.start_after(self, day: Day) -> Date {
 
   start = @wait.after(day)
   if @not_before is some(earliest) and earliest > start { earliest } else { start }
+}
+
+// Returns the day that an action names, unless the clause ignores named days.
+pub fn Clause.day_named_by(self, action: Action) -> Day? {
+  if @allows_named_days { action.named_day } else { none }
 }

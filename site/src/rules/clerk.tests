@@ -13,7 +13,11 @@ pub type Few = Int where 0 <= it <= 3
 
 // Actions fall on just 13 days, so that they often share one, or land on a date that's due.
 pub type Slot = Int where 0 <= it <= 12
-pub data Step { slot: Slot, state: Few, kind: Kind }
+
+// A named day is as long after its ratification as one of the first 12 of them is after day 0.
+pub type Lead = Int where 0 <= it <= 11
+
+pub data Step { slot: Slot, state: Few, kind: Kind, lead: Lead? }
 
 // Those days run on from each other, or else lie around the ends of months.
 pub type Pace = daily | month_ends
@@ -51,6 +55,7 @@ pub data Rules {
   notice: Delay,
   floor: Slot?,
   restarts: Bool,
+  may_name: Bool,
 }
 
 // The clerk's calendar starts on 30 November 2023, and outlasts every period.
@@ -75,6 +80,10 @@ fn turn_pages() -> List<Page> {
 
 pub fn Rules.day(self, slot: Slot) -> Int {
   if @pace == :daily { slot } else { month_ends[slot] }
+}
+
+pub fn Rules.day_named(self, step: Step) -> Int? {
+  if step.kind == :ratification { @day(step.slot) + @day(try step.lead) } else { none }
 }
 
 // Few drawn cases have a withdrawal during the wait. With an easier clause and a longer wait, most
@@ -232,6 +241,7 @@ pub fn Rules.diary(self, steps: [Step], state: Int, today: Int = horizon) -> Lis
     for step in steps.filter(it => it.state == state and @day(it.slot) == day) {
       if step.kind == :ratification and due is none {
         due = if day <= met { start } else { max(start, @late.end(day)) }
+        if @may_name and @day_named(step) is some(named) { due = max(start, named) }
       } else if step.kind == :withdrawal {
         if is_member { released = @notice.end(day) }
         is_member = false
@@ -285,13 +295,15 @@ pub fn Rules.clause(self) -> Clause {
     on_lapse: if @restarts { :wait_restarts } else { :date_stands },
     latecomer_wait: @late.period(),
     withdrawal_notice: @notice.period(),
+    allows_named_days: @may_name,
   }
 }
 
 pub fn Rules.register(self, steps: [Step]) -> Register {
   var register = register_of([])
   for step in steps {
-    register.record(id_at(step.state), step.kind, dates[@day(step.slot)])
+    named_day = @day_named(step).map(day => dates[day])
+    register.record(id_at(step.state), step.kind, dates[@day(step.slot)], named_day: named_day)
   }
 
   register

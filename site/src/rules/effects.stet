@@ -84,11 +84,11 @@ pub spec fn is_borne_out(
     :joins(from) => kind == :ratification
       and is_bound(history, clause, treaty, from)
       and treaty is some(found)
-      and from == due_date(day, clause, found)
+      and from == due_date(action, clause, found)
       and not is_bound(history, clause, treaty, eve_of(from))
     :keeps_bound(from) => kind == :ratification
       and treaty is some(found)
-      and from == due_date(day, clause, found)
+      and from == due_date(action, clause, found)
       and every between: Date {
         if day <= between <= from { is_bound(history, clause, treaty, between) }
       }
@@ -146,7 +146,7 @@ fn is_in_time(
   treaty: Commencement,
 ) -> Bool {
   proved require history.consents().has(consent)
-  proved require from == due_date(consent.ratification.day, clause, treaty)
+  proved require from == due_date(consent.ratification, clause, treaty)
 
   claim if result {
     every day: Date {
@@ -160,7 +160,7 @@ fn is_in_time(
 
   // Only a consent that had been withdrawn by then can bind the state any sooner.
   prove every other in history.consents() {
-    from <= due_date(other.ratification.day, clause, treaty)
+    from <= due_date(other.ratification, clause, treaty)
       or (other.withdrawal is some(ended) and ended.day <= ratified_on)
   }
 

@@ -27,7 +27,7 @@ test "every panel has an answer for any clause, populations and dates" (
   clause: Clause,
   kept_conditions: Few,
   populations: [Population; 4],
-  actions: [(Few, Kind, When); 10],
+  actions: [(Few, Kind, When, When?); 10],
 ) {
   var drafted = copy clause, register = Register()
 
@@ -38,7 +38,15 @@ test "every panel has an answer for any clause, populations and dates" (
     _ = register.add_state(Profile { name: "State {at}", population })
   }
 
-  for (state, kind, when) in actions { register.record(id_at(state), kind, when.day()) }
+  for (state, kind, when, names) in actions {
+    named_day: Day? = if kind == :ratification {
+      names.map(it => max(it.day(), when.day()))
+    } else {
+      none
+    }
+
+    register.record(id_at(state), kind, when.day(), named_day: named_day)
+  }
 
   expect annotate(drafted, register).size == 10
   for route in drafted.routes() {

@@ -1,5 +1,6 @@
 import ./calendar { day_of }
 import ./clerk { Few, Rules, Slot, Step, dates, horizon, id_at }
+import ./effects { annotate }
 import ./fixtures { register_of }
 
 test "a state goes through each status in turn" {
@@ -141,5 +142,50 @@ test "on no day does another route delay the start date, or take it away" (
       expect Position(clause, register, day).commencement is some(after)
         and after.start <= before.start
     }
+  }
+}
+
+fn without_named_days(steps: [Step], state: Few?) -> List<Step> {
+  steps.map(step => Step {
+    ..step,
+    lead: if state is none or state == step.state { none } else { step.lead },
+  })
+}
+
+fn cause_of(position: Position) -> (Day, Size, Int?, Date)? {
+  position.commencement.map(it => (it.met_on, it.route, it.trigger?.action.id, it.start))
+}
+
+test "on no day does naming change the trigger, the start date or another state's dates" (
+  drawn: Rules,
+  steps: [Step; 16],
+  namer: Few,
+) {
+  rules = Rules { ..each(copy drawn, drawn.eventful()), may_name: true }
+  (named, plain) = (rules.register(steps), rules.register(without_named_days(steps, namer)))
+  for day in List.filled_by(13, slot => dates[rules.day(slot)]) {
+    (one, other) = (Position(rules.clause(), named, day), Position(rules.clause(), plain, day))
+    expect cause_of(one) == cause_of(other) and one.loss == other.loss
+    for state in 0..4 {
+      if state != namer { expect one.standings[state] == other.standings[state] }
+    }
+  }
+}
+
+test "a clause that doesn't allow named days has the answers that it would have with none" (
+  drawn: Rules,
+  steps: [Step; 16],
+) {
+  rules = Rules { ..each(copy drawn, drawn.eventful()), may_name: false }
+  clause = rules.clause()
+  (named, plain) = (rules.register(steps), rules.register(without_named_days(steps, none)))
+  expect annotate(clause, named).map(it => it.effect)
+    == annotate(clause, plain).map(it => it.effect)
+  for day in List.filled_by(13, slot => dates[rules.day(slot)]) {
+    (one, other) = (Position(clause, named, day), Position(clause, plain, day))
+    expect cause_of(one) == cause_of(other) and one.warning == other.warning
+    expect one.milestones(clause) == other.milestones(clause)
+    expect one.standings.map(it => (it.status, it.terms))
+      == other.standings.map(it => (it.status, it.terms))
   }
 }

@@ -3,27 +3,33 @@ import time { Date }
 import ./calendar { Day, Span, are_apart }
 import ./clause { Clause }
 import ./commencement { Commencement }
-import ./history { Consent, History }
+import ./history { Action, Consent, History }
 
 pub type Basis =
-  | original   // It had ratified by the day that the conditions were met.
-  | latecomer  // It ratified later, and has a date of its own.
-  | held_back  // It ratified later, but its own date would have come before the treaty's.
+  | original        // It had ratified by the day that the conditions were met.
+  | latecomer       // It ratified later, and has a date of its own.
+  | held_back       // It ratified later, but its own date would have come before the treaty's.
+  | named           // It named its own date.
+  | named_too_soon  // It named a day before the treaty's.
 
 // One unbroken stretch as a party, and the ratification that began it.
 pub data Term { ratified_on: Day, basis: Basis, span: Span }
 
-// The date that the clause gives to a ratification of this day.
-pub spec fn due_date(ratified_on: Day, clause: Clause, treaty: Commencement) -> Date {
-  if ratified_on <= treaty.met_on { return treaty.start }
-  max(treaty.start, clause.latecomer_wait.after(ratified_on))
+// The date that the clause gives to a ratification.
+pub spec fn due_date(ratification: Action, clause: Clause, treaty: Commencement) -> Date {
+  if clause.allows_named_days and ratification.named_day is some(named) {
+    return max(treaty.start, named)
+  }
+
+  if ratification.day <= treaty.met_on { return treaty.start }
+  max(treaty.start, clause.latecomer_wait.after(ratification.day))
 }
 
 // A consent binds from its date until its notice runs out, unless it was withdrawn before that
 // date, or by the close of the day that the date is reckoned from.
 pub spec fn binds(consent: Consent, clause: Clause, treaty: Commencement, day: Date) -> Bool {
   opaque
-  due = due_date(consent.ratification.day, clause, treaty)
+  due = due_date(consent.ratification, clause, treaty)
   due <= day
     and if consent.withdrawal is some(ended) {
       ended.day >= due
@@ -34,14 +40,26 @@ pub spec fn binds(consent: Consent, clause: Clause, treaty: Commencement, day: D
 }
 
 // The term begins on exactly the date that its ratification is due, and gives the true reason.
-pub spec fn begins_when_due(term: Term, clause: Clause, treaty: Commencement) -> Bool {
-  term.span.from == due_date(term.ratified_on, clause, treaty) and match term.basis {
-    :original => term.ratified_on <= treaty.met_on
-    :latecomer => term.ratified_on > treaty.met_on
-      and clause.latecomer_wait.after(term.ratified_on) >= treaty.start
-    :held_back => term.ratified_on > treaty.met_on
-      and clause.latecomer_wait.after(term.ratified_on) < treaty.start
-  }
+pub spec fn begins_when_due(
+  term: Term,
+  given: Action,
+  clause: Clause,
+  treaty: Commencement,
+) -> Bool {
+  named: Day? = if clause.allows_named_days { given.named_day } else { none }
+  term.ratified_on == given.day
+    and term.span.from == due_date(given, clause, treaty)
+    and match term.basis {
+      :original => named is none and given.day <= treaty.met_on
+      :latecomer => named is none
+        and given.day > treaty.met_on
+        and clause.latecomer_wait.after(given.day) >= treaty.start
+      :held_back => named is none
+        and given.day > treaty.met_on
+        and clause.latecomer_wait.after(given.day) < treaty.start
+      :named => named is some(day) and day >= treaty.start
+      :named_too_soon => named is some(day) and day < treaty.start
+    }
 }
 
 // Returns none if the state withdrew too soon ever to be bound.
@@ -53,9 +71,7 @@ pub fn term_of(consent: Consent, clause: Clause, treaty: Commencement) -> Term? 
     term.span.from >= treaty.start and term.span.from >= consent.ratification.day
   }
 
-  claim if result is some(term) {
-    term.ratified_on == consent.ratification.day and begins_when_due(term, clause, treaty)
-  }
+  claim if result is some(term) { begins_when_due(term, consent.ratification, clause, treaty) }
 
   claim if result is some(term) and consent.withdrawal is some(ended) {
     term.span.until == clause.withdrawal_notice.after(ended.day) and term.span.from <= ended.day
@@ -66,7 +82,7 @@ pub fn term_of(consent: Consent, clause: Clause, treaty: Commencement) -> Term? 
   }
 
   ratified_on = consent.ratification.day
-  (basis, from) = first_day_bound(ratified_on, clause, treaty)
+  (basis, from) = first_day_bound(consent.ratification, clause, treaty)
   withdrawal = consent.withdrawal else return Term { ratified_on, basis, span: Span { from } }
 
   // A ratification has to outlast the day that its date is reckoned from, even if there's no wait.
@@ -76,15 +92,15 @@ pub fn term_of(consent: Consent, clause: Clause, treaty: Commencement) -> Term? 
   Term { ratified_on, basis, span: Span { from, until } }
 }
 
-fn first_day_bound(ratified_on: Day, clause: Clause, treaty: Commencement) -> (Basis, Date) {
-  claim if ratified_on <= treaty.met_on {
-    result.1 == treaty.start
-  } else {
-    result.1 == max(treaty.start, clause.latecomer_wait.after(ratified_on))
+fn first_day_bound(ratification: Action, clause: Clause, treaty: Commencement) -> (Basis, Date) {
+  claim result.1 == due_date(ratification, clause, treaty)
+
+  if clause.day_named_by(ratification) is some(named) {
+    return if named < treaty.start { (:named_too_soon, treaty.start) } else { (:named, named) }
   }
 
-  if ratified_on <= treaty.met_on { return (:original, treaty.start) }
-  own_date = clause.latecomer_wait.after(ratified_on)
+  if ratification.day <= treaty.met_on { return (:original, treaty.start) }
+  own_date = clause.latecomer_wait.after(ratification.day)
   if own_date < treaty.start { (:held_back, treaty.start) } else { (:latecomer, own_date) }
 }
 
@@ -93,8 +109,9 @@ pub fn terms_of(history: History, clause: Clause, treaty: Commencement) -> List<
   claim result.is_empty() or history.actions.any(action => action.kind == :ratification)
 
   claim every term in result {
-    begins_when_due(term, clause, treaty)
-      and history.actions.any(it => it.kind == :ratification and it.day == term.ratified_on)
+    history.actions.any(
+      it => it.kind == :ratification and begins_when_due(term, it, clause, treaty)
+    )
   }
 
   // The state is bound on just the days that one of its consents binds it.
@@ -109,7 +126,7 @@ pub fn terms_of(history: History, clause: Clause, treaty: Commencement) -> List<
   // A state that has ratified and never withdrawn isn't left without a date, and is never released.
   claim if history.first(:ratification) is some(given) and history.first(:withdrawal) is none {
     result.size == 1
-      and result[0].span.from == due_date(given.day, clause, treaty)
+      and result[0].span.from == due_date(given, clause, treaty)
       and result[0].span.until is none
   }
 
@@ -119,7 +136,7 @@ pub fn terms_of(history: History, clause: Clause, treaty: Commencement) -> List<
     invariant terms.size <= at and are_apart(terms.map(term => term.span))
     invariant if at == 1 and consents[0].withdrawal is none {
       terms.size == 1
-        and terms[0].ratified_on == consents[0].ratification.day
+        and terms[0].span.from == due_date(consents[0].ratification, clause, treaty)
         and terms[0].span.until is none
     }
 

@@ -51,3 +51,35 @@ test "a state that comes back has a gap only if its notice ran out first" {
   expect terms_of_b(usual, lines + ["2026-10-03 B ratifies"])
     == ["original 2026-04-10 until 2026-11-01", "latecomer 2026-11-02"]
 }
+
+const naming = Clause { ..usual, allows_named_days: true }
+
+test "a named day is the state's own date, whenever it ratified, unless the clause ignores it" {
+  (line, named, ignored) = each(
+    ("2026-05-01 B ratifies naming 2026-05-01", "named 2026-05-01", "latecomer 2026-05-31"),
+    ("2026-05-01 B ratifies naming 2999-12-31", "named 2999-12-31", "latecomer 2026-05-31"),
+    ("2026-02-01 B ratifies naming 2026-04-11", "named 2026-04-11", "held_back 2026-04-10"),
+    ("2026-01-01 B ratifies naming 2026-06-01", "named 2026-06-01", "original 2026-04-10"),
+  )
+  expect terms_of_b(naming, [line]) == [named] and terms_of_b(usual, [line]) == [ignored]
+}
+
+test "a named day never binds a state before the treaty takes effect" {
+  given = each("2026-01-01 B ratifies", "2026-04-01 B ratifies")
+  expect terms_of_b(naming, ["{given} naming 2026-04-09"]) == ["named_too_soon 2026-04-10"]
+  expect terms_of_b(naming, ["{given} naming 2026-04-10"]) == ["named 2026-04-10"]
+}
+
+test "a ratification that names its own day still has to outlast it" {
+  lines = ["2026-05-01 B ratifies naming 2026-05-01", "2026-05-01 B withdraws"]
+  expect terms_of_b(naming, lines) == []
+}
+
+test "a named day goes with the ratification that's withdrawn" {
+  lines = [
+    "2026-05-01 B ratifies naming 2026-12-01",
+    "2026-06-01 B withdraws",
+    "2026-06-01 B ratifies",
+  ]
+  expect terms_of_b(naming, lines) == ["latecomer 2026-07-01"]
+}

@@ -6,7 +6,7 @@ import ./commencement { Commencement }
 import ./condition { is_satisfied }
 import ./losses { Loss }
 import ./prospects { Shortfall, shortfalls }
-import ./register { Register }
+import ./register { Register, State }
 import ./route { Route, meets }
 import ./terms { binds, terms_of }
 
@@ -42,7 +42,8 @@ pub fn warning_of(clause: Clause, register: Register, treaty: Commencement) -> W
 data Wait { start: Date, days: Span, routes: List<Route> }
 
 // Returns the worst warnings that any day could have, each with its start date. Working out every
-// day's own would be too slow, so these go by the states that stay all through each wait.
+// day's own would be too slow, so these go by the states that stay all through each wait, and name
+// no day after it.
 pub fn worst_warnings(
   clause: Clause,
   register: Register,
@@ -68,6 +69,7 @@ pub fn worst_warnings(
     staying = register.states.filter(state => {
       state.history.counts_on(wait.days.from)
         and not state.history.actions.any(it => it.kind == :withdrawal and wait.days.covers(it.day))
+        and not names_later_day(state, clause, wait)
     })
 
     if clause.route_met_by(register.states, staying, wait.start) is not none { continue }
@@ -79,4 +81,10 @@ pub fn worst_warnings(
   }
 
   worst
+}
+
+fn names_later_day(state: State, clause: Clause, wait: Wait) -> Bool {
+  state.history.consent_on(wait.days.from) is some(consent)
+    and clause.day_named_by(consent.ratification) is some(named)
+    and named > wait.start
 }

@@ -64,9 +64,11 @@ pub fn warning(value: Warning, start: Date, register: Register) -> Text {
 pub fn loss(value: Loss) -> Text { "{date(value.start)} was lost on {date(value.day)}" }
 
 pub table basis(value: Basis) -> Text {
-  :original  => "General start date"
-  :latecomer => "Latecomer’s own date"
-  :held_back => "Latecomer, held to the general date"
+  :original       => "General start date"
+  :latecomer      => "Latecomer’s own date"
+  :held_back      => "Latecomer, held to the general date"
+  :named          => "Named by the State"
+  :named_too_soon => "Named by the State, held to the general date"
 }
 
 pub fn span(value: Span) -> Text {
