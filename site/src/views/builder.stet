@@ -57,6 +57,16 @@ pub view Builder() {
       />
     </fieldset>
     <fieldset>
+      <label>
+        <input
+          type="checkbox"
+          checked={desk.clause.allows_named_days}
+          on.change={desk.change(it => it.clause.allows_named_days = checked)}
+        />
+        "A State may name its own date"
+      </label>
+    </fieldset>
+    <fieldset>
       <legend>"A party that withdraws is released"</legend>
       <PeriodField
         name="Notice"

@@ -59,3 +59,16 @@ test "two tabs share the treaty, and neither can undo the other's work" {
   expect first.has_text(css(".paper"), "45 days after the day of its ratification")
   expect second.has_text(css(".paper"), "one month after the day it is notified")
 }
+
+test "the box for named days starts unticked, and ticking it is saved and can be undone" {
+  (tab, box) = (open_tab("/"), "A State may name its own date")
+  paragraphs = css(".paper > ol > li")
+  expect not tab.is_checked(box) and tab.count(paragraphs) == 4
+  tab.click(box)
+  expect tab.is_checked(box) and tab.count(paragraphs) == 5
+  tab.click("Undo")
+  expect not tab.is_checked(box) and tab.count(paragraphs) == 4
+  tab.click("Redo")
+  tab.reload()
+  expect tab.is_checked(box) and tab.count(paragraphs) == 5
+}

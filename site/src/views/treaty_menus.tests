@@ -136,6 +136,7 @@ test "a treaty from before there were routes has the same answer and the same ar
     tab.reload()
   }
 
+  expect not tab.is_checked("A State may name its own date")
   expect headline(tab) == "In force since 14 January 2026"
   expect trigger(tab) == "Ratification by Marisca on 14 October 2025"
   for day in ["2026-09-21", "2025-04-07"] {

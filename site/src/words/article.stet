@@ -16,7 +16,7 @@ pub data Paragraph { text: Text, items: List<Text> = [], alternatives: List<Alte
 pub fn paragraphs(clause: Clause, register: Register) -> List<Paragraph> {
   latecomer = phrases.period(clause.latecomer_wait, "the day of its ratification")
   notice = phrases.period(clause.withdrawal_notice, "the day it is notified")
-  [
+  var drafted: List<Paragraph> = [
     opening(clause, register),
     Paragraph { text: lapse(clause.on_lapse, clause.has_several_routes()) },
     Paragraph {
@@ -28,7 +28,15 @@ pub fn paragraphs(clause: Clause, register: Register) -> List<Paragraph> {
         + "before it has taken effect shall not bind the State.",
     },
   ]
+  if clause.allows_named_days { drafted.push(Paragraph { text: naming }) }
+  drafted
 }
+
+const naming =
+  "A State may, when it ratifies, name that day or a later one as the day from which it "
+    + "is to be bound. This Treaty shall then enter into force for that State on the named day, in "
+    + "place of the day that paragraph 1 or 3 would give, but not before it has done so under "
+    + "paragraph 1. The State shall still count toward the conditions from the day of its ratification."
 
 fn opening(clause: Clause, register: Register) -> Paragraph {
   floor = clause.not_before.map(day => ", though not before {english.date(day)},") else ""

@@ -93,3 +93,14 @@ test "several routes are set out as alternatives, and a lapse is of them all" {
       + "next met.",
   ]
 }
+
+test "allowing named days adds a last paragraph, and changes no other" {
+  clause = each(Clause {}, Clause { fallbacks: [Route {}] })
+  expect plain_text(Clause { ..clause, allows_named_days: true }, Register())
+    == plain_text(clause, Register())
+      + "\n5. A State may, when it ratifies, name that day or a later one as the day from which it is "
+      + "to be bound. This Treaty shall then enter into force for that State on the named day, in "
+      + "place of the day that paragraph 1 or 3 would give, but not before it has done so under "
+      + "paragraph 1. The State shall still count toward the conditions from the day of its "
+      + "ratification.\n"
+}
