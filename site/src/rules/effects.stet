@@ -22,7 +22,7 @@ pub type Effect =
   | leaves(until: Date)
   | stays_bound
 
-pub data Line { entry: Entry, effect: Effect }
+pub data Line { entry: Entry, effect: Effect, named_day: Day? = none }
 
 pub fn annotate(clause: Clause, register: Register) -> List<Line> {
   claim result.map(line => line.entry) == register.entries()
@@ -50,6 +50,15 @@ pub fn annotate(clause: Clause, register: Register) -> List<Line> {
     }
   }
 
+  // A line tells of the day that its action names, unless that's ignored or the action is a repeat.
+  claim every line in result {
+    if clause.allows_named_days and line.effect != :already_counted {
+      line.named_day == line.entry.action.named_day
+    } else {
+      line.named_day is none
+    }
+  }
+
   treaty = commencement.find(clause, register)
   lost = losses_of(clause, register)
   register.entries().map(entry => {
@@ -59,7 +68,8 @@ pub fn annotate(clause: Clause, register: Register) -> List<Line> {
       return Line { entry, effect: :loses_start(loss.start) }
     }
 
-    Line { entry, effect }
+    if effect == :already_counted { return Line { entry, effect } }
+    Line { entry, effect, named_day: clause.day_named_by(entry.action) }
   })
 }
 

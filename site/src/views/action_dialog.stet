@@ -3,13 +3,21 @@ import widgets/dialog { AlertDialog }
 import widgets/toasts
 import ../desk
 import ../rules/calendar { Day }
-import ../rules/effects { Effect }
+import ../rules/clause { Clause }
+import ../rules/effects { Line }
 import ../rules/history { Action, Kind }
 import ../rules/register { Entry, Register, StateId }
+import ../words/english
 import ../words/findings
 
 // `amends` is the id of the action that's being corrected.
-data Draft { amends: Int? = none, state: Int? = none, kind: Kind = :ratification, day: Day? = none }
+data Draft {
+  amends: Int? = none,
+  state: Int? = none,
+  kind: Kind = :ratification,
+  day: Day? = none,
+  named_day: Day? = none,
+}
 
 var draft = Draft {}
 var is_open = false
@@ -26,34 +34,58 @@ pub fn open_action(id: Int) {
     state: Int(entry.state),
     kind: entry.action.kind,
     day: entry.action.day,
+    named_day: entry.action.named_day,
   }
 
   @is_open = true
 }
 
-// Returns the action's id, or none if the form isn't complete. Another tab may have removed the
-// state or the action since it was chosen.
-fn Draft.enter_in(self, edit register: Register) -> Int? {
-  state = try register.state(StateId(try @state))?.id
-  day = try @day
-  id = @amends else return register.record(state, @kind, day)
-  if register.amend_action(state, Action { id, day, kind: @kind }) { id } else { none }
+// While the clause ignores named days, a correction keeps its own, and a new action has none.
+fn Draft.day_named(self, clause: Clause) -> Day? {
+  is_kept = clause.allows_named_days or @amends is not none
+  if @kind == :ratification and is_kept { @named_day } else { none }
 }
 
-fn preview() -> effects.Line? {
+fn Draft.refusal(self, clause: Clause) -> Text? {
+  named = try @day_named(clause)
+  if named >= try @day { return none }
+  reason = "The named day, {english.date(named)}, can’t be before the date of the action."
+  if clause.allows_named_days { return reason }
+  "{reason} To change the named day, first tick “A State may name its own date”."
+}
+
+// Returns the action's id, or none if the form isn't complete or is refused. Another tab may have
+// removed the state or the action since it was chosen.
+fn Draft.enter_in(self, clause: Clause, edit register: Register) -> Int? {
+  state = try register.state(StateId(try @state))?.id
+  day = try @day
+  if @refusal(clause) is not none { return none }
+  named_day = @day_named(clause)
+  id = @amends else return register.record(state, @kind, day, named_day: named_day)
+  if register.amend_action(state, Action { id, day, kind: @kind, named_day }) { id } else { none }
+}
+
+fn preview() -> Line? {
   var register = copy desk.register
-  id = try @draft.enter_in(edit register)
+  id = try @draft.enter_in(desk.clause, edit register)
   effects.annotate(desk.clause, register).first_where(line => line.entry.action.id == id)
 }
 
 fn save(stays_open: Bool) {
   entry = preview()?.entry else return
+
+  // A named day that doesn't read would pass as a blank. Only "Save" has the browser refuse it.
+  if stays_open and not Window.find("#named-day:invalid", "id").is_empty() {
+    Window.click_match("dialog .primary", 0)
+    return
+  }
+
   filled = copy @draft
-  desk.change(it => _ = filled.enter_in(edit it.register))
+  desk.change(it => _ = filled.enter_in(it.clause, edit it.register))
   if entry.action.day > desk.position.day { desk.look_at(none) }
   toasts.show("{findings.entry(entry)} is in the register.", kind: :success)
   @is_open = stays_open
-  @draft.state = none
+  (@draft.state, @draft.named_day) = (none, none)
   if stays_open { Window.focus("acting-state") }
 }
 
@@ -87,7 +119,8 @@ pub view ActionDialog() {
 }
 
 view Form() {
-  live effect: Effect? = preview()?.effect
+  live line = preview()
+  live refusal = @draft.refusal(desk.clause)
 
   <form on.submit={save(stays_open: false)}>
     <label>
@@ -110,9 +143,23 @@ view Form() {
       "Date of the action"
       <input type="date" required min="1800-01-01" max="2999-12-31" value={edit @draft.day}/>
     </label>
-    <p class="alert preview" class.success={@effect is some(:triggers(_))} role="status">
-      if @effect is some(known) {
-        {findings.effect(known)}
+    if desk.clause.allows_named_days and @draft.kind == :ratification {
+      <div class="stack naming">
+        <label for="named-day">"Named day"</label>
+        <input id="named-day" type="date" min="1800-01-01" max="2999-12-31" value={edit @draft.named_day}/>
+        <small class="muted">"Optional. The day from which the State says that it will be bound."</small>
+      </div>
+    }
+    <p
+      class="alert preview"
+      class.success={@line?.effect is some(:triggers(_))}
+      class.danger={@refusal is not none}
+      role="status"
+    >
+      if @line is some(known) {
+        {findings.line(known)}
+      } else if @refusal is some(reason) {
+        "{reason}"
       } else if @draft.day is none {
         "Enter a whole date, in a year from 1800 to 2999."
       } else {
@@ -123,12 +170,12 @@ view Form() {
       if @draft.amends is some(id) {
         <button type="button" class="danger" on.click={remove(id)}>"Delete"</button>
       } else {
-        <button type="button" disabled={@effect is none} on.click={save(stays_open: true)}>
+        <button type="button" disabled={@line is none} on.click={save(stays_open: true)}>
           "Save and add another"
         </button>
       }
       <button type="button" class="ghost end" on.click={@is_open = false}>"Cancel"</button>
-      <button class="primary" disabled={@effect is none}>"Save"</button>
+      <button class="primary" disabled={@line is none}>"Save"</button>
     </footer>
   </form>
 }

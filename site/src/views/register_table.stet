@@ -30,7 +30,7 @@ fn row_of(line: Line, place: Int) -> Row {
     place: place.zero_pad(9),
     state: line.entry.name,
     kind: action.kind.label,
-    effect: findings.effect(line.effect),
+    effect: findings.line(line),
     is_trigger: line.effect is :triggers(_),
     title: findings.entry(line.entry),
   }

@@ -2,7 +2,7 @@
 import time { Date }
 import ../rules/clause { Clause, Opening }
 import ../rules/commencement { Commencement }
-import ../rules/effects { Effect }
+import ../rules/effects { Effect, Line }
 import ../rules/losses { Loss }
 import ../rules/register { Entry, Register }
 import ../rules/calendar { Span }
@@ -34,7 +34,11 @@ pub fn awaited(opening: Opening) -> Text {
     + "and the States that count already meet it."
 }
 
-pub fn effect(value: Effect) -> Text {
+pub fn line(value: Line) -> Text {
+  effect(value.effect) + (value.named_day.map(day => " It names {date(day)}.") else "")
+}
+
+fn effect(value: Effect) -> Text {
   match value {
     :signature_only => "Doesn’t count: a signature isn’t a ratification."
     :already_counted => "No effect: this State is already counted."

@@ -1,0 +1,1 @@
+.naming { --gap: .35rem; }
