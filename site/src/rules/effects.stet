@@ -157,6 +157,7 @@ fn is_in_time(
 ) -> Bool {
   proved require history.consents().has(consent)
   proved require from == due_date(consent.ratification, clause, treaty)
+  proved require if consent.withdrawal is some(ended) { from <= ended.day }
 
   claim if result {
     every day: Date {

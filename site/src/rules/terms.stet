@@ -1,9 +1,14 @@
 // The days on which a state is bound.
 import time { Date }
 import ./calendar { Day, Span, are_apart }
-import ./clause { Clause }
-import ./commencement { Commencement }
+import ./clause { Clause, all_hold }
+import ./commencement { Commencement, fixes_date }
+import ./condition { Condition, goes_by_weight, is_satisfied }
 import ./history { Action, Consent, History }
+import ./register { Register, State }
+import ./route { Route, route_holds }
+
+part proofs/terms
 
 pub type Basis =
   | original        // It had ratified by the day that the conditions were met.
@@ -163,6 +168,61 @@ pub fn terms_of(history: History, clause: Clause, treaty: Commencement) -> List<
   }
 
   terms
+}
+
+// Naming a day, or changing one, moves neither the triggering day nor the start date. A state whose
+// own actions are as they were is bound on the same days.
+pub proof fn naming_moves_no_other_date(clause: Clause, one: Register, other: Register) {
+  require differ_only_in_named_days(one.states, other.states)
+
+  claim if commencement.find(clause, one) returns before
+      and commencement.find(clause, other) returns after {
+    before?.met_on == after?.met_on and before?.start == after?.start
+  }
+
+  claim if commencement.find(clause, one) returns some(before)
+      and commencement.find(clause, other) returns some(after) {
+    every consent: Consent {
+      every day: Date {
+        binds(consent, clause, before, day) == binds(consent, clause, after, day)
+      }
+    }
+  }
+
+  prove every day: Date { all_hold(clause, one, day) == all_hold(clause, other, day) } by {
+    naming_keeps_the_count(clause, one, other, day)
+  }
+
+  prove every day: Day {
+    fixes_date(clause, one, day) == fixes_date(clause, other, day)
+  }
+}
+
+spec fn differ_only_in_named_days(states: [State], others: [State]) -> Bool {
+  states.size == others.size and every at, state in states {
+    (actions, twins) = (state.history.actions, others[at].history.actions)
+    state.id == others[at].id
+      and state.profile == others[at].profile
+      and actions.size == twins.size
+      and every place, action in actions {
+        action.id == twins[place].id
+          and action.day == twins[place].day
+          and action.kind == twins[place].kind
+      }
+  }
+}
+
+// While the clause doesn't allow named days, a ratification has the term that it would have with
+// none.
+pub proof fn named_days_can_be_ignored(consent: Consent, clause: Clause, treaty: Commencement) {
+  require not clause.allows_named_days
+
+  spec plain = Consent {
+    ..consent,
+    ratification: Action { ..consent.ratification, named_day: none },
+  }
+
+  claim term_of(consent, clause, treaty) == term_of(plain, clause, treaty)
 }
 
 // This is why joining a later consent's term onto the span neither adds a day nor loses one.

@@ -146,8 +146,16 @@ view Form() {
     if desk.clause.allows_named_days and @draft.kind == :ratification {
       <div class="stack naming">
         <label for="named-day">"Named day"</label>
-        <input id="named-day" type="date" min="1800-01-01" max="2999-12-31" value={edit @draft.named_day}/>
-        <small class="muted">"Optional. The day from which the State says that it will be bound."</small>
+        <input
+          id="named-day"
+          type="date"
+          min="1800-01-01"
+          max="2999-12-31"
+          value={edit @draft.named_day}
+        />
+        <small class="muted">
+          "Optional. The day from which the State says that it will be bound."
+        </small>
       </div>
     }
     <p
