@@ -115,6 +115,9 @@ pub fn History.consents(self) -> List<Consent> {
         and (if standing is some(given) { ended.day <= given.day })
     }
 
+    invariant @actions[..at].first_where(it => it.kind == :ratification)
+      == if consents.is_empty() { standing } else { some(consents[0].ratification) }
+
     invariant if standing is some(given) { at > 0 and given.day <= @actions[at - 1].day }
     invariant every day: Date {
       stands_after(@actions[..at], day)
