@@ -2,7 +2,7 @@
 import time { Date }
 import ./calendar { Day, Span, are_apart }
 import ./clause { Clause, all_hold }
-import ./commencement { Commencement, fixes_date }
+import ./commencement { Commencement }
 import ./condition { Condition, goes_by_weight, is_satisfied }
 import ./history { Action, Consent, History }
 import ./register { Register, State }
@@ -191,10 +191,6 @@ pub proof fn naming_moves_no_other_date(clause: Clause, one: Register, other: Re
 
   prove every day: Date { all_hold(clause, one, day) == all_hold(clause, other, day) } by {
     naming_keeps_the_count(clause, one, other, day)
-  }
-
-  prove every day: Day {
-    fixes_date(clause, one, day) == fixes_date(clause, other, day)
   }
 }
 

@@ -26,6 +26,8 @@ proof fn naming_keeps_a_route(route: Route, one: Register, other: Register, day:
   } by {
     naming_keeps_weights(condition, one.states, other.states, day)
     goes_by_weight(condition, one.states, counted)
+
+    // Nothing but the weights matters in the other register either.
     goes_by_weight(condition, other.states, also_counted)
   }
 }
