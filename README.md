@@ -11,7 +11,7 @@ It's written in Stet, whose pages are experimental, and it has only been tried i
 
 ## Using it
 
-1. **Compose the clause** from the menus. It can ask for a number of states, some or all of a group, a share of the population or of a measure such as tonnage, or one particular state, and it can have fallback routes. The article is drafted below, ready to copy.
+1. **Compose the clause** from the menus. It can ask for a number of states, some or all of a group, a share of the population or of a measure such as tonnage, or one particular state, and it can have fallback routes, or let a state name its own date. The article is drafted below, ready to copy.
 2. **Add states, and record** their signatures, ratifications and withdrawals. The form says what an action will do before you save it.
 3. **Read the answer** at the top, and each state's dates under "Dates by State".
 4. **Drag across the timeline** to see how things stood on any day. Otherwise the page shows the day of the latest action, and "Today" goes to the real date.
@@ -53,14 +53,14 @@ The page follows the article that it drafts, even where that leaves a hole. The 
 
 - **A treaty can enter into force with no parties.** If the date stands, it does so even when every state has withdrawn during the wait.
 - **A treaty whose wait starts again can enter into force with fewer parties than its clause asks for.** A state that ratifies during the wait keeps the conditions met, but is a latecomer whose own date may come later.
-- **A withdrawal that's made good on the same day costs a state its date,** if it wasn't yet bound. It never stops counting, but its new ratification makes it a latecomer.
+- **A withdrawal that's made good on the same day costs a state its date,** if it wasn't yet bound. It never stops counting, but its new ratification makes it a latecomer, which waits unless it names a day.
 
 A drafter tries a clause to find such holes, so the page points them out:
 
 - **The verdict warns of a start with too few states.** It takes the states that are or will be bound on the general start date, going by the actions up to the chosen day, and including any that have given notice. It warns if there are none, or else lists what they fall short by, in the clause's order.
 - **A start date is lost** on a day that has none when the day before had one, which can only happen if the wait starts again. Each withdrawal of that day that takes a ratification back says so, in the register and in the form, even once a new date is fixed. While the chosen day has no date, the verdict says that the conditions are no longer met, and gives the latest loss.
 
-So that these don't move the timeline during a drag, the verdict leaves room for them on the other days too. That's a blank band, in a treaty whose withdrawals during a wait could bring a warning.
+So that these don't move the timeline during a drag, the verdict leaves room for them on the other days too. That's a blank band, in a treaty whose withdrawals during a wait, or whose named days, could bring a warning.
 
 ## The rules that it keeps
 
@@ -79,7 +79,9 @@ These hold for every clause and register:
 - **Adding a route** never delays the general start date or takes it away.
 - **The general start date** is the end of the wait, or the clause's earliest date if that's later. Each period has exactly its length in days or months.
 - **No state is bound before the treaty takes effect,** and none has a date while the treaty has none.
-- **Each state's dates are exact.** It's bound from the general date, or from a latecomer's own if that's later, until its notice runs out, as "Where the brief was silent" has it. Once the treaty has a date, so has every state that has ratified and never withdrawn, reckoned from its first ratification.
+- **Each state's dates are exact.** It's bound from the general date, or from its own if that's later, until its notice runs out, as "Where the brief was silent" has it. Its own date is the day that it names, if it does and the clause allows that, and otherwise a latecomer's. The basis that's given is the true one. Once the treaty has a date, so has every state that has ratified and never withdrawn, reckoned from its first ratification.
+- **Naming a day** never changes the triggering day, the general start date or the days on which another state is bound. That the trigger is still the same action, by the same route, is only tested.
+- **With the box unticked,** a ratification has the dates and the basis that it would have with no named day, and no line of the register tells of one. With it ticked, a line has just the day that its action names, unless it's marked as a repeat.
 - **One more ratification** is said to complete the conditions exactly when all those of a route that's open that day would hold with that state added. Every state that doesn't yet count is tried.
 - **The opening that's awaited** is the next of a route that the states which count already meet, and the lowest-numbered in a tie.
 - **The warning** is given exactly when there's a start date and the states bound on it are none, or meet no route that's open by then. It says which of those it is, and has just the unmet conditions of the trigger's route, in their order.
@@ -97,15 +99,16 @@ These hold for every clause and register:
 
 ### Only tested
 
-- **Against a separate day-by-day model,** on generated registers of four states, with up to four routes and every kind of condition and period, across a year's end and a leap day: whether the trigger is an opening or which of one day's ratifications, which route is named when several are met, which conditions each open route would still lack, a state's dates when it acts more than once in a day, which label its status gets beyond bound or not, and a meter's blocks. The model checks the proved dates, warnings and losses again too.
+- **Against a separate day-by-day model,** on generated registers of four states, with up to four routes, named days and every kind of condition and period, across a year's end and a leap day: whether the trigger is an opening or which of one day's ratifications, which route is named when several are met, which conditions each open route would still lack, a state's dates when it acts more than once in a day, which label its status gets beyond bound or not, and a meter's blocks. The model checks the proved dates, warnings and losses again too.
 - **Against the position,** on the same registers: that the register lists every action in order, marks the trigger if it's an action, accounts for each date in the table, tells of each lost date, and says rightly which actions had no effect. Also that no day's warning lacks more than the verdict leaves room for.
+- **Against the same register with named days left out:** that one state's named days change no day's trigger, lost date or other states' standing, and that with the box unticked they change no verdict, warning, status, effect or event.
 - **Against a plain list:** editing the register, the order of actions within a day, and reading back a save.
 - **On other generated input:** that a name matches however it's spaced or cased and whichever apostrophes and dashes it has, that a downloaded treaty opens as it was and a misspelt field is refused, that renaming a measure changes nothing else and deleting one leaves no figure, and that nothing panics at the limits of dates, periods and populations.
-- **By examples:** all that the page draws, words and saves, what a state would fall short by, how many figures are blank, that a download from before routes and measures has the same answer and article, and the periods of four real treaties. `slow/plant-mistakes` plants each mistake of slow/mistakes.txt in a copy of the project, and fails unless a test catches it. The gate doesn't run it, since it takes about half an hour.
+- **By examples:** all that the page draws, words and saves, what a state would fall short by, how many figures are blank, that a download from before routes and measures has the same answer and article and opens with the box unticked, and the periods of four real treaties. `slow/plant-mistakes` plants each mistake of slow/mistakes.txt in a copy of the project, and fails unless a test catches it. The gate doesn't run it, since it takes about half an hour.
 
 ### Checked as it runs
 
-A treaty that's read from a file or from the browser is refused if it lists a state or an action twice, or has more than four routes. The page says why a file was refused, and offers a save that it can't read as a download, until the next change replaces it. Dates and numbers are refused outside their ranges, whether they're typed or read.
+A treaty that's read from a file or from the browser is refused if it lists a state or an action twice, has more than four routes, or names a day before its ratification or on another kind of action. The page says why a file was refused, and offers a save that it can't read as a download, until the next change replaces it. No action can be made with such a named day either. Dates and numbers are refused outside their ranges, whether they're typed or read.
 
 ## Where the brief was silent
 
@@ -115,7 +118,7 @@ The owner has confirmed that conditions are judged at the close of a day, that a
 - A state can ratify without signing. A repeated ratification stays in the register, marked as having no effect.
 - A state stops counting on the day that it withdraws. If it wasn't yet bound, it never is. If it was, it stays bound through its notice, and isn't on the day that it's released. If a new ratification takes effect by that day, it's never released. The register says so of both actions, and doesn't call the state a latecomer.
 - The drafter chooses whether a withdrawal that breaks the conditions during the wait makes it start again. Once in force, the treaty stays in force, however many leave.
-- A latecomer is a state that ratifies after the triggering day. Its date is the later of its own and the general one.
+- A latecomer is a state that ratifies after the triggering day. Its date is the later of its own and the general one. One that names a day is still called a latecomer in the register.
 - Three months after 30 November is the last day of February.
 - The region is every listed state, and populations, figures and groups don't change over time. Percentages are shown rounded down.
 - Removing a route renumbers those after it. "Next event" stops at every opening, even one that changes nothing.

@@ -219,6 +219,42 @@ rules/clause.stet: a measure is only renamed in route 1
 + rename_in(edit route.conditions, to, to)
 ? rules/treaty.tests
 
+# These are in named days.
+
+rules/terms.stet: a named day binds a state before the treaty starts
+- (:named_too_soon, treaty.start)
++ (:named_too_soon, named)
+? rules/position.tests
+
+rules/clause.stet: a named day counts with the box unticked
+- if @allows_named_days { action.named_day } else { none }
++ action.named_day
+? rules/position.tests
+
+rules/warning.stet: no room is left for a warning that a named day brings
+- and named > wait.start
++ and named < wait.start
+
+views/action_dialog.stet: a ratification can't name its own day
+- if named >= try @day
++ if named > try @day
+? views/named_days.tests
+
+views/action_dialog.stet: a correction with the box unticked loses the named day
+- clause.allows_named_days or @amends is not none
++ clause.allows_named_days
+? views/named_days.tests
+
+views/action_dialog.stet: a named day that doesn't read is saved as a blank
+- "#named-day:invalid"
++ "#other:invalid"
+? views/named_days.tests
+
+views/action_dialog.stet: a named day is carried over to the next state
+- (@draft.state, @draft.named_day) = (none, none)
++ @draft.state = none
+? views/named_days.tests
+
 # These are in the parts of the rules that no claim covers.
 
 rules/spelling.stet: a no-break hyphen is a dash of its own
