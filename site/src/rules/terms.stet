@@ -159,6 +159,10 @@ pub fn terms_of(history: History, clause: Clause, treaty: Commencement) -> List<
       notices_keep_order(term.span, consent, later, clause)
     }
 
+    // Neither this term nor the last one joined to it is empty.
+    prove term.span.covers(term.span.from)
+    prove if terms.last() is some(last) { last.span.from <= term.span.from }
+
     // A state that's back before its notice has run out never stops being a party.
     if terms.last()?.span.until is some(end) and term.span.from <= end {
       terms[terms.size - 1].span.until = term.span.until
