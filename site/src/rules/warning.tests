@@ -1,5 +1,7 @@
+import ./calendar { day_of }
 import ./clerk { Few, Finding, Rules, Slot, Step, dates, horizon }
 import ./condition { Condition }
+import ./fixtures { register_of }
 import ./losses { losses_of }
 import ./position { Position }
 import ./route { turning_days }
@@ -55,4 +57,13 @@ test "no day's warning is worse than those that the page leaves room for" (
     warning = position.warning else continue
     expect worst.any(it => it.1 == position.commencement?.start and is_no_worse(warning, it.0))
   }
+}
+
+test "room is left for the shortfalls of the trigger's route, and not route 1's" {
+  clause = Clause { conditions: [:states(4)], fallbacks: [Route { conditions: [:states(2)] }] }
+  register =
+    register_of(["2026-01-01 A ratifies", "2026-01-02 B ratifies", "2026-02-01 A withdraws"])
+  position = Position(clause, register, day_of("2026-02-01"))
+  worst = worst_warnings(clause, register, [], position.commencement)
+  expect position.warning is some(warning) and worst.map(it => it.0) == [warning]
 }
