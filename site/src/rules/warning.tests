@@ -67,3 +67,14 @@ test "room is left for the shortfalls of the trigger's route, and not route 1's"
   worst = worst_warnings(clause, register, [], position.commencement)
   expect position.warning is some(warning) and worst.map(it => it.0) == [warning]
 }
+
+test "room is left for a warning during a wait that's later lost" {
+  clause = Clause { conditions: [:states(2)], on_lapse: :wait_restarts }
+  register = register_of([
+    "2026-01-01 A ratifies", "2026-01-02 B ratifies", "2026-03-20 C ratifies",
+    "2026-03-21 A withdraws", "2026-03-25 B withdraws",
+  ])
+  worst = worst_warnings(clause, register, losses_of(clause, register), none)
+  expect Position(clause, register, day_of("2026-03-21")).warning is some(warning)
+    and worst.map(it => it.0) == [warning]
+}
