@@ -66,36 +66,40 @@ So that these don't move the timeline during a drag, the verdict leaves room for
 
 ### Proved
 
-These hold for every clause and register:
+These hold for every clause and register, within the limits under "Where the proofs stop":
 
 - **A signature alone never counts.** A state counts on a day exactly when it has ratified by then and hasn't withdrawn since. A state that has never ratified is never called bound.
-- **No state is counted twice,** however often it ratifies. No two states have the same name, ignoring case and the spaces around it. A new or changed name is refused exactly when it matches another state's, and that also ignores the spacing inside it, characters that don't show, and the style of an apostrophe (' ‘ ’ ʼ) or a dash (- ‐ ‑ – —). A name is still shown as it was typed.
+- **No state is counted twice,** however often it ratifies. No two states have the same name, ignoring case and the spaces around it. A new or changed name is refused exactly when it matches another state's. What counts as a match is only tested, and is described below.
 - **No two actions share an id,** which would make a save unreadable.
-- **A measure's name** is refused exactly when it matches another's in that way, or "population". Deleting one is refused exactly when a condition of some route uses it.
-- **A file that opens** has no two states, groups or measures whose names match in that way, and no measure named "population". No route names a state or a measure that isn't listed, and no state has a figure for such a measure.
+- **A measure's name** is refused exactly when it matches another measure's, or "population". Deleting one is refused exactly when a condition of some route uses it.
+- **A file that opens** has no two states, groups or measures whose names match, and no measure named "population". No route names a state or a measure that isn't listed, and no state has a figure for such a measure.
 - **A share is compared exactly.** A state outside its group adds nothing to the ratifiers or to the total, and nor does a blank. A share of a total of 0 is never met.
 - **The conditions hold together on one day,** which means all those of one route that's open that day. If the clause says that the date stands, that day is the first on which they hold. If it says that the wait starts again, it's the first from which they hold on every day of the wait. Either way, if there is such a day, it's found.
 - **The trigger's route** is open and met on that day. Either it opens that day and its opening is the trigger, or the trigger is a ratification in the register, made on that day by the state that's named, and that state still counts at the day's close.
 - **Adding a route** never delays the general start date or takes it away.
 - **The general start date** is the end of the wait, or the clause's earliest date if that's later. Each period has exactly its length in days or months.
 - **No state is bound before the treaty takes effect,** and none has a date while the treaty has none.
-- **Each state's dates are exact.** It's bound from the general date, or from its own if that's later, until its notice runs out, as "Where the brief was silent" has it. Its own date is the day that it names, if it does and the clause allows that, and otherwise a latecomer's. The basis that's given is the true one. Once the treaty has a date, so has every state that has ratified and never withdrawn, reckoned from its first ratification.
+- **The days on which a state is bound are exact.** They run from the general date, or from its own if that's later, until its notice runs out. Its own date is the day that it names, if the clause allows that, and otherwise a latecomer's. If it withdraws before it's bound, it never is. Once the treaty has a date, so has every state that has ratified and never withdrawn, reckoned from its first ratification.
+- **The basis of a state's date** is true of one of its ratifications that gives that date. That it isn't taken from a repeated or a withdrawn one is only tested.
 - **Naming a day** never changes the triggering day, the general start date or the days on which another state is bound. That the trigger is still the same action, by the same route, is only tested.
-- **With the box unticked,** a ratification has the dates and the basis that it would have with no named day, and no line of the register tells of one. With it ticked, a line has just the day that its action names, unless it's marked as a repeat.
+- **With the box unticked,** a ratification has the dates and the basis that it would have with no named day, and the register tells of no named day. With it ticked, each line gives the day that its action names, unless the line is marked as a repeat.
 - **One more ratification** is said to complete the conditions exactly when all those of a route that's open that day would hold with that state added. Every state that doesn't yet count is tried.
-- **The opening that's awaited** is the next of a route that the states which count already meet, and the lowest-numbered in a tie.
+- **The opening that the verdict awaits** is the next one whose route is already met by the states that count. In a tie, it's the lowest-numbered route's.
 - **The warning** is given exactly when there's a start date and the states bound on it are none, or meet no route that's open by then. It says which of those it is, and has just the unmet conditions of the trigger's route, in their order.
-- **The lost dates** are exactly those of the days that have no start date when the day before had one, and a date that has come is never lost. A day with no start date has the latest loss up to then. A line of the register that tells of a loss is a withdrawal on that day, and has the right date. No line of that day says only that it takes a ratification back.
-- **The position on any day,** which the verdict, the table of dates and the candidates are drawn from, is what those rules give with just the later actions left out, and no date fixed by a later opening. It never has the conditions unmet on a day from 1800 to 2999 on which they hold.
-- **The other panels agree with it.** A meter counts the same states, and is met exactly when its condition is. The timeline's bars cover just the days on which a condition holds, a route is open and all of its hold, or a state counts. A date that the register gives for an action is the start date for the whole register, that ratification's own date, or the end of that notice, and a state that's said to be released isn't bound that day. One that's said to be kept bound is bound from its new ratification until that takes effect, and one that's called a latecomer wasn't bound the day before its date.
+- **A start date is said to be lost** exactly when a day has none and the day before had one. A date that has come is never lost. While there's no start date, the verdict has the latest loss. In the register, only a withdrawal on the day of a loss tells of it, with the right date, and each one that takes a ratification back that day does.
+- **Looking at any day** gives what these rules give with the later actions left out, and a route that opens later fixes no date yet. That goes for the verdict, "Dates by State" and "One more ratification". The verdict never has the conditions unmet on a day from 1800 to 2999 on which they hold.
+- **A meter** counts the right states for its day, and is met exactly when its condition is. Its percentage, and how much it lacks or has to spare, are only tested.
+- **The timeline's bars** cover just the days on which a condition holds, a whole route is open and met, or a state counts.
+- **The dates in the register are right.** Each is the treaty's start date going by the whole register, that ratification's own date, or the end of that notice. A state that's "released" isn't bound that day. One that a new ratification keeps bound has no break before that takes effect, and a latecomer wasn't bound the day before its date. That each line gets the right description, such as "No effect", is only tested.
 
 ### Where the proofs stop
 
 - They cover calls that return. That the rules never panic is only tested.
 - They end at the values that a view is given. No claim covers desk.stet, which picks the day and how far the timeline looks ahead, or the views, or the wording.
-- If a state ratifies or withdraws more than once in a day, the claims don't say which withdrawal ends which ratification. Its dates then rest on tests.
-- The claims share a few short helpers with the code, which are only tested: when two names match, whether a state is in a group, which group or measure a condition asks for, what each fraction is, which days a span covers, the order of actions and the list of them all, and finding a state or its first action of a kind.
-- Names that differ by a letter of another alphabet, such as a Cyrillic о for a Latin o, don't match. A treaty that's already in the browser is only checked for case and the spaces around a name, so that it can still be opened and put right. Until it is, two spellings count as two states or groups.
+- If a state acts more than once in a day, the claims say whether it counts at the day's close, but not which withdrawal ends which ratification. Its dates then rest on tests. That includes a withdrawal that's made good on the same day: it's only tested that this costs a state its date.
+- The claims share a few short helpers with the code, which are only tested: when two names match, whether a state is in a group, which group or measure a condition asks for, whether a measure is listed, what each fraction is, which days a span covers, the order of actions and the list of them all, and finding a state or its first action of a kind.
+- Two names match if they differ only in case, spacing, characters that don't show, or the style of an apostrophe (' ‘ ’ ʼ) or a dash (- ‐ ‑ – —). A name is still shown as it was typed. Names that differ by a letter of another alphabet, such as a Cyrillic о for a Latin o, don't match.
+- A treaty that's already in the browser has its states' names checked only for case and the spaces around them, so that it can still be opened and put right. Until it is, two spellings count as two states or groups.
 
 ### Only tested
 
