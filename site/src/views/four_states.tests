@@ -45,7 +45,10 @@ pub fn open_with_only(clause: Clause, actions: [(Str, Str, Kind)]) -> BrowserTab
   var lines = List<invent.Line>()
   for (day, name, kind) in actions { lines.push(("2026-{day}", name, kind)) }
   register = invent.register_of(states, lines)
-  treaty = Treaty { title: "Draft", measures: ["tonnage"], clause, register }
+  open_treaty(Treaty { title: "Draft", measures: ["tonnage"], clause, register })
+}
+
+pub fn open_treaty(treaty: Treaty) -> BrowserTab {
   tab = open_tab("/")
   tab.store(:unsent, "treaty", json.encode(treaty))
   tab.reload()
