@@ -68,3 +68,59 @@ test "Enter in the empty field adds no group" {
   tab.press("enter")
   expect chips(tab) == []
 }
+
+// Each of these names is part of another, or has another in it, whichever way they're sorted.
+const nested: List<Text> = ["Annex I", "Annex II", "non-riparian", "riparian"]
+
+fn marked(tab: BrowserTab) -> List<Text> { tab.texts(css("[role=option][aria-selected=true]")) }
+
+// Opens Brisa's form, and types in the field while its list is open.
+fn type_for_brisa(tab: BrowserTab, typed: Str) {
+  tab.click("Cancel")
+  tab.click("Change Brisa")
+  tab.click(field)
+  if not typed.is_empty() { tab.type(field, typed) }
+}
+
+test "Enter and Tab both give just what's typed, whatever groups the treaty and the state have" {
+  set_time_limit(120s)
+  held: List<Text> = each([], ["Annex I", "riparian"])
+  tab = begin_corvo(Clause {}, nested, held)
+  parts: List<Text> = ["", " ", "a", "Annex", " annex i ", "RIPARIAN", "non-rip", "alpine"]
+  for typed in nested + parts {
+    meant = nested.first_where(it => it.equals_no_case_ascii(typed.trim())) else typed.trim()
+    expected = if meant.is_empty() or held.has(meant) { copy held } else { held + [meant] }
+    for key in ["enter", "tab"] {
+      type_for_brisa(tab, typed)
+      expect marked(tab).all(it => it == meant)
+      tab.press(key)
+      if not tab.is_visible("Cancel") { tab.click("Change Brisa") }
+      expect (typed, key, chips(tab)) == (typed, key, expected)
+    }
+  }
+}
+
+test "the arrow keys reach each suggestion, and Enter takes the one that's marked" {
+  set_time_limit(120s)
+  tab = begin_corvo(Clause {}, nested, [])
+  for typed in ["", "Annex I", "riparian"] {
+    for at, group in nested.filter(it => it.contains(typed)) {
+      type_for_brisa(tab, typed)
+      for _ in 0..=at { tab.press("down") }
+      expect marked(tab) == [group]
+      tab.press("enter")
+      expect chips(tab) == [group]
+    }
+  }
+}
+
+test "a chip that's being corrected becomes what's typed, or what's picked" {
+  tab = begin_corvo(Clause {}, nested, [])
+  tab.type(field, "Annex,")
+  tab.press("backspace")
+  expect tab.value(field) == "Annex"
+  (arrows, expected) = each((0, "Annex"), (2, "Annex II"))
+  for _ in 0..arrows { tab.press("down") }
+  tab.press("enter")
+  expect chips(tab) == [expected]
+}
