@@ -18,6 +18,12 @@ It's written in Stet, whose pages are experimental, and it has only been tried i
 
 "New" has a blank treaty and four examples. One treaty is kept in the browser, and "Download" and "Open" keep others in files. The last 200 edits can be undone until you leave the page, or change the treaty in another tab.
 
+## Entering things
+
+The treaty holds only what's entered, and an entry that's refused changes nothing.
+
+- **Enter takes the group that's typed, as Tab does:** the one whose name matches, or else a new one, even if it's part of another's name. In the empty field it adds none. A suggestion is taken only when it's picked with the pointer or the arrow keys, and the list marks only what Enter would take.
+
 ## Routes
 
 A clause has one to four numbered routes, each with its own conditions. Route 1 is always open and can't be removed. Each other starts as a copy of route 1, and may have an opening date. The periods, the earliest date and the lapse rule are shared. A clause with one route never speaks of routes.

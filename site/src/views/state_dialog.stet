@@ -50,7 +50,7 @@ pub fn open_state(id: StateId) {
     amends: id,
     name: listed.name,
     population: listed.population,
-    groups: listed.groups,
+    groups: listed.groups.filter(group => not group.is_blank()),  // A file may have a blank one.
     figures: fields_for(listed.figures),
   })
 }
@@ -167,10 +167,19 @@ view Form() {
 fn option(group: Text) -> Option { Option { value: group, label: group } }
 
 view GroupsField() {
-  live offered = desk.treaty.groups().filter(group => text_search.contains(group, @typed_group))
+  live suggested = desk.treaty.groups().filter(group => {
+    not group.is_blank()
+      and not @draft.groups.has(group)
+      and text_search.contains(group, @typed_group)
+  })
+
+  // A MultiSelect always starts at its first option, which Enter takes. So that one stands for
+  // what's typed, and isn't shown. No chip is blank, so it's never left out as already chosen.
+  live as_typed = Option { value: "", label: unicode.trim(@typed_group) }
+  live options = if @suggested.is_empty() { [] } else { [@as_typed] + @suggested.map(option) }
 
   fn choose(chosen: [Option]) {
-    @draft.groups = desk.treaty.spell_groups(chosen.map(it => it.value))
+    @draft.groups = desk.treaty.spell_groups(chosen.map(it => it.label))
     @typed_group = ""
   }
 
@@ -179,11 +188,15 @@ view GroupsField() {
     <MultiSelect
       id="state-groups"
       chosen={@draft.groups.map(option)}
-      options={@offered.map(option)}
+      options={@options}
       allows_custom={true}
       on.search={@typed_group = value}
       on.change={choose(value)}
-    />
+    >
+      view row(offered) {
+        <span class.as-typed={offered == @as_typed}>{offered.label}</span>
+      }
+    </MultiSelect>
     <small class="muted">"Pick one, or type your own, such as “coastal” or “upstream”."</small>
   </div>
 }
