@@ -8,6 +8,18 @@ pub fn enter(tab: BrowserTab, field: Str, text: Str) {
   tab.focus("Title of the treaty")
 }
 
+// Presses keys in a date's field, from its month on. A word of digits is pressed a digit at a time.
+pub fn press_keys(tab: BrowserTab, field: Str, keys: Str) {
+  tab.focus(field)
+  for word in keys.words() {
+    if word.to_int() is none {
+      tab.press(word)
+    } else {
+      for digit in word.chars { tab.press("{digit}") }
+    }
+  }
+}
+
 pub fn trigger(tab: BrowserTab) -> Text {
   tab.texts(css(".verdict dl > :first-child dd")).join(" ")
 }
