@@ -43,7 +43,10 @@ pub live milestones = @outlook.milestones(@clause)
 
 pub var chosen_day: Date? = none
 
-pub live position = if @chosen_day is some(day) {
+// A day that's still being typed is shown, but isn't yet the chosen one.
+var glanced_day: Date? = none
+
+pub live position = if (@glanced_day else @chosen_day) is some(day) {
   Position(@clause, @register, day)
 } else {
   @latest
@@ -55,7 +58,9 @@ pub fn saved_text() -> Text? {
 }
 
 // With none, the page follows the register's latest entry.
-pub fn look_at(day: Date?) { @chosen_day = day }
+pub fn look_at(day: Date?) { (@chosen_day, @glanced_day) = (day, none) }
+
+pub fn glance_at(day: Date?) { @glanced_day = day }
 
 pub live can_undo = @steps.can_undo()
 pub live can_redo = @steps.can_redo()

@@ -1,5 +1,6 @@
 // The menus from which a clause is composed.
 import ../desk
+import ./date_field { DateField }
 import ./measures { MeasureList }
 import ./period_field { PeriodField }
 import ./route_list { RouteList }
@@ -26,11 +27,9 @@ pub view Builder() {
       />
       <label class="phrase">
         "but not before"
-        <input
-          type="date"
-          min="1800-01-01"
-          max="2999-12-31"
-          value={desk.clause.not_before}
+        <DateField
+          label="but not before"
+          date={desk.clause.not_before}
           on.change={desk.change(it => it.clause.not_before = value)}
         />
       </label>

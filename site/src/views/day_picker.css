@@ -10,8 +10,8 @@
 
 label { display: contents; color: var(--faint); font-weight: 400; }
 
-input { width: auto; height: 1.75rem; min-height: 0; padding-block: 0; border-color: #fff6; }
-input, .small { background: #ffffff14; color: #fff; }
+.picker :global(input) { width: auto; height: 1.75rem; min-height: 0; padding-block: 0; border-color: #fff6; }
+.picker :global(input), .small { background: #ffffff14; color: #fff; }
 .small:enabled:hover { background: #fff3; }
 
 .arrows { display: flex; gap: inherit; }

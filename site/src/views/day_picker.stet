@@ -1,33 +1,22 @@
 // Chooses the day for which the position is shown.
 import icons { Icon }
-import time { Date }
-import widgets/toasts
 import ../desk
-import ../rules/calendar { Day }
+import ./date_field { DateField }
 
 pub view DayPicker() {
   live previous = desk.milestones.last_where(day => day < desk.position.day)
   live next = desk.milestones.first_where(day => day > desk.position.day)
   live left_out = desk.lines.count(line => line.entry.action.day > desk.position.day)
 
-  // A period can lead outside the years of a Day, so the field shows any date but only takes those.
-  fn choose(typed: Date?) {
-    if typed is some(day) and Day.of(day) is none {
-      toasts.show("Enter a year from 1800 to 2999.", kind: :error)
-    } else {
-      desk.look_at(typed)
-    }
-  }
-
   <div class="picker">
     <label>
       "At the close of"
-      <input
-        type="date"
-        min="1800-01-01"
-        max="2999-12-31"
-        value={some(desk.position.day)}
-        on.change={choose(value)}
+      <DateField
+        label="At the close of"
+        date={desk.chosen_day else desk.latest.day}
+        if_emptied={desk.latest.day}
+        on.change={desk.look_at(value)}
+        on.typing={desk.glance_at(value)}
       />
     </label>
     <button class="small" on.click={desk.look_at(desk.today())}>"Today"</button>

@@ -4,6 +4,7 @@ import ../desk
 import ../rules/calendar { Day }
 import ../words/phrases
 import ./condition_list { ConditionList }
+import ./date_field { DateField }
 
 pub view RouteList() {
   <div class="routes" tabindex="-1">
@@ -30,12 +31,9 @@ view FallbackHeader(at: Size, opens: Day?) {
     <div class="phrase">
       <b>{phrases.route_title(at)}</b>
       " opens on"
-      <input
-        type="date"
-        min="1800-01-01"
-        max="2999-12-31"
-        aria-label="Opening date of {phrases.route(at)}"
-        value={opens}
+      <DateField
+        label="Opening date of {phrases.route(at)}"
+        date={opens}
         on.change={desk.change(it => it.clause.fallbacks[at - 1].opens = value)}
       />
     </div>
