@@ -10,7 +10,7 @@ import ../rules/register { Figure, Profile }
 import ../rules/route { Route }
 import ../rules/treaty { Treaty }
 
-fn tons(figure: Figure) -> Map<Text, Figure> { Map.of([figure], it => ("tonnage", it)) }
+pub fn tons(figure: Figure) -> Map<Text, Figure> { Map.of([figure], it => ("tonnage", it)) }
 
 const states = [
   Profile { name: "Arden", population: 6, figures: tons(20) },

@@ -1,7 +1,10 @@
 import test_tabs { BrowserTab, css, open_tab, role }
+import ../examples/invent
 import ../rules/clause { Clause }
 import ../rules/condition { Portion, Share }
-import ./four_states { open_with_only }
+import ../rules/register { Profile }
+import ../rules/treaty { Treaty }
+import ./four_states { open_treaty, open_with_only, tons }
 import ./reading { headline, record, rows, trigger }
 
 with test_tabs
@@ -133,6 +136,40 @@ test "a figure has to be a whole number from 0 to 100 billion, whichever button 
   tab.type("Figure for tonnage", "100,000,000,000")
   tab.click(button)
   expect rows(tab)[0] == "Aach | 10 | 50.0% | 100,000,000,000"
+}
+
+// Arden has ratified, and would have half of the tonnage if Brisa's were blank.
+fn open_short_of_half() -> BrowserTab {
+  states = [
+    Profile { name: "Arden", population: 1, groups: ["coastal"], figures: tons(600) },
+    Profile { name: "Brisa", population: 1, figures: tons(1000) },
+  ]
+  tab = open_treaty(Treaty {
+    title: "Draft",
+    measures: ["tonnage"],
+    clause: Clause { conditions: [:portion(Portion { ..half_of_coastal_tonnage, group: none })] },
+    register: invent.register_of(states, [("2026-01-01", "Arden", :ratification)]),
+  })
+
+  tab.click(role(:tab, "States"))
+  tab
+}
+
+test "a bad figure is still refused after a group is clicked, until it's corrected or emptied" {
+  tab = open_short_of_half()
+  (wrong, right, shown, verdict) = each(
+    ("1 200", "1200", "1,200", "The conditions are not yet met"),
+    ("12.5", "", "blank", "Enters into force on 1 April 2026"),
+  )
+  tab.click("Change Brisa")
+  tab.type("Figure for tonnage", wrong)
+  tab.click("Groups it belongs to")
+  tab.click(role(:option, "coastal"))
+  tab.click("Save")
+  expect rows(tab)[1] == "Brisa | 1 | 50.0% | 1,000" and tab.value("Figure for tonnage") == wrong
+  tab.type("Figure for tonnage", right)
+  tab.click("Save")
+  expect rows(tab)[1] == "Brisa | coastal | 1 | 50.0% | {shown}" and headline(tab) == verdict
 }
 
 test "each measure has its own column" {

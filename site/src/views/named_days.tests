@@ -2,7 +2,7 @@
 import test_tabs { BrowserTab, css, open_tab, role }
 import ../rules/clause { Clause }
 import ./four_states { date_stands, open_with }
-import ./reading { headline, look_at, preview, record, rows, shown_day, trigger }
+import ./reading { headline, look_at, press_keys, preview, record, rows, shown_day, trigger }
 
 with test_tabs
 
@@ -119,6 +119,14 @@ test "a named day that doesn't read isn't saved as a blank" {
     tab.click(button)
     expect tab.is_visible("Cancel") and tab.is_disabled("Undo")
   }
+}
+
+test "a mistyped named day isn't saved as a blank after a change of kind and back" {
+  tab = open_naming_10_may()
+  tab.click(correct_corvo)
+  press_keys(tab, "Named day", "09 31 2026")
+  for button in ["Signature", "Ratification", "Save"] { tab.click(button) }
+  expect rows(tab)[0] == "1 May 2026 | Corvo | Ratification | {names_10_may}"
 }
 
 test "a new action has no named day once another tab has unticked the box" {
