@@ -25,6 +25,7 @@ The treaty holds only what's entered, and an entry that's refused changes nothin
 - **Enter takes the group that's typed, as Tab does:** the one whose name matches, or else a new one, even if it's part of another's name. In the empty field it adds none. A suggestion is taken only when it's picked with the pointer or the arrow keys, and the list marks only what Enter would take.
 - **A date in the clause takes effect at Enter or when its field is left,** as a number does, and one from the calendar at once. Either is one step for Undo. Emptying the whole field removes the date.
 - **A refused or unfinished date changes nothing.** Once it's left, its field shows the old date, and a notice says why. The page follows "At the close of" as it's typed, and goes back if that's refused.
+- **A bad number or named day stays in its field,** whatever else is clicked in the form, and stops the save until it's corrected or emptied. So a blank is only saved on purpose.
 
 ## Routes
 
@@ -52,7 +53,7 @@ The clause has a tick box, "A State may name its own date", which starts unticke
 - **No state is bound before the treaty takes effect,** so one that names a day before the general start date has that date instead. Its basis is then "Named by the State, held to the general date".
 - **The state still counts from the day that it ratifies.** Naming a day never changes the trigger, the general start date or another state's dates.
 - **It can be the day of the ratification, but no earlier.** The form and "Open" refuse an earlier one, and "Open" refuses one on a signature or a withdrawal. Correcting a ratification to either of those drops its named day.
-- **That holds while the box is unticked too,** so that no named day is lost unseen. The form then refuses to move a ratification past the day that it names, and says to tick the box to change that day.
+- **That holds while the box is unticked too.** The form then refuses to move a ratification past the day that it names, and says to tick the box to change that day. Correcting it to another kind drops the hidden day without a warning.
 - **The register and the form's preview** end with "It names 10 May 2026." A repeated ratification still has no effect, and its line leaves out any day that it names.
 
 ## Holes in a clause

@@ -188,8 +188,8 @@ views/route_list.stet: the last route is always the one that's removed
 + fallbacks.pop()
 
 views/state_dialog.stet: a figure that doesn't read is saved as a blank
-- ".figure:invalid"
-+ ".other:invalid"
+- and not it.figure.text().is_blank()
++ and it.figure.text() == "?"
 ? views/measures.tests
 
 rules/commencement.stet: a ratification that stood from before is the trigger, and not the opening

@@ -1,4 +1,5 @@
 // The form that records an action, or corrects one. It says what the action will do beforehand.
+import editing
 import widgets/dialog { AlertDialog }
 import widgets/toasts
 import ../desk
@@ -10,13 +11,15 @@ import ../rules/register { Entry, Register, StateId }
 import ../words/english
 import ../words/findings
 
-// `amends` is the id of the action that's being corrected.
+// `amends` is the id of the action that's being corrected. A field that's tied to an
+// `editing.Draft` keeps an entry that doesn't read, where any other is emptied by the next click.
 data Draft {
   amends: Int? = none,
   state: Int? = none,
   kind: Kind = :ratification,
   day: Day? = none,
-  named_day: Day? = none,
+  named_day: editing.Draft<Day?> = editing.Draft<Day?>.blank(),
+  hides_bad_day: Bool = false,
 }
 
 var draft = Draft {}
@@ -34,7 +37,7 @@ pub fn open_action(id: Int) {
     state: Int(entry.state),
     kind: entry.action.kind,
     day: entry.action.day,
-    named_day: entry.action.named_day,
+    named_day: editing.Draft.of(entry.action.named_day),
   }
 
   @is_open = true
@@ -43,7 +46,7 @@ pub fn open_action(id: Int) {
 // While the clause ignores named days, a correction keeps its own, and a new action has none.
 fn Draft.day_named(self, clause: Clause) -> Day? {
   is_kept = clause.allows_named_days or @amends is not none
-  if @kind == :ratification and is_kept { @named_day } else { none }
+  if @kind == :ratification and is_kept { @named_day.value() } else { none }
 }
 
 fn Draft.refusal(self, clause: Clause) -> Text? {
@@ -71,11 +74,19 @@ fn preview() -> Line? {
   effects.annotate(desk.clause, register).first_where(line => line.entry.action.id == id)
 }
 
+fn has_bad_named_day() -> Bool { not Window.find("#named-day:invalid", "id").is_empty() }
+
+// Only its field can hold a date that's unfinished, so that's hidden and not removed.
+fn choose_kind(kind: Kind) {
+  if has_bad_named_day() { @draft.hides_bad_day = true }
+  @draft.kind = kind
+}
+
 fn save(stays_open: Bool) {
   entry = preview()?.entry else return
 
   // A named day that doesn't read would pass as a blank. Only "Save" has the browser refuse it.
-  if stays_open and not Window.find("#named-day:invalid", "id").is_empty() {
+  if stays_open and has_bad_named_day() {
     Window.click_match("dialog .primary", 0)
     return
   }
@@ -85,7 +96,7 @@ fn save(stays_open: Bool) {
   if entry.action.day > desk.position.day { desk.look_at(none) }
   toasts.show("{findings.entry(entry)} is in the register.", kind: :success)
   @is_open = stays_open
-  (@draft.state, @draft.named_day) = (none, none)
+  @draft = Draft { kind: @draft.kind, day: @draft.day }
   if stays_open { Window.focus("acting-state") }
 }
 
@@ -134,7 +145,7 @@ view Form() {
     </label>
     <div class="segmented" role="group" aria-label="Kind of action">
       for kind in Kind.all {
-        <button type="button" aria-pressed={@draft.kind == kind} on.click={@draft.kind = kind}>
+        <button type="button" aria-pressed={@draft.kind == kind} on.click={choose_kind(kind)}>
           {kind.label}
         </button>
       }
@@ -143,14 +154,15 @@ view Form() {
       "Date of the action"
       <input type="date" required min="1800-01-01" max="2999-12-31" value={edit @draft.day}/>
     </label>
-    if desk.clause.allows_named_days and @draft.kind == :ratification {
-      <div class="stack naming">
+    if desk.clause.allows_named_days and (@draft.kind == :ratification or @draft.hides_bad_day) {
+      <div class="stack naming" hidden={@draft.kind != :ratification}>
         <label for="named-day">"Named day"</label>
         <input
           id="named-day"
           type="date"
           min="1800-01-01"
           max="2999-12-31"
+          disabled={@draft.kind != :ratification}
           value={edit @draft.named_day}
         />
         <small class="muted">

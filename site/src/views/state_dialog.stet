@@ -1,4 +1,5 @@
 // The form that adds a state to the region, or changes one.
+import editing
 import text_search
 import unicode
 import widgets/combobox { MultiSelect, Option }
@@ -7,12 +8,14 @@ import widgets/toasts
 import ../desk
 import ../rules/register { Figure, Name, Population, Profile, StateId }
 
-data FigureDraft { measure: Text, figure: Figure? }
+// A field that's tied to an `editing.Draft` keeps text that doesn't read as a number. Any other is
+// emptied by the next click, and would then pass as a blank.
+data FigureDraft { measure: Text, figure: editing.Draft<Figure?> }
 
 data Draft {
   amends: StateId? = none,
   name: Name? = none,
-  population: Population? = none,
+  population: editing.Draft<Population> = editing.Draft<Population>.blank(),
   groups: List<Text> = [],
   figures: List<FigureDraft>,
 }
@@ -30,16 +33,29 @@ fn open(start: Draft) {
 
 // Gives each of the treaty's measures a field.
 fn fields_for(figures: Map<Text, Figure>) -> List<FigureDraft> {
-  desk.treaty.measures.map(measure => FigureDraft { measure, figure: figures.get(measure) })
+  desk.treaty.measures.map(measure => FigureDraft {
+    measure,
+    figure: editing.Draft.of(figures.get(measure)),
+  })
 }
 
 fn Draft.entered_figures(self) -> Map<Text, Figure> {
   var entered = Map<Text, Figure>()
   for field in @figures {
-    if field.figure is some(figure) { entered[field.measure] = figure }
+    if field.figure.value() is some(figure) { entered[field.measure] = figure }
   }
 
   entered
+}
+
+fn Draft.refusal(self) -> Text? {
+  if @population.value() is none {
+    return "The number of people has to be a whole number from 1 to 100 billion."
+  }
+
+  unread =
+    try @figures.first_where(it => it.figure.value() is none and not it.figure.text().is_blank())
+  "The figure for {unread.measure} has to be a whole number from 0 to 100 billion, or a blank."
 }
 
 pub fn open_new() { open(Draft { figures: fields_for(Map()) }) }
@@ -49,7 +65,7 @@ pub fn open_state(id: StateId) {
   open(Draft {
     amends: id,
     name: listed.name,
-    population: listed.population,
+    population: editing.Draft.of(listed.population),
     groups: listed.groups.filter(group => not group.is_blank()),  // A file may have a blank one.
     figures: fields_for(listed.figures),
   })
@@ -58,21 +74,16 @@ pub fn open_state(id: StateId) {
 fn filled_in() -> Profile? {
   Profile {
     name: try Name.of(unicode.trim(try @draft.name)),
-    population: try @draft.population,
+    population: try @draft.population.value(),
     groups: desk.treaty.spell_groups(@draft.groups + [@typed_group]),
     figures: @draft.entered_figures(),
   }
 }
 
 fn save(stays_open: Bool) {
+  @problem = @draft.refusal()
+  if @problem is not none { return }
   profile = filled_in() else return
-
-  // A figure that doesn't read would pass as a blank. Only "Save" has the browser refuse it.
-  if stays_open and not Window.find(".figure:invalid", "class").is_empty() {
-    Window.click_match("dialog .primary", 0)
-    return
-  }
-
   amends = @draft.amends
   desk.change(it => match amends {
     some(id) => it.register.amend_state(id, profile)
@@ -104,7 +115,8 @@ fn remove(id: StateId) {
 task close_if_stale {
   restart on desk.outside_changes
 
-  @draft.figures = fields_for(@draft.entered_figures())
+  @draft.figures = fields_for(Map())
+    .map(blank => @draft.figures.first_where(it => it.measure == blank.measure) else blank)
   if @is_open and @draft.amends is not none {
     @is_open = false
     toasts.show("Another tab changed the treaty, so this State’s form was closed.", kind: :warning)
@@ -135,16 +147,22 @@ view Form() {
       />
     </label>
     <label>
-      "Number of people" <input inputmode="numeric" required value={edit @draft.population}/>
+      "Number of people"
+      <input
+        inputmode="numeric"
+        required
+        value={edit @draft.population}
+        on.input={@problem = none}
+      />
     </label>
     for at, field in @draft.figures key at {
       <label>
         "Figure for {field.measure}"
         <input
-          class="figure"
           inputmode="numeric"
           placeholder="A blank counts as 0"
           value={edit @draft.figures[at].figure}
+          on.input={@problem = none}
         />
       </label>
     }
