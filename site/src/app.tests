@@ -44,6 +44,16 @@ test "the article can be copied" {
   expect (tab.copied() else "").contains("(b) include at least two coastal States; and")
 }
 
+test "the article's words follow a same-day wait, on the page and in a copy" {
+  tab = open_tab("/")
+  tab.type("If the conditions lapse", "the wait has to start again")
+  tab.type("General wait: reckoning", "on the same day")
+  tab.click("Copy article")
+  for words in ["paragraph 1 shall apply afresh", "the conditions are met under paragraph 1"] {
+    expect tab.has_text(css(".paper"), words) and (tab.copied() else "").contains(words)
+  }
+}
+
 test "every sheet fits a phone" {
   set_time_limit(120s)
   tab = open_tab("/")

@@ -104,3 +104,33 @@ test "allowing named days adds a last paragraph, and changes no other" {
       + "paragraph 1. The State shall still count toward the conditions from the day of its "
       + "ratification.\n"
 }
+
+test "a same-day wait has no period for paragraphs 2 and 3 to speak of" {
+  (routes, lapsed) = each(
+    (
+      1,
+      "If those conditions cease to be met before this Treaty enters into force, paragraph 1 shall "
+        + "apply afresh from the day on which they are next met.",
+    ),
+    (
+      2,
+      "If, before this Treaty enters into force, there ceases to be any open route whose conditions "
+        + "are all met, paragraph 1 shall apply afresh from the day on which those of any open route "
+        + "are next met.",
+    ),
+  )
+  clause = Clause {
+    conditions: [:states(2)],
+    fallbacks: List.filled(routes - 1, Route {}),
+    wait: Period { reckoning: :same_day },
+    not_before: day_of("2026-06-01"),
+    on_lapse: :wait_restarts,
+  }
+
+  expect paragraphs(clause, Register())[1..3].map(it => it.text) == [
+    lapsed,
+    "For a State that ratifies after the day on which the conditions are met under paragraph 1, this "
+      + "Treaty shall enter into force 30 days after the day of its ratification, but not before it "
+      + "has done so under paragraph 1.",
+  ]
+}
