@@ -134,3 +134,12 @@ test "a same-day wait has no period for paragraphs 2 and 3 to speak of" {
       + "has done so under paragraph 1.",
   ]
 }
+
+// Only the paragraphs' own texts are read, since a group in an item could be named "period".
+test "the article speaks of a period just when the treaty has to wait" (clause: Clause) {
+  day = day_of("2026-01-01")
+  has_wait = clause.wait.after(day) > day
+  speaks = paragraphs(clause, Register()).map(it => it.text.contains("period"))
+  expect speaks.has(true) == has_wait
+  expect speaks[1] == (has_wait and clause.on_lapse == :wait_restarts)
+}
