@@ -11,7 +11,7 @@ It's written in Stet, whose pages are experimental, and it has only been tried i
 
 ## Using it
 
-1. **Compose the clause** from the menus. It can ask for a number of states, some or all of a group, a share of the population or of a measure such as tonnage, or one particular state, and it can have fallback routes, or let a state name its own date. The article is drafted below, ready to copy.
+1. **Compose the clause** from the menus. It can ask for a number of states, some or all of a group, a share of the population or of a measure such as tonnage, or one particular state, and it can have fallback routes, or let a state name its own date. The article is drafted below, ready to copy, and speaks of no period if the general wait is "on the same day".
 2. **Add states, and record** their signatures, ratifications and withdrawals. The form says what an action will do before you save it.
 3. **Read the answer** at the top, and each state's dates under "Dates by State".
 4. **Drag across the timeline** to see how things stood on any day. Otherwise the page shows the day of the latest action, and "Today" goes to the real date.

@@ -16,11 +16,12 @@ pub data Paragraph { text: Text, items: List<Text> = [], alternatives: List<Alte
 pub fn paragraphs(clause: Clause, register: Register) -> List<Paragraph> {
   latecomer = phrases.period(clause.latecomer_wait, "the day of its ratification")
   notice = phrases.period(clause.withdrawal_notice, "the day it is notified")
+  has_period = clause.wait.reckoning != :same_day
   var drafted: List<Paragraph> = [
     opening(clause, register),
-    Paragraph { text: lapse(clause.on_lapse, clause.has_several_routes()) },
+    Paragraph { text: lapse(clause.on_lapse, clause.has_several_routes(), has_period) },
     Paragraph {
-      text: "For a State that ratifies after the day from which that period runs, this Treaty "
+      text: "For a State that ratifies after {triggering_day(has_period)}, this Treaty "
         + "shall enter into force {latecomer}, but not before it has done so under paragraph 1.",
     },
     Paragraph {
@@ -30,6 +31,11 @@ pub fn paragraphs(clause: Clause, register: Register) -> List<Paragraph> {
   ]
   if clause.allows_named_days { drafted.push(Paragraph { text: naming }) }
   drafted
+}
+
+table triggering_day(has_period: Bool) -> Str {
+  true  => "the day from which that period runs"
+  false => "the day on which the conditions are met under paragraph 1"
 }
 
 const naming =
@@ -100,11 +106,12 @@ fn amount(portion: Portion) -> Text {
   "{phrases.share(portion.share)} of the region’s {phrases.measure(portion)}"
 }
 
-fn lapse(rule: OnLapse, has_routes: Bool) -> Text {
+fn lapse(rule: OnLapse, has_routes: Bool, has_period: Bool) -> Text {
   they = if has_routes { "those of any open route" } else { "they" }
+  restart = if has_period { "the period shall run" } else { "paragraph 1 shall apply" }
   outcome = match rule {
     :date_stands => "the date of entry into force shall not be affected"
-    :wait_restarts => "the period shall run afresh from the day on which {they} are next met"
+    :wait_restarts => "{restart} afresh from the day on which {they} are next met"
   }
 
   if has_routes {
