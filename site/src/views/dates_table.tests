@@ -1,4 +1,4 @@
-import test_tabs { open_tab }
+import test_tabs { css, open_tab, wait }
 import ./reading { look_at, record, rows }
 
 with test_tabs
@@ -57,4 +57,13 @@ test "a state that's serving its notice shows that term before the one to come" 
   expect rows(tab)[10]
     == "Kestria | Bound, leaving | 9 Sep 2024 | 14 Jan 2026 | 11 Nov 2026 | "
       + "General start date Also bound from 1 December 2026"
+}
+
+test "a search finds the words under Basis" {
+  tab = open_tab("/")
+  tab.click("Dates by State")
+  (word, found) = each(("latecomer", "Dravonia Elstrand Jorvalia"), ("held", "Jorvalia"))
+  tab.type(css("input[type=search]"), word)
+  wait(1s)
+  expect tab.texts(css("tbody tr > :first-child")).join(" ") == found
 }
