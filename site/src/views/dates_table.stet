@@ -16,6 +16,7 @@ data Row {
   from: Date?,
   until: Date?,
   notes: List<Text>,
+  basis: Text,  // The notes as one text, for the search.
 }
 
 Row is fields.Fields
@@ -25,6 +26,7 @@ Row is fields.Fields
 fn row_of(standing: Standing, day: Date) -> Row {
   term: Term? = standing.terms.first_where(it => it.span.covers(day)) else standing.terms.last()
   others = standing.terms.filter(it => it != term).map(it => "Also bound {findings.span(it.span)}")
+  notes: List<Text> = if term is some(shown) { [findings.basis(shown.basis)] + others } else { [] }
   Row {
     state: standing.state.profile.name,
     status: standing.status,
@@ -32,7 +34,8 @@ fn row_of(standing: Standing, day: Date) -> Row {
     ratified: term?.ratified_on else standing.state.history.consents().last()?.ratification.day,
     from: term?.span.from,
     until: term?.span.until,
-    notes: if term is some(shown) { [findings.basis(shown.basis)] + others } else { [] },
+    notes,
+    basis: notes.join(" "),
   }
 }
 
@@ -51,7 +54,7 @@ pub view DatesTable() {
     column("ratified", "Ratified"),
     column("from", "Bound from"),
     column("until", "Released on"),
-    column("notes", "Basis", cell_class: "wrap", has_data: false),
+    column("basis", "Basis", sortable: false, cell_class: "wrap"),
   ]
   live rows = desk.position.standings.map(standing => row_of(standing, desk.position.day))
   live table = data_table.table(@rows, row => row.state, @columns, default_sort: "state")
