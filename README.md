@@ -23,9 +23,9 @@ It's written in Stet, whose pages are experimental, and it has only been tried i
 The treaty holds only what's entered, and an entry that's refused changes nothing.
 
 - **Enter takes the group that's typed, as Tab does:** the one whose name matches, or else a new one, even if it's part of another's name. In the empty field it adds none. A suggestion is taken only when it's picked with the pointer or the arrow keys, and the list marks only what Enter would take.
-- **A date in the clause takes effect at Enter or when its field is left,** as a number does, and one from the calendar at once. Either is one step for Undo. Emptying the whole field removes the date.
+- **A date in the clause takes effect at Enter, or on leaving its field or the page,** and one from the calendar at once. Either is one step for Undo. Emptying the whole field removes the date.
 - **A refused or unfinished date changes nothing.** Once it's left, its field shows the old date, and a notice says why. The page follows "At the close of" as it's typed, and goes back if that's refused.
-- **A bad number or named day stays in its field,** whatever else is clicked in the form, and stops the save until it's corrected or emptied. So a blank is only saved on purpose.
+- **A bad number or named day stays in its field,** whatever else is clicked in the form, and the form goes on refusing it. So a blank is only saved on purpose.
 
 ## Routes
 

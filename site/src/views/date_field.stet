@@ -5,9 +5,9 @@ import widgets/toasts
 import ../rules/calendar { Day }
 
 // The browser reports each date that the keys pass through, such as 3 September on the way to 31
-// September. So a typed date only goes to `on.change` at Enter or when the field is left, though
-// one from the calendar goes at once. Meanwhile `on.typing` has it, and gets none when it's no day
-// or the typing is over.
+// September. So a typed date only goes to `on.change` at Enter or on leaving the field or the page,
+// though one from the calendar goes at once. Meanwhile `on.typing` has it, and gets none when it's
+// no day or the typing is over.
 //
 // A period can lead outside the years of a Day, so the field shows any date but only takes those.
 pub view DateField(
@@ -49,6 +49,7 @@ pub view DateField(
 
     field.on_change(_ => if @is_typing { on.typing(day_in(field)) } else { finish(field) })
     field.on_blur(_ => finish(field))
+    window.on_pagehide(_ => finish(field))
   }
 
   <input

@@ -70,6 +70,7 @@ fn open_every_field(clause: Clause) -> BrowserTab {
 fn state_of(tab: BrowserTab) -> List<Text> {
   [tab.stored(:unsent, "treaty") else "", "{tab.is_enabled("Undo")} {tab.is_enabled("Redo")}"]
     + every_field.map(field => tab.value(field))
+    + ["{tab.count(css("input[type=date]:invalid"))} unfinished"]
     + tab.texts(css(".verdict :is(h2, dd), .paper, .later span"))
 }
 
@@ -126,6 +127,14 @@ test "every good entry in the clause is one step for Undo, by keys or from the c
 
   key_in(tab, field, "06 01 2026")
   expect tab.is_disabled("Undo") and tab.is_enabled("Redo")
+}
+
+test "leaving the page keeps a good date that's still in its field, but not a refused one" {
+  tab = open_with(from_june, [])
+  (keys, kept) = each(("12 15 2027", "2027-12-15"), ("09 31 2026", "2026-06-01"))
+  press_keys(tab, earliest, keys)
+  if each(true, false) { tab.reload() } else { tab.close() }
+  expect open_tab("/").value(earliest) == kept
 }
 
 test "a field still follows Undo and Redo after a refusal" {
