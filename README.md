@@ -50,7 +50,7 @@ A share can be of the population or of a measure that the drafter adds, such as 
 The clause has a tick box, "A State may name its own date", which starts unticked, in older treaties too. While it's ticked, the article has a last paragraph that allows this, and the form for a ratification has an optional "Named day". Unticking it keeps the named days, but ignores them.
 
 - **The named day becomes the state's own date,** whether that's sooner or later than it would otherwise have had, and any ratifier may name one. Its basis is "Named by the State". Withdrawals, the warning, the timeline and "Next event" treat it as any other state's date.
-- **No state is bound before the treaty takes effect,** so one that names a day before the general start date has that date instead. Its basis is then "Named by the State, held to the general date".
+- **No state is bound before the treaty takes effect,** so one that names a day before the general start date has that date instead. Its basis is then "Named by the State, held to the general date", and only "Dates by State" says so.
 - **The state still counts from the day that it ratifies.** Naming a day never changes the trigger, the general start date or another state's dates.
 - **It can be the day of the ratification, but no earlier.** The form and "Open" refuse an earlier one, and "Open" refuses one on a signature or a withdrawal. Correcting a ratification to either of those drops its named day.
 - **That holds while the box is unticked too.** The form then refuses to move a ratification past the day that it names, and says to tick the box to change that day. Correcting it to another kind drops the hidden day without a warning.
@@ -117,6 +117,8 @@ These hold for every clause and register, within the limits under "Where the pro
 - **Against the same register with named days left out:** that one state's named days change no day's trigger, lost date or other states' standing, and that with the box unticked they change no verdict, warning, status, effect or event.
 - **Against a plain list:** editing the register, the order of actions within a day, and reading back a save.
 - **On other generated input:** that a name matches however it's spaced or cased and whichever apostrophes and dashes it has, that a downloaded treaty opens as it was and a misspelt field is refused, that renaming a measure changes nothing else and deleting one leaves no figure, and that nothing panics at the limits of dates, periods and populations.
+- **On generated clauses:** that the article speaks of a period just when there's a general wait.
+- **Through each field, with lists of awkward entries:** that a group is only what's typed or picked, that a refused date, number or named day changes nothing, and that each table's search finds what its cells say, apart from the States' figures and shares.
 - **By examples:** all that the page draws, words and saves, what a state would fall short by, how many figures are blank, that a download from before routes and measures has the same answer and article and opens with the box unticked, and the periods of four real treaties. `slow/plant-mistakes` plants each mistake of slow/mistakes.txt in a copy of the project, and fails unless a test catches it. The gate doesn't run it, since it takes about half an hour.
 
 ### Checked as it runs

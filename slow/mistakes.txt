@@ -251,8 +251,8 @@ views/action_dialog.stet: a named day that doesn't read is saved as a blank
 ? views/named_days.tests
 
 views/action_dialog.stet: a named day is carried over to the next state
-- (@draft.state, @draft.named_day) = (none, none)
-+ @draft.state = none
+- Draft { kind: @draft.kind, day: @draft.day }
++ Draft { ..@draft, state: none }
 ? views/named_days.tests
 
 # These are in the parts of the rules that no claim covers.
@@ -291,3 +291,42 @@ rules/condition.stet: three quarters is three fifths
 rules/register.stet: a day's lines are listed by state
 - all.sorted_by(entry => entry.action.order())
 + all.sorted_by(entry => entry.action.day)
+
+# These would save something that nobody entered, or misword or lose what was.
+
+views/state_dialog.stet: Enter takes the first suggestion
+- [@as_typed] + @suggested.map(option)
++ @suggested.map(option) + [@as_typed]
+? views/groups.tests
+
+views/state_dialog.stet: Enter takes a suggestion once the typed group is a chip
+- Option { value: "", label
++ Option { value: if @draft.groups.has(@typed_group) { @typed_group } else { "" }, label
+? views/groups.tests
+
+views/date_field.stet: a date is taken while it's being typed
+- @is_typing = pressed.key != " "
++ @is_typing = pressed.key == "Backspace"
+
+views/date_field.stet: an unfinished date stays in a field that had none
+- and not field.validity.bad_input { return }
++ { return }
+
+views/day_picker.stet: a day that's being typed becomes the chosen one
+- desk.glance_at(value)
++ if value is not none { desk.look_at(value) } else { desk.glance_at(none) }
+? views/date_field.tests
+
+views/action_dialog.stet: a change of kind loses a bad named day
+- @draft.hides_bad_day = true
++ @draft.hides_bad_day = false
+? views/refusals.tests
+
+words/article.stet: the article's period goes by the latecomer's wait
+- clause.wait.reckoning != :same_day
++ clause.latecomer_wait.reckoning != :same_day
+
+views/dates_table.stet: the search only reads a state's first note
+- notes.join(" ")
++ notes.first() else ""
+? views/records.tests
