@@ -26,6 +26,7 @@ The treaty holds only what's entered, and an entry that's refused changes nothin
 - **A date in the clause takes effect at Enter, or on leaving its field or the page,** and one from the calendar at once. Either is one step for Undo. Emptying the whole field removes the date.
 - **A refused or unfinished date changes nothing.** Once it's left, its field shows the old date, and a notice says why. The page follows "At the close of" as it's typed, and goes back if that's refused.
 - **A bad number or named day stays in its field,** whatever else is clicked in the form, and the form goes on refusing it. So a blank is only saved on purpose.
+- **While a named day is mistyped,** the preview describes the ratification without it, and saving is refused.
 
 ## Routes
 
