@@ -3,7 +3,7 @@ import ./calendar { day_of }
 import ./history { Kind }
 import ./register { Figure, Profile, Register, State, StateId }
 
-fn tons(figure: Figure) -> Map<Text, Figure> { Map.of([figure], it => ("tonnage", it)) }
+pub fn tons(figure: Figure) -> Map<Text, Figure> { Map.of([figure], it => ("tonnage", it)) }
 
 // The populations add up to 100, so each is also a percentage. D's tonnage is blank.
 const profiles = [

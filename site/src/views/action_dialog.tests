@@ -1,7 +1,7 @@
 import json
 import test_tabs { BrowserTab, css, open_tab, role }
 import ../examples/amber_sea
-import ./reading { click_beside_dialog, rows, trigger }
+import ./reading { click_beside_dialog, previewed, rows, trigger }
 
 with test_tabs
 
@@ -10,8 +10,6 @@ fn open_register() -> BrowserTab {
   tab.click(role(:tab, "Register"))
   tab
 }
-
-fn previewed(tab: BrowserTab) -> Text { tab.texts(css(".preview")).join("") }
 
 test "the form says what an action will do, and the register then agrees" {
   tab = open_register()

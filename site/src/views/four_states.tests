@@ -5,12 +5,11 @@ import ../examples/invent
 import ../rules/calendar { day_of }
 import ../rules/clause { Clause }
 import ../rules/condition { Portion, Share }
+import ../rules/fixtures { tons }
 import ../rules/history { Kind }
-import ../rules/register { Figure, Profile }
+import ../rules/register { Profile }
 import ../rules/route { Route }
 import ../rules/treaty { Treaty }
-
-pub fn tons(figure: Figure) -> Map<Text, Figure> { Map.of([figure], it => ("tonnage", it)) }
 
 const states = [
   Profile { name: "Arden", population: 6, figures: tons(20) },

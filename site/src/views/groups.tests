@@ -5,7 +5,7 @@ import ../rules/clause { Clause }
 import ../rules/register { Profile }
 import ../rules/treaty { Treaty }
 import ./four_states { open_treaty }
-import ./reading { headline, rows }
+import ./reading { begin_state, headline, rows }
 
 with test_tabs
 
@@ -24,9 +24,7 @@ fn begin_corvo(clause: Clause, ardens: List<Text>, brisas: List<Text>) -> Browse
   register = invent.register_of(states, [("2026-01-01", "Arden", :ratification)])
   tab = open_treaty(Treaty { title: "Draft", clause, register })
   tab.click(role(:tab, "States"))
-  tab.click("Add a State")
-  tab.type("Name", "Corvo")
-  tab.type("Number of people", "2")
+  begin_state(tab, "Corvo", "2")
   tab
 }
 

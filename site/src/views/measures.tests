@@ -2,10 +2,11 @@ import test_tabs { BrowserTab, css, open_tab, role }
 import ../examples/invent
 import ../rules/clause { Clause }
 import ../rules/condition { Portion, Share }
+import ../rules/fixtures { tons }
 import ../rules/register { Profile }
 import ../rules/treaty { Treaty }
-import ./four_states { open_treaty, open_with_only, tons }
-import ./reading { headline, record, rows, trigger }
+import ./four_states { open_treaty, open_with_only }
+import ./reading { begin_state, headline, record, rows, trigger }
 
 with test_tabs
 
@@ -122,9 +123,7 @@ test "a share of a total of 0 isn't met even once every state has ratified" {
 
 test "a figure has to be a whole number from 0 to 100 billion, whichever button saves it" {
   tab = open_coastal_share()
-  tab.click("Add a State")
-  tab.type("Name", "Aach")
-  tab.type("Number of people", "10")
+  begin_state(tab, "Aach", "10")
   button = each("Save", "Save and add another")
   for figure in ["-1", "1.5", "100000000001", "many"] {
     tab.type("Figure for tonnage", figure)
@@ -185,9 +184,7 @@ test "each measure has its own column" {
 
 test "a new state gets no figure for a measure that another tab has renamed" {
   (tab, other) = (open_coastal_share(), open_tab("/"))
-  tab.click("Add a State")
-  tab.type("Name", "Aach")
-  tab.type("Number of people", "10")
+  begin_state(tab, "Aach", "10")
   tab.type("Figure for tonnage", "9")
   other.click("Change the measure tonnage")
   other.type("Name", "trade")

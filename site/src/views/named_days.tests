@@ -2,7 +2,10 @@
 import test_tabs { BrowserTab, css, open_tab, role }
 import ../rules/clause { Clause }
 import ./four_states { date_stands, open_with }
-import ./reading { headline, look_at, press_keys, preview, record, rows, shown_day, trigger }
+import ./reading {
+  begin_action, headline, look_at, open_file, press_keys, previewed, record, rows, shown_day,
+  trigger, warning,
+}
 
 with test_tabs
 
@@ -13,15 +16,13 @@ const correct_corvo = "Correct: Ratification by Corvo on 1 May 2026"
 const names_10_may =
   "A latecomer’s ratification, which takes effect on 10 May 2026. It names 10 May 2026."
 
-fn previewed(tab: BrowserTab) -> Text { tab.texts(css(".preview")).join("") }
-
 fn sheet(tab: BrowserTab, name: Str) -> List<Text> {
   tab.click(role(:tab, name))
   rows(tab)
 }
 
 fn ratify(tab: BrowserTab, state: Str, day: Str, named: Str) {
-  _ = preview(tab, state, "Ratification", "2026-{day}")
+  begin_action(tab, state, "Ratification", "2026-{day}")
   tab.type("Named day", "2026-{named}")
   tab.click("Save")
 }
@@ -35,7 +36,7 @@ fn open_naming_10_may() -> BrowserTab {
 
 test "the form only has a named day for a ratification, and while the box is ticked" {
   tab = open_with(naming, [])
-  _ = preview(tab, "Corvo", "Ratification", "2026-05-01")
+  begin_action(tab, "Corvo", "Ratification", "2026-05-01")
   tab.type("Named day", "2026-05-10")
   expect previewed(tab) == names_10_may and tab.count(css("#named-day")) == 1
   for kind in ["Signature", "Withdrawal"] {
@@ -45,7 +46,7 @@ test "the form only has a named day for a ratification, and while the box is tic
 
   tab.click("Cancel")
   tab.click(box)
-  _ = preview(tab, "Corvo", "Ratification", "2026-05-01")
+  begin_action(tab, "Corvo", "Ratification", "2026-05-01")
   expect tab.count(css("#named-day")) == 0
 }
 
@@ -98,7 +99,7 @@ test "a correction with the box unticked keeps the named day, and can't pass it"
 
 test "one state's named day isn't carried over to the next" {
   tab = open_with(naming, [])
-  _ = preview(tab, "Corvo", "Ratification", "2026-05-01")
+  begin_action(tab, "Corvo", "Ratification", "2026-05-01")
   tab.type("Named day", "2026-05-10")
   tab.click("Save and add another")
   expect tab.value("Named day") == "" and tab.value("Date of the action") == "2026-05-01"
@@ -107,7 +108,7 @@ test "one state's named day isn't carried over to the next" {
 test "a named day that doesn't read isn't saved as a blank" {
   set_time_limit(120s)
   tab = open_with(naming, [])
-  _ = preview(tab, "Corvo", "Ratification", "2026-05-01")
+  begin_action(tab, "Corvo", "Ratification", "2026-05-01")
   if each(true, false) {
     tab.type("Named day", "0226-05-10")
   } else {
@@ -131,7 +132,7 @@ test "a mistyped named day isn't saved as a blank after a change of kind and bac
 
 test "a new action has no named day once another tab has unticked the box" {
   (tab, other) = (open_with(naming, []), open_tab("/"))
-  _ = preview(tab, "Corvo", "Ratification", "2026-05-01")
+  begin_action(tab, "Corvo", "Ratification", "2026-05-01")
   tab.type("Named day", "2026-05-10")
   other.click(box)
   tab.type(css("#acting-state"), "Corvo")
@@ -182,10 +183,10 @@ test "a trigger that names a later day is still the trigger, but leaves the star
     "Arden | Awaiting its date | 1 Jan 2026 | 2 Apr 2026 | – | General start date",
     "Brisa | Awaiting its date | 2 Jan 2026 | 1 Jun 2026 | – | Named by the State",
   ]
-  warning = "The States bound on 2 April 2026 fall short: the conditions need one more State."
-  expect tab.texts(css(".caution strong")) == [warning]
+  one_short = "The States bound on 2 April 2026 fall short: the conditions need one more State."
+  expect warning(tab) == one_short
   look_at(tab, "2026-01-01")
-  expect tab.attribute(css(".caution .unseen"), "data-text") == warning
+  expect tab.attribute(css(".caution .unseen"), "data-text") == one_short
 }
 
 test "a state that names a day before the start is held to the general date" {
@@ -233,12 +234,10 @@ test "a download has the same answers, but is refused once it names too early a 
   tab.click("Download")
   file = tab.downloads()[0].text()
   other = open_tab("/", browser: "colleague")
-  other.add_file("bad.json", "application/json", file.replace("2026-05-10", "2026-04-30"))
-  other.type(css("input[type=file]"), "bad.json")
+  open_file(other, "bad.json", file.replace("2026-05-10", "2026-04-30"))
   expect other.has_text(css(".toast"), "must not name a day before its own")
   expect other.is_disabled("Undo")
-  other.add_file("good.json", "application/json", file)
-  other.type(css("input[type=file]"), "good.json")
+  open_file(other, "good.json", file)
   for name in ["Register", "Dates by State"] { expect sheet(other, name) == sheet(tab, name) }
 }
 

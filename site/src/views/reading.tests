@@ -3,6 +3,8 @@ import test_tabs { BrowserTab, css }
 
 pub fn headline(tab: BrowserTab) -> Text { tab.texts(css(".verdict h2")).join("") }
 
+pub fn warning(tab: BrowserTab) -> Text { tab.texts(css(".verdict .caution strong")).join("") }
+
 pub fn enter(tab: BrowserTab, field: Str, text: Str) {
   tab.type(field, text)
   tab.focus("Title of the treaty")
@@ -31,18 +33,32 @@ pub fn rows(tab: BrowserTab) -> List<Text> {
   cells.chunks(width).map(row => row.filter(cell => not cell.is_blank()).join(" | "))
 }
 
-// Fills in the form for an action, and returns what it says that the action would do.
-pub fn preview(tab: BrowserTab, state: Str, kind: Str, day: Str) -> Text {
+// Fills in the form for a new state, and leaves it open.
+pub fn begin_state(tab: BrowserTab, name: Str, population: Str) {
+  tab.click("Add a State")
+  tab.type("Name", name)
+  tab.type("Number of people", population)
+}
+
+// Fills in the form for a new action, and leaves it open.
+pub fn begin_action(tab: BrowserTab, state: Str, kind: Str, day: Str) {
   tab.click("Record an action")
   tab.type(css("#acting-state"), state)
   tab.click(kind)
   tab.type("Date of the action", day)
-  tab.texts(css(".preview")).join("")
 }
 
+// Returns what the open form says that its action would do.
+pub fn previewed(tab: BrowserTab) -> Text { tab.texts(css(".preview")).join("") }
+
 pub fn record(tab: BrowserTab, state: Str, kind: Str, day: Str) {
-  _ = preview(tab, state, kind, day)
+  begin_action(tab, state, kind, day)
   tab.click("Save")
+}
+
+pub fn open_file(tab: BrowserTab, name: Str, contents: [u8]) {
+  tab.add_file(name, "application/json", contents)
+  tab.type(css("input[type=file]"), name)
 }
 
 pub fn look_at(tab: BrowserTab, day: Str) { enter(tab, "At the close of", day) }

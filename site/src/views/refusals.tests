@@ -2,7 +2,7 @@
 import test_tabs { BrowserTab, css, open_tab, role }
 import ../rules/clause { Clause }
 import ./four_states { date_stands, open_with }
-import ./reading { press_keys, preview, rows }
+import ./reading { begin_action, begin_state, press_keys, rows }
 
 with test_tabs
 
@@ -58,9 +58,7 @@ test "a number that doesn't read stays in its field, and no state is saved witho
 
 test "a figure that doesn't read is still refused after another tab has changed the treaty" {
   (tab, other) = (open_with(date_stands, []), open_tab("/"))
-  tab.click("Add a State")
-  tab.type("Name", "Aach")
-  tab.type("Number of people", "6")
+  begin_state(tab, "Aach", "6")
   tab.type("Figure for tonnage", "1 200")
   other.click("Add a route")
   expect_refusal(tab)
@@ -70,7 +68,7 @@ test "a figure that doesn't read is still refused after another tab has changed 
 fn open_naming_10_may() -> BrowserTab {
   tab = open_with(Clause { ..date_stands, allows_named_days: true }, [])
   tab.click(role(:tab, "Register"))
-  _ = preview(tab, "Corvo", "Ratification", "2026-05-01")
+  begin_action(tab, "Corvo", "Ratification", "2026-05-01")
   tab.type("Named day", "2026-05-10")
   tab
 }

@@ -1,6 +1,6 @@
 import test_tabs { css, open_tab, role, wait }
 import ./four_states { date_stands, open_with, wait_restarts }
-import ./reading { look_at, preview, record, rows }
+import ./reading { begin_action, look_at, previewed, record, rows }
 
 with test_tabs
 
@@ -74,7 +74,8 @@ test "a state that never left isn't called a latecomer, in the form or in the re
       "Gives notice, which releases the State on 1 November 2026.",
     ),
   )
-  expect preview(tab, "Arden", "Ratification", day) == ratification
+  begin_action(tab, "Arden", "Ratification", day)
+  expect previewed(tab) == ratification
   tab.click("Save")
   tab.click(role(:tab, "Register"))
   expect rows(tab)[0].ends_with(" | Arden | Ratification | {ratification}")
@@ -93,7 +94,8 @@ test "a withdrawal that loses a start date says so, in the form and once there's
   ])
   tab.click(role(:tab, "Register"))
   expect rows(tab)[1] == "1 Feb 2026 | Arden | Withdrawal | {loses("2 April 2026")}"
-  expect preview(tab, "Corvo", "Withdrawal", "2026-04-01") == loses("1 June 2026")
+  begin_action(tab, "Corvo", "Withdrawal", "2026-04-01")
+  expect previewed(tab) == loses("1 June 2026")
   tab.click("Save")
   expect rows(tab)[0] == "1 Apr 2026 | Corvo | Withdrawal | {loses("1 June 2026")}"
   expect rows(tab)[2] == "1 Feb 2026 | Arden | Withdrawal | {loses("2 April 2026")}"

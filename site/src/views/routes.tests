@@ -7,14 +7,12 @@ import ../rules/history { Kind }
 import ../rules/register { StateId }
 import ../rules/route { Route }
 import ./four_states { from_july, open_with, open_with_only, two_routes }
-import ./reading { enter, headline, look_at, record, rows, shown_day, trigger }
+import ./reading { enter, headline, look_at, open_file, record, rows, shown_day, trigger, warning }
 
 with test_tabs
 
 const awaited = "Route 2 opens on 1 July 2026, and the States that count already meet it."
 const by_opening = "Opening of route 2 on 1 July 2026"
-
-fn warning(tab: BrowserTab) -> Text { tab.texts(css(".caution strong")).join("") }
 
 fn all_ratify(day: Str) -> List<(Str, Str, Kind)> {
   ["Arden", "Brisa", "Corvo", "Dalby"].map(name => (day, name, Kind.ratification))
@@ -151,16 +149,10 @@ test "a download has the routes and figures, but is refused if it lists a measur
   tab.click("Download")
   file = tab.downloads()[0].text()
   other = open_tab("/", browser: "colleague")
-  other.add_file(
-    "bad.json",
-    "application/json",
-    file.replace(`"measures": [`, `"measures": ["tonnage",`),
-  )
-  other.type(css("input[type=file]"), "bad.json")
+  open_file(other, "bad.json", file.replace(`"measures": [`, `"measures": ["tonnage",`))
   expect other.has_text(css(".toast"), "It has the measure “tonnage” twice.")
   expect other.is_disabled("Undo")
-  other.add_file("good.json", "application/json", file)
-  other.type(css("input[type=file]"), "good.json")
+  open_file(other, "good.json", file)
   expect other.is_visible(awaited)
     and other.stored(:unsent, "treaty") == tab.stored(:unsent, "treaty")
 }

@@ -1,7 +1,7 @@
 import json
 import test_tabs { BrowserTab, css, open_tab, role, wait }
 import ../examples/amber_sea
-import ./reading { click_beside_dialog, headline, rows, trigger }
+import ./reading { begin_state, click_beside_dialog, headline, rows, trigger }
 
 with test_tabs
 
@@ -9,12 +9,6 @@ fn open_states() -> BrowserTab {
   tab = open_tab("/")
   tab.click(role(:tab, "States"))
   tab
-}
-
-fn begin_state(tab: BrowserTab, name: Str, population: Str) {
-  tab.click("Add a State")
-  tab.type("Name", name)
-  tab.type("Number of people", population)
 }
 
 test "a state that does nothing still adds to the region's population" {

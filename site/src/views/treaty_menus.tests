@@ -1,6 +1,6 @@
 import json
 import test_tabs { BrowserTab, css, open_tab, role }
-import ./reading { enter, headline, look_at, record, trigger }
+import ./reading { begin_state, enter, headline, look_at, open_file, record, trigger }
 
 with test_tabs
 
@@ -17,9 +17,7 @@ test "a treaty can be built from nothing" {
   expect tab.is_disabled("Record an action") and tab.is_visible("Add the region’s States to begin.")
   tab.click(role(:tab, "Register"))
   expect tab.is_visible("No actions have been recorded yet.")
-  tab.click("Add a State")
-  tab.type("Name", "Aach")
-  tab.type("Number of people", "10")
+  begin_state(tab, "Aach", "10")
   tab.click("Save")
   record(tab, "Aach", "Signature", "2023-11-01")
   expect headline(tab) == "The conditions are not yet met"
@@ -61,8 +59,7 @@ test "a downloaded treaty opens in another browser, and Undo brings back what it
   expect file.name == "Draft 2.json"
 
   other = open_tab("/", browser: "colleague")
-  other.add_file(file.name, "application/json", file.body)
-  other.type(css("input[type=file]"), file.name)
+  open_file(other, file.name, file.body)
   expect other.value("Title of the treaty") == "Draft 2"
   expect trigger(other) == "Ratification by Caldera on 31 August 2025"
   other.click("Undo")
@@ -70,8 +67,7 @@ test "a downloaded treaty opens in another browser, and Undo brings back what it
 }
 
 fn refuses(tab: BrowserTab, contents: [u8], reason: Str) -> Bool {
-  tab.add_file("bad.json", "application/json", contents)
-  tab.type(css("input[type=file]"), "bad.json")
+  open_file(tab, "bad.json", contents)
   tab.is_visible("That file isn’t a treaty that this page can read. {reason}".trim())
     and tab.is_disabled("Undo")
 }
@@ -129,8 +125,7 @@ const older_file: [u8] = embed "../examples/amber_sea_before_routes.json"
 test "a treaty from before there were routes has the same answer and the same article" {
   tab = start("A blank treaty")
   if each(true, false) {
-    tab.add_file("older.json", "application/json", older_file)
-    tab.type(css("input[type=file]"), "older.json")
+    open_file(tab, "older.json", older_file)
   } else {
     tab.store(:unsent, "treaty", older_file.utf8_lossy())
     tab.reload()

@@ -3,7 +3,7 @@ import ../rules/clause { Clause }
 import ../rules/condition { Share }
 import ../rules/register { StateId }
 import ./four_states { date_stands, open_with, wait_restarts }
-import ./reading { headline, look_at, rows }
+import ./reading { headline, look_at, rows, warning }
 
 with test_tabs
 
@@ -15,7 +15,7 @@ const three_conditions = Clause {
 
 fn warning_on(tab: BrowserTab, day: Str) -> Text {
   look_at(tab, "2026-{day}")
-  tab.texts(css(".verdict .caution strong")).join("")
+  warning(tab)
 }
 
 fn speaks_of_a_loss(tab: BrowserTab) -> Bool {
@@ -123,7 +123,7 @@ test "the timeline keeps its place as a drag brings each warning" {
   // The withdrawals are at 0.34 and 0.52 of the way along, and the start is at 0.74.
   for share in [0.25, 0.43, 0.63, 0.99, 0.25] {
     tab.point_at(scrubber, width * share, 10.0)
-    seen.add(tab.texts(css(".caution strong")).join(""))
+    seen.add(warning(tab))
     expect (tab.bounding_box(css(".timeline")).y - top).abs() < 1.0
   }
 
@@ -133,12 +133,12 @@ test "the timeline keeps its place as a drag brings each warning" {
 test "the warning is on a phone's first screen, and covers nothing" {
   tab = open_with(three_conditions, [("02-01", "Arden", :withdrawal)])
   tab.resize(360, 640)
-  (above, warning, below) = (
+  (above, box, below) = (
     tab.bounding_box(css(".verdict .picker")),
     tab.bounding_box(css(".caution strong")),
     tab.bounding_box(css(".verdict dl")),
   )
-  expect above.y + above.height < warning.y and warning.y + warning.height < min(below.y, 640.0)
+  expect above.y + above.height < box.y and box.y + box.height < min(below.y, 640.0)
   expect not tab.overflows_horizontally(css("html"))
 }
 
