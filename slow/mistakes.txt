@@ -190,7 +190,7 @@ views/route_list.stet: the last route is always the one that's removed
 views/state_dialog.stet: a figure that doesn't read is saved as a blank
 - and not it.figure.text().is_blank()
 + and it.figure.text() == "?"
-? views/measures.tests
+? views/refusals.tests
 
 rules/commencement.stet: a ratification that stood from before is the trigger, and not the opening
 - return (route, none)
@@ -238,17 +238,17 @@ rules/warning.stet: no room is left for a warning that a named day brings
 views/action_dialog.stet: a ratification can't name its own day
 - if named >= try @day
 + if named > try @day
-? views/named_days.tests
+? views/refusals.tests
 
 views/action_dialog.stet: a correction with the box unticked loses the named day
 - clause.allows_named_days or @amends is not none
 + clause.allows_named_days
-? views/named_days.tests
+? views/refusals.tests
 
 views/action_dialog.stet: a named day that doesn't read is saved as a blank
 - "#named-day:invalid"
 + "#other:invalid"
-? views/named_days.tests
+? views/refusals.tests
 
 views/action_dialog.stet: a named day is carried over to the next state
 - Draft { kind: @draft.kind, day: @draft.day }

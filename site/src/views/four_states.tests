@@ -1,6 +1,6 @@
-// A small treaty for the tests of withdrawals, routes and measures, whose dates are all in 2026.
+// A small treaty for the page's tests, whose dates are all in 2026.
 import json
-import test_tabs { BrowserTab, open_tab }
+import test_tabs { BrowserTab, open_tab, role }
 import ../examples/invent
 import ../rules/calendar { day_of }
 import ../rules/clause { Clause }
@@ -10,6 +10,7 @@ import ../rules/history { Kind }
 import ../rules/register { Profile }
 import ../rules/route { Route }
 import ../rules/treaty { Treaty }
+import ./reading { begin_action }
 
 const states = [
   Profile { name: "Arden", population: 6, figures: tons(20) },
@@ -51,5 +52,43 @@ pub fn open_treaty(treaty: Treaty) -> BrowserTab {
   tab = open_tab("/")
   tab.store(:unsent, "treaty", json.encode(treaty))
   tab.reload()
+  tab
+}
+
+pub const half_of_coastal_tonnage = Portion {
+  comparison: :at_least,
+  share: Share.fraction(:half),
+  measure: "tonnage",
+  group: "coastal",
+}
+
+pub fn open_coastal_share() -> BrowserTab {
+  tab = open_with_only(Clause { conditions: [:portion(half_of_coastal_tonnage)] }, [
+    ("01-01", "Arden", :ratification), ("01-02", "Corvo", :ratification),
+  ])
+  tab.click(role(:tab, "States"))
+  tab
+}
+
+pub const naming_box = "A State may name its own date"
+pub const naming = Clause { ..date_stands, allows_named_days: true }
+pub const correct_corvo = "Correct: Ratification by Corvo on 1 May 2026"
+
+pub const names_10_may =
+  "A latecomer’s ratification, which takes effect on 10 May 2026. It names 10 May 2026."
+
+// The form is still open, with a ratification by Corvo on 1 May that names 10 May.
+pub fn begin_naming_10_may() -> BrowserTab {
+  tab = open_with(naming, [])
+  tab.click(role(:tab, "Register"))
+  begin_action(tab, "Corvo", "Ratification", "2026-05-01")
+  tab.type("Named day", "2026-05-10")
+  tab
+}
+
+// That ratification has been saved.
+pub fn open_naming_10_may() -> BrowserTab {
+  tab = begin_naming_10_may()
+  tab.click("Save")
   tab
 }

@@ -1,11 +1,5 @@
 import test_tabs { BrowserTab, css, open_tab, role }
-import ../examples/invent
-import ../rules/clause { Clause }
-import ../rules/condition { Portion, Share }
-import ../rules/fixtures { tons }
-import ../rules/register { Profile }
-import ../rules/treaty { Treaty }
-import ./four_states { open_treaty, open_with_only }
+import ./four_states { open_coastal_share }
 import ./reading { begin_state, headline, record, rows, trigger }
 
 with test_tabs
@@ -72,21 +66,6 @@ test "a measure can't be renamed after another tab has deleted it" {
   expect not tab.is_visible("Save") and listed(tab) == ["population"]
 }
 
-const half_of_coastal_tonnage = Portion {
-  comparison: :at_least,
-  share: Share.fraction(:half),
-  measure: "tonnage",
-  group: "coastal",
-}
-
-fn open_coastal_share() -> BrowserTab {
-  tab = open_with_only(Clause { conditions: [:portion(half_of_coastal_tonnage)] }, [
-    ("01-01", "Arden", :ratification), ("01-02", "Corvo", :ratification),
-  ])
-  tab.click(role(:tab, "States"))
-  tab
-}
-
 fn set_tonnage(tab: BrowserTab, state: Str, figure: Str) {
   tab.click("Change {state}")
   tab.type("Figure for tonnage", figure)
@@ -119,56 +98,6 @@ test "a share of a total of 0 isn't met even once every state has ratified" {
   for state in ["Brisa", "Dalby"] { record(tab, state, "Ratification", "2026-02-01") }
   expect headline(tab) == "The conditions are not yet met"
   expect meter(tab) == ["0.0%", "This can’t be met, even if every State ratifies."]
-}
-
-test "a figure has to be a whole number from 0 to 100 billion, whichever button saves it" {
-  tab = open_coastal_share()
-  begin_state(tab, "Aach", "10")
-  button = each("Save", "Save and add another")
-  for figure in ["-1", "1.5", "100000000001", "many"] {
-    tab.type("Figure for tonnage", figure)
-    tab.click(button)
-    expect tab.value("Name") == "Aach" and tab.count(css("tbody tr")) == 4
-    expect tab.value("Figure for tonnage") == figure
-  }
-
-  tab.type("Figure for tonnage", "100,000,000,000")
-  tab.click(button)
-  expect rows(tab)[0] == "Aach | 10 | 50.0% | 100,000,000,000"
-}
-
-// Arden has ratified, and would have half of the tonnage if Brisa's were blank.
-fn open_short_of_half() -> BrowserTab {
-  states = [
-    Profile { name: "Arden", population: 1, groups: ["coastal"], figures: tons(600) },
-    Profile { name: "Brisa", population: 1, figures: tons(1000) },
-  ]
-  tab = open_treaty(Treaty {
-    title: "Draft",
-    measures: ["tonnage"],
-    clause: Clause { conditions: [:portion(Portion { ..half_of_coastal_tonnage, group: none })] },
-    register: invent.register_of(states, [("2026-01-01", "Arden", :ratification)]),
-  })
-
-  tab.click(role(:tab, "States"))
-  tab
-}
-
-test "a bad figure is still refused after a group is clicked, until it's corrected or emptied" {
-  tab = open_short_of_half()
-  (wrong, right, shown, verdict) = each(
-    ("1 200", "1200", "1,200", "The conditions are not yet met"),
-    ("12.5", "", "blank", "Enters into force on 1 April 2026"),
-  )
-  tab.click("Change Brisa")
-  tab.type("Figure for tonnage", wrong)
-  tab.click("Groups it belongs to")
-  tab.click(role(:option, "coastal"))
-  tab.click("Save")
-  expect rows(tab)[1] == "Brisa | 1 | 50.0% | 1,000" and tab.value("Figure for tonnage") == wrong
-  tab.type("Figure for tonnage", right)
-  tab.click("Save")
-  expect rows(tab)[1] == "Brisa | coastal | 1 | 50.0% | {shown}" and headline(tab) == verdict
 }
 
 test "each measure has its own column" {

@@ -1,8 +1,17 @@
-// An entry that a form should refuse is still refused, whatever else is done before it's saved.
+// The numbers and dates that the forms refuse, whatever else is done before they're saved. The
+// dates that have no form around them are in date_field.tests.
 import test_tabs { BrowserTab, css, open_tab, role }
+import ../examples/invent
 import ../rules/clause { Clause }
-import ./four_states { date_stands, open_with }
-import ./reading { begin_action, begin_state, press_keys, rows }
+import ../rules/condition { Portion }
+import ../rules/fixtures { tons }
+import ../rules/register { Profile }
+import ../rules/treaty { Treaty }
+import ./four_states {
+  begin_naming_10_may, correct_corvo, date_stands, half_of_coastal_tonnage, names_10_may, naming,
+  naming_box, open_coastal_share, open_naming_10_may, open_treaty, open_with,
+}
+import ./reading { begin_action, begin_state, headline, press_keys, previewed, rows }
 
 with test_tabs
 
@@ -16,6 +25,58 @@ fn expect_refusal(tab: BrowserTab) {
     if button.starts_with("Save") { tab.click(button) }
     expect saved(tab) == before and tab.is_visible("Cancel")
   }
+}
+
+// Bad numbers, in the form for a state.
+
+test "a figure has to be a whole number from 0 to 100 billion, whichever button saves it" {
+  tab = open_coastal_share()
+  begin_state(tab, "Aach", "10")
+  button = each("Save", "Save and add another")
+  for figure in ["-1", "1.5", "100000000001", "many"] {
+    tab.type("Figure for tonnage", figure)
+    tab.click(button)
+    expect tab.value("Name") == "Aach" and tab.count(css("tbody tr")) == 4
+    expect tab.value("Figure for tonnage") == figure
+  }
+
+  tab.type("Figure for tonnage", "100,000,000,000")
+  tab.click(button)
+  expect rows(tab)[0] == "Aach | 10 | 50.0% | 100,000,000,000"
+}
+
+// Arden has ratified, and would have half of the tonnage if Brisa's were blank.
+fn open_short_of_half() -> BrowserTab {
+  states = [
+    Profile { name: "Arden", population: 1, groups: ["coastal"], figures: tons(600) },
+    Profile { name: "Brisa", population: 1, figures: tons(1000) },
+  ]
+  tab = open_treaty(Treaty {
+    title: "Draft",
+    measures: ["tonnage"],
+    clause: Clause { conditions: [:portion(Portion { ..half_of_coastal_tonnage, group: none })] },
+    register: invent.register_of(states, [("2026-01-01", "Arden", :ratification)]),
+  })
+
+  tab.click(role(:tab, "States"))
+  tab
+}
+
+test "a bad figure is still refused after a group is clicked, until it's corrected or emptied" {
+  tab = open_short_of_half()
+  (wrong, right, shown, verdict) = each(
+    ("1 200", "1200", "1,200", "The conditions are not yet met"),
+    ("12.5", "", "blank", "Enters into force on 1 April 2026"),
+  )
+  tab.click("Change Brisa")
+  tab.type("Figure for tonnage", wrong)
+  tab.click("Groups it belongs to")
+  tab.click(role(:option, "coastal"))
+  tab.click("Save")
+  expect rows(tab)[1] == "Brisa | 1 | 50.0% | 1,000" and tab.value("Figure for tonnage") == wrong
+  tab.type("Figure for tonnage", right)
+  tab.click("Save")
+  expect rows(tab)[1] == "Brisa | coastal | 1 | 50.0% | {shown}" and headline(tab) == verdict
 }
 
 // Each of these changes the page.
@@ -65,19 +126,66 @@ test "a figure that doesn't read is still refused after another tab has changed 
   expect tab.value("Figure for tonnage") == "1 200"
 }
 
-fn open_naming_10_may() -> BrowserTab {
-  tab = open_with(Clause { ..date_stands, allows_named_days: true }, [])
-  tab.click(role(:tab, "Register"))
+// Named days that are too early, in the form for an action.
+
+test "the form refuses a named day before the ratification, whichever is corrected" {
+  tab = open_naming_10_may()
+  (field, wrong, named, right) = each(
+    ("Named day", "2026-04-30", "30 April", "2026-05-01"),
+    ("Date of the action", "2026-05-11", "10 May", "2026-05-10"),
+  )
+  tab.click(correct_corvo)
+  tab.type(field, wrong)
+  expect previewed(tab) == "The named day, {named} 2026, can’t be before the date of the action."
+  expect tab.is_disabled("Save")
+  tab.type(field, right)
+  expect tab.is_enabled("Save")
+}
+
+test "a correction with the box unticked keeps the named day, and can't pass it" {
+  tab = open_naming_10_may()
+  tab.click(naming_box)
+  tab.click(correct_corvo)
+  tab.type("Date of the action", "2026-05-11")
+  expect tab.is_disabled("Save") and previewed(tab).ends_with("first tick “{naming_box}”.")
+  tab.type("Date of the action", "2026-05-02")
+  expect previewed(tab) == "A latecomer’s ratification, which takes effect on 1 June 2026."
+  tab.click("Save")
+  tab.click(naming_box)
+  expect rows(tab)[0] == "2 May 2026 | Corvo | Ratification | {names_10_may}"
+}
+
+// Mistyped dates, in the same form.
+
+test "a named day that doesn't read isn't saved as a blank" {
+  set_time_limit(120s)
+  tab = open_with(naming, [])
   begin_action(tab, "Corvo", "Ratification", "2026-05-01")
-  tab.type("Named day", "2026-05-10")
-  tab
+  if each(true, false) {
+    tab.type("Named day", "0226-05-10")
+  } else {
+    tab.focus("Named day")
+    for digit in "0510".chars { tab.press("{digit}") }
+  }
+
+  for button in ["Save and add another", "Save"] {
+    tab.click(button)
+    expect tab.is_visible("Cancel") and tab.is_disabled("Undo")
+  }
+}
+
+test "a mistyped named day isn't saved as a blank after a change of kind and back" {
+  tab = open_naming_10_may()
+  tab.click(correct_corvo)
+  press_keys(tab, "Named day", "09 31 2026")
+  for button in ["Signature", "Ratification", "Save"] { tab.click(button) }
+  expect rows(tab)[0] == "1 May 2026 | Corvo | Ratification | {names_10_may}"
 }
 
 test "no action is saved without a date that was mistyped" {
   set_time_limit(120s)
   tab = open_naming_10_may()
-  tab.click("Save")
-  form = each("Correct: Ratification by Corvo on 1 May 2026", "Record an action")
+  form = each(correct_corvo, "Record an action")
   for field in ["Named day", "Date of the action"] {
     for keys in ["09 31 2026", "09 30 26", "09 30 3000", "09 tab backspace"] {
       tab.click(form)
@@ -92,7 +200,7 @@ test "no action is saved without a date that was mistyped" {
 }
 
 test "a mistyped named day doesn't stop a signature, and can be corrected" {
-  tab = open_naming_10_may()
+  tab = begin_naming_10_may()
   press_keys(tab, "Named day", "09 31 2026")
   tab.click("Signature")
   tab.click("Save and add another")
