@@ -1,4 +1,7 @@
-import test_tabs { css, open_tab }
+import json
+import test_tabs { BrowserTab, css, open_tab }
+import ../rules/clause { Clause }
+import ./four_states { open_with }
 import ./reading { enter, headline, look_at, trigger }
 
 with test_tabs
@@ -70,4 +73,34 @@ test "a share can be of one group's population, and of the region's again" {
   ]
   tab.type("States in (c)", "the region")
   expect trigger(tab) == "Ratification by Marisca on 14 October 2025"
+}
+
+// These are the two ways in which a file can ask for the same share of the region's population.
+const as_population = `{"population":["more_than",{"percent":80}]}`
+const as_portion = `{"portion":{"comparison":"more_than","share":{"percent":80}}}`
+
+fn open_saved_as(saved: Str) -> BrowserTab {
+  open_with(Clause { conditions: [json.decode<Condition>(saved)] }, [])
+}
+
+fn downloads_as(tab: BrowserTab, saved: Str) -> Bool {
+  tab.click("Download")
+  tab.downloads()[0].text().words().list().join("").contains(`"conditions":[` + saved + "]")
+}
+
+test "a share of the population reads the same however it was saved, and is saved as it was" {
+  saved = each(as_population, as_portion)
+  tab = open_saved_as(saved)
+  expect tab.texts(css(".lettered li"))
+    == ["account for more than 80 per cent of the region’s population."]
+  expect tab.texts(css(".meters li :is(p > span, b, small)"))
+    == ["(a) over 80 per cent of the population", "80.0%", "Needs 1 more person."]
+  expect tab.texts(css(".candidates button")) == ["Corvo", "Dalby"]
+  expect downloads_as(tab, saved)
+}
+
+test "a share that's changed to a measure and back is saved as a share of the population" {
+  tab = open_saved_as(as_population)
+  for measure in ["tonnage", "population"] { tab.type("Measure in (a)", measure) }
+  expect downloads_as(tab, as_population)
 }

@@ -45,6 +45,26 @@ test "a figure has to be a whole number from 0 to 100 billion, whichever button 
   expect rows(tab)[0] == "Aach | 10 | 50.0% | 100,000,000,000"
 }
 
+test "bad numbers are refused one at a time, and a figure of 0 isn't a blank" {
+  tab = open_with(date_stands, [])
+  problem = css("dialog [role=alert]")
+  tab.click(role(:tab, "States"))
+  tab.click("Change Brisa")
+  tab.type("Number of people", "0")
+  tab.type("Figure for tonnage", "12.5")
+  tab.click("Save")
+  expect tab.texts(problem)
+    == ["The number of people has to be a whole number from 1 to 100 billion."]
+  tab.type("Number of people", "2")
+  expect tab.texts(problem) == []
+  tab.click("Save")
+  expect tab.texts(problem)
+    == ["The figure for tonnage has to be a whole number from 0 to 100 billion, or a blank."]
+  tab.type("Figure for tonnage", "0")
+  tab.click("Save")
+  expect tab.is_visible("Brisa was saved.") and rows(tab)[1] == "Brisa | coastal | 2 | 20.0% | 0"
+}
+
 // Arden has ratified, and would have half of the tonnage if Brisa's were blank.
 fn open_short_of_half() -> BrowserTab {
   states = [
@@ -171,6 +191,17 @@ test "a named day that doesn't read isn't saved as a blank" {
   for button in ["Save and add another", "Save"] {
     tab.click(button)
     expect tab.is_visible("Cancel") and tab.is_disabled("Undo")
+  }
+}
+
+test "a mistyped named day is left out of the preview, and either button points it out" {
+  tab = open_with(naming, [])
+  begin_action(tab, "Corvo", "Ratification", "2026-05-01")
+  press_keys(tab, "Named day", "09 31 2026")
+  for button in ["Save and add another", "Save"] {
+    expect previewed(tab) == "A latecomer’s ratification, which takes effect on 31 May 2026."
+    tab.click(button)
+    expect tab.is_visible("Cancel") and tab.is_disabled("Undo") and tab.is_focused("Named day")
   }
 }
 

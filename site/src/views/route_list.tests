@@ -1,5 +1,10 @@
 import test_tabs { BrowserTab, css, open_tab, role }
-import ./reading { enter, headline }
+import ../rules/calendar { day_of }
+import ../rules/clause { Clause }
+import ../rules/condition { Count }
+import ../rules/route { Route }
+import ./four_states { open_with }
+import ./reading { enter, headline, trigger }
 
 with test_tabs
 
@@ -62,4 +67,23 @@ test "the article has each route's own conditions" {
     "Route 2, open from 15 August 2025, requires that they:",
     "number at least ten.",
   ]
+}
+
+test "once a route is removed, those after it are renumbered, and each keeps its own opening" {
+  asked: List<(Str, Count)> = [("2026-06-01", 3), ("2026-07-01", 2), ("2026-08-01", 1)]
+  fallbacks =
+    asked.map(((day, count)) => Route { opens: day_of(day), conditions: [:states(count)] })
+  tab = open_with(Clause { conditions: [:states(4)], fallbacks }, [])
+  tab.click("Remove route 2")
+  expect tab.is_visible("Route 2 opens on 1 July 2026, and the States that count already meet it.")
+  enter(tab, "Opening date of route 3", "2026-05-01")
+  tab.reload()
+  for (route, opens, count) in [(2, "2026-07-01", "2"), (3, "2026-05-01", "1")] {
+    expect tab.value("Opening date of route {route}") == opens
+    expect tab.value("Number in (a) of route {route}") == count
+  }
+
+  tab.click("Next event")
+  expect trigger(tab) == "Opening of route 3 on 1 May 2026"
+  expect headline(tab) == "Enters into force on 1 August 2026"
 }

@@ -1,5 +1,8 @@
 import json
 import test_tabs { BrowserTab, css, open_tab, role }
+import ../rules/clause { Clause }
+import ../rules/condition { Condition }
+import ./four_states { open_treaty }
 import ./reading { begin_state, enter, headline, look_at, open_file, record, trigger }
 
 with test_tabs
@@ -64,6 +67,20 @@ test "a downloaded treaty opens in another browser, and Undo brings back what it
   expect trigger(other) == "Ratification by Caldera on 31 August 2025"
   other.click("Undo")
   expect trigger(other) == "Ratification by Marisca on 14 October 2025"
+}
+
+test "a treaty with no title and 28 conditions can be copied and downloaded" {
+  clause = Clause { conditions: List.filled(28, Condition.states(1)) }
+  tab = open_treaty(Treaty { ..Treaty.blank(), title: "", clause })
+  tab.click("Copy article")
+  items = (tab.copied() else "").lines().filter(line => line.starts_with("   ("))
+  expect items[25..] == [
+    "   (z) number at least one;",
+    "   (aa) number at least one; and",
+    "   (ab) number at least one.",
+  ]
+  tab.click("Download")
+  expect tab.downloads().map(file => file.name) == ["Treaty.json"]
 }
 
 fn refuses(tab: BrowserTab, contents: [u8], reason: Str) -> Bool {
