@@ -8,6 +8,7 @@ import ./desk
 import ./views/action_dialog { ActionDialog }
 import ./views/article { Article }
 import ./views/builder { Builder }
+import ./views/form_dialog
 import ./views/masthead { Masthead }
 import ./views/measures { MeasureDialog }
 import ./views/meters { Meters }
@@ -46,9 +47,13 @@ view Page() {
         <Records/>
       </div>
     </main>
-    <ActionDialog/>
-    <StateDialog/>
-    <MeasureDialog/>
+    if form_dialog.opened is some(form) {
+      match form {
+        :action => <ActionDialog/>
+        :state => <StateDialog/>
+        :measure => <MeasureDialog/>
+      }
+    }
     <dialog.ConfirmDialog/>
     <toasts.ToastList/>
     <tooltips.Tooltips/>

@@ -1,6 +1,5 @@
 // The form that records an action, or corrects one. It says what the action will do beforehand.
 import editing
-import widgets/dialog { AlertDialog }
 import widgets/toasts
 import ../desk
 import ../rules/calendar { Day }
@@ -10,6 +9,7 @@ import ../rules/history { Action, Kind }
 import ../rules/register { Entry, Register, StateId }
 import ../words/english
 import ../words/findings
+import ./form_dialog { FormDialog }
 
 // `amends` is the id of the action that's being corrected. A field that's tied to an
 // `editing.Draft` keeps an entry that doesn't read, where any other is emptied by the next click.
@@ -23,11 +23,10 @@ data Draft {
 }
 
 var draft = Draft {}
-var is_open = false
 
 pub fn open_new(state: StateId? = none) {
   @draft = Draft { state: state.map(id => Int(id)), day: Day.of(desk.position.day) }
-  @is_open = true
+  form_dialog.open(:action)
 }
 
 pub fn open_action(id: Int) {
@@ -40,7 +39,7 @@ pub fn open_action(id: Int) {
     named_day: editing.Draft.of(entry.action.named_day),
   }
 
-  @is_open = true
+  form_dialog.open(:action)
 }
 
 // While the clause ignores named days, a correction keeps its own, and a new action has none.
@@ -95,45 +94,38 @@ fn save(stays_open: Bool) {
   desk.change(it => _ = filled.enter_in(it.clause, edit it.register))
   if entry.action.day > desk.position.day { desk.look_at(none) }
   toasts.show("{findings.entry(entry)} is in the register.", kind: :success)
-  @is_open = stays_open
   @draft = Draft { kind: @draft.kind, day: @draft.day }
-  if stays_open { Window.focus("acting-state") }
+  if stays_open { Window.focus("acting-state") } else { form_dialog.close() }
 }
 
-fn remove(id: Int) {
+fn remove() {
+  id = @draft.amends else return
   desk.change(it => it.register.remove_action(id))
   toasts.show("The action was deleted. Undo brings it back.")
-  @is_open = false
+  form_dialog.close()
 }
 
-task drop_stale_ids {
-  restart on desk.outside_changes
-
-  if not @is_open { return }
-  if @draft.amends is not none {
-    @is_open = false
-    toasts.show("Another tab changed the treaty, so this correction was closed.", kind: :warning)
-  } else if @draft.state.take() is not none {
+// After another tab's change, the chosen id may be another state's.
+fn forget_state() {
+  if @draft.state.take() is not none {
     toasts.show("Another tab changed the treaty, so choose the State again.", kind: :warning)
   }
 }
 
 pub view ActionDialog() {
-  if @is_open {
-    title = if @draft.amends is none { "Record an action" } else { "Correct an action" }
-    // A plain Dialog would close at a click outside, and lose the entries.
-    <AlertDialog aria-label={title} on.close={@is_open = false}>
-      <h2>{title}</h2>
-      <Form/>
-    </AlertDialog>
-  }
-}
-
-view Form() {
   live line = preview()
   live refusal = @draft.refusal(desk.clause)
 
-  <form on.submit={save(stays_open: false)}>
+  <FormDialog
+    form={:action}
+    is_amending={@draft.amends is not none}
+    can_save={@line is not none}
+    can_save_another={@line is not none}
+    on.save={save(stays_open: false)}
+    on.save_another={save(stays_open: true)}
+    on.delete={remove()}
+    on.outside_change={forget_state()}
+  >
     <label>
       "State"
       <select id="acting-state" autofocus required value={edit @draft.state}>
@@ -186,16 +178,5 @@ view Form() {
         "Choose a State to see what this would do."
       }
     </p>
-    <footer>
-      if @draft.amends is some(id) {
-        <button type="button" class="danger" on.click={remove(id)}>"Delete"</button>
-      } else {
-        <button type="button" disabled={@line is none} on.click={save(stays_open: true)}>
-          "Save and add another"
-        </button>
-      }
-      <button type="button" class="ghost end" on.click={@is_open = false}>"Cancel"</button>
-      <button class="primary" disabled={@line is none}>"Save"</button>
-    </footer>
-  </form>
+  </FormDialog>
 }

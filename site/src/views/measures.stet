@@ -1,19 +1,20 @@
 // The measures that a share can be of, and the form that adds, renames or deletes one.
 import icons { Icon }
 import unicode
-import widgets/dialog { AlertDialog }
 import widgets/toasts
 import ../desk
 import ../rules/register { Name }
+import ./form_dialog { FormDialog }
 
 // `amends` is the name of the measure that's being changed.
-data Draft { amends: Text? = none, name: Name? = none }
+data Draft { amends: Text? = none, name: Name? = none, problem: Text? = none }
 
 var draft = Draft {}
-var problem: Text? = none
-var is_open = false
 
-fn open(start: Draft) { (@draft, @problem, @is_open) = (start, none, true) }
+fn open(start: Draft) {
+  @draft = start
+  form_dialog.open(:measure)
+}
 
 fn save() {
   name = Name.of(unicode.trim(@draft.name else "")) else return
@@ -22,35 +23,24 @@ fn save() {
     some(before) => it.rename_measure(before, name)
     none => it.add_measure(name)
   }) catch taken {
-    @problem = "There is already a measure named “{taken.name}”."
+    @draft.problem = "There is already a measure named “{taken.name}”."
     return
   }
 
   hint = if amends is none { " Enter each State’s figure in its form, under “States”." } else { "" }
   toasts.show("The measure “{name}” was saved.{hint}", kind: :success)
-  @is_open = false
+  form_dialog.close()
 }
 
-fn remove(name: Text) {
+fn remove() {
+  name = copy @draft.amends else return
   desk.change(it => it.remove_measure(name)) catch _ {
-    @problem = "A condition uses this measure. Change or remove that condition first."
+    @draft.problem = "A condition uses this measure. Change or remove that condition first."
     return
   }
 
   toasts.show("The measure and its figures were deleted. Undo brings them back.")
-  @is_open = false
-}
-
-task close_if_stale {
-  restart on desk.outside_changes
-
-  if @is_open and @draft.amends is not none {
-    @is_open = false
-    toasts.show(
-      "Another tab changed the treaty, so this measure’s form was closed.",
-      kind: :warning,
-    )
-  }
+  form_dialog.close()
 }
 
 pub view MeasureList() {
@@ -72,29 +62,16 @@ pub view MeasureList() {
 }
 
 pub view MeasureDialog() {
-  if @is_open {
-    title = if @draft.amends is none { "Add a measure" } else { "Change a measure" }
-    // A plain Dialog would close at a click outside, and lose the name.
-    <AlertDialog aria-label={title} on.close={@is_open = false}>
-      <h2>{title}</h2>
-      <Form/>
-    </AlertDialog>
-  }
-}
-
-view Form() {
-  <form on.submit={save()}>
+  <FormDialog
+    form={:measure}
+    is_amending={@draft.amends is not none}
+    problem={@draft.problem}
+    on.save={save()}
+    on.delete={remove()}
+  >
     <label>
-      "Name" <input autofocus required value={edit @draft.name} on.input={@problem = none}/>
+      "Name" <input autofocus required value={edit @draft.name} on.input={@draft.problem = none}/>
     </label>
     <small class="muted">"Write it as the article should, such as “tonnage” or “trade”."</small>
-    if @problem is some(message) { <p class="alert danger" role="alert">{message}</p> }
-    <footer>
-      if @draft.amends is some(name) {
-        <button type="button" class="danger" on.click={remove(name)}>"Delete"</button>
-      }
-      <button type="button" class="ghost end" on.click={@is_open = false}>"Cancel"</button>
-      <button class="primary">"Save"</button>
-    </footer>
-  </form>
+  </FormDialog>
 }

@@ -3,10 +3,10 @@ import editing
 import text_search
 import unicode
 import widgets/combobox { MultiSelect, Option }
-import widgets/dialog { AlertDialog }
 import widgets/toasts
 import ../desk
 import ../rules/register { Figure, Name, Population, Profile, StateId }
+import ./form_dialog { FormDialog }
 
 // A field that's tied to an `editing.Draft` keeps text that doesn't read as a number. Any other is
 // emptied by the next click, and would then pass as a blank.
@@ -18,17 +18,17 @@ data Draft {
   population: editing.Draft<Population> = editing.Draft<Population>.blank(),
   groups: List<Text> = [],
   figures: List<FigureDraft>,
+  problem: Text? = none,
 }
 
 var draft = Draft { figures: [] }
-var problem: Text? = none
-var is_open = false
 
 // What's in the field for groups, and hasn't yet become a chip.
 var typed_group = ""
 
 fn open(start: Draft) {
-  (@draft, @problem, @typed_group, @is_open) = (start, none, "", true)
+  (@draft, @typed_group) = (start, "")
+  form_dialog.open(:state)
 }
 
 // Gives each of the treaty's measures a field.
@@ -81,61 +81,56 @@ fn filled_in() -> Profile? {
 }
 
 fn save(stays_open: Bool) {
-  @problem = @draft.refusal()
-  if @problem is not none { return }
+  @draft.problem = @draft.refusal()
+  if @draft.problem is not none { return }
   profile = filled_in() else return
   amends = @draft.amends
   desk.change(it => match amends {
     some(id) => it.register.amend_state(id, profile)
     none => _ = it.register.add_state(profile)
   }) catch taken {
-    @problem = "{taken.name} is already listed, and no State may be counted twice."
+    @draft.problem = "{taken.name} is already listed, and no State may be counted twice."
     return
   }
 
   toasts.show("{profile.name} was saved.", kind: :success)
-  @is_open = false
   if stays_open {
     open_new()
     Window.focus("state-name")
+  } else {
+    form_dialog.close()
   }
 }
 
-fn remove(id: StateId) {
+fn remove() {
+  id = @draft.amends else return
   if desk.clause.all_conditions().has(:named_state(id)) {
-    @problem = "The clause names this State. Remove that condition first."
+    @draft.problem = "The clause names this State. Remove that condition first."
     return
   }
 
   desk.change(it => it.register.remove_state(id))
   toasts.show("The State and its actions were deleted. Undo brings them back.")
-  @is_open = false
+  form_dialog.close()
 }
 
-task close_if_stale {
-  restart on desk.outside_changes
-
+// Another tab may have added, renamed or deleted a measure. The other fields keep what's typed.
+fn match_fields_to_measures() {
   @draft.figures = fields_for(Map())
     .map(blank => @draft.figures.first_where(it => it.measure == blank.measure) else blank)
-  if @is_open and @draft.amends is not none {
-    @is_open = false
-    toasts.show("Another tab changed the treaty, so this State’s form was closed.", kind: :warning)
-  }
 }
 
 pub view StateDialog() {
-  if @is_open {
-    title = if @draft.amends is none { "Add a State" } else { "Change a State" }
-    // A plain Dialog would close at a click outside, and lose the entries.
-    <AlertDialog aria-label={title} on.close={@is_open = false}>
-      <h2>{title}</h2>
-      <Form/>
-    </AlertDialog>
-  }
-}
-
-view Form() {
-  <form on.submit={save(stays_open: false)}>
+  <FormDialog
+    form={:state}
+    is_amending={@draft.amends is not none}
+    problem={@draft.problem}
+    can_save_another={filled_in() is not none}
+    on.save={save(stays_open: false)}
+    on.save_another={save(stays_open: true)}
+    on.delete={remove()}
+    on.outside_change={match_fields_to_measures()}
+  >
     <label>
       "Name"
       <input
@@ -143,7 +138,7 @@ view Form() {
         autofocus
         required
         value={edit @draft.name}
-        on.input={@problem = none}
+        on.input={@draft.problem = none}
       />
     </label>
     <label>
@@ -152,7 +147,7 @@ view Form() {
         inputmode="numeric"
         required
         value={edit @draft.population}
-        on.input={@problem = none}
+        on.input={@draft.problem = none}
       />
     </label>
     for at, field in @draft.figures key at {
@@ -162,24 +157,12 @@ view Form() {
           inputmode="numeric"
           placeholder="A blank counts as 0"
           value={edit @draft.figures[at].figure}
-          on.input={@problem = none}
+          on.input={@draft.problem = none}
         />
       </label>
     }
     <GroupsField key={desk.register.states.size}/>
-    if @problem is some(message) { <p class="alert danger" role="alert">{message}</p> }
-    <footer>
-      if @draft.amends is some(id) {
-        <button type="button" class="danger" on.click={remove(id)}>"Delete"</button>
-      } else {
-        <button type="button" disabled={filled_in() is none} on.click={save(stays_open: true)}>
-          "Save and add another"
-        </button>
-      }
-      <button type="button" class="ghost end" on.click={@is_open = false}>"Cancel"</button>
-      <button class="primary">"Save"</button>
-    </footer>
-  </form>
+  </FormDialog>
 }
 
 fn option(group: Text) -> Option { Option { value: group, label: group } }
