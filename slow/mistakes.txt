@@ -294,15 +294,13 @@ rules/register.stet: a day's lines are listed by state
 
 # These would save something that nobody entered, or misword or lose what was.
 
-views/state_dialog.stet: Enter takes the first suggestion
+views/groups_field.stet: Enter takes the first suggestion
 - [@as_typed] + @suggested.map(option)
 + @suggested.map(option) + [@as_typed]
-? views/groups.tests
 
-views/state_dialog.stet: Enter takes a suggestion once the typed group is a chip
+views/groups_field.stet: Enter takes a suggestion once the typed group is a chip
 - Option { value: "", label
-+ Option { value: if @draft.groups.has(@typed_group) { @typed_group } else { "" }, label
-? views/groups.tests
++ Option { value: if @groups.chips.has(@groups.typed) { @groups.typed } else { "" }, label
 
 views/date_field.stet: a date is taken while it's being typed
 - @is_typing = pressed.key != " "

@@ -1,12 +1,11 @@
 // The form that adds a state to the region, or changes one.
 import editing
-import text_search
 import unicode
-import widgets/combobox { MultiSelect, Option }
 import widgets/toasts
 import ../desk
 import ../rules/register { Figure, Name, Population, Profile, StateId }
 import ./form_dialog { FormDialog }
+import ./groups_field { GroupsDraft, GroupsField }
 
 // A field that's tied to an `editing.Draft` keeps text that doesn't read as a number. Any other is
 // emptied by the next click, and would then pass as a blank.
@@ -16,18 +15,15 @@ data Draft {
   amends: StateId? = none,
   name: Name? = none,
   population: editing.Draft<Population> = editing.Draft<Population>.blank(),
-  groups: List<Text> = [],
+  groups: GroupsDraft = GroupsDraft {},
   figures: List<FigureDraft>,
   problem: Text? = none,
 }
 
 var draft = Draft { figures: [] }
 
-// What's in the field for groups, and hasn't yet become a chip.
-var typed_group = ""
-
 fn open(start: Draft) {
-  (@draft, @typed_group) = (start, "")
+  @draft = start
   form_dialog.open(:state)
 }
 
@@ -66,7 +62,8 @@ pub fn open_state(id: StateId) {
     amends: id,
     name: listed.name,
     population: editing.Draft.of(listed.population),
-    groups: listed.groups.filter(group => not group.is_blank()),  // A file may have a blank one.
+    // A file may have a blank group.
+    groups: GroupsDraft { chips: listed.groups.filter(group => not group.is_blank()) },
     figures: fields_for(listed.figures),
   })
 }
@@ -75,7 +72,7 @@ fn filled_in() -> Profile? {
   Profile {
     name: try Name.of(unicode.trim(try @draft.name)),
     population: try @draft.population.value(),
-    groups: desk.treaty.spell_groups(@draft.groups + [@typed_group]),
+    groups: @draft.groups.entered(),
     figures: @draft.entered_figures(),
   }
 }
@@ -161,43 +158,8 @@ pub view StateDialog() {
         />
       </label>
     }
-    <GroupsField key={desk.register.states.size}/>
+    // A MultiSelect remembers things of its own, such as what it last told a screen reader. "Save
+    // and add another" adds a state, so this key starts the field afresh for the next one.
+    <GroupsField key={desk.register.states.size} groups={edit @draft.groups}/>
   </FormDialog>
-}
-
-fn option(group: Text) -> Option { Option { value: group, label: group } }
-
-view GroupsField() {
-  live suggested = desk.treaty.groups().filter(group => {
-    not group.is_blank()
-      and not @draft.groups.has(group)
-      and text_search.contains(group, @typed_group)
-  })
-
-  // A MultiSelect always starts at its first option, which Enter takes. So that one stands for
-  // what's typed, and isn't shown. No chip is blank, so it's never left out as already chosen.
-  live as_typed = Option { value: "", label: unicode.trim(@typed_group) }
-  live options = if @suggested.is_empty() { [] } else { [@as_typed] + @suggested.map(option) }
-
-  fn choose(chosen: [Option]) {
-    @draft.groups = desk.treaty.spell_groups(chosen.map(it => it.label))
-    @typed_group = ""
-  }
-
-  <div class="stack groups">
-    <label for="state-groups">"Groups it belongs to"</label>
-    <MultiSelect
-      id="state-groups"
-      chosen={@draft.groups.map(option)}
-      options={@options}
-      allows_custom={true}
-      on.search={@typed_group = value}
-      on.change={choose(value)}
-    >
-      view row(offered) {
-        <span class.as-typed={offered == @as_typed}>{offered.label}</span>
-      }
-    </MultiSelect>
-    <small class="muted">"Pick one, or type your own, such as “coastal” or “upstream”."</small>
-  </div>
 }
