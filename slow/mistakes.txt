@@ -303,8 +303,8 @@ views/groups_field.stet: Enter takes a suggestion once the typed group is a chip
 + Option { value: if @groups.chips.has(@groups.typed) { @groups.typed } else { "" }, label
 
 views/date_field.stet: a date is taken while it's being typed
-- @is_typing = pressed.key != " "
-+ @is_typing = pressed.key == "Backspace"
+- not opens_calendar(pressed.key)
++ pressed.key == "Backspace"
 
 views/date_field.stet: an unfinished date stays in a field that had none
 - and not field.validity.bad_input { return }

@@ -4,6 +4,13 @@ import time { Date }
 
 // The limits catch a mistyped year, and leave room for the longest period to be added.
 pub type Day = Date where 1800 <= it.year <= 2999, "Enter a year from 1800 to 2999."
+
+// The fields and messages take a Day's limits from here. Its `where` can't, since that has to have
+// its message written out.
+pub const first_day = day_of("1800-01-01")
+pub const last_day = day_of("2999-12-31")
+pub const years: Text = "from {first_day.year} to {last_day.year}"
+
 pub type Length = Int where 1 <= it <= 999, "Enter a number from 1 to 999."
 
 pub type Reckoning = same_day | days | months | month_start

@@ -30,3 +30,11 @@ test "a span has its first day but not the day that ends it" {
   covered = ["08", "09", "10", "11"].map(day => span.covers(day_of("2026-03-{day}")))
   expect covered == [false, true, true, false]
 }
+
+test "the first and last days are the ends of what a Day can hold" {
+  for (limit, step) in [(first_day, -1), (last_day, 1)] {
+    expect limit.plus_days(step) is some(beyond) and Day.of(beyond) is none
+  }
+
+  expect years == "from 1800 to 2999"
+}

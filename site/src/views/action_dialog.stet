@@ -144,7 +144,13 @@ pub view ActionDialog() {
     </div>
     <label>
       "Date of the action"
-      <input type="date" required min="1800-01-01" max="2999-12-31" value={edit @draft.day}/>
+      <input
+        type="date"
+        required
+        min={calendar.first_day}
+        max={calendar.last_day}
+        value={edit @draft.day}
+      />
     </label>
     if desk.clause.allows_named_days and (@draft.kind == :ratification or @draft.hides_bad_day) {
       <div class="stack naming" hidden={@draft.kind != :ratification}>
@@ -152,8 +158,8 @@ pub view ActionDialog() {
         <input
           id="named-day"
           type="date"
-          min="1800-01-01"
-          max="2999-12-31"
+          min={calendar.first_day}
+          max={calendar.last_day}
           disabled={@draft.kind != :ratification}
           value={edit @draft.named_day}
         />
@@ -173,7 +179,7 @@ pub view ActionDialog() {
       } else if @refusal is some(reason) {
         "{reason}"
       } else if @draft.day is none {
-        "Enter a whole date, in a year from 1800 to 2999."
+        "Enter a whole date, in a year {calendar.years}."
       } else {
         "Choose a State to see what this would do."
       }

@@ -44,7 +44,11 @@ pub view DateField(
   fn listen(field: HTMLInputElement) {
     field.on_pointerdown(_ => @is_typing = false)
     field.on_keydown(pressed => {
-      if pressed.key == "Enter" { finish(field) } else { @is_typing = pressed.key != " " }
+      if pressed.key == "Enter" {
+        finish(field)
+      } else {
+        @is_typing = not opens_calendar(pressed.key)
+      }
     })
 
     field.on_change(_ => if @is_typing { on.typing(day_in(field)) } else { finish(field) })
@@ -54,13 +58,19 @@ pub view DateField(
 
   <input
     type="date"
-    min="1800-01-01"
-    max="2999-12-31"
+    min={calendar.first_day}
+    max={calendar.last_day}
     aria-label={label}
     value={date}
     on.mount={listen(element)}
   />
 }
+
+// The space bar opens the browser's calendar, so the next date is picked there, and not typed.
+fn opens_calendar(key: Str) -> Bool { key == " " }
+
+// The browser takes a year that's typed as 27 for the year 27, and writes it as 0027.
+fn has_short_year(field: HTMLInputElement) -> Bool { field.value.starts_with("0") }
 
 fn text_of(date: Date?) -> Text { date.map(it => "{it}") else "" }
 
@@ -70,6 +80,6 @@ fn day_in(field: HTMLInputElement) -> Day? { Day.of(try Date.parse(field.value))
 fn refusal(field: HTMLInputElement, label: Str) -> Text? {
   if field.validity.bad_input { return "{label}: {field.validation_message}" }
   if field.value.is_empty() or day_in(field) is not none { return none }
-  if field.value.starts_with("0") { return "{label}: Enter the year in full." }
-  "Enter a year from 1800 to 2999."
+  if has_short_year(field) { return "{label}: Enter the year in full." }
+  "Enter a year {calendar.years}."
 }
