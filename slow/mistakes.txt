@@ -236,8 +236,8 @@ rules/warning.stet: no room is left for a warning that a named day brings
 + and named < wait.start
 
 views/action_dialog.stet: a ratification can't name its own day
-- if named >= try @day
-+ if named > try @day
+- and named < day
++ and named <= day
 ? views/refusals.tests
 
 views/action_dialog.stet: a correction with the box unticked loses the named day
@@ -245,9 +245,9 @@ views/action_dialog.stet: a correction with the box unticked loses the named day
 + clause.allows_named_days
 ? views/refusals.tests
 
-views/action_dialog.stet: a named day that doesn't read is saved as a blank
-- "#named-day:invalid"
-+ "#other:invalid"
+views/named_day_field.stet: a named day that doesn't read is saved as a blank
+- "input#named-day:invalid"
++ "input#other:invalid"
 ? views/refusals.tests
 
 views/action_dialog.stet: a named day is carried over to the next state
@@ -315,9 +315,9 @@ views/day_picker.stet: a day that's being typed becomes the chosen one
 + if value is not none { desk.look_at(value) } else { desk.glance_at(none) }
 ? views/date_field.tests
 
-views/action_dialog.stet: a change of kind loses a bad named day
-- @draft.hides_bad_day = true
-+ @draft.hides_bad_day = false
+views/named_day_field.stet: a change of kind loses a bad named day
+- @keeps_field = true
++ @keeps_field = false
 ? views/refusals.tests
 
 words/article.stet: the article's period goes by the latecomer's wait

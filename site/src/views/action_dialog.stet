@@ -10,16 +10,15 @@ import ../rules/register { Entry, Register, StateId }
 import ../words/english
 import ../words/findings
 import ./form_dialog { FormDialog }
+import ./named_day_field { NamedDayDraft, NamedDayField }
 
-// `amends` is the id of the action that's being corrected. A field that's tied to an
-// `editing.Draft` keeps an entry that doesn't read, where any other is emptied by the next click.
+// `amends` is the id of the action that's being corrected.
 data Draft {
   amends: Int? = none,
   state: Int? = none,
   kind: Kind = :ratification,
   day: Day? = none,
-  named_day: editing.Draft<Day?> = editing.Draft<Day?>.blank(),
-  hides_bad_day: Bool = false,
+  named: NamedDayDraft = NamedDayDraft {},
 }
 
 var draft = Draft {}
@@ -36,7 +35,7 @@ pub fn open_action(id: Int) {
     state: Int(entry.state),
     kind: entry.action.kind,
     day: entry.action.day,
-    named_day: editing.Draft.of(entry.action.named_day),
+    named: NamedDayDraft { day: editing.Draft.of(entry.action.named_day) },
   }
 
   form_dialog.open(:action)
@@ -45,51 +44,57 @@ pub fn open_action(id: Int) {
 // While the clause ignores named days, a correction keeps its own, and a new action has none.
 fn Draft.day_named(self, clause: Clause) -> Day? {
   is_kept = clause.allows_named_days or @amends is not none
-  if @kind == :ratification and is_kept { @named_day.value() } else { none }
+  if @kind == :ratification and is_kept { @named.day.value() } else { none }
 }
 
-fn Draft.refusal(self, clause: Clause) -> Text? {
-  named = try @day_named(clause)
-  if named >= try @day { return none }
-  reason = "The named day, {english.date(named)}, can’t be before the date of the action."
-  if clause.allows_named_days { return reason }
-  "{reason} To change the named day, first tick “A State may name its own date”."
-}
+// The form is refused in just four cases. These three can be seen in the draft, so the preview
+// gives them as they arise, and the buttons are disabled. The fourth is a mistyped named day, which
+// only its field knows of. So the preview takes that for a blank, and `save` asks the field.
+type Refusal = no_day | named_too_soon(Day) | no_state
 
-// Returns the action's id, or none if the form isn't complete or is refused. Another tab may have
-// removed the state or the action since it was chosen.
-fn Draft.enter_in(self, clause: Clause, edit register: Register) -> Int? {
-  state = try register.state(StateId(try @state))?.id
-  day = try @day
-  if @refusal(clause) is not none { return none }
+// Returns the action's id.
+fn Draft.enter_in(self, clause: Clause, edit register: Register) -> Int {
+  day = @day else fail Refusal.no_day
   named_day = @day_named(clause)
+  if named_day is some(named) and named < day { fail Refusal.named_too_soon(named) }
+  state = StateId(@state else fail Refusal.no_state)
+
+  // Another tab may have removed the state or the action since it was chosen.
+  if register.state(state) is none { fail Refusal.no_state }
   id = @amends else return register.record(state, @kind, day, named_day: named_day)
-  if register.amend_action(state, Action { id, day, kind: @kind, named_day }) { id } else { none }
+  corrected = Action { id, day, kind: @kind, named_day }
+  if register.amend_action(state, corrected) { id } else { fail Refusal.no_state }
 }
 
-fn preview() -> Line? {
+fn Refusal.reason(self, clause: Clause) -> Text {
+  match self {
+    :no_day => "Enter a whole date, in a year {calendar.years}."
+    :no_state => "Choose a State to see what this would do."
+    :named_too_soon(named) => {
+      reason = "The named day, {english.date(named)}, can’t be before the date of the action."
+      if clause.allows_named_days { return reason }
+      "{reason} To change the named day, first tick “A State may name its own date”."
+    }
+  }
+}
+
+type Preview = accepted(Line) | refused(Refusal)
+
+fn preview() -> Preview {
   var register = copy desk.register
-  id = try @draft.enter_in(desk.clause, edit register)
-  effects.annotate(desk.clause, register).first_where(line => line.entry.action.id == id)
+  id = @draft.enter_in(desk.clause, edit register) catch refusal { return :refused(refusal) }
+  lines = effects.annotate(desk.clause, register)
+  :accepted(lines.first_where(it => it.entry.action.id == id) else panic("each action has a line"))
 }
 
-fn has_bad_named_day() -> Bool { not Window.find("#named-day:invalid", "id").is_empty() }
-
-// Only its field can hold a date that's unfinished, so that's hidden and not removed.
 fn choose_kind(kind: Kind) {
-  if has_bad_named_day() { @draft.hides_bad_day = true }
+  @draft.named.keep_any_mistake()
   @draft.kind = kind
 }
 
 fn save(stays_open: Bool) {
-  entry = preview()?.entry else return
-
-  // A named day that doesn't read would pass as a blank. Only "Save" has the browser refuse it.
-  if stays_open and has_bad_named_day() {
-    Window.click_match("dialog .primary", 0)
-    return
-  }
-
+  :accepted(Line { entry, .. }) = preview() else return
+  if not named_day_field.check_typing() { return }
   filled = copy @draft
   desk.change(it => _ = filled.enter_in(it.clause, edit it.register))
   if entry.action.day > desk.position.day { desk.look_at(none) }
@@ -113,14 +118,13 @@ fn forget_state() {
 }
 
 pub view ActionDialog() {
-  live line = preview()
-  live refusal = @draft.refusal(desk.clause)
+  live outcome = preview()
 
   <FormDialog
     form={:action}
     is_amending={@draft.amends is not none}
-    can_save={@line is not none}
-    can_save_another={@line is not none}
+    can_save={@outcome is :accepted(_)}
+    can_save_another={@outcome is :accepted(_)}
     on.save={save(stays_open: false)}
     on.save_another={save(stays_open: true)}
     on.delete={remove()}
@@ -152,36 +156,18 @@ pub view ActionDialog() {
         value={edit @draft.day}
       />
     </label>
-    if desk.clause.allows_named_days and (@draft.kind == :ratification or @draft.hides_bad_day) {
-      <div class="stack naming" hidden={@draft.kind != :ratification}>
-        <label for="named-day">"Named day"</label>
-        <input
-          id="named-day"
-          type="date"
-          min={calendar.first_day}
-          max={calendar.last_day}
-          disabled={@draft.kind != :ratification}
-          value={edit @draft.named_day}
-        />
-        <small class="muted">
-          "Optional. The day from which the State says that it will be bound."
-        </small>
-      </div>
+    if desk.clause.allows_named_days {
+      <NamedDayField draft={edit @draft.named} is_asked_for={@draft.kind == :ratification}/>
     }
     <p
       class="alert preview"
-      class.success={@line?.effect is some(:triggers(_))}
-      class.danger={@refusal is not none}
+      class.success={@outcome is :accepted(Line { effect: :triggers(_), .. })}
+      class.danger={@outcome is :refused(:named_too_soon(_))}
       role="status"
     >
-      if @line is some(known) {
-        {findings.line(known)}
-      } else if @refusal is some(reason) {
-        "{reason}"
-      } else if @draft.day is none {
-        "Enter a whole date, in a year {calendar.years}."
-      } else {
-        "Choose a State to see what this would do."
+      match @outcome {
+        :accepted(line) => "{findings.line(line)}"
+        :refused(refusal) => "{refusal.reason(desk.clause)}"
       }
     </p>
   </FormDialog>
