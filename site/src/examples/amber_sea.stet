@@ -1,7 +1,7 @@
 // Each condition has been met at some time by July 2025, but a withdrawal keeps them from holding
 // together until October.
 import ../rules/clause { Clause }
-import ../rules/condition { Share }
+import ../rules/condition { Portion, Share }
 import ../rules/register { Profile }
 import ../rules/treaty { Treaty }
 import ./invent { Line, register_of }
@@ -56,11 +56,11 @@ const lines: List<Line> = [
 ]
 
 pub fn treaty() -> Treaty {
-  half = Share.fraction(:half)
+  half = Portion { comparison: :at_least, share: Share.fraction(:half) }
   Treaty {
     title: "Convention for the Protection of the Amber Sea",
     clause: Clause {
-      conditions: [:states(10), :some_of_group(2, "coastal"), :population(:at_least, half)],
+      conditions: [:states(10), :some_of_group(2, "coastal"), half.condition()],
     },
     register: register_of(states, lines),
   }

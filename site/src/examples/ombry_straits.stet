@@ -33,7 +33,7 @@ const lines: List<Line> = [
 
 pub fn treaty() -> Treaty {
   most_trade = Portion { comparison: :at_least, share: Share.percent(85), measure: "trade" }
-  fallback = Route { opens: day_of("2026-07-01"), conditions: [:states(6), :portion(most_trade)] }
+  fallback = Route { opens: day_of("2026-07-01"), conditions: [:states(6), most_trade.condition()] }
   Treaty {
     title: "Ombry Straits Customs Agreement",
     measures: ["trade"],

@@ -1,6 +1,7 @@
 // Enough states have ratified, but everything waits on the one that holds the headwaters.
 import ../rules/calendar { Period }
 import ../rules/clause { Clause }
+import ../rules/condition { Portion, Share }
 import ../rules/register { Profile }
 import ../rules/treaty { Treaty }
 import ./invent { Line, register_of }
@@ -30,8 +31,9 @@ const lines: List<Line> = [
 
 pub fn treaty() -> Treaty {
   wait = Period { reckoning: :month_start, length: 1 }
+  most_people = Portion { comparison: :more_than, share: Share.percent(55) }
   clause = Clause {
-    conditions: [:states(5), :all_of_group("upstream"), :population(:more_than, :percent(55))],
+    conditions: [:states(5), :all_of_group("upstream"), most_people.condition()],
     wait,
     latecomer_wait: wait,
   }

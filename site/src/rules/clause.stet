@@ -108,9 +108,7 @@ pub fn Clause.rename_measure(edit self, from: Str, to: Name) {
 }
 
 fn rename_in(edit conditions: List<Condition>, from: Str, to: Name) {
-  for edit condition in conditions {
-    if edit condition is :portion(portion) and portion.measure == from { portion.measure = to }
-  }
+  for edit condition in conditions { condition.rename_measure(from, to) }
 }
 
 // Returns the day of entry into force, if the conditions are met on `day`.

@@ -39,7 +39,8 @@ pub data Portion is Json {
   group: Name? = none,
 }
 
-// `:population` is how a share of the region's population has always been saved.
+// A condition as it's saved. That has two shapes for a share, since one of the region's population
+// is saved as `:population`. So make a share by `Portion.condition`, and read it by `requirement`.
 pub type Condition =
   | states(Count)
   | some_of_group(Count, Text)
@@ -50,8 +51,27 @@ pub type Condition =
 
 pub Condition is Json
 
+// What a condition asks for, with every share in one shape.
+pub type Requirement =
+  | states(Count)
+  | some_of_group(Count, Text)
+  | all_of_group(Text)
+  | named_state(StateId)
+  | portion(Portion)
+
+pub fn Condition.requirement(self) -> Requirement {
+  match self {
+    :states(count) => :states(count)
+    :some_of_group(count, group) => :some_of_group(count, group)
+    :all_of_group(group) => :all_of_group(group)
+    :named_state(id) => :named_state(id)
+    :population(comparison, share) => :portion(Portion { comparison, share })
+    :portion(portion) => :portion(portion)
+  }
+}
+
 pub fn Portion.condition(self) -> Condition {
-  claim result.as_portion() == self
+  claim result.requirement() == :portion(self)
 
   if @measure is none and @group is none {
     :population(@comparison, @share)
@@ -60,16 +80,8 @@ pub fn Portion.condition(self) -> Condition {
   }
 }
 
-pub fn Condition.as_portion(self) -> Portion? {
-  match self {
-    :population(comparison, share) => Portion { comparison, share }
-    :portion(portion) => portion
-    else => none
-  }
-}
-
 pub fn Condition.group(self) -> Text? {
-  match self {
+  match @requirement() {
     :some_of_group(_, group) | :all_of_group(group) => group
     :portion(portion) => try portion.group
     else => none
@@ -77,7 +89,13 @@ pub fn Condition.group(self) -> Text? {
 }
 
 pub fn Condition.measure(self) -> Text? {
-  if self is :portion(portion) { try portion.measure } else { none }
+  if @requirement() is :portion(portion) { try portion.measure } else { none }
+}
+
+pub fn Condition.rename_measure(edit self, from: Str, to: Name) {
+  if @requirement() is :portion(portion) and portion.measure == from {
+    self = Portion { ..portion, measure: to }.condition()
+  }
 }
 
 fn Portion.takes_in(self, state: State) -> Bool {
@@ -102,7 +120,7 @@ fn Portion.weight(self, state: State) -> Figure {
 
 // Returns how many of the figures that make up this condition's total are blank.
 pub fn Condition.blanks(self, region: [State]) -> Int {
-  :portion(portion) = self else return 0
+  :portion(portion) = @requirement() else return 0
   measure = portion.measure else return 0
   region.count(state => portion.takes_in(state) and not state.profile.figures.has(measure))
 }
@@ -114,10 +132,9 @@ pub fn Progress.is_met(self) -> Bool { @have >= @need }
 
 // Returns what the state adds to this condition, if it counts.
 pub fn Condition.weight(self, state: State) -> Int {
-  match self {
+  match @requirement() {
     :states(_) => 1
     :some_of_group(_, group) | :all_of_group(group) => if state.is_in(group) { 1 } else { 0 }
-    :population(_, _) => state.profile.population
     :named_state(id) => if state.id == id { 1 } else { 0 }
     :portion(portion) => portion.weight(state)
   }
@@ -127,17 +144,13 @@ pub fn Condition.progress(self, region: [State], counted: [State]) -> Progress {
   claim result.is_met() == is_satisfied(self, region, counted)
   claim result.have == counted.sum(state => @weight(state))
 
-  match self {
+  match @requirement() {
     :states(count) => Progress { have: counted.size, need: count }
     :some_of_group(count, group) => Progress { have: members(counted, group), need: count }
     // A group with no members is a slip in the drafting, which mustn't bring a treaty into force.
     :all_of_group(group) => Progress {
       have: members(counted, group),
       need: max(members(region, group), 1),
-    }
-    :population(comparison, share) => Progress {
-      have: people(counted),
-      need: amount_needed(comparison, share, people(region)),
     }
     :named_state(id) => Progress { have: counted.count(state => state.id == id), need: 1 }
     :portion(portion) => Progress {
@@ -148,8 +161,6 @@ pub fn Condition.progress(self, region: [State], counted: [State]) -> Progress {
 }
 
 fn members(states: [State], group: Str) -> Int { states.count(state => state.is_in(group)) }
-
-pub fn people(states: [State]) -> Int { states.sum(state => state.profile.population) }
 
 fn amount(states: [State], portion: Portion) -> Int { states.sum(state => portion.weight(state)) }
 
@@ -162,7 +173,8 @@ fn amount_needed(comparison: Comparison, share: Share, total: Int) -> Int {
   }
 }
 
-// What each condition means, with nothing rounded.
+// What each condition means, with nothing rounded. This reads the saved shapes for itself, so that
+// a slip in `requirement` would break a proof.
 pub spec fn is_satisfied(condition: Condition, region: [State], counted: [State]) -> Bool {
   match condition {
     :states(count) => counted.size >= count
@@ -215,10 +227,9 @@ pub proof fn goes_by_weight(condition: Condition, region: [State], counted: [Sta
 
 pub spec fn weight_needed(condition: Condition, total: Int) -> Int {
   opaque
-  match condition {
+  match condition.requirement() {
     :states(count) | :some_of_group(count, _) => count
     :all_of_group(_) => max(total, 1)
-    :population(comparison, share) => least_that_reaches(comparison, share, total)
     :named_state(_) => 1
     :portion(portion) => least_that_reaches(portion.comparison, portion.share, total)
   }
@@ -230,10 +241,9 @@ spec fn least_that_reaches(comparison: Comparison, share: Share, total: Int) -> 
 }
 
 proof fn weights_add_up(condition: Condition, states: [State]) {
-  claim states.sum(it => condition.weight(it)) == match condition {
+  claim states.sum(it => condition.weight(it)) == match condition.requirement() {
     :states(_) => states.size
     :some_of_group(_, group) | :all_of_group(group) => states.count(state => state.is_in(group))
-    :population(_, _) => states.sum(state => state.profile.population)
     :named_state(id) => states.count(state => state.id == id)
     :portion(portion) => states.sum(state => portion.weight(state))
   }

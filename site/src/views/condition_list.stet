@@ -39,7 +39,7 @@ pub view ConditionList(route: Size) {
 
 view AddMenu(route: Size) {
   live group = desk.treaty.groups().first() else "coastal"
-  half = Share.fraction(:half)
+  half = Portion { comparison: :at_least, share: Share.fraction(:half) }
 
   fn add(condition: Condition) {
     desk.change(it => it.clause.conditions_of(route).push(condition))
@@ -54,12 +54,12 @@ view AddMenu(route: Size) {
       "Some States of a group"
     </menus.MenuItem>
     <menus.MenuItem on.click={add(:all_of_group(@group))}>"Every State of a group"</menus.MenuItem>
-    <menus.MenuItem on.click={add(:population(:at_least, half))}>
-      "A share of the population"
-    </menus.MenuItem>
+    <menus.MenuItem on.click={add(half.condition())}>"A share of the population"</menus.MenuItem>
     for at, measure in desk.treaty.measures key at {
-      portion = Portion { comparison: :at_least, share: half, measure }
-      <menus.MenuItem on.click={add(:portion(portion))}>"A share of the {measure}"</menus.MenuItem>
+      portion = Portion { ..half, measure }
+      <menus.MenuItem on.click={add(portion.condition())}>
+        "A share of the {measure}"
+      </menus.MenuItem>
     }
     if desk.register.states.first() is some(state) {
       <menus.MenuItem on.click={add(:named_state(state.id))}>"One particular State"</menus.MenuItem>
@@ -69,7 +69,7 @@ view AddMenu(route: Size) {
 
 view ConditionField(letter: Str, condition: Condition, on.change: Condition) {
   <div class="phrase">
-    match condition {
+    match condition.requirement() {
       :states(count) => {
         "at least"
         <CountField letter={letter} count={count} on.change={on.change(:states(value))}/>
@@ -94,9 +94,11 @@ view ConditionField(letter: Str, condition: Condition, on.change: Condition) {
         <GroupField letter={letter} group={group} on.change={on.change(:all_of_group(value))}/>
         "State"
       }
-      :population(_, _) | :portion(_) => if condition.as_portion() is some(portion) {
-        <PortionField letter={letter} portion={portion} on.change={on.change(value.condition())}/>
-      }
+      :portion(portion) => <PortionField
+        letter={letter}
+        portion={portion}
+        on.change={on.change(value.condition())}
+      />
       :named_state(id) => <StateField
         letter={letter}
         id={id}

@@ -3,7 +3,6 @@ import fields
 import icons { Icon }
 import extra/data_table { DataTable, column }
 import ../desk
-import ../rules/condition { people }
 import ../rules/register { Figure, Name, State, StateId }
 import ../words/english
 import ./state_dialog
@@ -41,7 +40,7 @@ pub view StatesTable() {
     + [data_table.actions_column("Changes")]
   live rows = desk.register.states.map(state => row_of(state, @measures))
   live table = data_table.table(@rows, row => "{row.id}", @columns, default_sort: "name")
-  live total = people(desk.register.states)
+  live total = desk.register.states.sum(state => state.profile.population)
 
   <DataTable table={@table} label="States of the region" empty="No States have been added yet.">
     view cell(row, field) {

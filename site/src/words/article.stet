@@ -91,11 +91,10 @@ table punctuation(items_left: Int, ending: Str) -> Text {
 }
 
 fn requirement(condition: Condition, register: Register) -> Text {
-  match condition {
+  match condition.requirement() {
     :states(count) => "number at least {english.number(count)}"
     :some_of_group(count, group) => "include at least {english.count(count, "{group} State")}"
     :all_of_group(group) => "include every {group} State"
-    :population(comparison, share) => requirement(:portion(Portion { comparison, share }), register)
     :named_state(id) => "include {phrases.state_name(id, register)}"
     :portion(portion) => "account for {phrases.comparison(portion.comparison)} {amount(portion)}"
   }

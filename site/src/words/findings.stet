@@ -7,7 +7,7 @@ import ../rules/losses { Loss }
 import ../rules/register { Entry, Register }
 import ../rules/calendar { Span }
 import ../rules/terms { Basis }
-import ../rules/condition { Condition, Portion }
+import ../rules/condition { Condition }
 import ../rules/prospects { Gap, Shortfall }
 import ../rules/route { Route }
 import ../rules/tally { Tally }
@@ -87,11 +87,10 @@ pub fn route_heading(at: Int, route: Route) -> Text {
 
 // A short name for a condition.
 pub fn subject(condition: Condition, register: Register) -> Text {
-  match condition {
+  match condition.requirement() {
     :states(count) => english.count(count, "State")
     :some_of_group(count, group) => english.count(count, "{group} State")
     :all_of_group(group) => "every {group} State"
-    :population(comparison, share) => subject(:portion(Portion { comparison, share }), register)
     :named_state(id) => phrases.state_name(id, register)
     :portion(portion) if portion.comparison == :more_than => "over {phrases.portion(portion)}"
     :portion(portion) => phrases.portion(portion)
@@ -99,8 +98,8 @@ pub fn subject(condition: Condition, register: Register) -> Text {
 }
 
 pub fn figure(tally: Tally) -> Text {
-  match tally.condition {
-    :population(_, _) | :portion(_) => english.percentage(tally.progress.have, tally.most)
+  match tally.condition.requirement() {
+    :portion(_) => english.percentage(tally.progress.have, tally.most)
     :named_state(_) => if tally.progress.is_met() { "ratified" } else { "missing" }
     else => "{tally.progress.have}"
   }
@@ -128,10 +127,9 @@ pub fn gap(value: Gap, clause: Clause, register: Register) -> Text {
 // Gives what's still needed, such as "one more coastal State".
 pub fn shortfall(value: Shortfall, register: Register) -> Text {
   missing = value.progress.need - value.progress.have
-  match value.condition {
+  match value.condition.requirement() {
     :states(_) => english.count(missing, "more State")
     :some_of_group(_, group) | :all_of_group(group) => english.count(missing, "more {group} State")
-    :population(_, _) => more_people(missing)
     :named_state(id) => phrases.state_name(id, register)
     :portion(portion) => {
       amount = portion.measure.map(measure => "{missing.with_commas()} more in {measure}")
