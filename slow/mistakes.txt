@@ -183,9 +183,10 @@ views/verdict.stet: an opening on the chosen day is still to come
 + opening.day >= desk.position.day
 ? views/routes.tests
 
-views/route_list.stet: the last route is always the one that's removed
-- fallbacks.remove(at - 1)
+rules/clause.stet: the last route is always the one that's removed
+- fallbacks.remove(route - 1)
 + fallbacks.pop()
+? views/route_list.tests
 
 views/state_dialog.stet: a figure that doesn't read is saved as a blank
 - and not it.figure.text().is_blank()

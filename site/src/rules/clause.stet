@@ -49,6 +49,19 @@ pub fn Clause.add_route(edit self) {
   @fallbacks.push(Route { conditions: @conditions })
 }
 
+// The routes after it move up a place.
+pub fn Clause.remove_route(edit self, route: Size) {
+  require 0 < route <= @fallbacks.size
+
+  _ = @fallbacks.remove(route - 1)
+}
+
+pub fn Clause.set_opening(edit self, route: Size, opens: Day?) {
+  require 0 < route <= @fallbacks.size
+
+  @fallbacks[route - 1].opens = opens
+}
+
 pub fn Clause.conditions_of(self, route: Size) -> edit List<Condition> {
   if route == 0 { @conditions } else { @fallbacks[route - 1].conditions }
 }

@@ -34,14 +34,14 @@ view FallbackHeader(at: Size, opens: Day?) {
       <DateField
         label="Opening date of {phrases.route(at)}"
         date={opens}
-        on.change={desk.change(it => it.clause.fallbacks[at - 1].opens = value)}
+        on.change={desk.change(it => it.clause.set_opening(at, value))}
       />
     </div>
     <button
       class="ghost icon small"
       aria-label="Remove {phrases.route(at)}"
       data-tip="Remove {phrases.route(at)}"
-      on.click={desk.change(it => _ = it.clause.fallbacks.remove(at - 1))}
+      on.click={desk.change(it => it.clause.remove_route(at))}
     >
       <Icon name={icons.trash}/>
     </button>

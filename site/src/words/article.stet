@@ -48,8 +48,8 @@ fn opening(clause: Clause, register: Register) -> Paragraph {
   floor = clause.not_before.map(day => ", though not before {english.date(day)},") else ""
   start = "This Treaty shall enter into force{floor} "
     + phrases.period(clause.wait, "the first day at the close of which")
+  routes = clause.routes()
   if clause.has_several_routes() {
-    routes = clause.routes()
     return Paragraph {
       text: "{start} the States that have ratified it and not withdrawn meet all the conditions of "
         + "any one of the following routes that is then open:",
@@ -57,11 +57,11 @@ fn opening(clause: Clause, register: Register) -> Paragraph {
     }
   }
 
-  if clause.conditions.is_empty() {
+  if routes[0].conditions.is_empty() {
     return Paragraph { text: "{start} any State has ratified it and not withdrawn." }
   }
 
-  items = requirements(clause.conditions, register, ending: ".")
+  items = requirements(routes[0].conditions, register, ending: ".")
   Paragraph { text: "{start} the States that have ratified it and not withdrawn:", items }
 }
 
