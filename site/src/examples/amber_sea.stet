@@ -59,9 +59,7 @@ pub fn treaty() -> Treaty {
   half = Portion { comparison: :at_least, share: Share.fraction(:half) }
   Treaty {
     title: "Convention for the Protection of the Amber Sea",
-    clause: Clause {
-      conditions: [:states(10), :some_of_group(2, "coastal"), half.condition()],
-    },
+    clause: Clause { conditions: [:states(10), :some_of_group(2, "coastal"), half.condition()] },
     register: register_of(states, lines),
   }
 }

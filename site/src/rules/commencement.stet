@@ -2,7 +2,7 @@
 import time { Date }
 import ./calendar { Day }
 import ./clause { Clause, Fallbacks, all_hold }
-import ./condition { Condition, is_satisfied, goes_by_weight }
+import ./condition { Condition, goes_by_weight, head_count, is_satisfied }
 import ./register { Entry, Register, State, count_changes_with_actions }
 import ./route { Route, lists_turning_days, meets, route_holds, turning_days }
 
@@ -112,13 +112,13 @@ fn day_met(clause: Clause, register: Register) -> Day? {
       any tried in days { tried <= day and all_hold(clause, register, tried) }
     }
   } by {
-    nothing_changes_between_actions(clause, register, days, day)
+    nothing_changes_between_turning_days(clause, register, days, day)
   }
 
   prove every day in days {
     fixes_date(clause, register, day) == survives(clause, register, days, day)
   } by {
-    lapses_begin_with_actions(clause, register, days, day)
+    lapses_begin_on_turning_days(clause, register, days, day)
   }
 
   prove every day: Day {
@@ -126,7 +126,7 @@ fn day_met(clause: Clause, register: Register) -> Day? {
       any tried in days { tried <= day and fixes_date(clause, register, tried) }
     }
   } by {
-    waits_begin_with_actions(clause, register, days, day)
+    waits_begin_on_turning_days(clause, register, days, day)
   }
 
   first_survivor(clause, register, days)

@@ -216,6 +216,10 @@ pub proof fn share_of_nothing_is_never_met(portion: Portion, region: [State], da
   claim not is_satisfied(:portion(portion), region, region.filter(it => it.history.counts_on(day)))
 }
 
+// Every state weighs 1 under this condition. So a lemma about weights, given this, says how many
+// states count, which a proof needs because every route takes at least one.
+pub const head_count = Condition.states(1)
+
 // Only the states' total weight matters, so their order doesn't, and one more does no harm.
 pub proof fn goes_by_weight(condition: Condition, region: [State], counted: [State]) {
   claim is_satisfied(condition, region, counted)

@@ -2,7 +2,7 @@
 import time { Date }
 import ./calendar { Day, eve_of }
 import ./clause { Clause, all_hold }
-import ./commencement { nothing_changes_between_actions }
+import ./commencement { nothing_changes_between_turning_days }
 import ./register { Register }
 import ./route { lists_turning_days, turning_days }
 
@@ -60,7 +60,7 @@ pub fn losses_of(clause: Clause, register: Register) -> List<Loss> {
   prove every day: Day {
     if loses_date(clause, register, day) { clause.on_lapse == :wait_restarts and days.has(day) }
   } by {
-    losses_come_with_actions(clause, register, days, day)
+    losses_come_on_turning_days(clause, register, days, day)
   }
 
   if clause.on_lapse == :date_stands { return [] }

@@ -3,7 +3,7 @@ import time { Date }
 import ./calendar { Day }
 import ./clause { Clause, Opening, all_hold }
 import ./commencement { Commencement, fixes_date, has_true_trigger, stands_in }
-import ./condition { Condition, is_satisfied, goes_by_weight }
+import ./condition { Condition, goes_by_weight, head_count, is_satisfied }
 import ./losses { Loss, has_fixed_date, is_true_loss, loses_date, losses_of, runs_from }
 import ./prospects { Prospect, next_opening_met, prospects_on }
 import ./register { Register, State, is_as_of }

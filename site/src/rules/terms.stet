@@ -3,7 +3,7 @@ import time { Date }
 import ./calendar { Day, Span, are_apart }
 import ./clause { Clause, all_hold }
 import ./commencement { Commencement }
-import ./condition { Condition, goes_by_weight, is_satisfied }
+import ./condition { Condition, goes_by_weight, head_count, is_satisfied }
 import ./history { Action, Consent, History }
 import ./register { Register, State }
 import ./route { Route, route_holds }

@@ -20,7 +20,7 @@ pub view ConditionList(route: Size) {
       <li>
         <i>"({article.letter(at)})"</i>
         <ConditionField
-          letter={name}
+          name={name}
           condition={condition}
           on.change={desk.change(it => it.clause.conditions_of(route)[at] = copy value)}
         />
@@ -67,40 +67,33 @@ view AddMenu(route: Size) {
   </menus.Menu>
 }
 
-view ConditionField(letter: Str, condition: Condition, on.change: Condition) {
+// `name` tells this condition's controls from the others', as in "(a)" or "(a) of route 2".
+view ConditionField(name: Str, condition: Condition, on.change: Condition) {
   <div class="phrase">
     match condition.requirement() {
       :states(count) => {
         "at least"
-        <CountField letter={letter} count={count} on.change={on.change(:states(value))}/>
+        <CountField name={name} count={count} on.change={on.change(:states(value))}/>
         "{english.plural(count, "State")} in all"
       }
       :some_of_group(count, group) => {
         "at least"
-        <CountField
-          letter={letter}
-          count={count}
-          on.change={on.change(:some_of_group(value, group))}
-        />
-        <GroupField
-          letter={letter}
-          group={group}
-          on.change={on.change(:some_of_group(count, value))}
-        />
+        <CountField name={name} count={count} on.change={on.change(:some_of_group(value, group))}/>
+        <GroupField name={name} group={group} on.change={on.change(:some_of_group(count, value))}/>
         {english.plural(count, "State")}
       }
       :all_of_group(group) => {
         "every"
-        <GroupField letter={letter} group={group} on.change={on.change(:all_of_group(value))}/>
+        <GroupField name={name} group={group} on.change={on.change(:all_of_group(value))}/>
         "State"
       }
       :portion(portion) => <PortionField
-        letter={letter}
+        name={name}
         portion={portion}
         on.change={on.change(value.condition())}
       />
       :named_state(id) => <StateField
-        letter={letter}
+        name={name}
         id={id}
         on.change={on.change(:named_state(value))}
       />
@@ -108,34 +101,34 @@ view ConditionField(letter: Str, condition: Condition, on.change: Condition) {
   </div>
 }
 
-view CountField(letter: Str, count: Count, on.change: Count) {
+view CountField(name: Str, count: Count, on.change: Count) {
   <input
     type="number"
     min="1"
     max="999"
-    aria-label="Number in {letter}"
+    aria-label="Number in {name}"
     value={count}
     on.change={on.change(value)}
   />
 }
 
-view GroupField(letter: Str, group: Text, on.change: Text) {
+view GroupField(name: Str, group: Text, on.change: Text) {
   live groups = desk.treaty.groups()
 
-  <select aria-label="Group in {letter}" value={group} on.change={on.change(value)}>
+  <select aria-label="Group in {name}" value={group} on.change={on.change(value)}>
     if not @groups.has(group) { <option value={group}>{group}</option> }
-    for name in @groups { <option value={name}>{name}</option> }
+    for choice in @groups { <option value={choice}>{choice}</option> }
   </select>
 }
 
-view PortionField(letter: Str, portion: Portion, on.change: Portion) {
+view PortionField(name: Str, portion: Portion, on.change: Portion) {
   <ComparisonField
-    letter={letter}
+    name={name}
     comparison={portion.comparison}
     on.change={on.change(Portion { ..portion, comparison: value })}
   />
   <ShareField
-    letter={letter}
+    name={name}
     share={portion.share}
     on.change={on.change(Portion { ..portion, share: value })}
   />
@@ -144,7 +137,7 @@ view PortionField(letter: Str, portion: Portion, on.change: Portion) {
     " population "
   } else {
     <select
-      aria-label="Measure in {letter}"
+      aria-label="Measure in {name}"
       value={portion.measure}
       on.change={on.change(Portion { ..portion, measure: value })}
     >
@@ -154,7 +147,7 @@ view PortionField(letter: Str, portion: Portion, on.change: Portion) {
   }
   "of"
   <select
-    aria-label="States in {letter}"
+    aria-label="States in {name}"
     value={portion.group}
     on.change={on.change(Portion { ..portion, group: value })}
   >
@@ -165,15 +158,15 @@ view PortionField(letter: Str, portion: Portion, on.change: Portion) {
   </select>
 }
 
-view ComparisonField(letter: Str, comparison: Comparison, on.change: Comparison) {
-  <select aria-label="Comparison in {letter}" value={comparison} on.change={on.change(value)}>
+view ComparisonField(name: Str, comparison: Comparison, on.change: Comparison) {
+  <select aria-label="Comparison in {name}" value={comparison} on.change={on.change(value)}>
     for choice in Comparison.all {
       <option value={choice.name}>{phrases.comparison(choice)}</option>
     }
   </select>
 }
 
-view ShareField(letter: Str, share: Share, on.change: Share) {
+view ShareField(name: Str, share: Share, on.change: Share) {
   live fraction: Fraction? = if share is :fraction(chosen) { chosen } else { none }
 
   fn choose(choice: Fraction?) {
@@ -192,19 +185,19 @@ view ShareField(letter: Str, share: Share, on.change: Share) {
       type="number"
       min="1"
       max="100"
-      aria-label="Percentage in {letter}"
+      aria-label="Percentage in {name}"
       value={percent}
       on.change={on.change(:percent(value))}
     />
   }
-  <select aria-label="Share in {letter}" value={@fraction} on.change={choose(value)}>
+  <select aria-label="Share in {name}" value={@fraction} on.change={choose(value)}>
     for choice in Fraction.all { <option value={choice.name}>{choice.label}</option> }
     <option value="">"per cent"</option>
   </select>
 }
 
-view StateField(letter: Str, id: StateId, on.change: StateId) {
-  <select aria-label="State in {letter}" value={Int(id)} on.change={on.change(StateId(value))}>
+view StateField(name: Str, id: StateId, on.change: StateId) {
+  <select aria-label="State in {name}" value={Int(id)} on.change={on.change(StateId(value))}>
     for state in desk.register.states {
       <option value="{Int(state.id)}">{state.profile.name}</option>
     }

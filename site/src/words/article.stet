@@ -18,7 +18,7 @@ pub fn paragraphs(clause: Clause, register: Register) -> List<Paragraph> {
   notice = phrases.period(clause.withdrawal_notice, "the day it is notified")
   has_period = clause.wait.reckoning != :same_day
   var drafted: List<Paragraph> = [
-    opening(clause, register),
+    first_paragraph(clause, register),
     Paragraph { text: lapse(clause.on_lapse, clause.has_several_routes(), has_period) },
     Paragraph {
       text: "For a State that ratifies after {triggering_day(has_period)}, this Treaty "
@@ -44,7 +44,7 @@ const naming =
     + "place of the day that paragraph 1 or 3 would give, but not before it has done so under "
     + "paragraph 1. The State shall still count toward the conditions from the day of its ratification."
 
-fn opening(clause: Clause, register: Register) -> Paragraph {
+fn first_paragraph(clause: Clause, register: Register) -> Paragraph {
   floor = clause.not_before.map(day => ", though not before {english.date(day)},") else ""
   start = "This Treaty shall enter into force{floor} "
     + phrases.period(clause.wait, "the first day at the close of which")

@@ -38,8 +38,8 @@ test "every choice finds its way into the article" {
 }
 
 test "a clause with no conditions is still a sentence" {
-  opening = paragraphs(Clause {}, Register())[0]
-  expect opening.text.ends_with("any State has ratified it and not withdrawn.")
+  first = paragraphs(Clause {}, Register())[0]
+  expect first.text.ends_with("any State has ratified it and not withdrawn.")
 }
 
 test "a clause whose date stands says so" {

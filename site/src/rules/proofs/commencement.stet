@@ -6,7 +6,7 @@ pub spec fn held_last(clause: Clause, register: Register, days: [Day], day: Date
 }
 
 // This is why `find` only has to try the days that have an action or an opening.
-pub proof fn nothing_changes_between_actions(
+pub proof fn nothing_changes_between_turning_days(
   clause: Clause,
   register: Register,
   days: [Day],
@@ -27,7 +27,7 @@ spec fn survives(clause: Clause, register: Register, days: [Day], from: Day) -> 
     })
 }
 
-proof fn lapses_begin_with_actions(clause: Clause, register: Register, days: [Day], from: Day) {
+proof fn lapses_begin_on_turning_days(clause: Clause, register: Register, days: [Day], from: Day) {
   require lists_turning_days(clause.routes(), register, days)
 
   claim fixes_date(clause, register, from) == survives(clause, register, days, from)
@@ -35,21 +35,21 @@ proof fn lapses_begin_with_actions(clause: Clause, register: Register, days: [Da
   prove every day: Date {
     all_hold(clause, register, day) == held_last(clause, register, days, day)
   } by {
-    nothing_changes_between_actions(clause, register, days, day)
+    nothing_changes_between_turning_days(clause, register, days, day)
   }
 }
 
-proof fn waits_begin_with_actions(clause: Clause, register: Register, days: [Day], from: Day) {
+proof fn waits_begin_on_turning_days(clause: Clause, register: Register, days: [Day], from: Day) {
   require lists_turning_days(clause.routes(), register, days), fixes_date(clause, register, from)
 
   claim any tried in days { tried <= from and fixes_date(clause, register, tried) }
 
-  nothing_changes_between_actions(clause, register, days, from)
+  nothing_changes_between_turning_days(clause, register, days, from)
   if days.last_where(it => it <= from) is some(latest) {
     prove every day: Date {
       if latest <= day <= from { all_hold(clause, register, day) }
     } by {
-      nothing_changes_between_actions(clause, register, days, day)
+      nothing_changes_between_turning_days(clause, register, days, day)
     }
 
     wait_can_begin_sooner(clause, register, latest, from)
@@ -86,7 +86,7 @@ proof fn part_of_roll_is_enough(
   claim route_holds(route, register, day)
 
   counted = register.states.filter(it => it.history.counts_on(day))
-  part_of_roll_weighs_less(:states(1), register.states, roll, size, roll_day, day)
+  part_of_roll_weighs_less(head_count, register.states, roll, size, roll_day, day)
   prove every condition in route.conditions {
     is_satisfied(condition, register.states, counted)
   } by {

@@ -64,7 +64,7 @@ proof fn reaches_the_eve(
       all_hold(clause, register, day) == (waiting_since is not none)
     }
   } by {
-    nothing_changes_between_actions(clause, register, days, day)
+    nothing_changes_between_turning_days(clause, register, days, day)
   }
 }
 
@@ -82,12 +82,12 @@ proof fn a_lapse_ends_every_wait(clause: Clause, register: Register, met_on: Day
 }
 
 // This is why only the turning days are tried.
-proof fn losses_come_with_actions(clause: Clause, register: Register, days: [Day], day: Day) {
+proof fn losses_come_on_turning_days(clause: Clause, register: Register, days: [Day], day: Day) {
   require lists_turning_days(clause.routes(), register, days), loses_date(clause, register, day)
 
   claim clause.on_lapse == :wait_restarts and days.has(day)
 
   prove all_hold(clause, register, eve_of(day)) and not all_hold(clause, register, day)
 
-  nothing_changes_between_actions(clause, register, days, day)
+  nothing_changes_between_turning_days(clause, register, days, day)
 }

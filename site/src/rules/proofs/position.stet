@@ -58,7 +58,7 @@ proof fn looking_back_keeps_a_route(
 
   counted_then = known.states.filter(it => it.history.counts_on(day))
   counted = register.states.filter(it => it.history.counts_on(min(day, cut)))
-  looking_back_keeps_weights(:states(1), known.states, register.states, cut, day)
+  looking_back_keeps_weights(head_count, known.states, register.states, cut, day)
   prove every condition in route.conditions {
     is_satisfied(condition, known.states, counted_then)
       == is_satisfied(condition, register.states, counted)

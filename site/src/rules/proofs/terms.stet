@@ -19,7 +19,7 @@ proof fn naming_keeps_a_route(route: Route, one: Register, other: Register, day:
 
   counted = one.states.filter(it => it.history.counts_on(day))
   also_counted = other.states.filter(it => it.history.counts_on(day))
-  naming_keeps_weights(:states(1), one.states, other.states, day)
+  naming_keeps_weights(head_count, one.states, other.states, day)
   prove every condition in route.conditions {
     is_satisfied(condition, one.states, counted)
       == is_satisfied(condition, other.states, also_counted)
