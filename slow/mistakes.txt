@@ -89,8 +89,8 @@ views/timeline.stet: the conditions' bars stop at the chosen day
 + runs_of(route, desk.register.up_to(desk.position.day))
 
 views/timeline.stet: the treaty's line is at the trigger
-- @axis.percent(treaty.start)
-+ @axis.percent(treaty.met_on)
+- @axis.percent(commencement.start)
++ @axis.percent(commencement.met_on)
 
 views/timeline.stet: an action's mark is off its day
 - @axis.percent(action.day)
@@ -171,7 +171,7 @@ views/timeline.stet: an opening's mark is off its day
 + 100.0 - @axis.percent(day)
 
 views/meters.stet: every route marks the trigger's block
-- if @treaty?.route == at {
+- if @commencement?.route == at {
 + if at < 9 {
 
 views/one_more.stet: one hopeless route makes the clause hopeless
@@ -223,7 +223,7 @@ rules/clause.stet: a measure is only renamed in route 1
 # These are in named days.
 
 rules/terms.stet: a named day binds a state before the treaty starts
-- (:named_too_soon, treaty.start)
+- (:named_too_soon, commencement.start)
 + (:named_too_soon, named)
 ? rules/position.tests
 

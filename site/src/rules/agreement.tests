@@ -21,8 +21,8 @@ test "the meters have the clerk's count, and are all met just when the verdict h
   days_later: Few,
 ) {
   (clause, register, today) = (rules.clause(), rules.register(steps), rules.day(slot) + days_later)
-  treaty = Position(clause, register, dates[today]).commencement
-  shown = treaty?.met_on else dates[today]
+  commencement = Position(clause, register, dates[today]).commencement
+  shown = commencement?.met_on else dates[today]
   day = dates.find(shown) else panic("not in the clerk's calendar")
   roll = rules.rolls(steps)[day]
   var met = List<Int>()
@@ -40,7 +40,7 @@ test "the meters have the clerk's count, and are all met just when the verdict h
     }
   }
 
-  expect if treaty is some(found) { met.has(found.route) } else { met.is_empty() }
+  expect if commencement is some(found) { met.has(found.route) } else { met.is_empty() }
 }
 
 test "the timeline's bars are on the clerk's days, and one begins at the verdict's trigger" (
@@ -61,21 +61,21 @@ test "the timeline's bars are on the clerk's days, and one begins at the verdict
     expect covered_days(counted) == rolls.map(roll => roll.has(at))
   }
 
-  if in_the_end(rules, steps).commencement is some(treaty) {
-    expect runs[treaty.route].together.count(run => run.from == treaty.met_on) == 1
+  if in_the_end(rules, steps).commencement is some(commencement) {
+    expect runs[commencement.route].together.count(run => run.from == commencement.met_on) == 1
   } else {
     expect runs.flat_map(it => it.together).all(run => rules.restarts and run.until is not none)
   }
 }
 
 test "the register marks the verdict's trigger, and no other" (rules: Rules, steps: [Step; 16]) {
-  treaty = in_the_end(rules, steps).commencement
+  commencement = in_the_end(rules, steps).commencement
   lines = annotate(rules.clause(), rules.register(steps))
   expect lines.map(line => (line.entry.state, line.entry.action.kind))
     == steps.sorted_by(step => step.slot).map(step => (id_at(step.state), step.kind))
   marked = lines.filter(line => line.effect is :triggers(_))
-  expect marked.size == Int(treaty?.trigger is not none)
-  if treaty is some(found) and found.trigger is some(entry) {
+  expect marked.size == Int(commencement?.trigger is not none)
+  if commencement is some(found) and found.trigger is some(entry) {
     expect marked[0].entry == entry and marked[0].effect == :triggers(found.start)
   }
 }
@@ -93,7 +93,7 @@ test "what the register says of each action is borne out by the count and the ta
       (kind, day) = (line.entry.action.kind, line.entry.action.day)
       gives = kind == :ratification and not has_ratified
       ends = kind == :withdrawal and has_ratified
-      is_late = position.commencement is some(treaty) and day > treaty.met_on
+      is_late = position.commencement is some(commencement) and day > commencement.met_on
       withdrew_that_day = history.actions.any(it => it.kind == :withdrawal and it.day == day)
       notice_ends = rules.clause().withdrawal_notice.after(day)
       match line.effect {
@@ -132,8 +132,8 @@ test "each date in the table is accounted for in the register" (rules: Rules, st
       is_named = term.basis is :named | :named_too_soon
       if term.basis == :original
           or (is_named
-            and position.commencement is some(treaty)
-            and term.ratified_on <= treaty.met_on) {
+            and position.commencement is some(commencement)
+            and term.ratified_on <= commencement.met_on) {
         expect that_day.any(effect => effect is :counts | :triggers(_))
       } else {
         expect that_day.has(:joins(term.span.from))

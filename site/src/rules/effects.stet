@@ -59,11 +59,11 @@ pub fn annotate(clause: Clause, register: Register) -> List<Line> {
     }
   }
 
-  treaty = commencement.find(clause, register)
+  commencement = commencement.find(clause, register)
   lost = losses_of(clause, register)
   register.entries().map(entry => {
     state = register.state(entry.state) else panic("an entry comes from a state")
-    effect = effect_of(entry.action, state.history, clause, treaty)
+    effect = effect_of(entry.action, state.history, clause, commencement)
     if effect == :takes_back and lost.first_where(it => it.day == entry.action.day) is some(loss) {
       return Line { entry, effect: :loses_start(loss.start) }
     }
@@ -79,7 +79,7 @@ pub spec fn is_borne_out(
   action: Action,
   history: History,
   clause: Clause,
-  treaty: Commencement?,
+  commencement: Commencement?,
 ) -> Bool {
   opaque
   (kind, day) = (action.kind, action.day)
@@ -90,30 +90,38 @@ pub spec fn is_borne_out(
     :nothing_to_withdraw | :takes_back | :loses_start(_) => kind == :withdrawal
     :counts => kind == :ratification and history.counts_on(day)
     :triggers(start) =>
-      treaty is some(found) and found.trigger?.action == action and found.start == start
+      commencement is some(found) and found.trigger?.action == action and found.start == start
     :joins(from) => kind == :ratification
-      and is_bound(history, clause, treaty, from)
-      and treaty is some(found)
+      and is_bound(history, clause, commencement, from)
+      and commencement is some(found)
       and from == due_date(action, clause, found)
-      and not is_bound(history, clause, treaty, eve_of(from))
+      and not is_bound(history, clause, commencement, eve_of(from))
     :keeps_bound(from) => kind == :ratification
-      and treaty is some(found)
+      and commencement is some(found)
       and from == due_date(action, clause, found)
       and every between: Date {
-        if day <= between <= from { is_bound(history, clause, treaty, between) }
+        if day <= between <= from { is_bound(history, clause, commencement, between) }
       }
-    :leaves(until) =>
-      kind == :withdrawal and until == notice_ends and not is_bound(history, clause, treaty, until)
-    :stays_bound => kind == :withdrawal and is_bound(history, clause, treaty, notice_ends)
+    :leaves(until) => kind == :withdrawal
+      and until == notice_ends
+      and not is_bound(history, clause, commencement, until)
+    :stays_bound => kind == :withdrawal and is_bound(history, clause, commencement, notice_ends)
   }
 }
 
-spec fn is_bound(history: History, clause: Clause, treaty: Commencement?, day: Date) -> Bool {
-  treaty is some(found) and history.consents().any(consent => binds(consent, clause, found, day))
+spec fn is_bound(history: History, clause: Clause, commencement: Commencement?, day: Date) -> Bool {
+  commencement is some(found)
+    and history.consents().any(consent => binds(consent, clause, found, day))
 }
 
-fn effect_of(action: Action, history: History, clause: Clause, treaty: Commencement?) -> Effect {
-  claim is_borne_out(result, action, history, clause, treaty) and result is not :loses_start(_)
+fn effect_of(
+  action: Action,
+  history: History,
+  clause: Clause,
+  commencement: Commencement?,
+) -> Effect {
+  claim is_borne_out(result, action, history, clause, commencement)
+    and result is not :loses_start(_)
 
   consent =
     history.consents().first_where(it => it.ratification == action or it.withdrawal == action)
@@ -121,8 +129,8 @@ fn effect_of(action: Action, history: History, clause: Clause, treaty: Commencem
     (:signature, _) => :signature_only
     (:ratification, none) => :already_counted
     (:withdrawal, none) => :nothing_to_withdraw
-    (:ratification, some(given)) => effect_of_giving(given, history, clause, treaty)
-    (:withdrawal, some(ended)) => effect_of_ending(ended, history, clause, treaty)
+    (:ratification, some(given)) => effect_of_giving(given, history, clause, commencement)
+    (:withdrawal, some(ended)) => effect_of_ending(ended, history, clause, commencement)
   }
 }
 
@@ -130,17 +138,17 @@ fn effect_of_giving(
   consent: Consent,
   history: History,
   clause: Clause,
-  treaty: Commencement?,
+  commencement: Commencement?,
 ) -> Effect {
   proved require history.consents().has(consent)
 
-  claim is_borne_out(result, consent.ratification, history, clause, treaty)
+  claim is_borne_out(result, consent.ratification, history, clause, commencement)
   claim if result is :joins(from) | :keeps_bound(from) {
-    treaty is some(known) and from >= known.start
+    commencement is some(known) and from >= known.start
   }
 
   if consent.withdrawal?.day == consent.ratification.day { return :never_joins }
-  found = treaty else return :counts
+  found = commencement else return :counts
   if found.trigger?.action == consent.ratification { return :triggers(found.start) }
   if consent.ratification.day <= found.met_on { return :counts }
   from = term_of(consent, clause, found)?.span.from else return :never_joins
@@ -153,32 +161,32 @@ fn is_in_time(
   from: Date,
   history: History,
   clause: Clause,
-  treaty: Commencement,
+  commencement: Commencement,
 ) -> Bool {
   proved require history.consents().has(consent)
-  proved require from == due_date(consent.ratification, clause, treaty)
+  proved require from == due_date(consent.ratification, clause, commencement)
   proved require if consent.withdrawal is some(ended) { from <= ended.day }
 
   claim if result {
     every day: Date {
-      if consent.ratification.day <= day < from { is_bound(history, clause, treaty, day) }
+      if consent.ratification.day <= day < from { is_bound(history, clause, commencement, day) }
     }
   } else {
-    not is_bound(history, clause, treaty, eve_of(from))
+    not is_bound(history, clause, commencement, eve_of(from))
   }
 
   ratified_on = consent.ratification.day
 
   // Only a consent that had been withdrawn by then can bind the state any sooner.
   prove every other in history.consents() {
-    from <= due_date(other.ratification, clause, treaty)
+    from <= due_date(other.ratification, clause, commencement)
       or (other.withdrawal is some(ended) and ended.day <= ratified_on)
   }
 
   history.consents().any(earlier => {
     earlier.withdrawal is some(ended)
       and ended.day <= ratified_on
-      and term_of(earlier, clause, treaty)?.span.until is some(released)
+      and term_of(earlier, clause, commencement)?.span.until is some(released)
       and from <= released
   })
 }
@@ -187,9 +195,9 @@ fn effect_of_ending(
   consent: Consent,
   history: History,
   clause: Clause,
-  treaty: Commencement?,
+  commencement: Commencement?,
 ) -> Effect {
-  found = treaty else return :takes_back
+  found = commencement else return :takes_back
   until = term_of(consent, clause, found)?.span.until else return :takes_back
   is_back_in_time = terms_of(history, clause, found).any(term => term.span.covers(until))
   if is_back_in_time { :stays_bound } else { :leaves(until) }

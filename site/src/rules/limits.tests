@@ -69,7 +69,7 @@ test "every panel has an answer for any clause, populations and dates" (
   for day in days + [axis.first, axis.last] {
     position = Position(drafted, register, day)
     if position.standings.any(it => it.status.is_bound()) {
-      expect position.commencement is some(treaty) and treaty.start <= day
+      expect position.commencement is some(commencement) and commencement.start <= day
     }
 
     for tally in drafted.routes().flat_map(route => tallies_on(route, register, day)) {

@@ -46,8 +46,8 @@ pub type Position {
     if standing.status.is_bound() { is_in_force(@commencement, @day) }
   }
 
-pub fn is_in_force(treaty: Commencement?, day: Date) -> Bool {
-  treaty is some(found) and found.start <= day
+pub fn is_in_force(commencement: Commencement?, day: Date) -> Bool {
+  commencement is some(found) and found.start <= day
 }
 
 // Actions after `day` are left out, and an opening after it fixes nothing yet. So this is what the
@@ -122,31 +122,31 @@ pub fn Position.new(clause: Clause, register: Register, day: Date) -> Position {
     has_fixed_date(clause, register, from, day) == (from <= day and fixes_date(clause, known, from))
   }
 
-  treaty: Commencement? = if commencement.find(clause, known) is some(found)
+  commencement: Commencement? = if commencement.find(clause, known) is some(found)
       and found.met_on <= day {
     found
   } else {
     none
   }
 
-  prove if treaty is some(found) { has_true_trigger(clause, register, found) } by {
-    if treaty is some(found) {
+  prove if commencement is some(found) { has_true_trigger(clause, register, found) } by {
+    if commencement is some(found) {
       looking_back_keeps_the_trigger(clause, known, register, day, found)
     }
   }
 
   Position {
     day,
-    commencement: treaty,
-    warning: if treaty is some(found) { warning_of(clause, known, found) } else { none },
-    loss: if treaty is none {
+    commencement: commencement,
+    warning: if commencement is some(found) { warning_of(clause, known, found) } else { none },
+    loss: if commencement is none {
       losses_of(clause, register).last_where(it => it.day <= day)
     } else {
       none
     },
-    awaited: if treaty is none { next_opening_met(clause, known, day) } else { none },
-    standings: known.states.map(state => standing_of(state, clause, treaty, day)),
-    prospects: if treaty is none { prospects_on(clause, known, day) } else { [] },
+    awaited: if commencement is none { next_opening_met(clause, known, day) } else { none },
+    standings: known.states.map(state => standing_of(state, clause, commencement, day)),
+    prospects: if commencement is none { prospects_on(clause, known, day) } else { [] },
   }
 }
 
@@ -154,25 +154,25 @@ pub fn Position.new(clause: Clause, register: Register, day: Date) -> Position {
 pub spec fn follows_from(
   standing: Standing,
   clause: Clause,
-  treaty: Commencement?,
+  commencement: Commencement?,
   day: Date,
 ) -> Bool {
   opaque
   history = standing.state.history
-  found = treaty else return standing.terms.is_empty() and not standing.status.is_bound()
+  found = commencement else return standing.terms.is_empty() and not standing.status.is_bound()
   standing.terms == terms_of(history, clause, found)
     and standing.status.is_bound() == history.consents().any(it => binds(it, clause, found, day))
 }
 
-fn standing_of(state: State, clause: Clause, treaty: Commencement?, day: Date) -> Standing {
-  claim identical(result.state, state) and follows_from(result, clause, treaty, day)
-  claim every term in result.terms { is_in_force(treaty, term.span.from) }
-  claim if result.status.is_bound() { is_in_force(treaty, day) }
+fn standing_of(state: State, clause: Clause, commencement: Commencement?, day: Date) -> Standing {
+  claim identical(result.state, state) and follows_from(result, clause, commencement, day)
+  claim every term in result.terms { is_in_force(commencement, term.span.from) }
+  claim if result.status.is_bound() { is_in_force(commencement, day) }
 
   // A signature alone never binds a state.
   claim if result.status.is_bound() { state.history.actions.any(it => it.kind == :ratification) }
 
-  terms = if treaty is some(found) { terms_of(state.history, clause, found) } else { [] }
+  terms = if commencement is some(found) { terms_of(state.history, clause, found) } else { [] }
   Standing { state, status: status_of(state, terms, day), terms }
 }
 
@@ -193,7 +193,7 @@ fn status_of(state: State, terms: [Term], day: Date) -> Status {
 pub fn Position.milestones(self, clause: Clause) -> List<Date> {
   var days = Set<Date>()
   for opening in clause.openings() { days.add(opening.day) }
-  if @commencement is some(treaty) { days.add(treaty.start) }
+  if @commencement is some(commencement) { days.add(commencement.start) }
   for standing in @standings {
     for action in standing.state.history.actions { days.add(action.day) }
     for term in standing.terms {

@@ -21,8 +21,8 @@ test "the treaty's dates and its trigger are the clerk's" (rules: Rules, steps: 
   expected =
     rules.finding(steps).map(it => (dates[it.met], it.way, it.trigger.map(id_at), dates[it.start]))
   expect found.map(it => (it.met_on, Int(it.route), it.trigger?.state, it.start)) == expected
-  if found is some(treaty) and treaty.trigger is some(entry) {
-    expect entry.action.kind == :ratification and entry.action.day == treaty.met_on
+  if found is some(commencement) and commencement.trigger is some(entry) {
+    expect entry.action.kind == :ratification and entry.action.day == commencement.met_on
   }
 }
 
@@ -92,10 +92,12 @@ test "a ratification that's said to complete the conditions does, and no other" 
   for prospect in Position(clause, rules.register(steps), dates[today]).prospects {
     var register = rules.register(steps)
     register.record(prospect.state.id, :ratification, dates[today])
-    treaty = Position(clause, register, dates[today]).commencement
-    expect (treaty is not none) == prospect.would_complete()
-    if treaty is not none and running is not none { expect treaty == running }
-    if treaty is not none and running is none { expect treaty?.trigger?.state == prospect.state.id }
+    commencement = Position(clause, register, dates[today]).commencement
+    expect (commencement is not none) == prospect.would_complete()
+    if commencement is not none and running is not none { expect commencement == running }
+    if commencement is not none and running is none {
+      expect commencement?.trigger?.state == prospect.state.id
+    }
   }
 }
 

@@ -21,25 +21,25 @@ pub type Basis =
 pub data Term { ratified_on: Day, basis: Basis, span: Span }
 
 // The date that the clause gives to a ratification.
-pub spec fn due_date(ratification: Action, clause: Clause, treaty: Commencement) -> Date {
+pub spec fn due_date(ratification: Action, clause: Clause, commencement: Commencement) -> Date {
   if clause.allows_named_days and ratification.named_day is some(named) {
-    return max(treaty.start, named)
+    return max(commencement.start, named)
   }
 
-  if ratification.day <= treaty.met_on { return treaty.start }
-  max(treaty.start, clause.latecomer_wait.after(ratification.day))
+  if ratification.day <= commencement.met_on { return commencement.start }
+  max(commencement.start, clause.latecomer_wait.after(ratification.day))
 }
 
 // A consent binds from its date until its notice runs out, unless it was withdrawn before that
 // date, or by the close of the day that the date is reckoned from.
-pub spec fn binds(consent: Consent, clause: Clause, treaty: Commencement, day: Date) -> Bool {
+pub spec fn binds(consent: Consent, clause: Clause, commencement: Commencement, day: Date) -> Bool {
   opaque
-  due = due_date(consent.ratification, clause, treaty)
+  due = due_date(consent.ratification, clause, commencement)
   due <= day
     and if consent.withdrawal is some(ended) {
       ended.day >= due
         and ended.day > consent.ratification.day
-        and ended.day > treaty.met_on
+        and ended.day > commencement.met_on
         and day < clause.withdrawal_notice.after(ended.day)
     }
 }
@@ -49,80 +49,97 @@ pub spec fn begins_when_due(
   term: Term,
   given: Action,
   clause: Clause,
-  treaty: Commencement,
+  commencement: Commencement,
 ) -> Bool {
   named: Day? = if clause.allows_named_days { given.named_day } else { none }
   term.ratified_on == given.day
-    and term.span.from == due_date(given, clause, treaty)
+    and term.span.from == due_date(given, clause, commencement)
     and match term.basis {
-      :original => named is none and given.day <= treaty.met_on
+      :original => named is none and given.day <= commencement.met_on
       :latecomer => named is none
-        and given.day > treaty.met_on
-        and clause.latecomer_wait.after(given.day) >= treaty.start
+        and given.day > commencement.met_on
+        and clause.latecomer_wait.after(given.day) >= commencement.start
       :held_back => named is none
-        and given.day > treaty.met_on
-        and clause.latecomer_wait.after(given.day) < treaty.start
-      :named => named is some(day) and day >= treaty.start
-      :named_too_soon => named is some(day) and day < treaty.start
+        and given.day > commencement.met_on
+        and clause.latecomer_wait.after(given.day) < commencement.start
+      :named => named is some(day) and day >= commencement.start
+      :named_too_soon => named is some(day) and day < commencement.start
     }
 }
 
 // Returns none if the state withdrew too soon ever to be bound.
-pub fn term_of(consent: Consent, clause: Clause, treaty: Commencement) -> Term? {
+pub fn term_of(consent: Consent, clause: Clause, commencement: Commencement) -> Term? {
   claim if consent.withdrawal is none { result is some(term) and term.span.until is none }
 
   // No state is bound before the treaty is in force, or before it has agreed to be.
   claim if result is some(term) {
-    term.span.from >= treaty.start and term.span.from >= consent.ratification.day
+    term.span.from >= commencement.start and term.span.from >= consent.ratification.day
   }
 
-  claim if result is some(term) { begins_when_due(term, consent.ratification, clause, treaty) }
+  claim if result is some(term) {
+    begins_when_due(term, consent.ratification, clause, commencement)
+  }
 
   claim if result is some(term) and consent.withdrawal is some(ended) {
     term.span.until == clause.withdrawal_notice.after(ended.day) and term.span.from <= ended.day
   }
 
   claim every day: Date {
-    (result is some(term) and term.span.covers(day)) == binds(consent, clause, treaty, day)
+    (result is some(term) and term.span.covers(day)) == binds(consent, clause, commencement, day)
   }
 
   ratified_on = consent.ratification.day
-  (basis, from) = first_day_bound(consent.ratification, clause, treaty)
+  (basis, from) = first_day_bound(consent.ratification, clause, commencement)
   withdrawal = consent.withdrawal else return Term { ratified_on, basis, span: Span { from } }
 
   // A ratification has to outlast the day that its date is reckoned from, even if there's no wait.
-  if withdrawal.day < from or withdrawal.day <= max(ratified_on, treaty.met_on) { return none }
+  if withdrawal.day < from or withdrawal.day <= max(ratified_on, commencement.met_on) {
+    return none
+  }
+
   until = clause.withdrawal_notice.after(withdrawal.day)
   if until == from { return none }
   Term { ratified_on, basis, span: Span { from, until } }
 }
 
-fn first_day_bound(ratification: Action, clause: Clause, treaty: Commencement) -> (Basis, Date) {
-  claim result.1 == due_date(ratification, clause, treaty)
+fn first_day_bound(
+  ratification: Action,
+  clause: Clause,
+  commencement: Commencement,
+) -> (Basis, Date) {
+  claim result.1 == due_date(ratification, clause, commencement)
 
   if clause.day_named_by(ratification) is some(named) {
-    return if named < treaty.start { (:named_too_soon, treaty.start) } else { (:named, named) }
+    return if named < commencement.start {
+      (:named_too_soon, commencement.start)
+    } else {
+      (:named, named)
+    }
   }
 
-  if ratification.day <= treaty.met_on { return (:original, treaty.start) }
+  if ratification.day <= commencement.met_on { return (:original, commencement.start) }
   own_date = clause.latecomer_wait.after(ratification.day)
-  if own_date < treaty.start { (:held_back, treaty.start) } else { (:latecomer, own_date) }
+  if own_date < commencement.start {
+    (:held_back, commencement.start)
+  } else {
+    (:latecomer, own_date)
+  }
 }
 
-pub fn terms_of(history: History, clause: Clause, treaty: Commencement) -> List<Term> {
-  claim every term in result { term.span.from >= treaty.start }
+pub fn terms_of(history: History, clause: Clause, commencement: Commencement) -> List<Term> {
+  claim every term in result { term.span.from >= commencement.start }
   claim result.is_empty() or history.actions.any(action => action.kind == :ratification)
 
   claim every term in result {
     history.actions.any(
-      it => it.kind == :ratification and begins_when_due(term, it, clause, treaty)
+      it => it.kind == :ratification and begins_when_due(term, it, clause, commencement)
     )
   }
 
   // The state is bound on just the days that one of its consents binds it.
   claim every day: Date {
     result.any(term => term.span.covers(day))
-      == history.consents().any(consent => binds(consent, clause, treaty, day))
+      == history.consents().any(consent => binds(consent, clause, commencement, day))
   }
 
   // No term is empty, and a state is never bound on a day that it's said to be released.
@@ -131,7 +148,7 @@ pub fn terms_of(history: History, clause: Clause, treaty: Commencement) -> List<
   // A state that has ratified and never withdrawn isn't left without a date, and is never released.
   claim if history.first(:ratification) is some(given) and history.first(:withdrawal) is none {
     result.size == 1
-      and result[0].span.from == due_date(given, clause, treaty)
+      and result[0].span.from == due_date(given, clause, commencement)
       and result[0].span.until is none
   }
 
@@ -141,20 +158,20 @@ pub fn terms_of(history: History, clause: Clause, treaty: Commencement) -> List<
     invariant terms.size <= at and are_apart(terms.map(term => term.span))
     invariant if at == 1 and consents[0].withdrawal is none {
       terms.size == 1
-        and terms[0].span.from == due_date(consents[0].ratification, clause, treaty)
+        and terms[0].span.from == due_date(consents[0].ratification, clause, commencement)
         and terms[0].span.until is none
     }
 
     invariant every day: Date {
       terms.any(term => term.span.covers(day))
-        == consents[..at].any(it => binds(it, clause, treaty, day))
+        == consents[..at].any(it => binds(it, clause, commencement, day))
     }
 
     invariant if terms.last() is some(last) {
       every later in consents[at..] { comes_before(last.span, later, clause) }
     }
 
-    term = term_of(consent, clause, treaty) else continue
+    term = term_of(consent, clause, commencement) else continue
     prove every later in consents[at + 1..] { comes_before(term.span, later, clause) } by {
       notices_keep_order(term.span, consent, later, clause)
     }
@@ -214,7 +231,11 @@ spec fn differ_only_in_named_days(states: [State], others: [State]) -> Bool {
 
 // While the clause doesn't allow named days, a ratification has the term that it would have with
 // none.
-pub proof fn named_days_can_be_ignored(consent: Consent, clause: Clause, treaty: Commencement) {
+pub proof fn named_days_can_be_ignored(
+  consent: Consent,
+  clause: Clause,
+  commencement: Commencement,
+) {
   require not clause.allows_named_days
 
   spec plain = Consent {
@@ -222,7 +243,7 @@ pub proof fn named_days_can_be_ignored(consent: Consent, clause: Clause, treaty:
     ratification: Action { ..consent.ratification, named_day: none },
   }
 
-  claim term_of(consent, clause, treaty) == term_of(plain, clause, treaty)
+  claim term_of(consent, clause, commencement) == term_of(plain, clause, commencement)
 }
 
 // This is why joining a later consent's term onto the span neither adds a day nor loses one.

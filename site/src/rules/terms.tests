@@ -10,8 +10,8 @@ const usual = Clause { conditions: [:named_state(fixtures.id_of("A"))] }
 
 fn terms_of_b(clause: Clause, lines: [Str]) -> List<Text> {
   register = register_of(lines + ["2026-01-10 A ratifies"])
-  treaty = commencement.find(clause, register) else panic("A has ratified")
-  terms_of(register.states[1].history, clause, treaty).map(term => {
+  commencement = commencement.find(clause, register) else panic("A has ratified")
+  terms_of(register.states[1].history, clause, commencement).map(term => {
     end = term.span.until.map(day => " until {day}") else ""
     "{term.basis.name} {term.span.from}{end}"
   })

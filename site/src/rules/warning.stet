@@ -12,31 +12,32 @@ import ./terms { binds, terms_of }
 
 pub type Warning = nobody_bound | falls_short(List<Shortfall>)
 
-pub fn warning_of(clause: Clause, register: Register, treaty: Commencement) -> Warning? {
+pub fn warning_of(clause: Clause, register: Register, commencement: Commencement) -> Warning? {
   spec parties = register.states.filter(state => {
-    state.history.consents().any(consent => binds(consent, clause, treaty, treaty.start))
+    state.history.consents()
+      .any(consent => binds(consent, clause, commencement, commencement.start))
   })
 
   // A start passes without a word just when the states that are bound then meet a route that's open
   // by then.
   claim (result is none) == any route in clause.routes() {
-    route.is_open_on(treaty.start) and meets(route, register.states, parties)
+    route.is_open_on(commencement.start) and meets(route, register.states, parties)
   }
 
   claim (result is some(:nobody_bound)) == parties.is_empty()
   claim if result is some(:falls_short(missing)) {
-    clause.routes().get(treaty.route) is some(route)
+    clause.routes().get(commencement.route) is some(route)
       and missing.map(it => it.condition)
         == route.conditions.filter(it => not is_satisfied(it, register.states, parties))
   }
 
   bound = register.states.filter(state => {
-    terms_of(state.history, clause, treaty).any(term => term.span.covers(treaty.start))
+    terms_of(state.history, clause, commencement).any(term => term.span.covers(commencement.start))
   })
 
   if bound.is_empty() { return :nobody_bound }
-  if clause.route_met_by(register.states, bound, treaty.start) is not none { return none }
-  :falls_short(shortfalls(clause.routes()[treaty.route], register.states, bound))
+  if clause.route_met_by(register.states, bound, commencement.start) is not none { return none }
+  :falls_short(shortfalls(clause.routes()[commencement.route], register.states, bound))
 }
 
 data Wait { start: Date, days: Span, routes: List<Route> }
@@ -48,7 +49,7 @@ pub fn worst_warnings(
   clause: Clause,
   register: Register,
   lost: [Loss],
-  treaty: Commencement?,
+  commencement: Commencement?,
 ) -> List<(Warning, Date)> {
   routes = clause.routes()
 
@@ -59,7 +60,7 @@ pub fn worst_warnings(
     routes: routes.filter(route => route.is_open_on(loss.met_on)),
   })
 
-  if treaty is some(found) {
+  if commencement is some(found) {
     days = Span { from: found.met_on, until: found.start.plus_days(1) }
     waits.push(Wait { start: found.start, days, routes: [routes[found.route]] })
   }

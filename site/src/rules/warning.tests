@@ -50,8 +50,8 @@ test "no day's warning is worse than those that the page leaves room for" (
 ) {
   rules = each(copy drawn, drawn.eventful())
   (clause, register) = (rules.clause(), rules.register(steps))
-  treaty = Position(clause, register, dates[horizon - 1]).commencement
-  worst = worst_warnings(clause, register, losses_of(clause, register), treaty)
+  commencement = Position(clause, register, dates[horizon - 1]).commencement
+  worst = worst_warnings(clause, register, losses_of(clause, register), commencement)
   for day in turning_days(clause.routes(), register) {
     position = Position(clause, register, day)
     warning = position.warning else continue

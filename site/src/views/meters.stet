@@ -30,8 +30,12 @@ pub view Meters() {
 
 view RouteMeters(at: Size, route: Route, day: Date) {
   live tallies = tallies_on(route, desk.register, day)
-  live treaty = desk.position.commencement
-  live trigger: StateId? = if @treaty?.route == at { @treaty?.trigger?.state } else { none }
+  live commencement = desk.position.commencement
+  live trigger: StateId? = if @commencement?.route == at {
+    @commencement?.trigger?.state
+  } else {
+    none
+  }
 
   if desk.clause.has_several_routes() { <h3>{findings.route_heading(at, route)}</h3> }
   if @tallies.is_empty() {

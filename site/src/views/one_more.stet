@@ -14,8 +14,8 @@ pub view OneMore() {
 
   <section class="panel one-more" aria-label="One more ratification" tabindex="-1">
     <header><h2>"One more ratification"</h2></header>
-    if desk.position.commencement is some(treaty) {
-      <Hindsight met_on={treaty.met_on}/>
+    if desk.position.commencement is some(commencement) {
+      <Hindsight met_on={commencement.met_on}/>
     } else if @states.is_empty() {
       <p class="lead">"Add the region’s States to begin."</p>
     } else if not desk.clause.routes().any(route => route.is_met_by(@states, @states)) {

@@ -45,8 +45,10 @@ view Rulings() {
   for tick in @axis.ticks() {
     <div class="tick" style.left="{@axis.percent(tick.day)}%"><span>{tick.label}</span></div>
   }
-  if desk.outlook.commencement is some(treaty) {
-    <div class="in-force" style.left="{@axis.percent(treaty.start)}%"><span>"In force"</span></div>
+  if desk.outlook.commencement is some(commencement) {
+    <div class="in-force" style.left="{@axis.percent(commencement.start)}%">
+      <span>"In force"</span>
+    </div>
   }
 }
 
@@ -97,7 +99,9 @@ view OpeningMark(at: Size, day: Date) {
   <span
     class="mark opening"
     class.trigger={
-      desk.outlook.commencement is some(treaty) and treaty.route == at and treaty.trigger is none
+      desk.outlook.commencement is some(commencement)
+        and commencement.route == at
+        and commencement.trigger is none
     }
     role="img"
     aria-label="Opening of {phrases.route(at)} on {english.date(day)}"

@@ -19,14 +19,15 @@ pub fn entry(value: Entry) -> Text {
   "{value.action.kind.label} by {value.name} on {date(value.action.day)}"
 }
 
-pub fn trigger(treaty: Commencement) -> Text {
-  ratification = treaty.trigger else return "Opening of {phrases.route(treaty.route)}"
+pub fn trigger(commencement: Commencement) -> Text {
+  ratification = commencement.trigger else return "Opening of {phrases.route(commencement.route)}"
   "Ratification by {ratification.name}"
 }
 
-pub fn trigger_day(treaty: Commencement, clause: Clause) -> Text {
-  names_route = clause.has_several_routes() and treaty.trigger is not none
-  "on {date(treaty.met_on)}{if names_route { ", by {phrases.route(treaty.route)}" } else { "" }}"
+pub fn trigger_day(commencement: Commencement, clause: Clause) -> Text {
+  names_route = clause.has_several_routes() and commencement.trigger is not none
+  by_route = if names_route { ", by {phrases.route(commencement.route)}" } else { "" }
+  "on {date(commencement.met_on)}{by_route}"
 }
 
 pub fn awaited(opening: Opening) -> Text {
