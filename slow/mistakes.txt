@@ -206,7 +206,7 @@ rules/prospects.stet: a shortfall is given under another route's number
 - Gap { route: at,
 + Gap { route: found.size,
 
-rules/warning.stet: no room is left for a warning by a fallback route
+views/warning_room.stet: no room is left for a warning by a fallback route
 - routes: [routes[found.route]]
 + routes: [routes[0]]
 
@@ -232,7 +232,7 @@ rules/clause.stet: a named day counts with the box unticked
 + action.named_day
 ? rules/position.tests
 
-rules/warning.stet: no room is left for a warning that a named day brings
+views/warning_room.stet: no room is left for a warning that a named day brings
 - and named > wait.start
 + and named < wait.start
 
@@ -262,7 +262,7 @@ rules/spelling.stet: a no-break hyphen is a dash of its own
 - '\u{2010}' | '\u{2011}'
 + '\u{2010}'
 
-rules/warning.stet: no room is left for a warning during a wait that's later lost
+views/warning_room.stet: no room is left for a warning during a wait that's later lost
 - until: loss.day
 + until: loss.met_on
 

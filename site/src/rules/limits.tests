@@ -1,6 +1,7 @@
 // The clerk keeps to short periods in one winter. These go to the ends of what a drafter can enter.
 import ../chart/axis { Axis }
 import ../chart/runs { runs_of }
+import ../views/warning_room { worst_warnings }
 import ../words/findings
 import ./calendar { Day, day_of }
 import ./clause { Clause }
@@ -11,7 +12,6 @@ import ./losses { losses_of }
 import ./position { Position }
 import ./register { Population, Profile, Register }
 import ./tally { tallies_on }
-import ./warning { worst_warnings }
 
 type When = first_day | last_day | on(Day)
 

@@ -137,7 +137,7 @@ pub fn Position.new(clause: Clause, register: Register, day: Date) -> Position {
 
   Position {
     day,
-    commencement: commencement,
+    commencement,
     warning: if commencement is some(found) { warning_of(clause, known, found) } else { none },
     loss: if commencement is none {
       losses_of(clause, register).last_where(it => it.day <= day)

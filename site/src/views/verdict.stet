@@ -4,11 +4,11 @@ import ../desk
 import ../rules/commencement { Commencement }
 import ../rules/losses { losses_of }
 import ../rules/position { is_in_force }
-import ../rules/warning { worst_warnings }
 import ../words/english
 import ../words/findings
 import ../words/phrases
 import ./day_picker { DayPicker }
+import ./warning_room { worst_warnings }
 
 const lapsed_headline = "The conditions are no longer met"
 
