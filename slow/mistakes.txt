@@ -247,8 +247,8 @@ views/action_dialog.stet: a correction with the box unticked loses the named day
 ? views/refusals.tests
 
 views/named_day_field.stet: a named day that doesn't read is saved as a blank
-- "input#named-day:invalid"
-+ "input#other:invalid"
+- "#named-day:invalid"
++ "#other:invalid"
 ? views/refusals.tests
 
 views/action_dialog.stet: a named day is carried over to the next state

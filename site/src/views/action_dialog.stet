@@ -96,7 +96,10 @@ fn save(stays_open: Bool) {
   :accepted(Line { entry, .. }) = preview() else return
   if not named_day_field.check_typing() { return }
   filled = copy @draft
-  desk.change(it => _ = filled.enter_in(it.clause, edit it.register))
+  desk.change(it => _ = filled.enter_in(it.clause, edit it.register)) catch _ {
+    panic("the preview accepted it")
+  }
+
   if entry.action.day > desk.position.day { desk.look_at(none) }
   toasts.show("{findings.entry(entry)} is in the register.", kind: :success)
   @draft = Draft { kind: @draft.kind, day: @draft.day }

@@ -18,6 +18,8 @@ pub fn open(form: Form) { @opened = form }
 
 pub fn close() { @opened = none }
 
+pub fn press_save() { Window.click_match("dialog .primary", 0) }
+
 // `on.outside_change` lets a form that's adding something catch up with another tab's change. One
 // that's amending is closed instead, since what it amends may have gone.
 pub view FormDialog(

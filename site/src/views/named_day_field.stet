@@ -4,9 +4,9 @@
 // the field. A named day may well be blank, so only the field can tell a mistake from no day at
 // all. That's why it's asked directly, and why it has to stay on the page for as long as it holds
 // one.
-import browser
 import editing
 import ../rules/calendar { Day }
+import ./form_dialog
 
 // A field that's tied to an `editing.Draft` keeps an entry that doesn't read, where any other is
 // emptied by the next click.
@@ -16,18 +16,21 @@ pub data NamedDayDraft {
 }
 
 // A field that isn't asked for is disabled, and so is never invalid.
-fn mistyped_field() -> HTMLInputElement? { document.query_selector("input#named-day:invalid") }
+fn is_mistyped() -> Bool { not Window.find("#named-day:invalid", "id").is_empty() }
 
-// Returns false if the day is mistyped. The browser then goes to the field and says what's wrong.
+// Returns false if the day is mistyped, and has the browser refuse it. That only marks the field
+// and says what's wrong when the form is submitted, which "Save and add another" doesn't do by
+// itself.
 pub fn check_typing() -> Bool {
-  field = mistyped_field() else return true
-  field.report_validity()
+  if not is_mistyped() { return true }
+  form_dialog.press_save()
+  false
 }
 
 // Call this before the field stops being asked for, so that it's hidden and not removed if it holds
 // a mistake.
 pub fn NamedDayDraft.keep_any_mistake(edit self) {
-  if mistyped_field() is not none { @keeps_field = true }
+  if is_mistyped() { @keeps_field = true }
 }
 
 pub view NamedDayField(edit draft: NamedDayDraft, is_asked_for: Bool) {

@@ -205,6 +205,14 @@ test "a mistyped named day is left out of the preview, and either button points 
   }
 }
 
+test "a named day that's only begun is marked as wrong, whichever button is pressed" {
+  tab = open_with(naming, [])
+  begin_action(tab, "Corvo", "Ratification", "2026-05-01")
+  press_keys(tab, "Named day", "05")
+  tab.click(each("Save and add another", "Save"))
+  expect tab.count(css("#named-day:user-invalid")) == 1
+}
+
 test "a mistyped named day isn't saved as a blank after a change of kind and back" {
   tab = open_naming_10_may()
   tab.click(correct_corvo)
