@@ -162,7 +162,16 @@ pub fn Condition.progress(self, region: [State], counted: [State]) -> Progress {
 
 fn members(states: [State], group: Str) -> Int { states.count(state => state.is_in(group)) }
 
-fn amount(states: [State], portion: Portion) -> Int { states.sum(state => portion.weight(state)) }
+fn amount(states: [State], portion: Portion) -> Int {
+  claim result == states.sum(state => portion.weight(state))
+
+  // This is summed for every day of the register, so the usual share skips the tests in `weight`.
+  if portion.measure is none and portion.group is none {
+    return states.sum(state => state.profile.population)
+  }
+
+  states.sum(state => portion.weight(state))
+}
 
 // At least 1 is needed, so that a share of a total of 0 is never met.
 fn amount_needed(comparison: Comparison, share: Share, total: Int) -> Int {
