@@ -329,3 +329,18 @@ views/dates_table.stet: the search only reads a state's first note
 - notes.join(" ")
 + notes.first() else ""
 ? views/records.tests
+
+# These are in what the forms share, and in where the routes are kept.
+
+views/form_dialog.stet: another tab's earlier change closes a form as it opens
+- changes_before_opening = desk.outside_changes
++ changes_before_opening = 0
+
+views/form_dialog.stet: a new action keeps its state after another tab's change
+- on.outside_change()
++ if form != :action { on.outside_change() }
+
+rules/clause.stet: an opening date always goes to route 2
+- @fallbacks[route - 1].opens
++ @fallbacks[0].opens
+? views/route_list.tests
