@@ -2,7 +2,7 @@ import json
 import test_tabs { css, open_tab, role }
 import ./examples/skarn_plateau
 import ./views/four_states { open_with, two_routes }
-import ./views/reading { look_at }
+import ./views/reading { begin_state, headline, look_at, record, rows, trigger }
 
 with test_tabs
 
@@ -18,6 +18,31 @@ test "the first screen has the example's trigger and start date" {
     "13 of 16",
     "and 1 with a date to come",
   ]
+}
+
+test "the example in README.md runs as shown" {
+  set_time_limit(120s)
+  tab = open_tab("/")
+  for choice in ["New", "A blank treaty", "Add a condition", "A number of States"] {
+    tab.click(choice)
+  }
+
+  expect tab.value("Number in (a)") == "3"
+  tab.type("Number in (a)", "2")
+  tab.press("enter")
+  for (name, people) in [("Arden", "6"), ("Brisa", "2"), ("Corvo", "1")] {
+    begin_state(tab, name, people)
+    tab.click("Save")
+  }
+
+  record(tab, "Arden", "Ratification", "2026-01-01")
+  record(tab, "Brisa", "Ratification", "2026-01-02")
+  expect trigger(tab) == "Ratification by Brisa on 2 January 2026"
+  expect headline(tab) == "Enters into force on 2 April 2026"
+  record(tab, "Corvo", "Ratification", "2026-05-01")
+  tab.click("Dates by State")
+  expect rows(tab)[2]
+    == "Corvo | Awaiting its date | 1 May 2026 | 31 May 2026 | – | Latecomer’s own date"
 }
 
 test "on the eve of the trigger, ten states have ratified and none has a date" {
