@@ -140,7 +140,7 @@ These things are proved for every clause and register, within the limits of the 
 - **Other generated tests** check each line's description in the register, that naming a day keeps the same trigger, and the room that's left for warnings. They also cover editing the register, matching names, renaming and deleting measures, downloading and opening a treaty, the article's period, and the limits of dates and numbers.
 - **Examples** check all that the page draws, words and saves. They include a meter's percentage, margin and blanks, the size of a shortfall, older downloads, the periods of four real treaties, awkward entries in each field, and the tables' searches, which leave out the States' figures and shares. It's also only tested that a basis isn't taken from a repeated or a withdrawn ratification.
 
-`slow/plant-mistakes` plants each mistake of slow/mistakes.txt in a copy of the project, and fails unless a test catches it. The gate doesn't run it, since it takes over half an hour.
+`slow/plant-mistakes` plants each mistake of slow/mistakes.txt in a copy of the project, and fails unless a test catches it. The gate doesn't run it, since it takes about half an hour.
 
 ## The code
 
